@@ -1,0 +1,56 @@
+// Short ways to write outlines in tests.
+import ./outline { Entry, Group, Item }
+import ./rotation { Slot }
+
+// Reads an outline such as "ab(c-)", in which a is sensor 0, a dash is an idle slot and
+// parentheses hold a group. Entries are numbered from 1 in the order that they're written.
+pub fn outline_of(text: Str) -> Group {
+  var open: List<Entry> = [Entry { id: 0, item: :group(Group { name: "Link" }) }], id = 0
+  for letter in text.bytes {
+    if letter != ')' { id += 1 }
+    if letter == '(' {
+      open.push(Entry { id, item: :group(Group { name: "Group {id}" }) })
+      continue
+    }
+
+    entry = match letter {
+      ')' => open.pop() else panic("the parentheses match")
+      '-' => Entry { id, item: :idle }
+      else => Entry { id, item: :sensor(Int(letter - 'a')) }
+    }
+
+    if edit open[open.size - 1].item is :group(group) { group.entries.push(entry) }
+  }
+
+  [Entry { item: :group(root), .. }] = open else panic("the parentheses match")
+  root
+}
+
+pub fn spelled(slots: [Slot]) -> Text {
+  slots.map(slot => if slot is :sensor(id) { letter_of(id) } else { "-" }).join("")
+}
+
+fn letter_of(sensor: Int) -> Text { "{Char(u8(sensor) + 'a')}" }
+
+// A generated list of these spells an outline. With four sensors, most are listed more than once.
+pub type Stroke = a | b | c | d | idle | open | close
+
+pub fn outline_from(strokes: [Stroke]) -> Group {
+  var text = "", depth = 0
+  for stroke in strokes[..min(strokes.size, 40)] {
+    match stroke {
+      :open => if depth < 4 {
+        text.add("(")
+        depth += 1
+      }
+      :close => if depth > 0 {
+        text.add(")")
+        depth -= 1
+      }
+      :idle => text.add("-")
+      else => text.add(stroke.name)
+    }
+  }
+
+  outline_of(text + ")".repeat(depth))
+}

@@ -1,0 +1,123 @@
+// Unrolls an outline into the sequence of slots that the link repeats.
+import ./outline { Group, Item, SensorId }
+
+// Group sizes that share no factors multiply, so even a small outline can take too long to repeat.
+pub const max_cycle = 10_000
+
+pub type CycleLength = Int where 1 <= it <= max_cycle
+
+// A slot holds exactly one sensor or is idle, and there's no way to write anything else.
+pub type Slot = sensor(SensorId) | idle
+
+// Says what goes out on a group's turn, counting from 0. This is the definition of rotation: the
+// entries take the group's turns in order, and a group with no entries leaves its turns idle.
+pub fn sender(group: Group, turn: Size) -> Slot {
+  size = group.entries.size
+  if size == 0 { return :idle }
+
+  match group.entries[turn % size].item {
+    :sensor(id) => :sensor(id)
+    :idle => :idle
+    :group(inner) => sender(inner, turn / size)
+  }
+}
+
+// After this many turns, the group and every group inside it are back at their first entries.
+spec fn is_back_after(group: Group, turns: Int) -> Bool {
+  size = group.entries.size
+  size == 0
+    or (turns % size == 0 and every entry in group.entries {
+      if entry.item is :group(inner) { is_back_after(inner, turns / size) }
+    })
+}
+
+// Returns the number of turns until every rotation is back at its start, or none if it's too many.
+pub fn cycle_length(group: Group) -> CycleLength? {
+  claim if result is some(turns) { is_back_after(group, turns) }
+
+  var rounds: CycleLength = 1
+  for at, entry in group.entries {
+    invariant every earlier in group.entries[..at] {
+      if earlier.item is :group(inner) { is_back_after(inner, rounds) }
+    }
+
+    :group(inner) = entry.item else continue
+    inner_turns = try cycle_length(inner)
+    common = try CycleLength.of(least_common_multiple(rounds, inner_turns))
+    proof is_back_after_multiple(inner, inner_turns, common)
+    prove every earlier in group.entries[..at] {
+      if earlier.item is :group(other) { is_back_after(other, common) }
+    } by {
+      if earlier.item is :group(other) { is_back_after_multiple(other, rounds, common) }
+    }
+
+    rounds = common
+  }
+
+  CycleLength.of(rounds * max(group.entries.size, 1))
+}
+
+fn least_common_multiple(a: CycleLength, b: CycleLength) -> Int {
+  claim result > 0 and result % a == 0 and result % b == 0
+
+  a / a.gcd(b) * b
+}
+
+// Returns one cycle of the link, or none if that would be longer than `max_cycle`.
+pub fn unroll(outline: Group) -> List<Slot>? {
+  // Repeating these slots forever sends just what the rotating groups would.
+  claim if result is some(slots) {
+    1 <= slots.size <= max_cycle
+      and every turn: Size { slots[turn % slots.size] == sender(outline, turn) }
+  }
+
+  length = try cycle_length(outline)
+  prove every turn: Size { sender(outline, turn % length) == sender(outline, turn) } by {
+    repeats(outline, length, turn)
+  }
+
+  List.filled_by(length, turn => sender(outline, turn))
+}
+
+proof fn is_back_after_multiple(group: Group, turns: Int, multiple: Int) {
+  require turns > 0, multiple > 0, multiple % turns == 0, is_back_after(group, turns)
+  claim is_back_after(group, multiple)
+
+  size = group.entries.size
+  if size > 0 {
+    division_is_unique(multiple, size, multiple / turns * (turns / size), 0)
+    division_is_unique(multiple / size, turns / size, multiple / turns, 0)
+    prove every entry in group.entries {
+      if entry.item is :group(inner) { is_back_after(inner, multiple / size) }
+    } by {
+      if entry.item is :group(inner) {
+        is_back_after_multiple(inner, turns / size, multiple / size)
+      }
+    }
+  }
+}
+
+// Once every rotation is back at its start, the same slots go out again.
+proof fn repeats(group: Group, cycle: Size, turn: Size) {
+  require cycle > 0, is_back_after(group, cycle)
+  claim sender(group, turn % cycle) == sender(group, turn)
+
+  size = group.entries.size
+  if size > 0 {
+    remainder_splits(turn, cycle, size)
+    if group.entries[turn % size].item is :group(inner) {
+      repeats(inner, cycle / size, turn / size)
+    }
+  }
+}
+
+proof fn remainder_splits(turn: Int, cycle: Int, size: Int) {
+  require turn >= 0, cycle > 0, size > 0, cycle % size == 0
+  claim cycle / size > 0 and turn % cycle % size == turn % size
+  claim turn % cycle / size == turn / size % (cycle / size)
+
+  (laps, rest, rounds) = (turn / cycle, turn % cycle, cycle / size)
+  quotient_bound(rest, size, rounds)
+  division_is_unique(turn, size, laps * rounds + rest / size, rest % size)
+  division_is_unique(turn / size, rounds, laps, rest / size)
+}
