@@ -54,3 +54,7 @@ pub fn outline_from(strokes: [Stroke]) -> Group {
 
   outline_of(text + ")".repeat(depth))
 }
+
+pub fn slots_of(text: Str) -> List<Slot> {
+  text.bytes.map(letter => if letter == '-' { Slot.idle } else { Slot.sensor(Int(letter - 'a')) })
+}
