@@ -1,6 +1,8 @@
-// Short ways to write outlines in tests.
+// Short ways to write outlines and plans in tests.
 import ./outline { Entry, Group, Item }
+import ./plan { Plan }
 import ./rotation { Slot }
+import ./sensor { Hertz, Milliseconds, Sensor }
 
 // Reads an outline such as "ab(c-)", in which a is sensor 0, a dash is an idle slot and
 // parentheses hold a group. Entries are numbered from 1 in the order that they're written.
@@ -57,4 +59,13 @@ pub fn outline_from(strokes: [Stroke]) -> Group {
 
 pub fn slots_of(text: Str) -> List<Slot> {
   text.bytes.map(letter => if letter == '-' { Slot.idle } else { Slot.sensor(Int(letter - 'a')) })
+}
+
+// The sensors are a, b, c and so on, with these needs. The link sends a slot each millisecond.
+pub fn plan_of(outline: Group, needs: [(Hertz, Milliseconds)]) -> Plan {
+  sensors = List.filled_by(needs.size, id => {
+    Sensor { id, name: letter_of(id), hue: 0, min_rate: needs[id].0, max_gap: needs[id].1 }
+  })
+
+  Plan { link: 1000, sensors, outline }
 }

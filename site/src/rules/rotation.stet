@@ -81,6 +81,8 @@ pub fn unroll(outline: Group) -> List<Slot>? {
   List.filled_by(length, turn => sender(outline, turn))
 }
 
+// The rest of this file is proof.
+
 proof fn is_back_after_multiple(group: Group, turns: Int, multiple: Int) {
   require turns > 0, multiple > 0, multiple % turns == 0, is_back_after(group, turns)
   claim is_back_after(group, multiple)

@@ -1,0 +1,180 @@
+// Compares what each sensor gets from a plan with what it needs.
+import ./fraction { Fraction }
+import ./gaps { Gap }
+import ./outline { Group, SensorId }
+import ./plan { Plan, is_among, is_listing_only }
+import ./rotation { Slot, max_cycle }
+import ./sensor { LinkRate, Sensor }
+
+// `turns` counts the sensor's slots in one cycle, `share` is its part of the link, and `rate` is in
+// readings a second. A sensor that's never sent has no `gap`.
+pub data Channel {
+  sensor: Sensor,
+  turns: Size,
+  share: Fraction,
+  rate: Fraction,
+  gap: Gap?,
+  is_rate_met: Bool,
+  is_gap_met: Bool,
+}
+
+pub fn Channel.passes(self) -> Bool { @is_rate_met and @is_gap_met }
+
+// The channels are in the order of the plan's sensors.
+pub data Report { link: LinkRate, slots: List<Slot>, channels: List<Channel>, idle_slots: Size }
+
+pub fn Report.passing(self) -> Size { @channels.count(channel => channel.passes()) }
+
+pub fn Report.idle_share(self) -> Fraction { Fraction(@idle_slots, @slots.size) }
+
+pub fn Report.channel(self, id: SensorId) -> read Channel? {
+  @channels.first_where(channel => channel.sensor.id == id)
+}
+
+// Everything in the channel is true of these slots. Needs are in tenths of a hertz and tenths of a
+// millisecond, and each comparison is multiplied out so that nothing is rounded.
+pub spec fn is_true_of(channel: Channel, slots: [Slot], link: Int) -> Bool {
+  Channel { sensor, turns, share, rate, .. } = channel
+  turns == slots.count(slot => slot.holds(sensor.id))
+    and share.top * slots.size == turns * share.bottom
+    and rate.top * slots.size == turns * link * rate.bottom
+    and channel.is_rate_met == (turns * link * 10 >= sensor.min_rate.units * slots.size)
+    and match channel.gap {
+      none => not slots.has(:sensor(sensor.id)) and not channel.is_gap_met
+      some(gap) => gaps.is_gap(slots, sensor.id, gap)
+        and gaps.always_comes_within(slots, sensor.id, gap.length)
+        and channel.is_gap_met == (gap.length * 10_000 <= sensor.max_gap.units * link)
+    }
+}
+
+pub fn measure(sensor: Sensor, slots: [Slot], link: LinkRate) -> Channel {
+  require 1 <= slots.size <= max_cycle
+  claim result.sensor == sensor and is_true_of(result, slots, link)
+
+  turns = slots.count(slot => slot.holds(sensor.id))
+  gap = gaps.longest_gap(slots, sensor.id)
+  Channel {
+    sensor,
+    turns,
+    share: Fraction(turns, slots.size),
+    rate: Fraction(turns * link, slots.size),
+    gap,
+    is_rate_met: turns >= sensor.turns_needed(link, u16(slots.size)),
+    is_gap_met: gap is some(longest) and longest.length <= sensor.gap_allowed(link),
+  }
+}
+
+// Returns none if the outline's cycle is too long to unroll.
+pub fn assess(plan: Plan) -> Report? {
+  claim result?.slots == rotation.unroll(plan.outline)
+  claim if result is some(report) {
+    report.link == plan.link
+      and report.channels.size == plan.sensors.size
+      and every at, channel in report.channels {
+        channel.sensor == plan.sensors[at] and is_true_of(channel, report.slots, plan.link)
+      }
+  }
+
+  // The sensors' shares and the idle share fill the link exactly.
+  claim if result is some(report) {
+    report.channels.sum(channel => Int(channel.turns)) + report.idle_slots == report.slots.size
+      and report.idle_slots == report.slots.count(slot => slot is :idle)
+  }
+
+  slots = try rotation.unroll(plan.outline)
+  channels = plan.sensors.map(sensor => measure(sensor, slots, plan.link))
+  idle_slots = slots.count(slot => slot is :idle)
+  prove every at in 0..slots.size { is_known(slots[at], plan.sensors) } by {
+    sends_known_sensors(plan.outline, plan.sensors, at)
+  }
+
+  proof turns_add_up(slots, plan.sensors, channels)
+  proof count_same(slots, slot => is_known(slot, plan.sensors), _ => true)
+  Report { link: plan.link, slots, channels, idle_slots }
+}
+
+// The rest of this file is proof.
+
+spec fn is_known(slot: Slot, sensors: [Sensor]) -> Bool {
+  if slot is :sensor(id) { is_among(id, sensors) } else { true }
+}
+
+proof fn sends_known_sensors(group: Group, sensors: [Sensor], turn: Size) {
+  require is_listing_only(group, sensors)
+  claim is_known(rotation.sender(group, turn), sensors)
+
+  size = group.entries.size
+  if size > 0 and group.entries[turn % size].item is :group(inner) {
+    sends_known_sensors(inner, sensors, turn / size)
+  }
+}
+
+// No slot is counted for two sensors, since their ids differ.
+proof fn turns_add_up(slots: [Slot], sensors: [Sensor], channels: [Channel]) {
+  require channels.size == sensors.size
+  require every later in 0..sensors.size {
+    every earlier in 0..later { sensors[earlier].id != sensors[later].id }
+  }
+
+  require every at, channel in channels {
+    channel.turns == slots.count(slot => slot.holds(sensors[at].id))
+  }
+
+  claim channels.sum(channel => Int(channel.turns)) + slots.count(slot => slot is :idle)
+    == slots.count(slot => is_known(slot, sensors))
+
+  if sensors.size > 0 {
+    last = sensors.size - 1
+    turns_add_up(slots, sensors[..last], channels[..last])
+    one_more_sensor(slots, sensors)
+  } else {
+    count_same(slots, slot => slot is :idle, slot => is_known(slot, sensors))
+  }
+}
+
+proof fn one_more_sensor(slots: [Slot], sensors: [Sensor]) {
+  require sensors.size > 0
+  require not is_among(sensors[sensors.size - 1].id, sensors[..sensors.size - 1])
+  claim slots.count(slot => is_known(slot, sensors))
+    == slots.count(slot => is_known(slot, sensors[..sensors.size - 1]))
+      + slots.count(slot => slot.holds(sensors[sensors.size - 1].id))
+
+  if slots.size > 0 { one_more_sensor(slots[..slots.size - 1], sensors) }
+}
+
+// The harm that all this guards against: a sensor that's shown as passing goes quiet for longer
+// than it can bear. This is about the rotating groups themselves, at any moment, in any cycle.
+pub proof fn a_passing_sensor_is_never_late(plan: Plan, index: Size, now: u32) {
+  require index < plan.sensors.size
+  claim if assess(plan) is some(report) and report.channels[index].passes() {
+    any wait in 1..=max_cycle {
+      wait * 10_000 <= plan.sensors[index].max_gap.units * plan.link
+        and rotation.sender(plan.outline, now + wait) == :sensor(plan.sensors[index].id)
+    }
+  }
+
+  if assess(plan) is some(report) and report.channels[index].gap is some(gap) {
+    prove is_true_of(report.channels[index], report.slots, plan.link)
+    comes_on_the_link(plan.outline, report.slots, plan.sensors[index].id, gap.length, now)
+  }
+}
+
+proof fn comes_on_the_link(outline: Group, slots: [Slot], id: SensorId, limit: Int, now: u32) {
+  require 1 <= limit <= slots.size <= max_cycle, gaps.always_comes_within(slots, id, limit)
+  require every turn: Size { slots[turn % slots.size] == rotation.sender(outline, turn) }
+  claim any wait in 1..=limit { rotation.sender(outline, now + wait) == :sensor(id) }
+
+  from = now % slots.size
+  prove gaps.comes_within(slots, id, from, limit)
+  prove every at in from + 1..=from + limit {
+    if gaps.is_sent(slots, id, at) { rotation.sender(outline, now + (at - from)) == :sensor(id) }
+  } by {
+    laps = if at < slots.size { 0 } else { 1 }
+    division_is_unique(
+      now + (at - from),
+      slots.size,
+      now / slots.size + laps,
+      at - laps * slots.size,
+    )
+  }
+}

@@ -1,0 +1,28 @@
+// A sensor, and what it needs from the link.
+import ./fraction { Fraction }
+import ./outline { Name, SensorId }
+
+pub type LinkRate = Int where 1 <= it <= 100_000, "Use a whole number from 1 to 100,000."
+
+pub type Tenths = Decimal(1)
+pub type Hertz = Tenths where 0 <= it <= 100_000, "Use a rate from 0 to 100,000 Hz."
+pub type Milliseconds = Tenths where 0.1 <= it <= 600_000, "Use a gap from 0.1 to 600,000 ms."
+pub type Hue = Int where 0 <= it < 360
+
+pub data Sensor { key id: SensorId, name: Name, hue: Hue, min_rate: Hertz, max_gap: Milliseconds }
+
+// The fewest slots that meet the sensor's rate, in a cycle of this length.
+pub fn Sensor.turns_needed(self, link: LinkRate, cycle: u16) -> Size {
+  (@min_rate.units * cycle).ceil_div(10 * link)
+}
+
+// The longest gap that the sensor can bear, in whole slots. It's 0 if one slot takes too long.
+pub fn Sensor.gap_allowed(self, link: LinkRate) -> Size { @max_gap.units * link / 10_000 }
+
+// How long this many slots take, in milliseconds.
+pub fn duration_of(slots: Size, link: LinkRate) -> Fraction { Fraction(slots * 1000, link) }
+
+// Writes a need without a trailing ".0".
+pub fn written(amount: Tenths) -> Text { Fraction(amount.units, 10).decimal(:down) }
+
+expect written(12) == "12" and written(0.5) == "0.5"
