@@ -1,0 +1,115 @@
+// The table that compares what each sensor gets with what it needs.
+import fields
+import markup
+import extra/data_table { column }
+import ../rules/fraction { Fraction }
+import ../rules/outline { SensorId }
+import ../rules/report { Channel, Report }
+import ../rules/sensor { written }
+import ./lane { Lane }
+import ./words
+
+// The table sorts by these, and each cell is drawn from the channel itself.
+data Row { id: SensorId, name: Text, share: Int, rate: Int, gap: Int, passes: Bool }
+Row is fields.Fields
+
+fn row_of(channel: Channel) -> Row {
+  Row {
+    id: channel.sensor.id,
+    name: channel.sensor.name,
+    share: channel.turns,
+    rate: channel.turns,
+    gap: channel.gap?.length else Int.max_value(),
+    passes: channel.passes(),
+  }
+}
+
+pub view Channels(report: Report) {
+  live columns = [
+    column("name", "Sensor"),
+    column("passes", "Verdict"),
+    column("share", "Share", numeric: true),
+    column("rate", "Rate", numeric: true),
+    column("min_rate", "Needs", sortable: false, has_data: false),
+    column("gap", "Longest gap", numeric: true),
+    column("max_gap", "Allows", sortable: false, has_data: false),
+    column("lane", "One cycle", sortable: false, cell_class: "lane-cell", has_data: false),
+  ]
+  live rows = report.channels.map(row_of)
+  live table = data_table.table(@rows, row => "{row.id}", @columns, is_paged: false)
+
+  <data_table.Table
+    table={@table}
+    label="Channels"
+    empty="There are no sensors yet."
+    class="channels in-pane"
+  >
+    view cell(row, field) {
+      if report.channel(row.id) is some(channel) {
+        <div
+          class="toned"
+          data-field={markup.attribute_text(field)}
+          style.--hue={channel.sensor.hue}
+        >
+          <Cell channel={channel} report={report} field={field}/>
+        </div>
+      }
+    }
+  </data_table.Table>
+  <Budget report={report}/>
+}
+
+view Cell(channel: Channel, report: Report, field: Str) {
+  sensor = channel.sensor
+
+  match field {
+    "name" => <span class="sensor-name">{sensor.name}</span>
+    "passes" => <span class="badge {if channel.passes() { "success" } else { "danger" }}">
+      {words.verdict_text(channel)}
+    </span>
+    "share" => <span data-tip="{channel.turns} of {report.slots.size} slots">
+      {channel.share.exact()}
+    </span>
+    "rate" => <span
+      class.missed={not channel.is_rate_met}
+      data-tip="Exactly {channel.rate.exact()} Hz"
+    >
+      {words.rate_text(channel)}
+    </span>
+    "min_rate" => "{written(sensor.min_rate)} Hz"
+    "gap" => <span class.missed={not channel.is_gap_met} data-tip={gap_detail(channel, report)}>
+      {words.gap_text(channel, report.link)}
+    </span>
+    "max_gap" => "{written(sensor.max_gap)} ms"
+    else => <Lane channel={channel} report={report}/>
+  }
+}
+
+fn gap_detail(channel: Channel, report: Report) -> Text {
+  gap = channel.gap else return "It isn't in the outline"
+  words.gap_place(gap, report.slots.size)
+}
+
+// Shows that the shares fill the link. The total is added up here, and isn't just written as 1.
+view Budget(report: Report) {
+  used = report.channels.sum(channel => Int(channel.turns))
+  cycle = report.slots.size
+
+  <div class="budget">
+    <div class="shares" aria-hidden="true">
+      for channel in report.channels if channel.turns > 0 key channel.sensor.id {
+        <i
+          class="toned"
+          style.--hue={channel.sensor.hue}
+          style.flex-grow={channel.turns}
+          data-tip="{channel.sensor.name}: {channel.share.exact()}"
+        ></i>
+      }
+      if report.idle_slots > 0 { <i class="idle" style.flex-grow={report.idle_slots}></i> }
+    </div>
+    <p>
+      "Sensors {Fraction(used, cycle).exact()} + idle {report.idle_share().exact()}"
+      " = {Fraction(used + report.idle_slots, cycle).exact()} link"
+    </p>
+  </div>
+}

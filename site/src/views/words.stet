@@ -1,0 +1,30 @@
+// How the page writes its figures.
+import ../rules/gaps { Gap }
+import ../rules/report { Channel }
+import ../rules/sensor { LinkRate, duration_of }
+
+pub fn time_text(slots: Size, link: LinkRate) -> Text {
+  "{duration_of(slots, link).decimal(:up)} ms"
+}
+
+pub fn rate_text(channel: Channel) -> Text { "{channel.rate.decimal(:down)} Hz" }
+
+pub fn gap_text(channel: Channel, link: LinkRate) -> Text {
+  if channel.gap is some(gap) { time_text(gap.length, link) } else { "endless" }
+}
+
+pub fn verdict_text(channel: Channel) -> Str {
+  if channel.gap is none { return "Never sent" }
+  match (channel.is_rate_met, channel.is_gap_met) {
+    (true, true) => "Pass"
+    (false, true) => "Fails rate"
+    (true, false) => "Fails gap"
+    (false, false) => "Fails both"
+  }
+}
+
+// Says where a gap is. People count slots from 1.
+pub fn gap_place(gap: Gap, cycle: Size) -> Text {
+  end = "slot {(gap.start + gap.length) % cycle + 1}"
+  "From slot {gap.start + 1} to {end}{if gap.wraps(cycle) { " of the next cycle" } else { "" }}"
+}
