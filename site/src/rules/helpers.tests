@@ -28,6 +28,17 @@ pub fn outline_of(text: Str) -> Group {
   root
 }
 
+// This is the reverse of `outline_of`.
+pub fn text_of(group: Group) -> Text {
+  group.entries
+    .map(entry => match entry.item {
+      :sensor(id) => letter_of(id)
+      :idle => "-"
+      :group(inner) => "({text_of(inner)})"
+    })
+    .join("")
+}
+
 pub fn spelled(slots: [Slot]) -> Text {
   slots.map(slot => if slot is :sensor(id) { letter_of(id) } else { "-" }).join("")
 }

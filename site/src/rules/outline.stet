@@ -15,22 +15,90 @@ pub data Entry { key id: EntryId, item: Item }
 // The whole outline is a Group too, which is offered every slot of the link.
 pub data Group { name: Name, entries: List<Entry> = [] }
 
-// Gives every entry a new id, counting from `first` in reading order.
-pub fn Group.numbered(take self, first: EntryId = 1) -> Group {
-  var group = self, next = first
+// No entry has this id, which stands for the whole outline where a parent is named.
+pub const top: EntryId = 0
+
+// Makes a group whose entries are still to be numbered.
+pub fn group_of(name: Name, items: [Item]) -> Group {
+  Group { name, entries: items.map(item => Entry { id: top, item }) }
+}
+
+// Gives an id that's unused in this outline to each entry that has none.
+pub fn Group.numbered(take self) -> Group {
+  var group = self, next = group.next_id()
   group.number(edit next)
   group
 }
 
+pub fn Group.next_id(self) -> EntryId { (@ids().max() else top) + 1 }
+
 fn Group.number(edit self, edit next: EntryId) {
   for edit entry in @entries {
-    entry.id = next
-    next += 1
+    if entry.id == top {
+      entry.id = next
+      next += 1
+    }
+
     if edit entry.item is :group(inner) { inner.number(edit next) }
   }
 }
 
-// Makes a group whose entries are still to be numbered.
-pub fn group_of(name: Name, items: [Item]) -> Group {
-  Group { name, entries: items.map(item => Entry { id: 0, item }) }
+pub fn Group.ids(self) -> List<EntryId> {
+  var ids = List<EntryId>()
+  for entry in @entries {
+    ids.push(entry.id)
+    if entry.item is :group(inner) { ids.append(inner.ids()) }
+  }
+
+  ids
+}
+
+fn Group.depth(self) -> Int {
+  1
+    + (@entries.map(entry => if entry.item is :group(inner) { inner.depth() } else { 0 }).max()
+      else 0)
+}
+
+// The limits keep every entry's period within an Int, and the page quick.
+pub const max_entries = 240
+pub const max_levels = 12
+
+pub fn Group.is_well_formed(self) -> Bool {
+  ids = @ids()
+  ids.size <= max_entries
+    and @depth() <= max_levels
+    and Set.of(ids).size == ids.size
+    and ids.all(id => top < id < 1_000_000_000)
+}
+
+// An entry, and where it is. It's offered one slot in every `period`.
+pub data Listing { key id: EntryId, item: Item, parent: EntryId, index: Size, period: Size }
+
+// Returns every entry of a well-formed outline, in reading order.
+pub fn Group.listings(self, id: EntryId = top, period: Size = 1) -> List<Listing> {
+  var listings = List<Listing>()
+  inner_period = period * @entries.size
+  for index, entry in @entries {
+    listings.push(Listing {
+      id: entry.id,
+      item: entry.item,
+      parent: id,
+      index,
+      period: inner_period,
+    })
+
+    if entry.item is :group(inner) { listings.append(inner.listings(entry.id, inner_period)) }
+  }
+
+  listings
+}
+
+// Returns the item with this id, from any depth.
+pub fn Group.item(self, id: EntryId) -> Item? {
+  for entry in @entries {
+    if entry.id == id { return entry.item }
+    if entry.item is :group(inner) and inner.item(id) is some(found) { return found }
+  }
+
+  none
 }

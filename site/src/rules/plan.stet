@@ -5,7 +5,10 @@ import ./sensor { LinkRate, Sensor }
 pub const max_sensors = 40
 
 pub data Plan { link: LinkRate, sensors: List<Sensor>, outline: Group }
-  where sensors.size <= max_sensors and have_distinct_ids(sensors) and lists_only(outline, sensors)
+  where sensors.size <= max_sensors
+    and have_distinct_ids(sensors)
+    and lists_only(outline, sensors)
+    and outline.is_well_formed()
 
 pub fn have_distinct_ids(sensors: [Sensor]) -> Bool {
   claim result == every later in 0..sensors.size {
