@@ -18,7 +18,28 @@ body { background: var(--well) }
 .sensor-name { display: inline-flex; align-items: center; gap: 0.55em; white-space: nowrap }
 .sensor-name::before { content: ""; flex: none; width: 0.7em; height: 0.7em; border-radius: 2px; background: var(--tone) }
 
-.panel { min-width: 0; border: 1px solid var(--border); border-radius: 12px; background: var(--card) }
+.app { max-width: 1800px; margin: auto; padding: 0 0.75rem 0.75rem }
 
-.channels { font-variant-numeric: tabular-nums }
-.channels .lane-cell { width: 100% }
+main {
+  display: grid;
+  gap: 0.75rem;
+  grid-template: "outline lap advice" auto "outline results results" 1fr / 21rem minmax(0, 1fr) 25rem;
+}
+
+.outline { grid-area: outline; position: sticky; top: 0.75rem; height: calc(100dvh - 5.2rem) }
+.results { grid-area: results; overflow: hidden }
+.too-long { grid-area: 1 / 2 / 3 / 4; padding: 4rem max(1.5rem, 50% - 17rem) }
+.too-long p { margin-top: 0.75rem; color: var(--muted-foreground) }
+
+.panel { min-width: 0; border: 1px solid var(--border); border-radius: 12px; background: var(--card) }
+.panel > header { padding: 0.75rem 1rem 0.6rem }
+.panel > header h2 { margin: 0; font-size: 0.85rem; font-weight: 700; letter-spacing: 0.08em; text-transform: uppercase }
+.panel > header p { margin: 0.2rem 0 0; color: var(--muted-foreground); font-size: 0.85rem }
+.hint { margin: 0; padding: 1rem; color: var(--muted-foreground) }
+.long-menu { max-height: min(34rem, 70vh); overflow-y: auto }
+
+/* These restyle Stet's data table. */
+.results table { font-variant-numeric: tabular-nums }
+.results :is(td, th) { padding-block: 0.2rem; padding-inline: 0.5rem; vertical-align: middle }
+.results :is(td, th):first-child { padding-left: 1rem }
+.results :is(td, th):last-child { padding-right: 1rem }

@@ -1,16 +1,35 @@
 // Telemetry Taking Turns: plans how a racing car's sensors share one radio link.
+import widgets/toasts
 import widgets/tooltips
+import ./rules/rotation { max_cycle }
 import ./views/channels { Channels }
+import ./views/outline_panel { OutlinePanel }
+import ./views/top_bar { TopBar }
 import ./workspace
 
 view Page() {
   <div class="app dark">
-    <header class="top"><h1>"Telemetry Taking Turns"</h1></header>
+    <TopBar/>
     <main>
+      <OutlinePanel/>
       if workspace.findings is some(report) {
         <section class="panel results"><Channels report={report}/></section>
+      } else {
+        <TooLong/>
       }
     </main>
     <tooltips.Tooltips/>
+    <toasts.ToastList/>
   </div>
+}
+
+view TooLong() {
+  <section class="panel too-long" role="status">
+    <h2>"This outline takes more than {max_cycle.with_commas()} slots to repeat"</h2>
+    <p>
+      "That's too long to unroll, so nothing is measured. Group sizes that share no factors multiply:"
+      " groups of 7, 9 and 11 line up every 693 rounds, but groups of 6, 12 and 12 do every 12."
+      " Pad a group with idle slots, or undo the last change."
+    </p>
+  </section>
 }

@@ -4,3 +4,12 @@ import test_tabs { BrowserTab, css }
 pub fn column_of(tab: BrowserTab, field: Str) -> Text {
   tab.texts(css(".channels [data-field={field}]")).join(", ")
 }
+
+// The outline's rows, each as its name and its share of the link.
+pub fn rows_of(tab: BrowserTab) -> List<Text> {
+  (names, shares) = (tab.texts(css(".entry > :first-child")), tab.texts(css(".entry .share")))
+  List.filled_by(names.size, at => "{names[at]} {shares[at]}")
+}
+
+// An example's entries are numbered from 1, in reading order.
+pub fn entry(id: Int) -> Text { css("[data-entry='{id}']") }

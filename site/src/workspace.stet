@@ -1,8 +1,44 @@
-// The plan that's open, and what follows from it.
+// The plan that's open, its history, and what follows from it.
+import extra/undo
+import widgets/toasts
+import ./rules/edits { Edit }
 import ./rules/examples
+import ./rules/outline { max_entries, max_levels }
+import ./rules/plan { Plan }
 import ./rules/report
 
-pub var plan = examples.race_day()
+pub var current = examples.race_day()
+var history = undo.History<Plan>.new(max_steps: 200)
+
+pub live listings = @current.outline.listings()
 
 // This is none while the outline's cycle is too long to unroll.
-pub live findings = report.assess(@plan)
+pub live findings = report.assess(@current)
+
+pub live can_undo = @history.can_undo()
+pub live can_redo = @history.can_redo()
+
+// Every change comes through here, and is one step for Undo.
+pub fn adopt(next: Plan) {
+  if next == @current { return }
+  @history.record(@current)
+  @current = next
+}
+
+pub fn undo_change() { @history.undo(edit @current) }
+
+pub fn redo_change() { @history.redo(edit @current) }
+
+// The page only offers edits that make sense, so one that's refused has met a limit.
+pub fn edit_outline(change: Edit) -> ignorable Bool {
+  changed = edits.edited(@current.outline, change) else {
+    toasts.show(
+      "An outline can have {max_entries} entries, in {max_levels} levels.",
+      kind: :warning,
+    )
+    return false
+  }
+
+  adopt(Plan { ..@current, outline: changed })
+  true
+}

@@ -26,13 +26,13 @@ fn row_of(channel: Channel) -> Row {
 
 pub view Channels(report: Report) {
   live columns = [
-    column("name", "Sensor"),
-    column("passes", "Verdict"),
-    column("share", "Share", numeric: true),
-    column("rate", "Rate", numeric: true),
-    column("min_rate", "Needs", sortable: false, has_data: false),
-    column("gap", "Longest gap", numeric: true),
-    column("max_gap", "Allows", sortable: false, has_data: false),
+    column("name", "Sensor", width: 170),
+    column("passes", "Verdict", width: 100),
+    column("share", "Share", width: 76, numeric: true),
+    column("rate", "Rate", width: 96, numeric: true),
+    column("min_rate", "Needs", sortable: false, width: 100, has_data: false),
+    column("gap", "Longest gap", width: 118, numeric: true),
+    column("max_gap", "Allows", sortable: false, width: 100, has_data: false),
     column("lane", "One cycle", sortable: false, cell_class: "lane-cell", has_data: false),
   ]
   live rows = report.channels.map(row_of)

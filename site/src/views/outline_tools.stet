@@ -1,0 +1,163 @@
+// The buttons above the outline, which act on the row that's picked.
+import icons { Icon }
+import extra/tree_view/movable
+import extra/viewers/trees
+import widgets/dialog
+import widgets/menus
+import ../rules/edits { Edit, Place }
+import ../rules/outline { EntryId, Item, Listing, Name, group_of, max_name_length, top }
+import ../selection
+import ../workspace
+import ./tool_button { ToolButton }
+
+// The tree names its rows by their ids, as text.
+pub fn make_move(move: movable.Move) {
+  id = move.id.to_int() else return
+  place = Place { parent: move.parent?.to_int() else top, before: move.before?.to_int() }
+  workspace.edit_outline(:move(id, place))
+  selection.pick_entry(id)
+}
+
+pub fn remove_picked() {
+  if selection.entry is some(picked) { workspace.edit_outline(:remove(picked.id)) }
+  selection.pick_entry(none)
+}
+
+// New entries go in the group that's picked, or the one that holds the entry that's picked.
+live destination: EntryId = match selection.entry {
+  some(Listing { id, item: :group(_), .. }) => id
+  some(listing) => listing.parent
+  none => top
+}
+
+fn add(item: Item) {
+  change = Edit.insert(item, Place { parent: @destination })
+  if item is :group(_) { add_and_pick(change) } else { workspace.edit_outline(change) }
+}
+
+fn add_and_pick(change: Edit) {
+  id = workspace.current.outline.next_id()
+  if workspace.edit_outline(change) { selection.pick_entry(id) }
+}
+
+fn unused_group_name() -> Name {
+  var number = 1
+  while workspace.listings.any(it => it.item is :group(group) and group.name == "Group {number}") {
+    number += 1
+  }
+
+  "Group {number}"
+}
+
+pub view OutlineTools(content: trees.Tree) {
+  <div class="tools" role="group" aria-label="Change the outline">
+    <AddMenu/>
+    <StepButton content={content} step={:up} label="Move earlier" icon={icons.arrow_up}/>
+    <StepButton content={content} step={:down} label="Move later" icon={icons.arrow_down}/>
+    <StepButton
+      content={content}
+      step={:outward}
+      label="Promote out of its group"
+      icon={icons.arrow_left_to_line}
+    />
+    <StepButton
+      content={content}
+      step={:inward}
+      label="Demote into the group above"
+      icon={icons.arrow_right_to_line}
+    />
+    <ToolButton
+      label="List again"
+      icon={icons.copy_plus}
+      disabled={selection.entry is none}
+      on.click={if selection.entry is some(picked) { add_and_pick(:repeat(picked.id)) }}
+    />
+    <ToolButton
+      label="Remove"
+      icon={icons.x}
+      disabled={selection.entry is none}
+      on.click={remove_picked()}
+    />
+    <MoreMenu/>
+  </div>
+}
+
+view StepButton(content: trees.Tree, step: movable.Step, label: Str, icon: icons.Drawing) {
+  live move = if selection.entry is some(picked) {
+    movable.move_by(content, "{picked.id}", step)
+  } else {
+    none
+  }
+
+  <ToolButton
+    label={label}
+    icon={icon}
+    disabled={@move is none}
+    on.click={if @move is some(move) { make_move(move) }}
+  />
+}
+
+view AddMenu() {
+  root = workspace.current.outline
+  parent = if root.item(@destination) is some(:group(group)) { group.name } else { root.name }
+
+  <menus.Menu class="small" popup_class="long-menu">
+    view label() { <Icon name={icons.plus}/> "Add" }
+    <p class="menu-title">"To the end of {parent}"</p>
+    <menus.MenuItem on.click={add(:group(group_of(unused_group_name(), [])))}>
+      "A group"
+    </menus.MenuItem>
+    <menus.MenuItem on.click={add(:idle)}>"An idle slot"</menus.MenuItem>
+    for sensor in workspace.current.sensors {
+      <menus.MenuItem on.click={add(:sensor(sensor.id))}>
+        <span class="sensor-name toned" style.--hue={sensor.hue}>{sensor.name}</span>
+      </menus.MenuItem>
+    }
+  </menus.Menu>
+}
+
+view MoreMenu() {
+  var is_renaming = false
+
+  <menus.Menu class="ghost icon small" aria-label="More changes" disabled={selection.entry is none}>
+    view label() { <Icon name={icons.ellipsis}/> }
+    if selection.entry is some(picked) {
+      <menus.MenuItem on.click={add_and_pick(:nest(picked.id, unused_group_name()))}>
+        "Put in a new group"
+      </menus.MenuItem>
+      if picked.item is not :idle {
+        <menus.MenuItem on.click={workspace.edit_outline(:replace(picked.id, :idle))}>
+          "Replace with an idle slot"
+        </menus.MenuItem>
+      }
+      if picked.item is :group(_) {
+        <menus.MenuItem on.click={workspace.edit_outline(:dissolve(picked.id))}>
+          "Ungroup"
+        </menus.MenuItem>
+        <menus.MenuItem on.click={@is_renaming = true}>"Rename…"</menus.MenuItem>
+      }
+    }
+  </menus.Menu>
+  if @is_renaming and selection.entry is some(Listing { id, item: :group(group), .. }) {
+    <RenameDialog id={id} name={group.name} on.close={@is_renaming = false}/>
+  }
+}
+
+view RenameDialog(id: EntryId, name: Text, on.close) {
+  var typed = name
+
+  fn rename() {
+    workspace.edit_outline(:rename(id, Name.of(@typed.trim()) else return))
+    on.close()
+  }
+
+  <dialog.Dialog aria-label="Rename group" on.close={on.close()}>
+    <form on.submit={rename()}>
+      <label>"Group name" <input autofocus maxlength={max_name_length} value={edit @typed}/></label>
+      <footer>
+        <button type="button" on.click={on.close()}>"Cancel"</button>
+        <button class="primary" disabled={@typed.is_blank()}>"Rename"</button>
+      </footer>
+    </form>
+  </dialog.Dialog>
+}

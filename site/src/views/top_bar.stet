@@ -1,0 +1,28 @@
+// The page's title, and the controls that act on the whole plan.
+import icons
+import ../workspace
+import ./tool_button { ToolButton }
+
+pub view TopBar() {
+  <header class="top">
+    <i class="flag"></i>
+    <hgroup>
+      <h1>"Telemetry Taking Turns"</h1>
+      <p>"The radio sends one reading at a time. How long does each sensor go unheard?"</p>
+    </hgroup>
+    <div class="controls">
+      <ToolButton
+        label="Undo"
+        icon={icons.undo_2}
+        disabled={not workspace.can_undo}
+        on.click={workspace.undo_change()}
+      />
+      <ToolButton
+        label="Redo"
+        icon={icons.redo_2}
+        disabled={not workspace.can_redo}
+        on.click={workspace.redo_change()}
+      />
+    </div>
+  </header>
+}
