@@ -43,3 +43,4 @@ main {
 .results :is(td, th) { padding-block: 0.2rem; padding-inline: 0.5rem; vertical-align: middle }
 .results :is(td, th):first-child { padding-left: 1rem }
 .results :is(td, th):last-child { padding-right: 1rem }
+.results tr:has([aria-pressed="true"]) { --row-background: var(--secondary) }

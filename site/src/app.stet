@@ -3,6 +3,7 @@ import widgets/toasts
 import widgets/tooltips
 import ./rules/rotation { max_cycle }
 import ./views/channels { Channels }
+import ./views/lap { Lap }
 import ./views/outline_panel { OutlinePanel }
 import ./views/top_bar { TopBar }
 import ./workspace
@@ -13,6 +14,7 @@ view Page() {
     <main>
       <OutlinePanel/>
       if workspace.findings is some(report) {
+        <Lap report={report}/>
         <section class="panel results"><Channels report={report}/></section>
       } else {
         <TooLong/>

@@ -1,5 +1,5 @@
 // A plan is everything that an engineer decides: the link's speed, the sensors and the outline.
-import ./outline { Group, SensorId }
+import ./outline { EntryId, Group, Item, SensorId }
 import ./sensor { LinkRate, Sensor }
 
 pub const max_sensors = 40
@@ -50,4 +50,17 @@ pub spec fn is_listing_only(group: Group, sensors: [Sensor]) -> Bool {
 
 pub fn Plan.sensor(self, id: SensorId) -> read Sensor? {
   @sensors.first_where(sensor => sensor.id == id)
+}
+
+pub fn Plan.name_of(self, item: Item) -> Text {
+  match item {
+    :sensor(id) => @sensor(id)?.name else panic("a plan lists only its own sensors")
+    :idle => "Idle"
+    :group(group) => group.name
+  }
+}
+
+// The name of an entry of the outline, or of the outline itself.
+pub fn Plan.label(self, id: EntryId) -> Text {
+  if @outline.item(id) is some(item) { @name_of(item) } else { @outline.name }
 }

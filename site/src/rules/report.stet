@@ -31,6 +31,14 @@ pub fn Report.channel(self, id: SensorId) -> read Channel? {
   @channels.first_where(channel => channel.sensor.id == id)
 }
 
+// Returns the channel whose longest gap is the largest part of what it allows.
+pub fn Report.tightest(self) -> read Channel? {
+  @channels.min_by(channel => match channel.gap {
+    some(gap) => channel.sensor.max_gap.units * 1_000_000 / gap.length
+    none => 0
+  })
+}
+
 // Everything in the channel is true of these slots. Needs are in tenths of a hertz and tenths of a
 // millisecond, and each comparison is multiplied out so that nothing is rounded.
 pub spec fn is_true_of(channel: Channel, slots: [Slot], link: Int) -> Bool {

@@ -1,5 +1,5 @@
 // Unrolls an outline into the sequence of slots that the link repeats.
-import ./outline { Group, Item, SensorId }
+import ./outline { EntryId, Group, SensorId }
 
 // Group sizes that share no factors multiply, so even a small outline can take too long to repeat.
 pub const max_cycle = 10_000
@@ -22,6 +22,15 @@ pub fn sender(group: Group, turn: Size) -> Slot {
     :idle => :idle
     :group(inner) => sender(inner, turn / size)
   }
+}
+
+// Returns the entries that hand this turn down, from the outermost in.
+pub fn route(group: Group, turn: Size) -> List<EntryId> {
+  size = group.entries.size
+  if size == 0 { return [] }
+
+  entry = group.entries[turn % size]
+  if entry.item is :group(inner) { [entry.id] + route(inner, turn / size) } else { [entry.id] }
 }
 
 // After this many turns, the group and every group inside it are back at their first entries.

@@ -43,3 +43,9 @@ test "a cycle is what rotating pointers send until all are first back at the sta
 
   expect unroll(outline) == if sent.size <= max_cycle { some(sent) } else { none }
 }
+
+test "a turn's route ends at what's sent" (strokes: List<Stroke>, turn: u16) {
+  outline = outline_from(strokes)
+  last = outline.item(route(outline, turn).last() else return)
+  expect sender(outline, turn) == if last is some(:sensor(id)) { Slot.sensor(id) } else { :idle }
+}

@@ -6,6 +6,7 @@ import ../rules/fraction { Fraction }
 import ../rules/outline { SensorId }
 import ../rules/report { Channel, Report }
 import ../rules/sensor { written }
+import ../selection
 import ./lane { Lane }
 import ./words
 
@@ -63,7 +64,13 @@ view Cell(channel: Channel, report: Report, field: Str) {
   sensor = channel.sensor
 
   match field {
-    "name" => <span class="sensor-name">{sensor.name}</span>
+    "name" => <button
+      class="plain sensor-name"
+      aria-pressed={selection.channel?.sensor.id == sensor.id}
+      on.click={selection.pick_sensor(sensor.id)}
+    >
+      {sensor.name}
+    </button>
     "passes" => <span class="badge {if channel.passes() { "success" } else { "danger" }}">
       {words.verdict_text(channel)}
     </span>
@@ -77,17 +84,15 @@ view Cell(channel: Channel, report: Report, field: Str) {
       {words.rate_text(channel)}
     </span>
     "min_rate" => "{written(sensor.min_rate)} Hz"
-    "gap" => <span class.missed={not channel.is_gap_met} data-tip={gap_detail(channel, report)}>
+    "gap" => <span
+      class.missed={not channel.is_gap_met}
+      data-tip={words.gap_place(channel, report.slots.size)}
+    >
       {words.gap_text(channel, report.link)}
     </span>
     "max_gap" => "{written(sensor.max_gap)} ms"
     else => <Lane channel={channel} report={report}/>
   }
-}
-
-fn gap_detail(channel: Channel, report: Report) -> Text {
-  gap = channel.gap else return "It isn't in the outline"
-  words.gap_place(gap, report.slots.size)
 }
 
 // Shows that the shares fill the link. The total is added up here, and isn't just written as 1.

@@ -6,3 +6,4 @@ path { vector-effect: non-scaling-stroke }
 .late { stroke: var(--alarm); stroke-width: 22; opacity: 0.24 }
 .longest { stroke: var(--foreground); stroke-width: 2 }
 .longest.missed { stroke: var(--alarm) }
+.playhead { stroke: var(--primary); stroke-width: 1.5 }

@@ -1,4 +1,5 @@
 // One sensor's readings across a cycle, with its silences between them.
+import ../playback
 import ../rules/gaps { Gap }
 import ../rules/report { Channel, Report }
 
@@ -8,12 +9,19 @@ pub view Lane(channel: Channel, report: Report) {
   live silences = gaps.all_gaps(report.slots, channel.sensor.id)
   live allowed = channel.sensor.gap_allowed(report.link)
 
-  <svg class="lane" viewBox="0 0 {@cycle} 10" preserveAspectRatio="none" aria-hidden="true">
+  <svg
+    class="lane"
+    data-lane={channel.sensor.id}
+    viewBox="0 0 {@cycle} 10"
+    preserveAspectRatio="none"
+    aria-hidden="true"
+  >
     <path class="late" d={spans(@silences.filter(gap => gap.length > @allowed), @cycle, 5)}/>
     if channel.gap is some(longest) {
       <path class="longest" class.missed={not channel.is_gap_met} d={spans([longest], @cycle, 5)}/>
     }
     <path class="readings" d={@silences.map(gap => "M{gap.start}.15 1h.7v8h-.7z").join("")}/>
+    <path class="playhead" d="M{playback.slot}.5 0v10"/>
   </svg>
 }
 

@@ -9,3 +9,7 @@ small, .share, .idle { color: var(--muted-foreground) }
 .idle { --tone: var(--idle); font-style: italic }
 .share { margin-left: auto; font-size: 0.85rem; font-variant-numeric: tabular-nums }
 .failing { display: flex; color: var(--destructive) }
+
+/* The entries that hand down the slot that the car is in. */
+.share { padding: 0 0.35rem; border-radius: 4px }
+.has-turn { background: var(--primary); color: var(--primary-foreground); font-weight: 700 }

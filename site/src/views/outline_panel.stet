@@ -3,25 +3,17 @@ import icons { Icon }
 import extra/tree_view
 import extra/tree_view/movable
 import extra/viewers/trees
+import ../playback
 import ../rules/fraction { Fraction }
-import ../rules/outline { Group, Item, Listing }
+import ../rules/outline { Group, Listing }
 import ../selection
 import ../workspace
 import ./outline_tools { OutlineTools, make_move }
 
-fn label_of(item: Item) -> Text {
-  match item {
-    :sensor(id) =>
-      workspace.current.sensor(id)?.name else panic("a plan lists only its own sensors")
-    :idle => "Idle"
-    :group(group) => group.name
-  }
-}
-
 fn tree_items(group: Group) -> List<trees.Item> {
   group.entries.map(entry => trees.Item {
     id: "{entry.id}",
-    label: label_of(entry.item),
+    label: workspace.current.name_of(entry.item),
     children: if entry.item is :group(inner) { tree_items(inner) } else { [] },
     is_branch: entry.item is :group(_),
     starts_open: true,
@@ -79,7 +71,9 @@ view EntryText(listing: Listing, label: Str) {
         </small>
       }
     }
-    <span class="share">{Fraction(1, listing.period).exact()}</span>
+    <span class="share" class.has-turn={playback.route.has(listing.id)}>
+      {Fraction(1, listing.period).exact()}
+    </span>
   </span>
 }
 

@@ -1,5 +1,4 @@
 // How the page writes its figures.
-import ../rules/gaps { Gap }
 import ../rules/report { Channel }
 import ../rules/sensor { LinkRate, duration_of }
 
@@ -24,7 +23,8 @@ pub fn verdict_text(channel: Channel) -> Str {
 }
 
 // Says where a gap is. People count slots from 1.
-pub fn gap_place(gap: Gap, cycle: Size) -> Text {
+pub fn gap_place(channel: Channel, cycle: Size) -> Text {
+  gap = channel.gap else return "It isn't in the outline"
   end = "slot {(gap.start + gap.length) % cycle + 1}"
   "From slot {gap.start + 1} to {end}{if gap.wraps(cycle) { " of the next cycle" } else { "" }}"
 }
