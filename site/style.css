@@ -40,7 +40,8 @@ main {
 
 /* These restyle Stet's data table. */
 .results table { font-variant-numeric: tabular-nums }
-.results :is(td, th) { padding-block: 0.2rem; padding-inline: 0.5rem; vertical-align: middle }
+.results :is(td, th) { height: 2.3rem; padding-block: 0; padding-inline: 0.5rem; vertical-align: middle }
 .results :is(td, th):first-child { padding-left: 1rem }
 .results :is(td, th):last-child { padding-right: 1rem }
 .results tr:has([aria-pressed="true"]) { --row-background: var(--secondary) }
+.results > header { display: flex; flex-wrap: wrap; align-items: center; justify-content: space-between; gap: 0.5rem; padding-block: 0.4rem }

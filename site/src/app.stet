@@ -2,9 +2,10 @@
 import widgets/toasts
 import widgets/tooltips
 import ./rules/rotation { max_cycle }
-import ./views/channels { Channels }
 import ./views/lap { Lap }
 import ./views/outline_panel { OutlinePanel }
+import ./views/results { Results }
+import ./views/sensor_dialog { SensorDialog }
 import ./views/top_bar { TopBar }
 import ./workspace
 
@@ -15,11 +16,12 @@ view Page() {
       <OutlinePanel/>
       if workspace.findings is some(report) {
         <Lap report={report}/>
-        <section class="panel results"><Channels report={report}/></section>
+        <Results report={report}/>
       } else {
         <TooLong/>
       }
     </main>
+    <SensorDialog/>
     <tooltips.Tooltips/>
     <toasts.ToastList/>
   </div>

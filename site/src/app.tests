@@ -1,5 +1,5 @@
 import test_tabs { css, open_tab, role, wait }
-import ./page_helpers { column_of, entry, rows_of }
+import ./page_helpers { column_of, enter, entry, rows_of }
 import ./views/circuit
 
 with test_tabs
@@ -134,4 +134,59 @@ test "the car stays on the lap when the cycle gets shorter under it" {
   tab.click("Remove")
   expect tab.is_visible("20 slots in 40 ms, and then it repeats")
   expect tab.texts(css(".on-air")) == ["Slot 12: Front suspension"] and tab.value("Slot") == "12"
+}
+
+test "a new need or a new link speed changes the verdicts" {
+  tab = open_tab("/")
+  enter(tab, "Longest gap for Rear suspension", "8")
+  enter(tab, "Lowest rate for Front suspension", "166.7")
+  expect column_of(tab, "passes").starts_with("Fails rate, Pass,")
+  enter(tab, "Link speed", "1200")
+  expect column_of(tab, "rate").starts_with("400 Hz, 400 Hz, 100 Hz, 50 Hz,")
+  expect column_of(tab, "gap").starts_with("2.5 ms, 3.34 ms, 15 ms, 20 ms,")
+  expect tab.is_visible("11 of 11 pass")
+}
+
+test "a figure that makes no sense changes nothing" {
+  tab = open_tab("/")
+  for typed in ["0", "", "fast", "-4", "99999999"] {
+    enter(tab, "Link speed", typed)
+    enter(tab, "Longest gap for Gear", typed)
+  }
+
+  tab.click(entry(1))
+  expect tab.is_disabled("Undo")
+  expect tab.value("Link speed") == "500" and tab.value("Longest gap for Gear") == "200.0"
+}
+
+test "a new sensor needs a name of its own, and is never sent until it's listed" {
+  tab = open_tab("/")
+  tab.click("New sensor")
+  tab.click("Save")
+  expect tab.is_visible("Give the sensor a name.")
+  tab.type("Name", "gear")
+  tab.click("Save")
+  expect tab.is_visible("That name is taken.")
+  tab.type("Name", "Ride height")
+  tab.type("Longest gap, in ms", "")
+  tab.click("Save")
+  expect tab.is_visible("Say how long a gap it allows.")
+  tab.type("Longest gap, in ms", "150")
+  tab.click("Save")
+  expect tab.is_visible("8 of 12 pass") and column_of(tab, "passes").ends_with("Never sent")
+  expect tab.value("Longest gap for Ride height") == "150.0"
+}
+
+test "a canceled form is forgotten, and deleting a sensor leaves its turns idle" {
+  tab = open_tab("/")
+  tab.click("Edit Gear")
+  tab.type("Name", "Half typed")
+  tab.press("escape")
+  tab.click("Edit Gear")
+  expect tab.value("Name") == "Gear"
+  tab.click("Delete sensor")
+  expect tab.is_visible("7 of 10 pass") and rows_of(tab)[15] == "Idle 1/24"
+  expect tab.is_visible("Sensors 67/72 + idle 5/72 = 1 link")
+  tab.click("Undo")
+  expect rows_of(tab)[15] == "Gear 1/24"
 }

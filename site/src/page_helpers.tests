@@ -13,3 +13,8 @@ pub fn rows_of(tab: BrowserTab) -> List<Text> {
 
 // An example's entries are numbered from 1, in reading order.
 pub fn entry(id: Int) -> Text { css("[data-entry='{id}']") }
+
+pub fn enter(tab: BrowserTab, field: Str, text: Str) {
+  tab.type(field, text)
+  tab.press("enter")
+}

@@ -3,9 +3,10 @@ import extra/undo
 import widgets/toasts
 import ./rules/edits { Edit }
 import ./rules/examples
-import ./rules/outline { max_entries, max_levels }
+import ./rules/outline { SensorId, max_entries, max_levels }
 import ./rules/plan { Plan }
 import ./rules/report
+import ./rules/sensor { LinkRate, Sensor }
 
 pub var current = examples.race_day()
 var history = undo.History<Plan>.new(max_steps: 200)
@@ -41,4 +42,14 @@ pub fn edit_outline(change: Edit) -> ignorable Bool {
 
   adopt(Plan { ..@current, outline: changed })
   true
+}
+
+pub fn set_link(link: LinkRate) { adopt(Plan { ..@current, link }) }
+
+pub fn save_sensor(sensor: Sensor) { adopt(@current.with_sensor(sensor)) }
+
+pub fn delete_sensor(id: SensorId) {
+  name = @current.sensor(id)?.name else return
+  adopt(@current.without_sensor(id))
+  toasts.show("{name} is deleted, and any turns that it had are idle.")
 }

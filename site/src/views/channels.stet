@@ -1,13 +1,17 @@
 // The table that compares what each sensor gets with what it needs.
 import fields
+import icons
 import markup
 import extra/data_table { column }
 import ../rules/fraction { Fraction }
 import ../rules/outline { SensorId }
 import ../rules/report { Channel, Report }
-import ../rules/sensor { written }
+import ../rules/sensor { Sensor }
 import ../selection
+import ../workspace
 import ./lane { Lane }
+import ./sensor_dialog { edit_sensor }
+import ./tool_button { ToolButton }
 import ./words
 
 // The table sorts by these, and each cell is drawn from the channel itself.
@@ -27,14 +31,15 @@ fn row_of(channel: Channel) -> Row {
 
 pub view Channels(report: Report) {
   live columns = [
-    column("name", "Sensor", width: 170),
-    column("passes", "Verdict", width: 100),
-    column("share", "Share", width: 76, numeric: true),
-    column("rate", "Rate", width: 96, numeric: true),
-    column("min_rate", "Needs", sortable: false, width: 100, has_data: false),
-    column("gap", "Longest gap", width: 118, numeric: true),
-    column("max_gap", "Allows", sortable: false, width: 100, has_data: false),
+    column("name", "Sensor", width: 164),
+    column("passes", "Verdict", width: 94),
+    column("share", "Share", width: 68, numeric: true),
+    column("rate", "Rate", width: 90, numeric: true),
+    column("min_rate", "Needs", sortable: false, width: 112, has_data: false),
+    column("gap", "Longest gap", width: 108, numeric: true),
+    column("max_gap", "Allows", sortable: false, width: 112, has_data: false),
     column("lane", "One cycle", sortable: false, cell_class: "lane-cell", has_data: false),
+    data_table.actions_column("Edit", width: 48),
   ]
   live rows = report.channels.map(row_of)
   live table = data_table.table(@rows, row => "{row.id}", @columns, is_paged: false)
@@ -83,14 +88,37 @@ view Cell(channel: Channel, report: Report, field: Str) {
     >
       {words.rate_text(channel)}
     </span>
-    "min_rate" => "{written(sensor.min_rate)} Hz"
+    "min_rate" => <label class="need">
+      "≥"
+      <input
+        aria-label="Lowest rate for {sensor.name}"
+        inputmode="decimal"
+        value={sensor.min_rate}
+        on.change={workspace.save_sensor(Sensor { ..sensor, min_rate: value })}
+      />
+      "Hz"
+    </label>
     "gap" => <span
       class.missed={not channel.is_gap_met}
       data-tip={words.gap_place(channel, report.slots.size)}
     >
       {words.gap_text(channel, report.link)}
     </span>
-    "max_gap" => "{written(sensor.max_gap)} ms"
+    "max_gap" => <label class="need">
+      "≤"
+      <input
+        aria-label="Longest gap for {sensor.name}"
+        inputmode="decimal"
+        value={sensor.max_gap}
+        on.change={workspace.save_sensor(Sensor { ..sensor, max_gap: value })}
+      />
+      "ms"
+    </label>
+    "actions" => <ToolButton
+      label="Edit {sensor.name}"
+      icon={icons.pencil}
+      on.click={edit_sensor(sensor.id)}
+    />
     else => <Lane channel={channel} report={report}/>
   }
 }

@@ -96,10 +96,10 @@ view StartLine() {
 }
 
 view Car() {
-  <g class="car" transform={circuit.placed_at(playback.laps)}>
+  <g class="car" transform="{circuit.placed_at(playback.laps)} scale(1.25)">
     <path fill="#000" d="M-12 -9h7v18h-7zM5 -8h6v16H5z"/>
     <path
-      fill="#fff"
+      fill="#ffd60a"
       stroke="#000"
       d="M-16 -6h4v4l6 -3h5l5 3l9 1v-6h3v14h-3v-6l-9 1l-5 3h-5l-6 -3v4h-4z"
     />

@@ -11,6 +11,16 @@ pub view TopBar() {
       <p>"The radio sends one reading at a time. How long does each sensor go unheard?"</p>
     </hgroup>
     <div class="controls">
+      <label class="link">
+        "Link"
+        <input
+          aria-label="Link speed"
+          inputmode="numeric"
+          value={workspace.current.link}
+          on.change={workspace.set_link(value)}
+        />
+        "slots/s"
+      </label>
       <ToolButton
         label="Undo"
         icon={icons.undo_2}

@@ -1,0 +1,77 @@
+// The form that adds a sensor, or changes or deletes one.
+import widgets/dialog
+import ../rules/outline { Name, SensorId, max_name_length }
+import ../rules/sensor { Hertz, Hue, Milliseconds, Sensor }
+import ../selection
+import ../workspace
+
+var editing: Sensor? = none
+
+pub fn add_sensor() { @editing = workspace.current.draft_sensor() }
+
+pub fn edit_sensor(id: SensorId) { @editing = workspace.current.sensor(id) }
+
+pub view SensorDialog() {
+  if @editing is some(sensor) { <SensorForm key={sensor.id} sensor={sensor}/> }
+}
+
+view SensorForm(sensor: Sensor) {
+  var is_new = workspace.current.sensor(sensor.id) is none
+  var name = if @is_new { "" } else { sensor.name }
+  var hue: Hue = sensor.hue
+  var min_rate: Hertz? = sensor.min_rate
+  var max_gap: Milliseconds? = sensor.max_gap
+  var problem: Text? = none
+
+  live title = if @is_new { "New sensor" } else { "Edit sensor" }
+
+  fn save() {
+    valid_name = Name.of(@name.trim()) else return complain("Give the sensor a name.")
+    if workspace.current.is_name_taken(valid_name, sensor.id) {
+      return complain("That name is taken.")
+    }
+
+    rate = @min_rate else return complain("Say what rate it needs, even if that's 0.")
+    gap = @max_gap else return complain("Say how long a gap it allows.")
+    workspace.save_sensor(Sensor {
+      id: sensor.id,
+      name: valid_name,
+      hue: @hue,
+      min_rate: rate,
+      max_gap: gap,
+    })
+
+    selection.pick_sensor(sensor.id)
+    @editing = none
+  }
+
+  fn complain(message: Str) { @problem = message }
+
+  fn delete() {
+    workspace.delete_sensor(sensor.id)
+    @editing = none
+  }
+
+  <dialog.Dialog aria-label={@title} on.close={@editing = none}>
+    <h2>{@title}</h2>
+    <form on.submit={save()} on.input={@problem = none}>
+      <label>"Name" <input autofocus maxlength={max_name_length} value={edit @name}/></label>
+      <div class="pair">
+        <label>"Lowest rate, in Hz" <input inputmode="decimal" value={edit @min_rate}/></label>
+        <label>"Longest gap, in ms" <input inputmode="decimal" value={edit @max_gap}/></label>
+      </div>
+      <label class="toned" style.--hue={@hue}>
+        <span class="sensor-name">"Color"</span>
+        <input type="range" min="0" max="359" value={edit @hue}/>
+      </label>
+      if @problem is some(message) { <p class="alert danger" role="alert">{message}</p> }
+      <footer>
+        if not @is_new {
+          <button type="button" class="ghost danger" on.click={delete()}>"Delete sensor"</button>
+        }
+        <button type="button" on.click={@editing = none}>"Cancel"</button>
+        <button class="primary">"Save"</button>
+      </footer>
+    </form>
+  </dialog.Dialog>
+}
