@@ -14,6 +14,7 @@ pub type Edit =
   | nest(EntryId, Name)
   | dissolve(EntryId)
   | rename(EntryId, Name)
+  | spread(EntryId)
 
 // Returns none if the edit names something that isn't there, would put a group inside itself, or
 // would take the outline past its limits. Entries that the edit adds get new ids.
@@ -46,8 +47,8 @@ fn apply(edit outline: Group, change: Edit) -> Bool {
     }
     :dissolve(id) =>
       outline.item(id) is some(:group(group)) and splice(edit outline, id, group.entries)
-    :rename(id, name) => outline.item(id) is some(:group(group))
-      and splice(edit outline, id, [Entry { id, item: :group(Group { ..group, name }) }])
+    :rename(id, name) => change_group(edit outline, id, group => group.name = name)
+    :spread(id) => change_group(edit outline, id, group => group.entries = spread(group.entries))
   }
 }
 
@@ -74,22 +75,32 @@ fn splice(edit group: Group, id: EntryId, entries: [Entry]) -> Bool {
   false
 }
 
-fn insert(edit outline: Group, entry: Entry, place: Place) -> Bool {
-  if place.parent == top { return insert_before(edit outline, entry, place.before) }
-  some(:group(found)) = outline.item(place.parent) else return false
-  var parent = found
-  insert_before(edit parent, entry, place.before)
-    and splice(edit outline, place.parent, [Entry { id: place.parent, item: :group(parent) }])
-}
-
-fn insert_before(edit group: Group, entry: Entry, before: EntryId?) -> Bool {
-  at = match before {
-    some(id) => group.entries.find_where(other => other.id == id) else return false
-    none => group.entries.size
+// Returns false if there's no such group.
+fn change_group(edit outline: Group, id: EntryId, change: fn(edit Group)) -> Bool {
+  if id == top {
+    change(edit outline)
+    return true
   }
 
-  group.entries.insert(at, entry)
-  true
+  some(:group(found)) = outline.item(id) else return false
+  var group = found
+  change(edit group)
+  splice(edit outline, id, [Entry { id, item: :group(group) }])
+}
+
+fn insert(edit outline: Group, entry: Entry, place: Place) -> Bool {
+  var is_placed = false
+  _ = change_group(edit outline, place.parent, group => {
+    at = match place.before {
+      some(id) => group.entries.find_where(other => other.id == id) else return
+      none => group.entries.size
+    }
+
+    group.entries.insert(at, entry)
+    is_placed = true
+  })
+
+  is_placed
 }
 
 // A stand-in holds the first entry's place, so that no id is ever in the outline twice. If either
@@ -100,4 +111,28 @@ fn swap(edit outline: Group, first_id: EntryId, second_id: EntryId) -> Bool {
   splice(edit outline, first_id, [Entry { id: top, item: :idle }])
     and splice(edit outline, second_id, [first])
     and splice(edit outline, top, [second])
+}
+
+// Reorders a rotation so that equal entries are far apart. The most repeated choose first, and each
+// takes the first free turn at or after an even step from the one before.
+fn spread(entries: [Entry]) -> List<Entry> {
+  var kinds = List<List<Entry>>()
+  for entry in entries {
+    match kinds.find_where(kind => kind[0].item == entry.item) {
+      some(at) => kinds[at].push(entry)
+      none => kinds.push([entry])
+    }
+  }
+
+  var turns = List<Entry?>.filled(entries.size, none)
+  for repeats in kinds.sorted_by(kind => (kind[0].item is :idle, -kind.size)) {
+    first = turns.find_where(turn => turn is none) else panic("there's a turn for every entry")
+    for index, entry in repeats {
+      var at = (first + index * turns.size / repeats.size) % turns.size
+      while turns[at] is not none { at = (at + 1) % turns.size }
+      turns[at] = entry
+    }
+  }
+
+  turns.filter_map(turn => turn)
 }

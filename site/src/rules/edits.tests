@@ -18,6 +18,11 @@ test "each edit changes just what it names" {
     is some(:group(Group { name: "Tyres", .. }))
 }
 
+test "spreading a group puts its repeats at even steps" {
+  expect text_of(edited(outline_of("---bbaaac"), :spread(top)) else panic("it's there"))
+    == "abca-ba--"
+}
+
 test "an edit that makes no sense is refused" {
   expect after(:remove(7)) is none
   expect after(:move(2, Place { parent: 4 })) is none
@@ -37,14 +42,18 @@ test "an outline can reach its limits, but not pass them" {
 
 type FewIds = Int where 0 <= it <= 8
 
-test "a move or a swap loses nothing and repeats nothing" (
+test "a move, a swap or a spread loses nothing and repeats nothing" (
   strokes: List<Stroke>,
   id: FewIds,
   other: FewIds,
   before: FewIds?,
 ) {
   outline = outline_from(strokes)
-  for change in [Edit.swap(id, other), Edit.move(id, Place { parent: other, before })] {
+  for change in [
+    Edit.spread(id),
+    Edit.swap(id, other),
+    Edit.move(id, Place { parent: other, before }),
+  ] {
     changed = edited(outline, change) else continue
     expect changed.ids().sorted() == outline.ids().sorted()
     expect text_of(changed).bytes.sorted() == text_of(outline).bytes.sorted()

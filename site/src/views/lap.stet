@@ -58,6 +58,7 @@ fn trace_slots(slots: [Slot], wanted: Slot) -> Text {
   path
 }
 
+// Clicking a slot is a shortcut for the sensor's button in the table.
 view Slots(report: Report) {
   <path class="slots idle" d={trace_slots(report.slots, :idle)}/>
   for Channel { sensor, .. } in report.channels key sensor.id {
@@ -65,7 +66,7 @@ view Slots(report: Report) {
       class="slots toned"
       class.picked={selection.channel?.sensor.id == sensor.id}
       style.--hue={sensor.hue}
-      data-sensor={sensor.id}
+      role="presentation"
       d={trace_slots(report.slots, :sensor(sensor.id))}
       on.click={selection.pick_sensor(sensor.id)}
     >

@@ -1,0 +1,165 @@
+// Tries ideas by unrolling the outlines that they'd give, and keeps those that help and do no harm.
+import ./edits
+import ./ideas { Idea, Kind }
+import ./outline { Group, SensorId }
+import ./plan { Plan }
+import ./report { Channel, Report, assess }
+import ./rotation
+
+// The idea is meant for `sensor`. Taking it gives `plan`, whose report is `outcome`.
+pub data Advice { idea: Idea, sensor: SensorId, plan: Plan, outcome: Report }
+
+// The search runs after every change, so its work is limited. This is roughly in slots unrolled.
+const effort_per_sensor = 250_000
+const effort_in_all = 1_200_000
+const max_sensors_advised = 4
+
+// Advice doesn't lengthen a cycle beyond this, since a long table is hard to check and to store.
+const comfortable_cycle = 1000
+
+// Returns each sensor's best advice of each kind. The sensors that fail come first, and those that
+// pass are only looked at if there's nothing to say about the others.
+pub fn advise(plan: Plan, report: Report) -> List<Advice> {
+  claim every advice in result { is_sound(advice, plan, report) }
+
+  failing = report.channels.filter(channel => not channel.passes())
+  fixes = search(plan, report, failing.sorted_by(channel => -shortfall(channel, report)))
+  if not fixes.is_empty() { return fixes }
+
+  passing = report.channels.filter(channel => channel.passes())
+  search(plan, report, passing.sorted_by(channel => -channel.turns))
+}
+
+// Advice changes only the outline, tells the truth about what follows, and fails no sensor that
+// passes now.
+spec fn is_sound(advice: Advice, plan: Plan, report: Report) -> Bool {
+  advice.plan.link == plan.link
+    and advice.plan.sensors == plan.sensors
+    and assess(advice.plan) == advice.outcome
+    and advice.outcome.channels.size == report.channels.size
+    and every at, channel in report.channels {
+      if channel.passes() { advice.outcome.channels[at].passes() }
+    }
+}
+
+fn search(plan: Plan, report: Report, channels: [Channel]) -> List<Advice> {
+  claim every advice in result { is_sound(advice, plan, report) }
+
+  var firsts = List<Advice>(), others = List<Advice>(), effort = 0
+  for channel in channels {
+    invariant every advice in firsts { is_sound(advice, plan, report) }
+    invariant every advice in others { is_sound(advice, plan, report) }
+
+    if firsts.size == max_sensors_advised or effort > effort_in_all { break }
+    found = advise_on(channel, plan, report, edit effort)
+    firsts.push(found.first() else continue)
+    others.extend(found[1..])
+  }
+
+  firsts.sort_by(advice => -advice.outcome.passing())
+  firsts + others
+}
+
+// Returns the best of each kind, with the best of all first.
+fn advise_on(channel: Channel, plan: Plan, report: Report, edit effort: Int) -> List<Advice> {
+  claim every advice in result { is_sound(advice, plan, report) }
+
+  (id, listings) = (channel.sensor.id, plan.outline.listings())
+  limit = effort + effort_per_sensor
+  var best = List<Advice>()
+  for idea in if channel.passes() {
+    ideas.to_tidy(id, listings)
+  } else {
+    ideas.to_help(id, listings)
+  } {
+    if effort > limit { break }
+    effort += 10 * listings.size
+    advice = try_out(idea, channel, plan, report, edit effort) else continue
+    match best.find_where(other => other.idea.kind == idea.kind) {
+      some(at) => if cost(advice, report) < cost(best[at], report) { best[at] = advice }
+      none => best.push(advice)
+    }
+  }
+
+  best.sorted_by(advice => cost(advice, report))
+}
+
+fn try_out(idea: Idea, channel: Channel, plan: Plan, before: Report, edit effort: Int) -> Advice? {
+  claim if result is some(advice) { is_sound(advice, plan, before) }
+
+  outline = try edits.edited(plan.outline, idea.change)
+  cycle = try rotation.cycle_length(outline)
+  if cycle > max(before.slots.size, comfortable_cycle) { return none }
+
+  // Most ideas don't even help their own sensor, which is quick to find out.
+  effort += cycle
+  if not helps(outline, idea.kind, channel, before) { return none }
+
+  effort += cycle * (1 + plan.sensors.size / 4)
+
+  // allow(slow-guard): checking a plan is quick beside unrolling it.
+  changed = Plan { ..plan, outline }
+  outcome = try assess(changed)
+  if not is_harmless(before, outcome) { return none }
+  if channel.passes() and idea.kind is :spacing and gaps_lengthened(before, outcome) > 0 {
+    return none
+  }
+
+  Advice { idea, sensor: channel.sensor.id, plan: changed, outcome }
+}
+
+fn helps(outline: Group, kind: Kind, channel: Channel, before: Report) -> Bool {
+  slots = rotation.unroll(outline) else return false
+  after = report.measure(channel.sensor, slots, before.link)
+  if not channel.passes() { return shortfall(after, before) < shortfall(channel, before) }
+
+  // A demotion always frees some of the link, so it only has to leave the sensor passing.
+  after.passes() and (kind is :demotion or gap_length(after) < gap_length(channel))
+}
+
+// No sensor ends up further from its needs.
+fn is_harmless(before: Report, after: Report) -> Bool {
+  if after.channels.size != before.channels.size { return false }
+  for at, channel in before.channels {
+    changed = after.channels[at]
+    if channel.passes() and not changed.passes() { return false }
+    if shortfall(changed, after) > shortfall(channel, before) { return false }
+  }
+
+  true
+}
+
+fn gaps_lengthened(before: Report, after: Report) -> Int {
+  var count = 0
+  for at, channel in before.channels {
+    if gap_length(after.channels[at]) > gap_length(channel) { count += 1 }
+  }
+
+  count
+}
+
+fn gap_length(channel: Channel) -> Int { channel.gap?.length else Int.max_value() }
+
+// How much of the rate and of the gap's need is unmet, in thousandths of each. It's 0 for a pass.
+fn shortfall(channel: Channel, report: Report) -> Int {
+  Channel { sensor, rate, .. } = channel
+  gap = channel.gap else return 3000
+  var unmet = 0
+  if not channel.is_rate_met {
+    unmet += 1000 - 10_000 * rate.top / (sensor.min_rate.units * rate.bottom)
+  }
+
+  if not channel.is_gap_met {
+    unmet += 1000 - sensor.max_gap.units * report.link / (10 * gap.length)
+  }
+
+  unmet
+}
+
+// The lowest cost has the most sensors passing, then the least unmet, then the fewest sensors
+// slowed down, and then the shortest cycle.
+fn cost(advice: Advice, before: Report) -> (Int, Int, Int, Int) {
+  after = advice.outcome
+  unmet = after.channels.sum(channel => shortfall(channel, after))
+  (-after.passing(), unmet, gaps_lengthened(before, after), after.slots.size)
+}

@@ -1,0 +1,66 @@
+import ./examples
+import ./helpers { Stroke, outline_from, outline_of, plan_of, text_of }
+import ./sensor { Hertz, Milliseconds }
+
+fn advice_for(plan: Plan) -> List<Advice> { advise(plan, assess(plan) else panic("it's short")) }
+
+// Gives each suggestion's kind, and the outline that it leads to.
+fn suggested(outline: Str, needs: [(Hertz, Milliseconds)]) -> List<Text> {
+  advice_for(plan_of(outline_of(outline), needs))
+    .map(advice => "{advice.idea.kind.name} {text_of(advice.plan.outline)}")
+}
+
+test "bunched listings are spaced out" {
+  expect suggested("aabc", [(500, 2), (250, 4), (250, 4)]) == ["spacing caba"]
+  expect suggested("aaaabbcc", [(500, 2), (250, 8), (250, 8)])[0] == "spacing abacabac"
+}
+
+test "a starved sensor is promoted past one that has turns to spare" {
+  expect suggested("a(bc)", [(250, 4), (500, 2), (250, 4)])
+    == ["promotion b(ac)", "demotion (ab)(bc)"]
+}
+
+test "a sensor with turns to spare is demoted to make room for one that's never sent" {
+  expect suggested("ab", [(500, 2), (250, 4), (250, 4)]) == ["demotion a(bc)"]
+}
+
+test "once everything passes, spare turns are offered back as idle slots" {
+  expect suggested("ab", [(500, 2), (250, 4)]) == ["demotion a(b-)"]
+}
+
+test "there's no advice when every change would hurt" {
+  expect suggested("ab", [(500, 2), (500, 2)]).is_empty()
+  expect suggested("ab", [(500, 2), (500, 2), (1, 1000)]).is_empty()
+  expect suggested("", []).is_empty()
+}
+
+test "taking the first suggestion three times mends the race day example" {
+  var plan = examples.race_day()
+  for _ in 0..3 { plan = advice_for(plan)[0].plan }
+  expect assess(plan)?.passing() == plan.sensors.size
+}
+
+type Period = Int where 2 <= it <= 24
+
+fn total_shortfall(report: Report) -> Int { report.channels.sum(it => shortfall(it, report)) }
+
+test "every suggestion brings a failing sensor closer, frees slots or shortens a gap" (
+  strokes: List<Stroke>,
+  periods: [Period; 4],
+) {
+  set_time_limit(120s)
+  needs = periods.map(period => (Hertz.units(8000 / period), Milliseconds.units(10 * period)))
+  plan = plan_of(outline_from(strokes[..min(strokes.size, 10)]), needs)
+  before = assess(plan) else return
+  for Advice { idea, sensor, outcome, .. } in advise(plan, before) {
+    (was, now) = (before.channels[sensor], outcome.channels[sensor])
+    expect now.gap is not none
+    if not was.passes() {
+      expect total_shortfall(outcome) < total_shortfall(before)
+    } else if idea.kind is :demotion {
+      expect outcome.idle_slots * before.slots.size > before.idle_slots * outcome.slots.size
+    } else {
+      expect gap_length(now) < gap_length(was) and now.share == was.share
+    }
+  }
+}
