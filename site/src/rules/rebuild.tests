@@ -1,0 +1,26 @@
+import ./examples
+import ./helpers { outline_of, plan_of, text_of }
+import ./sensor { Hertz, Milliseconds }
+
+fn built_for(needs: [(Hertz, Milliseconds)]) -> Text? {
+  text_of((try rebuilt(plan_of(outline_of(""), needs))).outline)
+}
+
+expect built_for([(0, 2), (0, 4), (0, 4)]) == "a(bc)"
+expect built_for([(500, 100), (0, 9), (0, 9), (125, 50), (0, 8)]) == "a(bdce)"
+expect built_for([(0, 2), (0, 3), (0, 1000)]) is none
+expect rebuilt(examples.flat_list()) is not none
+
+type Period = Int where 2 <= it <= 2000
+
+// Rounding a period down to a power of two at worst halves it.
+test "needs that take no more than half the link always fit" (periods: List<Period>) {
+  var needs = List<(Hertz, Milliseconds)>(), demand = 0
+  for period in periods {
+    demand += 1_000_000.ceil_div(period)
+    if demand > 500_000 or needs.size == max_sensors { break }
+    needs.push((0, Milliseconds.units(10 * period)))
+  }
+
+  expect built_for(needs) is not none
+}
