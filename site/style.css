@@ -29,7 +29,7 @@ main {
 .outline { grid-area: outline; position: sticky; top: 0.75rem; height: calc(100dvh - 5.2rem) }
 .results { grid-area: results; overflow: hidden }
 .too-long { grid-area: 1 / 2 / 3 / 4; padding: 4rem max(1.5rem, 50% - 17rem) }
-.too-long p { margin-top: 0.75rem; color: var(--muted-foreground) }
+.too-long p { margin-block: 0.75rem; color: var(--muted-foreground) }
 
 .panel { min-width: 0; border: 1px solid var(--border); border-radius: 12px; background: var(--card) }
 .panel > header { padding: 0.75rem 1rem 0.6rem }

@@ -2,6 +2,7 @@
 import widgets/toasts
 import widgets/tooltips
 import ./rules/rotation { max_cycle }
+import ./views/advice_panel { AdvicePanel, RebuildButton }
 import ./views/lap { Lap }
 import ./views/outline_panel { OutlinePanel }
 import ./views/results { Results }
@@ -16,6 +17,7 @@ view Page() {
       <OutlinePanel/>
       if workspace.findings is some(report) {
         <Lap report={report}/>
+        <AdvicePanel report={report}/>
         <Results report={report}/>
       } else {
         <TooLong/>
@@ -35,5 +37,6 @@ view TooLong() {
       " groups of 7, 9 and 11 line up every 693 rounds, but groups of 6, 12 and 12 do every 12."
       " Pad a group with idle slots, or undo the last change."
     </p>
+    <RebuildButton/>
   </section>
 }

@@ -190,3 +190,47 @@ test "a canceled form is forgotten, and deleting a sensor leaves its turns idle"
   tab.click("Undo")
   expect rows_of(tab)[15] == "Gear 1/24"
 }
+
+const first_step = css(".step:first-child button")
+
+test "each suggestion says what it would change, and does just that" {
+  tab = open_tab("/")
+  expect tab.texts(css(".kind")) == ["Promote", "Space out", "Space out", "Demote"]
+  expect tab.texts(css(".step:first-child p")) == [
+    "Promote Swap Oil pressure (turn 1 of Fluids) with Gear (turn 3 of Car).",
+    "Oil pressure 6.94 → 20.83 Hz, gap 144 → 48 ms passes",
+    "Gear 20.83 → 6.94 Hz, gap 48 → 144 ms",
+  ]
+
+  tab.hover(first_step)
+  expect tab.texts(css(".marked > :first-child")) == ["Oil pressure", "Gear"]
+  tab.click(first_step)
+  expect rows_of(tab)[12] == "Gear 1/72" and rows_of(tab)[15] == "Oil pressure 1/24"
+  expect tab.is_visible("9 of 11 pass") and tab.texts(css(".figure")) == ["48 ms"]
+  wait(1s)
+  tab.double_click(first_step)
+  expect tab.is_visible("10 of 11 pass")
+  wait(1s)
+  tab.click(first_step)
+  expect tab.is_visible("11 of 11 pass")
+  expect tab.is_visible("Every sensor passes. These optional steps keep it that way.")
+}
+
+test "rebuilding the outline passes every sensor, and can be undone" {
+  tab = open_tab("/")
+  tab.click("Rebuild from the needs")
+  expect tab.is_visible("11 of 11 pass") and not tab.is_visible("Rebuild from the needs")
+  tab.click("Undo")
+  expect tab.is_visible("8 of 11 pass")
+}
+
+test "a link that's too slow is named as the trouble, with the speed that would do" {
+  tab = open_tab("/")
+  enter(tab, "Link speed", "300")
+  expect tab.has_text(css(".summary"), "no outline can pass")
+  expect not tab.is_visible("Rebuild from the needs")
+
+  // Oil pressure needs 15 Hz from one slot in 72.
+  tab.click("Use 1,080 slots/s")
+  expect tab.is_visible("11 of 11 pass") and tab.value("Link speed") == "1080"
+}

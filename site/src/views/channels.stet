@@ -33,7 +33,7 @@ pub view Channels(report: Report) {
   live columns = [
     column("name", "Sensor", width: 164),
     column("passes", "Verdict", width: 94),
-    column("share", "Share", width: 68, numeric: true),
+    column("share", "Share", width: 78, numeric: true),
     column("rate", "Rate", width: 90, numeric: true),
     column("min_rate", "Needs", sortable: false, width: 112, has_data: false),
     column("gap", "Longest gap", width: 108, numeric: true),

@@ -13,3 +13,6 @@ small, .share, .idle { color: var(--muted-foreground) }
 /* The entries that hand down the slot that the car is in. */
 .share { padding: 0 0.35rem; border-radius: 4px }
 .has-turn { background: var(--primary); color: var(--primary-foreground); font-weight: 700 }
+
+/* The entries that the suggestion under the pointer speaks of. */
+.marked { border-radius: 3px; outline: 1.5px dashed var(--primary); outline-offset: -1.5px }

@@ -7,6 +7,7 @@ import ../playback
 import ../rules/fraction { Fraction }
 import ../rules/outline { Group, Listing }
 import ../selection
+import ../suggestions
 import ../workspace
 import ./outline_tools { OutlineTools, make_move }
 
@@ -60,7 +61,11 @@ pub view OutlinePanel() {
 }
 
 view EntryText(listing: Listing, label: Str) {
-  <span class="entry" data-entry={listing.id}>
+  <span
+    class="entry"
+    class.marked={suggestions.marked_entries.has(listing.id)}
+    data-entry={listing.id}
+  >
     match listing.item {
       :sensor(id) => <SensorText id={id} label={label}/>
       :idle => <span class="sensor-name idle">{label}</span>

@@ -28,3 +28,15 @@ pub fn gap_place(channel: Channel, cycle: Size) -> Text {
   end = "slot {(gap.start + gap.length) % cycle + 1}"
   "From slot {gap.start + 1} to {end}{if gap.wraps(cycle) { " of the next cycle" } else { "" }}"
 }
+
+// Says how a channel's rate and gap would change, leaving out either if it wouldn't.
+pub fn change_text(was: Channel, now: Channel, link: LinkRate) -> Text {
+  var changes = List<Text>()
+  if was.rate != now.rate { changes.push("{was.rate.decimal(:down)} → {rate_text(now)}") }
+  if was.gap?.length != now.gap?.length {
+    earlier = gap_text(was, link)
+    changes.push("gap {earlier.strip_suffix(" ms") else earlier} → {gap_text(now, link)}")
+  }
+
+  changes.join(", ")
+}
