@@ -1,5 +1,5 @@
 import test_tabs { css, open_tab, role, wait }
-import ./page_helpers { column_of, enter, entry, rows_of }
+import ./page_helpers { column_of, downloaded, enter, entry, rows_of }
 import ./views/circuit
 
 with test_tabs
@@ -233,4 +233,23 @@ test "a link that's too slow is named as the trouble, with the speed that would 
   // Oil pressure needs 15 Hz from one slot in 72.
   tab.click("Use 1,080 slots/s")
   expect tab.is_visible("11 of 11 pass") and tab.value("Link speed") == "1080"
+}
+
+test "the export warns of failing sensors, and downloads the outline as it is now" {
+  tab = open_tab("/")
+  tab.click("Export")
+  expect tab.texts(css(".export .alert"))
+    == ["This table doesn't meet the needs of: Rear suspension, Brake pressure, Oil pressure."]
+  tab.click("Download")
+  rows = downloaded(tab, "transmission-table.csv").lines()
+  expect rows.size == 73 and rows[12] == "12,22,9,Oil pressure" and rows[72] == "72,142,0,idle"
+
+  tab.click("Close")
+  tab.click("Use 1,080 slots/s")
+  tab.click("Export")
+  expect tab.count(css(".export .alert")) == 0
+  tab.click("C header")
+  tab.click("Download")
+  header = downloaded(tab, "transmission_table.h")
+  expect header.contains("PER_SECOND 1080") and header.contains(" 2,  1,  2,  3,  1,  6,  2,")
 }

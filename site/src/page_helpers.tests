@@ -18,3 +18,10 @@ pub fn enter(tab: BrowserTab, field: Str, text: Str) {
   tab.type(field, text)
   tab.press("enter")
 }
+
+// The text of the latest download, which has to have this name.
+pub fn downloaded(tab: BrowserTab, name: Str) -> Text {
+  file = tab.downloads().last() else panic("nothing was downloaded")
+  expect file.name == name
+  file.text()
+}

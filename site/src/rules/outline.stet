@@ -1,6 +1,7 @@
 // The outline: groups that hold sensors, idle slots and other groups, in the order of their turns.
 
-pub type SensorId = Int
+// One more than this is the sensor's channel number, which has to fit in a byte.
+pub type SensorId = Int where 0 <= it < 255
 pub type EntryId = Int
 
 pub const max_name_length = 40

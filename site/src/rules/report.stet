@@ -31,6 +31,11 @@ pub fn Report.channel(self, id: SensorId) -> read Channel? {
   @channels.first_where(channel => channel.sensor.id == id)
 }
 
+// Returns none for an idle slot.
+pub fn Report.sensor_in(self, slot: Slot) -> Sensor? {
+  if slot is :sensor(id) { @channel(id)?.sensor } else { none }
+}
+
 // Returns the channel whose longest gap is the largest part of what it allows.
 pub fn Report.tightest(self) -> read Channel? {
   @channels.min_by(channel => match channel.gap {

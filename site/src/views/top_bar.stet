@@ -1,9 +1,12 @@
 // The page's title, and the controls that act on the whole plan.
-import icons
+import icons { Icon }
 import ../workspace
+import ./export_dialog { ExportDialog }
 import ./tool_button { ToolButton }
 
 pub view TopBar() {
+  var is_exporting = false
+
   <header class="top">
     <i class="flag"></i>
     <hgroup>
@@ -33,6 +36,12 @@ pub view TopBar() {
         disabled={not workspace.can_redo}
         on.click={workspace.redo_change()}
       />
+      <button class="primary" disabled={workspace.findings is none} on.click={@is_exporting = true}>
+        <Icon name={icons.download}/>"Export"
+      </button>
     </div>
   </header>
+  if @is_exporting and workspace.findings is some(report) {
+    <ExportDialog report={report} on.close={@is_exporting = false}/>
+  }
 }

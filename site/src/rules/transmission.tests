@@ -1,0 +1,49 @@
+import ./helpers { Stroke, outline_from, outline_of, plan_of }
+import ./plan { Plan }
+import ./report { assess }
+
+fn example(first_name: Str, format: Format) -> Text {
+  plan = plan_of(outline_of("a(c-)"), [(1, 1), (1, 1), (1, 1)]).without_sensor(1)
+  renamed = plan.with_sensor(Sensor { ..plan.sensors[0], name: first_name })
+  exported(assess(Plan { ..renamed, link: 400 }) else panic("it's short"), format)
+}
+
+test "the CSV has a row for every slot, and marks the idle ones" {
+  expect example("Damper, left", :spreadsheet).lines() == [
+    "slot,starts_at_ms,channel,sensor",
+    `1,0,1,"Damper, left"`,
+    "2,2.5,3,c",
+    `3,5,1,"Damper, left"`,
+    "4,7.5,0,idle",
+  ]
+}
+
+test "a name can't run as a formula" { expect example("=1+1", :spreadsheet).contains("'=1+1") }
+
+test "the header is C, whatever the sensors are called" {
+  expect example("Oil */ temp (°C)", :c_header).lines()[3..] == [
+    "#define TELEMETRY_SLOTS_PER_SECOND 400",
+    "#define TELEMETRY_CYCLE_LENGTH 4",
+    "",
+    "enum telemetry_channel \{",
+    "  TELEMETRY_IDLE = 0,",
+    "  TELEMETRY_1_OIL_TEMP_C = 1,",
+    "  TELEMETRY_3_C = 3,",
+    "};",
+    "",
+    "static const unsigned char telemetry_table[TELEMETRY_CYCLE_LENGTH] = \{",
+    "   1,  3,  1,  0,",
+    "};",
+  ]
+}
+
+test "both files read back as the cycle" (strokes: List<Stroke>) {
+  report = assess(plan_of(outline_from(strokes), [(1, 1), (1, 1), (1, 1), (1, 1)])) else return
+  expected = report.slots.map(slot => if slot is :sensor(id) { "{id + 1}" } else { "0" })
+  expect csv.rows(exported(report, :spreadsheet), ',')[1..].map(row => row[2]) == expected
+
+  header = exported(report, :c_header)
+  (_, numbers) = header.cut_last('{')
+  expect (numbers else "").replace("};", "").replace(",", " ").words().list().join(" ")
+    == expected.join(" ")
+}

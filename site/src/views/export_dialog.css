@@ -1,0 +1,2 @@
+.export { --code-max-height: min(22rem, 42vh); width: min(46rem, 100vw - 2rem); max-width: none }
+footer { display: flex; justify-content: end; gap: 0.5rem; margin-top: 1rem }
