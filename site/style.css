@@ -44,4 +44,7 @@ main {
 .results :is(td, th):first-child { padding-left: 1rem }
 .results :is(td, th):last-child { padding-right: 1rem }
 .results tr:has([aria-pressed="true"]) { --row-background: var(--secondary) }
-.results > header { display: flex; flex-wrap: wrap; align-items: center; justify-content: space-between; gap: 0.5rem; padding-block: 0.4rem }
+.results > header { display: flex; flex-wrap: wrap; align-items: center; justify-content: space-between; gap: 0.5rem; padding-block: 0; border-bottom: 1px solid var(--border) }
+.results [role="tablist"] { border: 0; box-shadow: none }
+.results [role="tabpanel"] { margin: 0; padding: 0 }
+.sequence { max-height: 32rem }
