@@ -220,6 +220,7 @@ test "rebuilding the outline passes every sensor, and can be undone" {
   tab = open_tab("/")
   tab.click("Rebuild from the needs")
   expect tab.is_visible("11 of 11 pass") and not tab.is_visible("Rebuild from the needs")
+  expect tab.texts(css(".entry b")) == ["Group 1", "Group 2", "Group 3", "Group 4"]
   tab.click("Undo")
   expect tab.is_visible("8 of 11 pass")
 }

@@ -1,6 +1,6 @@
 // Proposes edits that might help a sensor. Most won't, and advice.stet finds out by trying them.
 import ./edits { Edit, Place }
-import ./outline { EntryId, Item, Listing, SensorId, group_of, top }
+import ./outline { EntryId, Item, Listing, Name, SensorId, group_of, top, unused_name }
 
 pub table Kind | label: Str {
   spacing      | "Space out"
@@ -23,7 +23,8 @@ pub fn to_help(sensor: SensorId, listings: [Listing]) -> List<Idea> {
 // Ideas for a sensor that passes, which might be spaced better or might get by with less.
 pub fn to_tidy(sensor: SensorId, listings: [Listing]) -> List<Idea> {
   own = listings.filter(listing => listing.item == :sensor(sensor))
-  savings = own.flat_map(it => [Edit.replace(it.id, :idle), shared(it, :idle)])
+  name = unused_name("Pair", listings)
+  savings = own.flat_map(it => [Edit.replace(it.id, :idle), shared(it, :idle, name)])
   as_ideas(:demotion, savings) + as_ideas(:spacing, spacings(own, listings))
 }
 
@@ -69,13 +70,15 @@ fn trades(sensor: SensorId, own: [Listing], listings: [Listing]) -> List<Edit> {
 
 // Another sensor gives up one of its listings, or half of one.
 fn sacrifices(sensor: SensorId, listings: [Listing]) -> List<Edit> {
-  listings
-    .filter(other => other.item is :sensor(id) and id != sensor)
-    .flat_map(other => [Edit.replace(other.id, :sensor(sensor)), shared(other, :sensor(sensor))])
+  name = unused_name("Pair", listings)
+  listings.filter(other => other.item is :sensor(id) and id != sensor).flat_map(other => [
+    Edit.replace(other.id, :sensor(sensor)),
+    shared(other, :sensor(sensor), name),
+  ])
 }
 
-fn shared(listing: Listing, partner: Item) -> Edit {
-  :replace(listing.id, :group(group_of("Shared turn", [listing.item, partner])))
+fn shared(listing: Listing, partner: Item, name: Name) -> Edit {
+  :replace(listing.id, :group(group_of(name, [listing.item, partner])))
 }
 
 // The sensor moves out to the group above, its group loses an idle slot, or it's listed again.

@@ -94,6 +94,14 @@ pub fn Group.listings(self, id: EntryId = top, period: Size = 1) -> List<Listing
   listings
 }
 
+// Returns a name such as "Group 2" that no group has, so that a suggestion can say which it means.
+pub fn unused_name(stem: Str, listings: [Listing]) -> Name {
+  names = listings.filter_map(it => if it.item is :group(group) { some(group.name) } else { none })
+  var number = 1
+  while names.has("{stem} {number}") { number += 1 }
+  "{stem} {number}"
+}
+
 // Returns the item with this id, from any depth.
 pub fn Group.item(self, id: EntryId) -> Item? {
   for entry in @entries {

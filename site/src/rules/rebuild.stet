@@ -3,7 +3,7 @@
 // Each sensor is listed once, so its readings are evenly spaced. The top of the outline has `width`
 // turns, and each tier below halves a turn, so a sensor in tier k is sent every width × 2^k slots.
 // This is the usual way to solve what's known as pinwheel scheduling. It can miss a tight fit.
-import ./outline { Item, group_of, max_levels }
+import ./outline { Group, Item, group_of, max_levels }
 import ./plan { Plan, max_sensors }
 import ./report { assess }
 import ./rotation { max_cycle }
@@ -21,8 +21,11 @@ pub fn rebuilt(plan: Plan) -> Plan? {
   for (width, deepest) in shapes() {
     turns = tiered(plan, width, deepest) else continue
 
+    var outline = group_of(plan.outline.name, turns).numbered(), count = 0
+    name_groups(edit outline, edit count)
+
     // allow(slow-guard): a plan is small, and the first shape with room is normally the answer.
-    built = Plan { ..plan, outline: group_of(plan.outline.name, turns).numbered() }
+    built = Plan { ..plan, outline }
     report = assess(built) else continue
     if report.channels.all(channel => channel.passes()) { return built }
   }
@@ -51,7 +54,7 @@ fn tiered(plan: Plan, width: Int, deepest: Int) -> List<Item>? {
   for tier in reverse 0..=deepest {
     members =
       plan.sensors.filter(it => tier_for(longest_period(it, plan.link), width, deepest) == tier)
-    items = members.map(sensor => Item.sensor(sensor.id)) + paired(items, tier + 1)
+    items = members.map(sensor => Item.sensor(sensor.id)) + paired(items)
   }
 
   if items.size > width { return none }
@@ -70,10 +73,10 @@ fn tier_for(period: Int, width: Int, deepest: Int) -> Int {
   tier
 }
 
-fn paired(items: [Item], tier: Int) -> List<Item> {
+fn paired(items: [Item]) -> List<Item> {
   List.filled_by(items.size.ceil_div(2), pair => {
     turns = alternating(items[2 * pair], items.get(2 * pair + 1) else Item.idle)
-    Item.group(group_of("Tier {tier + 1}", turns))
+    Item.group(group_of("Group", turns))
   })
 }
 
@@ -86,4 +89,13 @@ fn alternating(first: Item, second: Item) -> List<Item> {
   }
 
   [first, second]
+}
+
+fn name_groups(edit group: Group, edit count: Int) {
+  for edit entry in group.entries {
+    :group(inner) = edit entry.item else continue
+    count += 1
+    inner.name = "Group {count}"
+    name_groups(edit inner, edit count)
+  }
 }

@@ -5,7 +5,9 @@ import extra/viewers/trees
 import widgets/dialog
 import widgets/menus
 import ../rules/edits { Edit, Place }
-import ../rules/outline { EntryId, Item, Listing, Name, group_of, max_name_length, top }
+import ../rules/outline {
+  EntryId, Item, Listing, Name, group_of, max_name_length, top, unused_name,
+}
 import ../selection
 import ../workspace
 import ./tool_button { ToolButton }
@@ -38,15 +40,6 @@ fn add(item: Item) {
 fn add_and_pick(change: Edit) {
   id = workspace.current.outline.next_id()
   if workspace.edit_outline(change) { selection.pick_entry(id) }
-}
-
-fn unused_group_name() -> Name {
-  var number = 1
-  while workspace.listings.any(it => it.item is :group(group) and group.name == "Group {number}") {
-    number += 1
-  }
-
-  "Group {number}"
 }
 
 pub view OutlineTools(content: trees.Tree) {
@@ -104,7 +97,7 @@ view AddMenu() {
   <menus.Menu class="small" popup_class="long-menu">
     view label() { <Icon name={icons.plus}/> "Add" }
     <p class="menu-title">"To the end of {parent}"</p>
-    <menus.MenuItem on.click={add(:group(group_of(unused_group_name(), [])))}>
+    <menus.MenuItem on.click={add(:group(group_of(unused_name("Group", workspace.listings), [])))}>
       "A group"
     </menus.MenuItem>
     <menus.MenuItem on.click={add(:idle)}>"An idle slot"</menus.MenuItem>
@@ -122,7 +115,9 @@ view MoreMenu() {
   <menus.Menu class="ghost icon small" aria-label="More changes" disabled={selection.entry is none}>
     view label() { <Icon name={icons.ellipsis}/> }
     if selection.entry is some(picked) {
-      <menus.MenuItem on.click={add_and_pick(:nest(picked.id, unused_group_name()))}>
+      <menus.MenuItem
+        on.click={add_and_pick(:nest(picked.id, unused_name("Group", workspace.listings)))}
+      >
         "Put in a new group"
       </menus.MenuItem>
       if picked.item is not :idle {
