@@ -48,3 +48,4 @@ main {
 .results [role="tablist"] { border: 0; box-shadow: none }
 .results [role="tabpanel"] { margin: 0; padding: 0 }
 .sequence { max-height: 32rem }
+.app > .alert { margin-bottom: 0.75rem }

@@ -13,6 +13,11 @@ import ./workspace
 view Page() {
   <div class="app dark">
     <TopBar/>
+    if workspace.is_unreadable {
+      <p class="alert warning" role="alert">
+        "The plan saved in this browser couldn't be read, so this is the example."
+      </p>
+    }
     <main>
       <OutlinePanel/>
       if workspace.findings is some(report) {

@@ -1,5 +1,6 @@
 import test_tabs { css, open_tab, role, wait }
-import ./page_helpers { column_of, downloaded, enter, entry, rows_of }
+import ./page_helpers { column_of, downloaded, enter, entry, open_with, rows_of }
+import ./rules/helpers { outline_of, plan_of }
 import ./views/circuit
 
 with test_tabs
@@ -265,4 +266,72 @@ test "the sequence lists the slots in order, and a click sends the car to one" {
     == ["6 Engine speed", "12 Oil pressure", "18 Gear", "24 Tyre pressure"]
   tab.click("18 Gear")
   expect tab.texts(css(".on-air")) == ["Slot 18: Car › Gear"] and tab.texts(css(".who")) == ["Gear"]
+}
+
+test "the plan outlasts a reload" {
+  tab = open_tab("/")
+  tab.click(first_step)
+  tab.reload()
+  expect tab.is_visible("9 of 11 pass")
+}
+
+test "two tabs that each add a sensor keep both, and neither can undo the other's" {
+  (first, second) = (open_tab("/"), open_tab("/"))
+  enter(first, "Link speed", "600")
+  first.click("New sensor")
+  second.click("New sensor")
+  second.type("Name", "Yaw")
+  second.click("Save")
+  expect first.count(css("button[aria-label=Undo]:disabled")) == 1
+  first.type("Name", "Pitch")
+  first.click("Save")
+  expect column_of(second, "name").ends_with("Fuel level, Yaw, Pitch")
+}
+
+test "the page says so when what was saved can't be read, and works when nothing can be saved" {
+  tab = open_tab("/")
+  tab.store(:local, "telemetry-plan", "\{}")
+  tab.reload()
+  expect tab.has_text(css(".app > .alert"), "couldn't be read")
+  tab.set_storage_full(true)
+  tab.click(first_step)
+  expect tab.is_visible("9 of 11 pass")
+}
+
+test "a saved file opens again, and a wrong one changes nothing" {
+  tab = open_tab("/")
+  tab.click(first_step)
+  tab.click("Save the plan as a file")
+  tab.add_file("plan.json", "application/json", downloaded(tab, "telemetry-plan.json").bytes)
+  tab.add_file("wrong.json", "application/json", "[1, 2]".bytes)
+  tab.click("Start from")
+  tab.click("One flat list")
+  tab.type(css("input[type=file]"), "wrong.json")
+  expect tab.is_visible("That file isn't a plan that was saved from this page.")
+  expect tab.is_visible("12 slots in 24 ms, and then it repeats")
+  tab.type(css("input[type=file]"), "plan.json")
+  expect tab.is_visible("72 slots in 144 ms, and then it repeats")
+    and tab.is_visible("9 of 11 pass")
+}
+
+test "a blank plan is all idle, and its first sensor is offered a place" {
+  tab = open_tab("/")
+  tab.click("Start from")
+  tab.click("A blank plan")
+  expect tab.is_visible("Sensors 0 + idle 1 = 1 link")
+    and tab.is_visible("There are no sensors yet.")
+  tab.click("New sensor")
+  tab.type("Name", "Speed")
+  tab.click("Save")
+  tab.click("Apply: List Speed last in Radio link.")
+  expect rows_of(tab) == ["Speed 1"] and tab.is_visible("1 of 1 pass")
+}
+
+test "an outline that's too long to unroll can't be exported, until it's mended" {
+  tab = open_with(plan_of(outline_of("(aaaaaaa)(aaaaaaaaaaa)(aaaaaaaaaaaaa)(aaa)"), [(1, 1)]))
+  expect tab.is_visible("This outline takes more than 10,000 slots to repeat")
+    and tab.is_disabled("Export")
+  tab.click(entry(2))
+  tab.click("Remove")
+  expect tab.is_visible("3,432 slots in 3432 ms, and then it repeats") and tab.is_enabled("Export")
 }

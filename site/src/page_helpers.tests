@@ -1,5 +1,7 @@
 // Ways for page tests to read the page back.
-import test_tabs { BrowserTab, css }
+import test_tabs { BrowserTab, css, open_tab }
+import ./rules/plan { Plan }
+import ./rules/plan_file
 
 pub fn column_of(tab: BrowserTab, field: Str) -> Text {
   tab.texts(css(".channels [data-field={field}]")).join(", ")
@@ -24,4 +26,11 @@ pub fn downloaded(tab: BrowserTab, name: Str) -> Text {
   file = tab.downloads().last() else panic("nothing was downloaded")
   expect file.name == name
   file.text()
+}
+
+pub fn open_with(plan: Plan) -> BrowserTab {
+  tab = open_tab("/")
+  tab.store(:local, "telemetry-plan", plan_file.to_text(plan))
+  tab.reload()
+  tab
 }

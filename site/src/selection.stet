@@ -22,3 +22,5 @@ pub fn pick_entry(id: EntryId?) {
 }
 
 pub fn pick_sensor(id: SensorId) { @sensor_id = id }
+
+pub fn clear() { (@entry_id, @sensor_id) = (none, none) }

@@ -1,15 +1,28 @@
 // The plan that's open, its history, and what follows from it.
+import storage
 import extra/undo
 import widgets/toasts
 import ./rules/edits { Edit }
 import ./rules/examples
 import ./rules/outline { SensorId, max_entries, max_levels }
 import ./rules/plan { Plan }
+import ./rules/plan_file
 import ./rules/report
 import ./rules/sensor { LinkRate, Sensor }
 
-pub var current = examples.race_day()
+// Undo mustn't erase what another tab has done, so a change from outside ends the history.
+live saved = storage.slot(
+  "telemetry-plan",
+  examples.race_day(),
+  from_text: plan_file.from_text,
+  to_text: plan_file.to_text,
+  on.outside_change: @history.clear(),
+)
+
 var history = undo.History<Plan>.new(max_steps: 200)
+
+pub live current = @saved.value
+pub live is_unreadable = @saved.is_unreadable
 
 pub live listings = @current.outline.listings()
 
@@ -23,12 +36,18 @@ pub live can_redo = @history.can_redo()
 pub fn adopt(next: Plan) {
   if next == @current { return }
   @history.record(@current)
-  @current = next
+  @saved.set(next)
 }
 
-pub fn undo_change() { @history.undo(edit @current) }
+pub fn undo_change() {
+  var plan = copy @current
+  if @history.undo(edit plan) { @saved.set(plan) }
+}
 
-pub fn redo_change() { @history.redo(edit @current) }
+pub fn redo_change() {
+  var plan = copy @current
+  if @history.redo(edit plan) { @saved.set(plan) }
+}
 
 // The page only offers edits that make sense, so one that's refused has met a limit.
 pub fn edit_outline(change: Edit) -> ignorable Bool {

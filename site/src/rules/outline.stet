@@ -1,4 +1,5 @@
 // The outline: groups that hold sensors, idle slots and other groups, in the order of their turns.
+import json { Json }
 
 // One more than this is the sensor's channel number, which has to fit in a byte.
 pub type SensorId = Int where 0 <= it < 255
@@ -15,6 +16,10 @@ pub data Entry { key id: EntryId, item: Item }
 
 // The whole outline is a Group too, which is offered every slot of the link.
 pub data Group { name: Name, entries: List<Entry> = [] }
+
+Item is Json
+Entry is Json
+Group is Json
 
 // No entry has this id, which stands for the whole outline where a parent is named.
 pub const top: EntryId = 0

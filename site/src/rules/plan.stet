@@ -1,4 +1,5 @@
 // A plan is everything that an engineer decides: the link's speed, the sensors and the outline.
+import json { Json }
 import unicode
 import ./outline { EntryId, Group, Item, SensorId }
 import ./sensor { Hue, LinkRate, Sensor }
@@ -10,6 +11,8 @@ pub data Plan { link: LinkRate, sensors: List<Sensor>, outline: Group }
     and have_distinct_ids(sensors)
     and lists_only(outline, sensors)
     and outline.is_well_formed()
+
+Plan is Json
 
 pub fn have_distinct_ids(sensors: [Sensor]) -> Bool {
   claim result == every later in 0..sensors.size {

@@ -1,4 +1,5 @@
 // A sensor, and what it needs from the link.
+import json { Json }
 import ./fraction { Fraction }
 import ./outline { Name, SensorId }
 
@@ -10,6 +11,7 @@ pub type Milliseconds = Tenths where 0.1 <= it <= 600_000, "Use a gap from 0.1 t
 pub type Hue = Int where 0 <= it < 360
 
 pub data Sensor { key id: SensorId, name: Name, hue: Hue, min_rate: Hertz, max_gap: Milliseconds }
+Sensor is Json
 
 // The fewest slots that meet the sensor's rate, in a cycle of this length.
 pub fn Sensor.turns_needed(self, link: LinkRate, cycle: u16) -> Size {

@@ -33,16 +33,16 @@ view SensorForm(sensor: Sensor) {
 
     rate = @min_rate else return complain("Say what rate it needs, even if that's 0.")
     gap = @max_gap else return complain("Say how long a gap it allows.")
-    workspace.save_sensor(Sensor {
-      id: sensor.id,
-      name: valid_name,
-      hue: @hue,
-      min_rate: rate,
-      max_gap: gap,
-    })
-
-    selection.pick_sensor(sensor.id)
+    id = id_to_save() else return complain("The plan has no room for another sensor.")
+    workspace.save_sensor(Sensor { id, name: valid_name, hue: @hue, min_rate: rate, max_gap: gap })
+    selection.pick_sensor(id)
     @editing = none
+  }
+
+  // Another tab may have added or deleted sensors while this form was open.
+  fn id_to_save() -> SensorId? {
+    plan = workspace.current
+    if @is_new or plan.sensor(sensor.id) is none { plan.draft_sensor()?.id } else { sensor.id }
   }
 
   fn complain(message: Str) { @problem = message }

@@ -2,6 +2,7 @@
 import icons { Icon }
 import ../workspace
 import ./export_dialog { ExportDialog }
+import ./plan_menu { PlanMenu }
 import ./tool_button { ToolButton }
 
 pub view TopBar() {
@@ -36,6 +37,7 @@ pub view TopBar() {
         disabled={not workspace.can_redo}
         on.click={workspace.redo_change()}
       />
+      <PlanMenu/>
       <button class="primary" disabled={workspace.findings is none} on.click={@is_exporting = true}>
         <Icon name={icons.download}/>"Export"
       </button>

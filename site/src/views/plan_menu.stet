@@ -1,0 +1,59 @@
+// Starts from an example, and saves or opens a plan as a file.
+import browser
+import icons { Icon }
+import uploads
+import widgets/menus
+import widgets/toasts
+import ../playback
+import ../rules/examples
+import ../rules/plan { Plan }
+import ../rules/plan_file
+import ../selection
+import ../workspace
+import ./tool_button { ToolButton }
+
+// The largest plan is about a twentieth of this.
+const max_file_size = 1_000_000
+
+fn start_from(plan: Plan) {
+  if plan != workspace.current { toasts.show("Undo brings back the plan that was open.") }
+  workspace.adopt(plan)
+  selection.clear()
+  playback.stop_at(0)
+}
+
+action open_file(file: File) {
+  queue if running
+
+  text = if Files.size(file) <= max_file_size { await Files.read_text(file) } else { none }
+  match plan_file.from_text(text else "") {
+    some(plan) => start_from(plan)
+    none => toasts.show("That file isn't a plan that was saved from this page.", kind: :error)
+  }
+}
+
+fn save_file() {
+  Files.download(File([plan_file.to_text(workspace.current)], "telemetry-plan.json"))
+}
+
+pub view PlanMenu() {
+  <uploads.FileButton
+    class="ghost icon small"
+    aria-label="Open a plan"
+    data-tip="Open a plan"
+    accept=".json"
+    multiple={false}
+    on.files={for file in value { open_file(file) }}
+  >
+    <Icon name={icons.folder_open}/>
+  </uploads.FileButton>
+  <ToolButton label="Save the plan as a file" icon={icons.save} on.click={save_file()}/>
+  <menus.Menu>
+    view label() { "Start from" <Icon name={icons.chevron_down}/> }
+    <menus.MenuItem on.click={start_from(examples.race_day())}>
+      "Race day, with three faults"
+    </menus.MenuItem>
+    <menus.MenuItem on.click={start_from(examples.flat_list())}>"One flat list"</menus.MenuItem>
+    <menus.MenuItem on.click={start_from(examples.blank())}>"A blank plan"</menus.MenuItem>
+  </menus.Menu>
+}
