@@ -1,8 +1,10 @@
 // Telemetry Taking Turns: plans how a racing car's sensors share one radio link.
 import widgets/toasts
 import widgets/tooltips
+import ./commands
 import ./rules/rotation { max_cycle }
 import ./views/advice_panel { AdvicePanel, RebuildButton }
+import ./views/help { Help }
 import ./views/lap { Lap }
 import ./views/outline_panel { OutlinePanel }
 import ./views/results { Results }
@@ -11,7 +13,7 @@ import ./views/top_bar { TopBar }
 import ./workspace
 
 view Page() {
-  <div class="app dark">
+  <div class="app dark" on.keydown={commands.press(event)}>
     <TopBar/>
     if workspace.is_unreadable {
       <p class="alert warning" role="alert">
@@ -29,6 +31,7 @@ view Page() {
       }
     </main>
     <SensorDialog/>
+    if commands.shows_help { <Help/> }
     <tooltips.Tooltips/>
     <toasts.ToastList/>
   </div>

@@ -20,6 +20,10 @@ pub fn make_move(move: movable.Move) {
   selection.pick_entry(id)
 }
 
+pub fn repeat_picked() {
+  if selection.entry is some(picked) { add_and_pick(:repeat(picked.id)) }
+}
+
 pub fn remove_picked() {
   if selection.entry is some(picked) { workspace.edit_outline(:remove(picked.id)) }
   selection.pick_entry(none)
@@ -63,7 +67,7 @@ pub view OutlineTools(content: trees.Tree) {
       label="List again"
       icon={icons.copy_plus}
       disabled={selection.entry is none}
-      on.click={if selection.entry is some(picked) { add_and_pick(:repeat(picked.id)) }}
+      on.click={repeat_picked()}
     />
     <ToolButton
       label="Remove"

@@ -1,5 +1,6 @@
 // The page's title, and the controls that act on the whole plan.
 import icons { Icon }
+import ../commands
 import ../workspace
 import ./export_dialog { ExportDialog }
 import ./plan_menu { PlanMenu }
@@ -36,6 +37,11 @@ pub view TopBar() {
         icon={icons.redo_2}
         disabled={not workspace.can_redo}
         on.click={workspace.redo_change()}
+      />
+      <ToolButton
+        label="How it works"
+        icon={icons.circle_question_mark}
+        on.click={commands.set_help(true)}
       />
       <PlanMenu/>
       <button class="primary" disabled={workspace.findings is none} on.click={@is_exporting = true}>

@@ -1,0 +1,34 @@
+// What the keyboard can do, wherever the focus is.
+import widgets/shortcuts { Command, Listener }
+import ./playback
+import ./views/outline_tools
+import ./workspace
+
+pub type Action = undo | redo | list_again | remove | play | help
+
+pub const all: List<Command<Action>> = [
+  Command { id: :undo, label: "Undo", keys: "mod+z" },
+  Command { id: :redo, label: "Redo", keys: "mod+shift+z" },
+  Command { id: :list_again, label: "List the picked entry again", keys: "mod+d" },
+  Command { id: :remove, label: "Remove the picked entry", keys: "delete" },
+  Command { id: :play, label: "Play or pause the lap", keys: "mod+enter" },
+  Command { id: :help, label: "How it works", keys: "?" },
+]
+
+pub var shows_help = false
+
+var listener = Listener()
+
+pub fn set_help(is_shown: Bool) { @shows_help = is_shown }
+
+pub fn press(key: KeyEvent) {
+  pressed = @listener.press(key, all) else return
+  match pressed {
+    :undo => workspace.undo_change()
+    :redo => workspace.redo_change()
+    :list_again => outline_tools.repeat_picked()
+    :remove => outline_tools.remove_picked()
+    :play => playback.toggle()
+    :help => set_help(true)
+  }
+}
