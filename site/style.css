@@ -15,15 +15,15 @@ body { background: var(--well) }
 /* An element that's given a sensor's --hue can use that sensor's color as --tone. */
 .toned { --tone: oklch(77% 0.14 var(--hue)) }
 
-.sensor-name { display: inline-flex; align-items: center; gap: 0.55em; white-space: nowrap }
-.sensor-name::before { content: ""; flex: none; width: 0.7em; height: 0.7em; border-radius: 2px; background: var(--tone) }
+.sensor-name { display: inline-block; max-width: 100%; overflow: hidden; text-overflow: ellipsis; vertical-align: bottom; white-space: nowrap }
+.sensor-name::before { content: ""; display: inline-block; width: 0.7em; height: 0.7em; margin-right: 0.55em; border-radius: 2px; background: var(--tone) }
 
 .app { max-width: 1800px; margin: auto; padding: 0 0.75rem 0.75rem }
 
 main {
   display: grid;
   gap: 0.75rem;
-  grid-template: "outline lap advice" auto "outline results results" 1fr / 21rem minmax(0, 1fr) 25rem;
+  grid-template: "outline lap advice" auto "outline results results" 1fr / clamp(18.5rem, 22vw, 23rem) minmax(0, 1fr) clamp(22rem, 28vw, 30rem);
 }
 
 .outline { grid-area: outline; position: sticky; top: 0.75rem; height: calc(100dvh - 5.2rem) }
@@ -49,3 +49,31 @@ main {
 .results [role="tabpanel"] { margin: 0; padding: 0 }
 .sequence { max-height: 32rem }
 .app > .alert { margin-bottom: 0.75rem }
+
+@media (width < 1260px) {
+  main { grid-template: "outline lap" auto "outline advice" 1fr "results results" auto / 19rem minmax(0, 1fr) }
+  .outline { position: static; height: auto; min-height: 32rem; contain: size }
+  .too-long { grid-area: 1 / 2 / 3 / 3 }
+}
+
+@media (width < 760px) {
+  .app { padding-inline: 0.5rem }
+  main { grid-template: "lap" "advice" "outline" "results" / minmax(0, 1fr) }
+  .outline { min-height: 0; max-height: 85dvh; contain: none }
+  .too-long { grid-area: lap; padding-block: 1.5rem }
+}
+
+/* On a narrow screen each channel is a card, with its needs beside its figures and its lane below. */
+@media (width < 980px) {
+  .channels :is(colgroup, thead) { display: none }
+  .channels :is(table, tbody) { display: block; width: auto !important; min-width: 0 !important }
+  .channels tr:has([data-field]) { display: grid; grid-template-columns: minmax(0, 1fr) 7.5rem 2rem; gap: 0.2rem 0.5rem; align-items: center; padding: 0.6rem 1rem; border-bottom: 1px solid var(--border); background: var(--row-background) }
+  .results .channels td:has([data-field]) { width: auto !important; max-width: none !important; height: auto; padding: 0; overflow: visible; border: 0; background: none; text-align: left }
+  .channels td:has([data-field="actions"]) { grid-area: 1 / 3 }
+  .channels td:has([data-field="share"], [data-field="lane"]) { grid-column: 1 / -1 }
+  .channels td:has([data-field="min_rate"], [data-field="max_gap"]) { grid-column: 2 / -1 }
+  .channels [data-field]::before { color: var(--muted-foreground) }
+  .channels [data-field="share"]::before { content: "Share " }
+  .channels [data-field="rate"]::before { content: "Rate " }
+  .channels [data-field="gap"]::before { content: "Longest gap " }
+}

@@ -1,6 +1,9 @@
 import test_tabs { css, open_tab, role, wait }
 import ./page_helpers { column_of, downloaded, enter, entry, open_with, rows_of }
 import ./rules/helpers { outline_of, plan_of }
+import ./rules/outline { Item, group_of }
+import ./rules/plan { Plan, max_sensors }
+import ./rules/sensor { Sensor }
 import ./views/circuit
 
 with test_tabs
@@ -361,4 +364,48 @@ test "Delete in a field leaves the picked entry alone" {
   tab.click(entry(1))
   tab.press_in("Link speed", "delete")
   expect rows_of(tab).size == 20
+}
+
+test "the page fits a phone, a tablet and a laptop" {
+  tab = open_tab("/")
+  for width in [360, 820, 1280] {
+    tab.resize(width, 800)
+    expect not tab.overflows_horizontally(css("html"))
+  }
+
+  expect not tab.overflows_horizontally(css(".channels"))
+}
+
+// This has the most sensors and the longest cycle allowed, and nearly every sensor fails.
+fn largest_plan() -> Plan {
+  sensors = List.filled_by(max_sensors, id => {
+    Sensor {
+      id,
+      name: "Sensor with a long name, number {id + 1}",
+      hue: id * 9,
+      min_rate: 20,
+      max_gap: 80,
+    }
+  })
+
+  groups = [16, 125, 25, 40, 20].map(size => {
+    Item.group(
+      group_of("Group of {size}", List.filled_by(size, at => Item.sensor(at % max_sensors)))
+    )
+  })
+
+  Plan { link: 1000, sensors, outline: group_of("Radio link", groups).numbered() }
+}
+
+test "the largest plan can be edited and exported" {
+  set_time_limit(120s)
+  tab = open_with(largest_plan())
+  expect tab.is_visible("10,000 slots in 10000 ms, and then it repeats")
+  expect tab.is_visible("A plan can have 40 sensors.")
+  tab.click(entry(2))
+  tab.click("Move later")
+  tab.click("Export")
+  tab.click("Download")
+  rows = downloaded(tab, "transmission-table.csv").lines()
+  expect rows.size == 10_001 and rows[1] == `1,0,2,"Sensor with a long name, number 2"`
 }

@@ -12,6 +12,7 @@ p { margin: 0 }
 
 .effects { grid-column: 1 / -1; color: var(--muted-foreground); font-size: 0.82rem; font-variant-numeric: tabular-nums }
 .effects .sensor-name { margin-right: 0.2em; color: var(--foreground) }
+.change { display: inline-block }
 .mended { color: var(--success) }
 .finished { display: grid; height: 80%; min-height: 6rem; place-content: center; justify-items: center; gap: 0.5rem; color: var(--success); font-size: 1.2rem }
 
@@ -19,4 +20,4 @@ footer { display: flex; flex-wrap: wrap; gap: 0.5rem; padding: 0.55rem 1rem; bor
 footer:not(:has(button)) { display: none }
 
 /* Beside the lap, the list scrolls and the lap sets the height. */
-@media (min-width: 1200px) { .advice { contain: size } }
+@media (min-width: 1260px) { .advice { contain: size } }

@@ -119,7 +119,8 @@ view Effects(step: Advice, before: Report) {
 view Effect(was: Channel, now: Channel, link: LinkRate) {
   <p>
     <span class="sensor-name toned" style.--hue={now.sensor.hue}>{now.sensor.name}</span>
-    " {words.change_text(was, now, link)}"
+    " "
+    <span class="change">{words.change_text(was, now, link)}</span>
     if now.passes() and not was.passes() { " " <b class="mended">"passes"</b> }
   </p>
 }

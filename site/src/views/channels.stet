@@ -48,7 +48,8 @@ pub view Channels(report: Report) {
     table={@table}
     label="Channels"
     empty="There are no sensors yet."
-    class="channels in-pane"
+    class="channels"
+    cards={false}
   >
     view cell(row, field) {
       if report.channel(row.id) is some(channel) {

@@ -1,4 +1,4 @@
-.lane { display: block; width: 100%; min-width: 9rem; height: 22px; border-radius: 3px; background: var(--well) }
+.lane { display: block; width: 100%; height: 22px; border-radius: 3px; background: var(--well) }
 path { vector-effect: non-scaling-stroke }
 
 /* The outline keeps a reading visible when a slot is narrower than a pixel. */

@@ -26,3 +26,9 @@ footer button { min-width: 5.5rem }
 footer input { flex: 1 1 8rem; width: auto }
 .on-air { flex: 1 1 17rem; min-width: 0; margin: 0; overflow: hidden; font-variant-numeric: tabular-nums; text-overflow: ellipsis; white-space: nowrap }
 .on-air b { color: var(--primary) }
+
+/* The drawing shrinks on a phone, so its words have to grow. */
+@media (width < 520px) {
+  text, .where { font-size: 17px }
+  .who { font-size: 24px }
+}

@@ -4,7 +4,7 @@
 .link-row small { margin-left: auto; font-weight: 400 }
 .entries { flex: 1; min-height: 0; margin: 0.2rem 0.5rem 0.5rem }
 .entry { display: flex; flex: 1; align-items: center; gap: 0.5rem; min-width: 0; white-space: nowrap }
-.entry b, .entry .sensor-name { min-width: 0; overflow: hidden }
+.entry b, .entry .sensor-name { min-width: 0; overflow: hidden; text-overflow: ellipsis }
 small, .share, .idle { color: var(--muted-foreground) }
 .idle { --tone: var(--idle); font-style: italic }
 .share { margin-left: auto; font-size: 0.85rem; font-variant-numeric: tabular-nums }
