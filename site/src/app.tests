@@ -409,3 +409,14 @@ test "the largest plan can be edited and exported" {
   rows = downloaded(tab, "transmission-table.csv").lines()
   expect rows.size == 10_001 and rows[1] == `1,0,2,"Sensor with a long name, number 2"`
 }
+
+test "when no step passes a sensor, the page says what would" {
+  tab = open_tab("/")
+  tab.click("Start from")
+  tab.click("One flat list")
+  expect tab.is_visible("These only bring a sensor closer. Rebuilding would pass them all at once.")
+
+  // The shares would fit, but a sensor in every 2 slots and one in every 3 leave no slot free.
+  tight = open_with(plan_of(outline_of("ab"), [(0, 2), (0, 3), (0, 100)]))
+  expect tight.is_visible("No single step was found that helps. Ease a need, or use a faster link.")
+}

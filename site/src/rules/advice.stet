@@ -10,24 +10,24 @@ import ./rotation
 pub data Advice { idea: Idea, sensor: SensorId, plan: Plan, outcome: Report }
 
 // The search runs after every change, so its work is limited. This is roughly in slots unrolled.
-const effort_per_sensor = 250_000
-const effort_in_all = 1_200_000
+const effort_per_sensor = 500_000
+const effort_in_all = 2_000_000
 const max_sensors_advised = 4
 
 // Advice doesn't lengthen a cycle beyond this, since a long table is hard to check and to store.
 const comfortable_cycle = 1000
 
-// Returns each sensor's best advice of each kind. The sensors that fail come first, and those that
-// pass are only looked at if there's nothing to say about the others.
+// Returns each sensor's best advice of each kind. It's about the sensors that fail, the worst
+// first, and only once they all pass is it about tidying up.
 pub fn advise(plan: Plan, report: Report) -> List<Advice> {
   claim every advice in result { is_sound(advice, plan, report) }
 
   failing = report.channels.filter(channel => not channel.passes())
-  fixes = search(plan, report, failing.sorted_by(channel => -shortfall(channel, report)))
-  if not fixes.is_empty() { return fixes }
-
-  passing = report.channels.filter(channel => channel.passes())
-  search(plan, report, passing.sorted_by(channel => -channel.turns))
+  if failing.is_empty() {
+    search(plan, report, report.channels.sorted_by(channel => -channel.turns))
+  } else {
+    search(plan, report, failing.sorted_by(channel => -shortfall(channel, report)))
+  }
 }
 
 // Advice changes only the outline, tells the truth about what follows, and fails no sensor that

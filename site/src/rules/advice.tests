@@ -28,6 +28,11 @@ test "once everything passes, spare turns are offered back as idle slots" {
   expect suggested("ab", [(500, 2), (250, 4)]) == ["demotion a(b-)"]
 }
 
+test "nothing is tidied while a sensor fails that no step can help" {
+  expect suggested("ab", [(1, 1000), (0, 0.5)]).all(step => not step.contains("-"))
+  expect suggested("a", [(0, 0.5)]).is_empty()
+}
+
 test "there's no advice when every change would hurt" {
   expect suggested("ab", [(500, 2), (500, 2)]).is_empty()
   expect suggested("ab", [(500, 2), (500, 2), (1, 1000)]).is_empty()

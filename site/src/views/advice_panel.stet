@@ -54,11 +54,16 @@ fn summary(report: Report) -> Str {
     return "The sensors need more than the whole link, so no outline can pass. Ease a need, or use a faster link."
   }
 
-  if suggestions.steps.all(step => report.channel(step.sensor)?.passes() == true) {
-    return "No single step was found that helps a failing sensor without hurting another."
+  if suggestions.steps.any(step => step.outcome.passing() > report.passing()) {
+    return "Each was tried on the whole cycle, and fails no sensor that passes now."
   }
 
-  "Each was tried on the whole cycle, and fails no sensor that passes now."
+  match (suggestions.steps.is_empty(), suggestions.fresh_start is not none) {
+    (false, true) => "These only bring a sensor closer. Rebuilding would pass them all at once."
+    (false, false) => "These bring a sensor closer, but none makes it pass."
+    (true, true) => "No single step was found that helps, but rebuilding would pass every sensor."
+    (true, false) => "No single step was found that helps. Ease a need, or use a faster link."
+  }
 }
 
 pub view RebuildButton() {
@@ -66,7 +71,10 @@ pub view RebuildButton() {
     <button
       class="small"
       data-tip="Replaces your groups with an outline in which every sensor passes"
-      on.click={workspace.adopt(plan)}
+      on.click={
+        workspace.adopt(plan)
+        selection.pick_entry(none)
+      }
     >
       <Icon name={icons.wand_sparkles}/>"Rebuild from the needs"
     </button>
@@ -81,6 +89,7 @@ view Step(position: Int, step: Advice, before: Report) {
     if clicks > 1 { return }
     selection.pick_sensor(step.sensor)
     workspace.adopt(step.plan)
+    suggestions.point_at(none)
   }
 
   <li
