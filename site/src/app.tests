@@ -420,3 +420,18 @@ test "when no step passes a sensor, the page says what would" {
   tight = open_with(plan_of(outline_of("ab"), [(0, 2), (0, 3), (0, 100)]))
   expect tight.is_visible("No single step was found that helps. Ease a need, or use a faster link.")
 }
+
+test "a sensor that's made from the outline is listed there at once" {
+  tab = open_tab("/")
+  tab.click(entry(4))
+  tab.click("Add")
+  tab.click("A new sensor…")
+  tab.type("Name", "Clutch")
+  tab.click("Save")
+  expect rows_of(tab)[8] == "Clutch 1/30"
+}
+
+test "nothing that's clicked or typed at random breaks the page" {
+  set_time_limit(180s)
+  open_tab("/").run_random_steps(120)
+}

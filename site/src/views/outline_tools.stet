@@ -10,6 +10,7 @@ import ../rules/outline {
 }
 import ../selection
 import ../workspace
+import ./sensor_dialog { add_sensor }
 import ./tool_button { ToolButton }
 
 // The tree names its rows by their ids, as text.
@@ -105,6 +106,11 @@ view AddMenu() {
       "A group"
     </menus.MenuItem>
     <menus.MenuItem on.click={add(:idle)}>"An idle slot"</menus.MenuItem>
+    if workspace.current.draft_sensor() is not none {
+      <menus.MenuItem on.click={add_sensor(Place { parent: @destination })}>
+        "A new sensor…"
+      </menus.MenuItem>
+    }
     for sensor in workspace.current.sensors {
       <menus.MenuItem on.click={add(:sensor(sensor.id))}>
         <span class="sensor-name toned" style.--hue={sensor.hue}>{sensor.name}</span>

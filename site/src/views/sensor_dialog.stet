@@ -1,5 +1,6 @@
 // The form that adds a sensor, or changes or deletes one.
 import widgets/dialog
+import ../rules/edits { Place }
 import ../rules/outline { Name, SensorId, max_name_length }
 import ../rules/sensor { Hertz, Hue, Milliseconds, Sensor }
 import ../selection
@@ -7,7 +8,12 @@ import ../workspace
 
 var editing: Sensor? = none
 
-pub fn add_sensor() { @editing = workspace.current.draft_sensor() }
+// Where in the outline to list a new sensor, if that's where it was asked for.
+var first_place: Place? = none
+
+pub fn add_sensor(place: Place? = none) {
+  (@editing, @first_place) = (workspace.current.draft_sensor(), place)
+}
 
 pub fn edit_sensor(id: SensorId) { @editing = workspace.current.sensor(id) }
 
@@ -35,6 +41,10 @@ view SensorForm(sensor: Sensor) {
     gap = @max_gap else return complain("Say how long a gap it allows.")
     id = id_to_save() else return complain("The plan has no room for another sensor.")
     workspace.save_sensor(Sensor { id, name: valid_name, hue: @hue, min_rate: rate, max_gap: gap })
+    if @is_new and @first_place is some(place) {
+      workspace.edit_outline(:insert(:sensor(id), place))
+    }
+
     selection.pick_sensor(id)
     @editing = none
   }
