@@ -34,3 +34,5 @@ pub fn open_with(plan: Plan) -> BrowserTab {
   tab.reload()
   tab
 }
+
+pub const first_step = css(".step:first-child button")

@@ -1,0 +1,50 @@
+import test_tabs { css, open_tab }
+import ../page_helpers { column_of, enter, entry }
+
+with test_tabs
+
+// The first plan has 6 entries, then 4, then 3, so it repeats after 72 slots of 2 ms.
+test "the first screen measures every sensor" {
+  tab = open_tab("/")
+  expect column_of(tab, "share") == "1/3, 1/3, 1/12, 1/24, 1/24, 1/24, 1/24, 1/72, 1/72, 1/72, 1/72"
+  expect column_of(tab, "rate")
+    == "166.66 Hz, 166.66 Hz, 41.66 Hz, {"20.83 Hz, ".repeat(4)}{"6.94 Hz, ".repeat(3)}6.94 Hz"
+  expect column_of(tab, "gap")
+    == "6 ms, 8 ms, 36 ms, {"48 ms, ".repeat(4)}{"144 ms, ".repeat(3)}144 ms"
+  expect column_of(tab, "passes")
+    == "Pass, Fails gap, Fails gap, {"Pass, ".repeat(5)}Fails both, Pass, Pass"
+  expect tab.is_visible("Sensors 35/36 + idle 1/36 = 1 link")
+}
+
+test "a lane marks each reading, each late gap and the longest one" {
+  tab = open_tab("/")
+  lane = "[data-lane='2']"
+  expect tab.attribute(css("{lane} .readings"), "d")
+    == [3, 9, 27, 33, 51, 57].map(slot => "M{slot}.15 1h.7v8h-.7z").join("")
+  expect tab.attribute(css("{lane} .late"), "d") == "M9.5 5H27.5M33.5 5H51.5M57.5 5H72M0 5H3.5"
+  expect tab.attribute(css("{lane} .longest"), "d") == "M57.5 5H72M0 5H3.5"
+  expect tab.attribute(css("[data-lane='0'] .late"), "d") == ""
+}
+
+test "a new need or a new link speed changes the verdicts" {
+  tab = open_tab("/")
+  enter(tab, "Longest gap for Rear suspension", "8")
+  enter(tab, "Lowest rate for Front suspension", "166.7")
+  expect column_of(tab, "passes").starts_with("Fails rate, Pass,")
+  enter(tab, "Link speed", "1200")
+  expect column_of(tab, "rate").starts_with("400 Hz, 400 Hz, 100 Hz, 50 Hz,")
+  expect column_of(tab, "gap").starts_with("2.5 ms, 3.34 ms, 15 ms, 20 ms,")
+  expect tab.is_visible("11 of 11 pass")
+}
+
+test "a figure that makes no sense changes nothing" {
+  tab = open_tab("/")
+  for typed in ["0", "", "fast", "-4", "99999999"] {
+    enter(tab, "Link speed", typed)
+    enter(tab, "Longest gap for Gear", typed)
+  }
+
+  tab.click(entry(1))
+  expect tab.is_disabled("Undo")
+  expect tab.value("Link speed") == "500" and tab.value("Longest gap for Gear") == "200.0"
+}

@@ -1,0 +1,68 @@
+import test_tabs { css, open_tab, role }
+import ../page_helpers { column_of, entry, rows_of }
+
+with test_tabs
+
+test "moving an entry changes its sensor's gap, and Undo and Redo take that back and forth" {
+  tab = open_tab("/")
+  expect tab.is_disabled("Undo") and tab.is_disabled("Move later")
+  tab.click(entry(3))
+  tab.click("Move later")
+  expect column_of(tab, "gap").starts_with("6 ms, 6 ms,")
+  tab.click("Undo")
+  expect column_of(tab, "gap").starts_with("6 ms, 8 ms,") and tab.is_disabled("Undo")
+  tab.click("Redo")
+  expect column_of(tab, "gap").starts_with("6 ms, 6 ms,") and tab.is_disabled("Redo")
+}
+
+test "promoting an entry and demoting it again changes its group's shares" {
+  tab = open_tab("/")
+  tab.click(entry(13))
+  tab.click("Promote out of its group")
+  expect rows_of(tab)[11..15]
+    == ["Fluids 1/30", "Oil temperature 1/60", "Fuel level 1/60", "Oil pressure 1/30"]
+  tab.click("Demote into the group above")
+  expect rows_of(tab)[11..15]
+    == ["Fluids 1/24", "Oil temperature 1/72", "Fuel level 1/72", "Oil pressure 1/72"]
+}
+
+test "a row can be dragged into another group" {
+  tab = open_tab("/")
+  tab.drag(entry(1), entry(4))
+  expect rows_of(tab)[..3] == ["Front suspension 1/5", "Rear suspension 1/5", "Driver 1/5"]
+  expect rows_of(tab)[7] == "Rear suspension 1/25"
+}
+
+test "a sensor can be listed again, and fails once its last listing is removed" {
+  tab = open_tab("/")
+  tab.click(entry(8))
+  tab.click("List again")
+  expect column_of(tab, "share").starts_with("1/3, 1/3, 1/15, 1/30, 1/15,")
+  tab.click("Remove")
+  expect tab.is_disabled("Remove")
+  tab.click(entry(8))
+  tab.click("Remove")
+  expect column_of(tab, "share").starts_with("1/3, 1/3, 1/9, 1/18, 0,")
+  expect tab.has_text(css(".channels"), "Never sent")
+}
+
+test "a new group is idle until it's filled, and can be renamed and ungrouped" {
+  tab = open_tab("/")
+  tab.click(entry(5))
+  tab.click("Add")
+  tab.click("A group")
+  expect rows_of(tab)[8] == "Group 1 1/30"
+    and tab.is_visible("Sensors 169/180 + idle 11/180 = 1 link")
+  tab.click("Add")
+  tab.click(role(:menuitem, "Gear"))
+  tab.click("More changes")
+  tab.click("Rename…")
+  tab.type("Group name", "  ")
+  expect tab.is_disabled("Rename")
+  tab.type("Group name", " Gearbox ")
+  tab.click("Rename")
+  expect rows_of(tab)[8..10] == ["Gearbox 1/30", "Gear 1/30"]
+  tab.click("More changes")
+  tab.click("Ungroup")
+  expect rows_of(tab)[8..10] == ["Gear 1/30", "Front suspension 1/6"]
+}

@@ -1,0 +1,33 @@
+import test_tabs { css, open_tab }
+import ../page_helpers { downloaded, first_step, rows_of }
+
+with test_tabs
+
+test "a saved file opens again, and a wrong one changes nothing" {
+  tab = open_tab("/")
+  tab.click(first_step)
+  tab.click("Save the plan as a file")
+  tab.add_file("plan.json", "application/json", downloaded(tab, "telemetry-plan.json").bytes)
+  tab.add_file("wrong.json", "application/json", "[1, 2]".bytes)
+  tab.click("Start from")
+  tab.click("One flat list")
+  tab.type(css("input[type=file]"), "wrong.json")
+  expect tab.is_visible("That file isn't a plan that was saved from this page.")
+  expect tab.is_visible("12 slots in 24 ms, and then it repeats")
+  tab.type(css("input[type=file]"), "plan.json")
+  expect tab.is_visible("72 slots in 144 ms, and then it repeats")
+    and tab.is_visible("9 of 11 pass")
+}
+
+test "a blank plan is all idle, and its first sensor is offered a place" {
+  tab = open_tab("/")
+  tab.click("Start from")
+  tab.click("A blank plan")
+  expect tab.is_visible("Sensors 0 + idle 1 = 1 link")
+    and tab.is_visible("There are no sensors yet.")
+  tab.click("New sensor")
+  tab.type("Name", "Speed")
+  tab.click("Save")
+  tab.click("Apply: List Speed last in Radio link.")
+  expect rows_of(tab) == ["Speed 1"] and tab.is_visible("1 of 1 pass")
+}

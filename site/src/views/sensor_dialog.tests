@@ -1,0 +1,46 @@
+import test_tabs { open_tab }
+import ../page_helpers { column_of, entry, rows_of }
+
+with test_tabs
+
+test "a new sensor needs a name of its own, and is never sent until it's listed" {
+  tab = open_tab("/")
+  tab.click("New sensor")
+  tab.click("Save")
+  expect tab.is_visible("Give the sensor a name.")
+  tab.type("Name", "gear")
+  tab.click("Save")
+  expect tab.is_visible("That name is taken.")
+  tab.type("Name", "Ride height")
+  tab.type("Longest gap, in ms", "")
+  tab.click("Save")
+  expect tab.is_visible("Say how long a gap it allows.")
+  tab.type("Longest gap, in ms", "150")
+  tab.click("Save")
+  expect tab.is_visible("8 of 12 pass") and column_of(tab, "passes").ends_with("Never sent")
+  expect tab.value("Longest gap for Ride height") == "150.0"
+}
+
+test "a canceled form is forgotten, and deleting a sensor leaves its turns idle" {
+  tab = open_tab("/")
+  tab.click("Edit Gear")
+  tab.type("Name", "Half typed")
+  tab.press("escape")
+  tab.click("Edit Gear")
+  expect tab.value("Name") == "Gear"
+  tab.click("Delete sensor")
+  expect tab.is_visible("7 of 10 pass") and rows_of(tab)[15] == "Idle 1/24"
+  expect tab.is_visible("Sensors 67/72 + idle 5/72 = 1 link")
+  tab.click("Undo")
+  expect rows_of(tab)[15] == "Gear 1/24"
+}
+
+test "a sensor that's made from the outline is listed there at once" {
+  tab = open_tab("/")
+  tab.click(entry(4))
+  tab.click("Add")
+  tab.click("A new sensor…")
+  tab.type("Name", "Clutch")
+  tab.click("Save")
+  expect rows_of(tab)[8] == "Clutch 1/30"
+}

@@ -1,0 +1,34 @@
+import test_tabs { css, open_tab }
+import ./page_helpers { column_of, enter, first_step }
+
+with test_tabs
+
+test "the plan outlasts a reload" {
+  tab = open_tab("/")
+  tab.click(first_step)
+  tab.reload()
+  expect tab.is_visible("9 of 11 pass")
+}
+
+test "two tabs that each add a sensor keep both, and neither can undo the other's" {
+  (first, second) = (open_tab("/"), open_tab("/"))
+  enter(first, "Link speed", "600")
+  first.click("New sensor")
+  second.click("New sensor")
+  second.type("Name", "Yaw")
+  second.click("Save")
+  expect first.count(css("button[aria-label=Undo]:disabled")) == 1
+  first.type("Name", "Pitch")
+  first.click("Save")
+  expect column_of(second, "name").ends_with("Fuel level, Yaw, Pitch")
+}
+
+test "the page says so when what was saved can't be read, and works when nothing can be saved" {
+  tab = open_tab("/")
+  tab.store(:local, "telemetry-plan", "\{}")
+  tab.reload()
+  expect tab.has_text(css(".app > .alert"), "couldn't be read")
+  tab.set_storage_full(true)
+  tab.click(first_step)
+  expect tab.is_visible("9 of 11 pass")
+}
