@@ -155,6 +155,15 @@ proof fn one_more_sensor(slots: [Slot], sensors: [Sensor]) {
   if slots.size > 0 { one_more_sensor(slots[..slots.size - 1], sensors) }
 }
 
+// A sensor passes just when it has enough readings, and none is followed by too long a gap.
+pub proof fn passing_takes_both(sensor: Sensor, slots: [Slot], link: LinkRate) {
+  require 1 <= slots.size <= max_cycle
+  claim measure(sensor, slots, link).passes()
+    == (slots.count(slot => slot.holds(sensor.id)) * link * 10 >= sensor.min_rate.units * slots.size
+      and measure(sensor, slots, link).gap is some(gap)
+      and gap.length * 10_000 <= sensor.max_gap.units * link)
+}
+
 // The harm that all this guards against: a sensor that's shown as passing goes quiet for longer
 // than it can bear. This is about the rotating groups themselves, at any moment, in any cycle.
 pub proof fn a_passing_sensor_is_never_late(plan: Plan, index: Size, now: u32) {

@@ -9,7 +9,11 @@ pub type CycleLength = Int where 1 <= it <= max_cycle
 // A slot holds exactly one sensor or is idle, and there's no way to write anything else.
 pub type Slot = sensor(SensorId) | idle
 
-pub fn Slot.holds(self, sensor: SensorId) -> Bool { self is :sensor(id) and id == sensor }
+pub fn Slot.holds(self, sensor: SensorId) -> Bool {
+  claim result == (self == :sensor(sensor))
+
+  self is :sensor(id) and id == sensor
+}
 
 // Says what goes out on a group's turn, counting from 0. This is the definition of rotation: the
 // entries take the group's turns in order, and a group with no entries leaves its turns idle.
