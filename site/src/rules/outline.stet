@@ -103,7 +103,7 @@ pub fn Group.listings(self, id: EntryId = top, period: Size = 1) -> List<Listing
 pub fn unused_name(stem: Str, listings: [Listing]) -> Name {
   names = listings.filter_map(it => if it.item is :group(group) { some(group.name) } else { none })
   var number = 1
-  while names.has("{stem} {number}") { number += 1 }
+  while names.has(Name("{stem} {number}")) { number += 1 }
   "{stem} {number}"
 }
 

@@ -20,10 +20,6 @@ pub fn have_distinct_ids(sensors: [Sensor]) -> Bool {
   }
 
   for at, sensor in sensors {
-    invariant every later in 0..at {
-      every earlier in 0..later { sensors[earlier].id != sensors[later].id }
-    }
-
     if is_among(sensor.id, sensors[..at]) { return false }
   }
 

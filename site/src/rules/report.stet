@@ -102,7 +102,6 @@ pub fn assess(plan: Plan) -> Report? {
   }
 
   proof turns_add_up(slots, plan.sensors, channels)
-  proof count_same(slots, slot => is_known(slot, plan.sensors), _ => true)
   Report { link: plan.link, slots, channels, idle_slots }
 }
 
@@ -139,20 +138,7 @@ proof fn turns_add_up(slots: [Slot], sensors: [Sensor], channels: [Channel]) {
   if sensors.size > 0 {
     last = sensors.size - 1
     turns_add_up(slots, sensors[..last], channels[..last])
-    one_more_sensor(slots, sensors)
-  } else {
-    count_same(slots, slot => slot is :idle, slot => is_known(slot, sensors))
   }
-}
-
-proof fn one_more_sensor(slots: [Slot], sensors: [Sensor]) {
-  require sensors.size > 0
-  require not is_among(sensors[sensors.size - 1].id, sensors[..sensors.size - 1])
-  claim slots.count(slot => is_known(slot, sensors))
-    == slots.count(slot => is_known(slot, sensors[..sensors.size - 1]))
-      + slots.count(slot => slot.holds(sensors[sensors.size - 1].id))
-
-  if slots.size > 0 { one_more_sensor(slots[..slots.size - 1], sensors) }
 }
 
 // A sensor passes just when it has enough readings, and none is followed by too long a gap.
@@ -176,7 +162,6 @@ pub proof fn a_passing_sensor_is_never_late(plan: Plan, index: Size, now: u32) {
   }
 
   if assess(plan) is some(report) and report.channels[index].gap is some(gap) {
-    prove is_true_of(report.channels[index], report.slots, plan.link)
     comes_on_the_link(plan.outline, report.slots, plan.sensors[index].id, gap.length, now)
   }
 }
@@ -187,16 +172,7 @@ proof fn comes_on_the_link(outline: Group, slots: [Slot], id: SensorId, limit: I
   claim any wait in 1..=limit { rotation.sender(outline, now + wait) == :sensor(id) }
 
   from = now % slots.size
-  prove gaps.comes_within(slots, id, from, limit)
   prove every at in from + 1..=from + limit {
     if gaps.is_sent(slots, id, at) { rotation.sender(outline, now + (at - from)) == :sensor(id) }
-  } by {
-    laps = if at < slots.size { 0 } else { 1 }
-    division_is_unique(
-      now + (at - from),
-      slots.size,
-      now / slots.size + laps,
-      at - laps * slots.size,
-    )
   }
 }

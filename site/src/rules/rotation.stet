@@ -60,11 +60,6 @@ pub fn cycle_length(group: Group) -> CycleLength? {
     inner_turns = try cycle_length(inner)
     common = try CycleLength.of(least_common_multiple(rounds, inner_turns))
     proof is_back_after_multiple(inner, inner_turns, common)
-    prove every earlier in group.entries[..at] {
-      if earlier.item is :group(other) { is_back_after(other, common) }
-    } by {
-      if earlier.item is :group(other) { is_back_after_multiple(other, rounds, common) }
-    }
 
     rounds = common
   }
@@ -103,7 +98,6 @@ proof fn is_back_after_multiple(group: Group, turns: Int, multiple: Int) {
   size = group.entries.size
   if size > 0 {
     division_is_unique(multiple, size, multiple / turns * (turns / size), 0)
-    division_is_unique(multiple / size, turns / size, multiple / turns, 0)
     prove every entry in group.entries {
       if entry.item is :group(inner) { is_back_after(inner, multiple / size) }
     } by {
@@ -134,7 +128,5 @@ proof fn remainder_splits(turn: Int, cycle: Int, size: Int) {
   claim turn % cycle / size == turn / size % (cycle / size)
 
   (laps, rest, rounds) = (turn / cycle, turn % cycle, cycle / size)
-  quotient_bound(rest, size, rounds)
   division_is_unique(turn, size, laps * rounds + rest / size, rest % size)
-  division_is_unique(turn / size, rounds, laps, rest / size)
 }
