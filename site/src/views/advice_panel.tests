@@ -57,3 +57,12 @@ test "when no step passes a sensor, the page says what would" {
   tight = open_with(plan_of(outline_of("ab"), [(0, 2), (0, 3), (0, 100)]))
   expect tight.is_visible("No single step was found that helps. Ease a need, or use a faster link.")
 }
+
+test "a suggestion that lengthens the cycle says so" {
+  expect open_tab("/").texts(css(".step:last-child p")) == [
+    "Demote Split turn 3 of Car between Gear and Oil pressure.",
+    "Oil pressure 6.94 → 17.36 Hz, gap 144 → 96 ms passes",
+    "Gear 20.83 → 10.41 Hz, gap 48 → 96 ms",
+    "Cycle 72 → 144 slots",
+  ]
+}

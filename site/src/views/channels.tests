@@ -48,3 +48,23 @@ test "a figure that makes no sense changes nothing" {
   expect tab.is_disabled("Undo")
   expect tab.value("Link speed") == "500" and tab.value("Longest gap for Gear") == "200.0"
 }
+
+test "just the figures that miss are marked, and each has its exact value at hand" {
+  tab = open_tab("/")
+  expect tab.texts(css(".channels span.missed")) == ["8 ms", "36 ms", "6.94 Hz", "144 ms"]
+  expect tab.attribute(css("[data-field=rate] span", text: "41.66 Hz"), "data-tip")
+    == "Exactly 125/3 Hz"
+  expect tab.attribute(css("[data-field=share] span", text: "1/12"), "data-tip") == "6 of 72 slots"
+}
+
+test "the bar gives each sensor, and then idle, a width for each of its slots" {
+  widths = open_tab("/").bounding_boxes(css(".shares i")).map(box => box.width)
+  expect widths.map(width => (24.0 * width / widths[0]).round().to_int_clamped(0, 72))
+    == [24, 24, 6, 3, 3, 3, 3, 1, 1, 1, 1, 2]
+}
+
+test "sorting by the longest gap goes by its length, and not by the rate" {
+  tab = open_tab("/")
+  tab.click("Longest gap")
+  expect column_of(tab, "gap").starts_with("6 ms, 8 ms, 36 ms, 48 ms,")
+}

@@ -66,3 +66,8 @@ test "a new group is idle until it's filled, and can be renamed and ungrouped" {
   tab.click("Ungroup")
   expect rows_of(tab)[8..10] == ["Gear 1/30", "Front suspension 1/6"]
 }
+
+test "every listing of a failing sensor is flagged" {
+  expect open_tab("/").texts(css(".entry:has(.failing) .sensor-name"))
+    == ["Rear suspension", "Rear suspension", "Brake pressure", "Brake pressure", "Oil pressure"]
+}
