@@ -46,9 +46,22 @@ spec fn is_back_after(group: Group, turns: Int) -> Bool {
     })
 }
 
+spec fn divides(part: Int, whole: Int) -> Bool {
+  opaque
+
+  claim if result and whole > 0 { part <= whole }
+
+  part > 0 and whole % part == 0
+}
+
 // Returns the number of turns until every rotation is back at its start, or none if it's too many.
 pub fn cycle_length(group: Group) -> CycleLength? {
   claim if result is some(turns) { is_back_after(group, turns) }
+
+  // Within the limit, the rotations are all back at no other time than the end of a cycle.
+  claim every turns in 1..=max_cycle {
+    if is_back_after(group, turns) { result is some(cycle) and divides(cycle, turns) }
+  }
 
   var rounds: CycleLength = 1
   for at, entry in group.entries {
@@ -56,7 +69,18 @@ pub fn cycle_length(group: Group) -> CycleLength? {
       if earlier.item is :group(inner) { is_back_after(inner, rounds) }
     }
 
+    invariant every turns in 1..=max_cycle {
+      if is_back_after(group, turns) { divides(rounds, turns / max(group.entries.size, 1)) }
+    }
+
     :group(inner) = entry.item else continue
+    prove every turns in 1..=max_cycle {
+      if is_back_after(group, turns) {
+        1 <= turns / group.entries.size <= max_cycle
+          and is_back_after(inner, turns / group.entries.size)
+      }
+    }
+
     inner_turns = try cycle_length(inner)
     common = try CycleLength.of(least_common_multiple(rounds, inner_turns))
     proof is_back_after_multiple(inner, inner_turns, common)
@@ -69,6 +93,15 @@ pub fn cycle_length(group: Group) -> CycleLength? {
 
 fn least_common_multiple(a: CycleLength, b: CycleLength) -> Int {
   claim result > 0 and result % a == 0 and result % b == 0
+  claim every n in 1..=max_cycle {
+    if divides(a, n) and divides(b, n) { divides(result, n) }
+  }
+
+  prove every n in 1..=max_cycle {
+    if divides(a, n) and divides(b, n) { divides(a / a.gcd(b) * b, n) }
+  } by {
+    divides_common_multiples(a, b, a / a.gcd(b) * b, n)
+  }
 
   a / a.gcd(b) * b
 }
@@ -80,6 +113,15 @@ pub fn unroll(outline: Group) -> List<Slot>? {
     1 <= slots.size <= max_cycle
       and every turn: Size { slots[turn % slots.size] == sender(outline, turn) }
   }
+
+  // It's exactly one cycle, which ends when the rotations are first all back at their starts.
+  claim if result is some(slots) {
+    is_back_after(outline, slots.size)
+      and every turns in 1..slots.size { not is_back_after(outline, turns) }
+  }
+
+  // An outline is refused only if it takes more than 10,000 slots to get there.
+  claim (result is none) == every turns in 1..=10_000 { not is_back_after(outline, turns) }
 
   length = try cycle_length(outline)
   prove every turn: Size { sender(outline, turn % length) == sender(outline, turn) } by {
@@ -129,4 +171,24 @@ proof fn remainder_splits(turn: Int, cycle: Int, size: Int) {
 
   (laps, rest, rounds) = (turn / cycle, turn % cycle, cycle / size)
   division_is_unique(turn, size, laps * rounds + rest / size, rest % size)
+}
+
+// The part that `least` shares with any other common multiple is a common multiple too. If that
+// were smaller than `least`, a and b would have a larger common divisor than their greatest.
+proof fn divides_common_multiples(a: CycleLength, b: CycleLength, least: Int, other: CycleLength) {
+  require 1 <= least <= max_cycle * max_cycle, least * a.gcd(b) == a * b
+  require least % a == 0, least % b == 0, other % a == 0, other % b == 0
+  claim other % least == 0
+
+  shared = least.gcd(other)
+  prove shared % a == 0 and shared % b == 0
+  times = least / shared
+  divisor = a.gcd(b) * times
+  prove divisor * shared == a * b
+  prove a == shared / b * divisor
+  prove b == shared / a * divisor
+  division_is_unique(a, divisor, shared / b, 0)
+  division_is_unique(b, divisor, shared / a, 0)
+  prove a.gcd(b) % divisor == 0
+  prove times == 1
 }

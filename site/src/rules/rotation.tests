@@ -8,6 +8,11 @@ expect unrolled("a(b(c-))") == "abacaba-"
 expect unrolled("(ab)(cde)") == "acbdaebcadbe"
 expect unrolled("(ab)(cdef)") == "acbdaebf"
 
+test "a cycle ends when the rotations are all back, even if its slots repeat sooner" {
+  expect unrolled("a(aa)") == "aaaa"
+  expect cycle_length(outline_of("(aaaa)(bbbbbb)")) == 24
+}
+
 test "a group with nothing in it leaves its turns idle" {
   expect unrolled("") == "-"
   expect unrolled("a()") == "a-"
