@@ -1,5 +1,6 @@
 import test_tabs { css, open_tab }
-import ./page_helpers { column_of, enter, first_step }
+import ./page_helpers { column_of, downloaded, enter, first_step }
+import ./rules/helpers { first_version_text }
 
 with test_tabs
 
@@ -8,6 +9,17 @@ test "the plan outlasts a reload" {
   tab.click(first_step)
   tab.reload()
   expect tab.is_visible("9 of 11 pass")
+}
+
+test "a plan that was kept before names were checked still opens, with its names mended" {
+  tab = open_tab("/")
+  tab.store(:local, "telemetry-plan", first_version_text(["Gear", "Gear", "idle", " "]))
+  tab.reload()
+  expect column_of(tab, "name") == "Gear, Gear 2, idle 2, Sensor 2"
+  tab.click("Export")
+  tab.click("Download")
+  expect downloaded(tab, "transmission-table.csv").lines()[1..]
+    == ["1,0,1,Gear", "2,1,2,Gear 2", "3,2,3,idle 2", "4,3,4,Sensor 2"]
 }
 
 test "two tabs that each add a sensor keep both, and neither can undo the other's" {

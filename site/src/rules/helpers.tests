@@ -1,4 +1,5 @@
 // Short ways to write outlines and plans in tests.
+import json
 import ./outline { Entry, Group, Item }
 import ./plan { Plan }
 import ./rotation { Slot }
@@ -79,4 +80,21 @@ pub fn plan_of(outline: Group, needs: [(Hertz, Milliseconds)]) -> Plan {
   })
 
   Plan { link: 1000, sensors, outline }
+}
+
+// A plan as the page's first version saved it, which lists each of these sensors once.
+pub fn first_version_text(names: [Text]) -> Text {
+  var sensors = List<Text>(), entries = List<Text>()
+  for id, name in names {
+    sensors.push(
+      `{"id":` + "{id}" + `,"name":` + json.encode(name) + `,"hue":7,"min_rate":1.5,"max_gap":9.0}`
+    )
+    entries.push(`{"id":` + "{id + 1}" + `,"item":{"sensor":` + "{id}" + `}}`)
+  }
+
+  `{"link":1000,"sensors":[`
+    + sensors.join(",")
+    + `],"outline":{"name":"Link","entries":[`
+    + entries.join(",")
+    + `]}}`
 }

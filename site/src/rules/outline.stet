@@ -59,10 +59,13 @@ pub fn Group.ids(self) -> List<EntryId> {
   ids
 }
 
-fn Group.depth(self) -> Int {
-  1
-    + (@entries.map(entry => if entry.item is :group(inner) { inner.depth() } else { 0 }).max()
-      else 0)
+// The group itself is the first level.
+fn Group.fits_in(self, levels: Size) -> Bool {
+  levels > 0 and @entries.all(entry => if entry.item is :group(inner) {
+    inner.fits_in(levels - 1)
+  } else {
+    true
+  })
 }
 
 // The limits keep every entry's period within an Int, and the page quick.
@@ -72,7 +75,7 @@ pub const max_levels = 12
 pub fn Group.is_well_formed(self) -> Bool {
   ids = @ids()
   ids.size <= max_entries
-    and @depth() <= max_levels
+    and @fits_in(max_levels)
     and Set.of(ids).size == ids.size
     and ids.all(id => top < id < 1_000_000_000)
 }

@@ -2,17 +2,27 @@
 import json { Json }
 import unicode
 import ./outline { EntryId, Group, Item, SensorId }
+import ./plan_v1 { PlanV1 }
 import ./sensor { Hue, LinkRate, Sensor }
 
 pub const max_sensors = 40
 
-pub data Plan { link: LinkRate, sensors: List<Sensor>, outline: Group }
+// An export calls an idle slot this, so no sensor may have the name.
+pub const idle_name = "idle"
+
+pub type Roster = List<Sensor> where have_clear_names(it)
+
+pub data Plan { link: LinkRate, sensors: Roster, outline: Group }
   where sensors.size <= max_sensors
     and have_distinct_ids(sensors)
     and lists_only(outline, sensors)
     and outline.is_well_formed()
 
-Plan is Json
+pub Plan is Json {
+  is_saved = true
+  version = 2
+  fn upgrade(take old: PlanV1) -> Plan { old.upgraded() }
+}
 
 pub fn have_distinct_ids(sensors: [Sensor]) -> Bool {
   claim result == every later in 0..sensors.size {
@@ -25,6 +35,26 @@ pub fn have_distinct_ids(sensors: [Sensor]) -> Bool {
 
   true
 }
+
+// No name is blank, or would be mistaken for an idle slot or for another sensor.
+pub fn have_clear_names(sensors: [Sensor]) -> Bool {
+  claim result == every at in 0..sensors.size { is_clear(sensors[at].name, sensors[..at]) }
+
+  for at, sensor in sensors {
+    if not is_clear(sensor.name, sensors[..at]) { return false }
+  }
+
+  true
+}
+
+pub fn is_clear(name: Str, others: [Sensor]) -> Bool {
+  not name.is_blank()
+    and not are_alike(name, idle_name)
+    and not others.any(other => are_alike(name, other.name))
+}
+
+// Whether two names differ only in case, in spaces at their ends or in how an accent was typed.
+fn are_alike(name: Str, other: Str) -> Bool { unicode.name_key(name) == unicode.name_key(other) }
 
 pub fn is_among(id: SensorId, sensors: [Sensor]) -> Bool { sensors.any(sensor => sensor.id == id) }
 
@@ -77,13 +107,13 @@ pub fn Plan.draft_sensor(self) -> Sensor? {
 
 // Whether the name would be mistaken for an idle slot, or for a sensor other than `own_id`.
 pub fn Plan.is_name_taken(self, name: Str, own_id: SensorId) -> Bool {
-  wanted = unicode.name_key(name)
-  wanted == unicode.name_key("Idle")
-    or @sensors.any(other => other.id != own_id and unicode.name_key(other.name) == wanted)
+  are_alike(name, idle_name)
+    or @sensors.any(other => other.id != own_id and are_alike(name, other.name))
 }
 
+// The name has to be one that isn't blank or taken.
 pub fn Plan.with_sensor(self, sensor: Sensor) -> Plan {
-  var sensors = @sensors
+  var sensors: List<Sensor> = @sensors
   match sensors.find_where(other => other.id == sensor.id) {
     some(at) => sensors[at] = sensor
     none => sensors.push(sensor)
@@ -104,4 +134,11 @@ fn silence(edit group: Group, id: SensorId) {
     if entry.item == :sensor(id) { entry.item = :idle }
     if edit entry.item is :group(inner) { silence(edit inner, id) }
   }
+}
+
+// The harm that the rule about names guards against, in any plan, wherever it came from.
+pub proof fn a_name_means_one_sensor(plan: Plan, first: Size, second: Size) {
+  require first < plan.sensors.size, second < plan.sensors.size
+  claim not plan.sensors[first].name.is_blank() and plan.sensors[first].name != "idle"
+  claim if plan.sensors[first].name == plan.sensors[second].name { first == second }
 }

@@ -18,12 +18,32 @@ test "saving a sensor replaces the one with its id, or else adds it" {
 
 test "a full plan has no room for another sensor" {
   var plan = example()
-  while plan.draft_sensor() is some(sensor) { plan = plan.with_sensor(sensor) }
-  expect plan.sensors.size == max_sensors
+  while plan.draft_sensor() is some(sensor) {
+    plan = plan.with_sensor(Sensor { ..sensor, name: "Sensor {sensor.id}" })
+  }
+
+  expect plan.sensors.size == 40
 }
 
 test "a name is taken by another sensor, or by idle slots, in any case" {
   plan = example()
   expect plan.is_name_taken("B", 0) and plan.is_name_taken("idle", 0)
   expect not plan.is_name_taken("B", 1)
+}
+
+test "the form lets through just the names that a plan can hold" {
+  plan = example().with_sensor(Sensor { ..example().sensors[2], name: "D\u{e9}bit" })
+  (name, is_allowed) = each(
+    ("A", true),
+    ("idler", true),
+    ("Debit", true),
+    (" ", false),
+    ("\u{a0}\u{200b}", false),
+    (" Idle", false),
+    ("B ", false),
+    ("DE\u{301}BIT", false),
+  )
+
+  expect (not name.is_blank() and not plan.is_name_taken(name, 0)) == is_allowed
+  expect have_clear_names([Sensor { ..plan.sensors[0], name }] + plan.sensors[1..]) == is_allowed
 }

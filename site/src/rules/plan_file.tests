@@ -20,6 +20,9 @@ test "a file that's been tampered with is refused" {
     (`"id":3`, `"id":0`),
     (`"sensors":[`, `"sensors":[{"id":1,"name":"c","hue":0,"min_rate":1,"max_gap":1},`),
     (`"name":"a"`, `"name":""`),
+    (`"name":"a"`, `"name":" "`),
+    (`"name":"a"`, `"name":"idle"`),
+    (`"name":"a"`, `"name":"B"`),
     (`"max_gap":1.0`, `"max_gap":0`),
   ] {
     expect text.contains(sound)

@@ -1,5 +1,6 @@
 // The transmission table, as files for a spreadsheet or for the car's firmware.
 import csv
+import ./plan { idle_name }
 import ./report { Report }
 import ./rotation { Slot }
 import ./sensor { Sensor, duration_of }
@@ -26,7 +27,7 @@ fn as_csv(report: Report) -> Text {
   out.write_row(["slot", "starts_at_ms", "channel", "sensor"])
   for at, slot in report.slots {
     start = duration_of(at, report.link).decimal(:down)
-    name = report.sensor_in(slot)?.name else "idle"
+    name = report.sensor_in(slot)?.name else idle_name
     out.write_row(["{at + 1}", start, "{channel_number(slot)}", name])
   }
 

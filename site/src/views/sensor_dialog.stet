@@ -32,7 +32,8 @@ view SensorForm(sensor: Sensor) {
   live title = if @is_new { "New sensor" } else { "Edit sensor" }
 
   fn save() {
-    valid_name = Name.of(@name.trim()) else return complain("Give the sensor a name.")
+    if @name.is_blank() { return complain("Give the sensor a name.") }
+    valid_name = Name.of(@name.trim()) else return complain("Use a shorter name.")
     if workspace.current.is_name_taken(valid_name, sensor.id) {
       return complain("That name is taken.")
     }

@@ -21,6 +21,20 @@ test "a new sensor needs a name of its own, and is never sent until it's listed"
   expect tab.value("Longest gap for Ride height") == "150.0"
 }
 
+test "a name that can't be seen, or that marks idle slots, is refused" {
+  tab = open_tab("/")
+  tab.click("Edit Gear")
+  for (name, complaint) in [
+    ("\u{a0}", "Give the sensor a name."),
+    (" IDLE ", "That name is taken."),
+    ("\u{200b} ", "Give the sensor a name."),
+  ] {
+    tab.type("Name", name)
+    tab.click("Save")
+    expect tab.is_visible(complaint) and column_of(tab, "name").contains(", Gear, ")
+  }
+}
+
 test "a canceled form is forgotten, and deleting a sensor leaves its turns idle" {
   tab = open_tab("/")
   tab.click("Edit Gear")
