@@ -3,7 +3,10 @@ import json { Json }
 import unicode
 import ./outline { EntryId, Group, Item, SensorId }
 import ./plan_v1 { PlanV1 }
+import ./rotation { Slot, is_back_after, sender, unroll }
 import ./sensor { Hue, LinkRate, Sensor }
+
+part proofs/deletion
 
 pub const max_sensors = 40
 
@@ -97,6 +100,8 @@ pub fn Plan.label(self, id: EntryId) -> Text {
 
 // Returns a sensor to fill in, with an id and a color of its own, or none if the plan is full.
 pub fn Plan.draft_sensor(self) -> Sensor? {
+  claim if result is some(draft) { not is_among(draft.id, @sensors) }
+
   if @sensors.size >= max_sensors { return none }
   var id = 0
   while is_among(id, @sensors) { id += 1 }
@@ -113,6 +118,10 @@ pub fn Plan.is_name_taken(self, name: Str, own_id: SensorId) -> Bool {
 
 // The name has to be one that isn't blank or taken.
 pub fn Plan.with_sensor(self, sensor: Sensor) -> Plan {
+  claim result.link == @link and result.outline == @outline and result.sensors.has(sensor)
+  claim result.sensors.size == @sensors.size + if is_among(sensor.id, @sensors) { 0 } else { 1 }
+  claim every at, other in @sensors { other.id == sensor.id or result.sensors[at] == other }
+
   var sensors: List<Sensor> = @sensors
   match sensors.find_where(other => other.id == sensor.id) {
     some(at) => sensors[at] = sensor
@@ -124,15 +133,44 @@ pub fn Plan.with_sensor(self, sensor: Sensor) -> Plan {
 
 // The sensor's listings become idle slots, so that every other sensor keeps its turns.
 pub fn Plan.without_sensor(self, id: SensorId) -> Plan {
+  claim result.link == @link and result.sensors == @sensors.filter(sensor => sensor.id != id)
+  claim is_silenced(result.outline, @outline, id)
+  claim idles_only(unroll(result.outline), unroll(@outline), id)
+
   var outline = @outline
   silence(edit outline, id)
+  proof keeps_its_slots(outline, @outline, id)
   Plan { link: @link, sensors: @sensors.filter(sensor => sensor.id != id), outline }
 }
 
 fn silence(edit group: Group, id: SensorId) {
+  claim is_silenced(group, old group, id)
+
   for edit entry in group.entries {
     if entry.item == :sensor(id) { entry.item = :idle }
     if edit entry.item is :group(inner) { silence(edit inner, id) }
+  }
+}
+
+// The two outlines are the same, except that the sensor's listings have become idle slots.
+spec fn is_silenced(after: Group, before: Group, id: SensorId) -> Bool {
+  after.name == before.name
+    and after.entries.size == before.entries.size
+    and every at, entry in before.entries {
+      after.entries[at].id == entry.id and match entry.item {
+        :sensor(other) => after.entries[at].item == if other == id { Item.idle } else { entry.item }
+        :idle => after.entries[at].item is :idle
+        :group(inner) =>
+          after.entries[at].item is :group(changed) and is_silenced(changed, inner, id)
+      }
+    }
+}
+
+// The cycle keeps its length, the sensor's slots go idle, and every other slot is as it was.
+spec fn idles_only(after: List<Slot>?, before: List<Slot>?, id: SensorId) -> Bool {
+  was = before else return after is none
+  after is some(now) and now.size == was.size and every at, slot in was {
+    now[at] == if slot.holds(id) { :idle } else { slot }
   }
 }
 

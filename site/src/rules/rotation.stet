@@ -38,7 +38,7 @@ pub fn route(group: Group, turn: Size) -> List<EntryId> {
 }
 
 // After this many turns, the group and every group inside it are back at their first entries.
-spec fn is_back_after(group: Group, turns: Int) -> Bool {
+pub spec fn is_back_after(group: Group, turns: Int) -> Bool {
   size = group.entries.size
   size == 0
     or (turns % size == 0 and every entry in group.entries {

@@ -47,3 +47,15 @@ test "both files read back as the cycle" (strokes: List<Stroke>) {
   expect (numbers else "").replace("};", "").replace(",", " ").words().list().join(" ")
     == expected.join(" ")
 }
+
+type OneOfFour = Int where 0 <= it < 4
+
+test "deleting a sensor changes only its own rows of the CSV" (
+  strokes: List<Stroke>,
+  id: OneOfFour,
+) {
+  plan = plan_of(outline_from(strokes), [(1, 1), (1, 1), (1, 1), (1, 1)])
+  before = exported(assess(plan) else return, :spreadsheet)
+  after = exported(assess(plan.without_sensor(id)) else panic("it's as short"), :spreadsheet)
+  expect after == before.replace(",{id + 1},{plan.sensors[id].name}\r\n", ",0,idle\r\n")
+}
