@@ -30,15 +30,29 @@ pub fn advise(plan: Plan, report: Report) -> List<Advice> {
   }
 }
 
-// Advice changes only the outline, tells the truth about what follows, and fails no sensor that
-// passes now.
+// Advice makes just the edit that it names, and tells the truth about what follows. It doesn't
+// lengthen a cycle past 1,000 slots, fail a sensor that passes, or set one further back.
 spec fn is_sound(advice: Advice, plan: Plan, report: Report) -> Bool {
   advice.plan.link == plan.link
     and advice.plan.sensors == plan.sensors
+    and edits.edited(plan.outline, advice.idea.change) == advice.plan.outline
     and assess(advice.plan) == advice.outcome
+    and advice.outcome.slots.size <= max(report.slots.size, 1000)
     and advice.outcome.channels.size == report.channels.size
     and every at, channel in report.channels {
-      if channel.passes() { advice.outcome.channels[at].passes() }
+      (if channel.passes() { advice.outcome.channels[at].passes() })
+        and is_no_further(advice.outcome.channels[at], channel)
+    }
+}
+
+// A need that's unmet now was unmet before, and by at least as much.
+spec fn is_no_further(now: Channel, was: Channel) -> Bool {
+  (if not now.is_rate_met {
+    not was.is_rate_met and now.rate.top * was.rate.bottom >= was.rate.top * now.rate.bottom
+  })
+    and if not now.is_gap_met {
+      not was.is_gap_met
+        and if was.gap is some(earlier) { now.gap is some(gap) and gap.length <= earlier.length }
     }
 }
 
@@ -117,13 +131,13 @@ fn helps(outline: Group, kind: Kind, channel: Channel, before: Report) -> Bool {
   after.passes() and (kind is :demotion or gap_length(after) < gap_length(channel))
 }
 
-// No sensor ends up further from its needs.
+// No sensor ends up further from either of its needs. `shortfall` can't tell, since it's rounded.
 fn is_harmless(before: Report, after: Report) -> Bool {
   if after.channels.size != before.channels.size { return false }
-  for at, channel in before.channels {
-    changed = after.channels[at]
-    if channel.passes() and not changed.passes() { return false }
-    if shortfall(changed, after) > shortfall(channel, before) { return false }
+  for at, was in before.channels {
+    now = after.channels[at]
+    if not now.is_rate_met and (was.is_rate_met or now.rate.is_below(was.rate)) { return false }
+    if not now.is_gap_met and (was.is_gap_met or gap_length(now) > gap_length(was)) { return false }
   }
 
   true

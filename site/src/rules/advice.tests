@@ -39,6 +39,18 @@ test "there's no advice when every change would hurt" {
   expect suggested("", []).is_empty()
 }
 
+// Listing b again would cut a from 250 Hz to 200, which is under a thousandth of what it needs.
+test "a sensor that's far from its needs isn't set further back for another's sake" {
+  expect not suggested("abcb", [(100_000, 1000), (600, 2), (1, 100)]).has("promotion abcbb")
+  expect suggested("abcb", [(200, 1000), (600, 2), (1, 100)]).has("promotion abcbb")
+}
+
+test "a long cycle still gets advice, but none that lengthens it" {
+  plan = plan_of(outline_of("(aaaaaaa)(aaaaaaaaaaa)(aaaaaaaaaaaaa)"), [(1, 1000), (1, 1000)])
+  lengths = advice_for(plan).map(advice => advice.outcome.slots.size)
+  expect not lengths.is_empty() and lengths.all(length => length <= 3003)
+}
+
 test "taking the first suggestion three times mends the race day example" {
   var plan = examples.race_day()
   for _ in 0..3 { plan = advice_for(plan)[0].plan }
@@ -60,6 +72,7 @@ test "every suggestion brings a failing sensor closer, frees slots or shortens a
   for Advice { idea, sensor, outcome, .. } in advise(plan, before) {
     (was, now) = (before.channels[sensor], outcome.channels[sensor])
     expect now.gap is not none
+    expect was.passes() == (before.passing() == 4)
     if not was.passes() {
       expect total_shortfall(outcome) < total_shortfall(before)
     } else if idea.kind is :demotion {

@@ -12,6 +12,8 @@ pub fn Fraction.new(part: Size, whole: Size) -> Fraction {
   Fraction { top: part / common, bottom: whole / common }
 }
 
+pub fn Fraction.is_below(self, other: Fraction) -> Bool { @top * other.bottom < other.top * @bottom }
+
 // Gives "1/3", or "2" for a whole number.
 pub fn Fraction.exact(self) -> Text {
   if @bottom == 1 { "{@top}" } else { "{@top}/{@bottom}" }
