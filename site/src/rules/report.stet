@@ -25,7 +25,11 @@ pub data Report { link: LinkRate, slots: List<Slot>, channels: List<Channel>, id
 
 pub fn Report.passing(self) -> Size { @channels.count(channel => channel.passes()) }
 
-pub fn Report.idle_share(self) -> Fraction { Fraction(@idle_slots, @slots.size) }
+pub fn Report.idle_share(self) -> Fraction {
+  claim result.top * @slots.size == @idle_slots * result.bottom
+
+  Fraction(@idle_slots, @slots.size)
+}
 
 pub fn Report.channel(self, id: SensorId) -> read Channel? {
   @channels.first_where(channel => channel.sensor.id == id)

@@ -1,6 +1,6 @@
 // A sensor, and what it needs from the link.
 import json { Json }
-import ./fraction { Fraction }
+import ./fraction { Fraction, Rounding, is_rounded }
 import ./outline { Name, SensorId }
 
 pub type LinkRate = Int where 1 <= it <= 100_000, "Use a whole number from 1 to 100,000."
@@ -21,8 +21,12 @@ pub fn Sensor.turns_needed(self, link: LinkRate, cycle: u16) -> Size {
 // The longest gap that the sensor can bear, in whole slots. It's 0 if one slot takes too long.
 pub fn Sensor.gap_allowed(self, link: LinkRate) -> Size { @max_gap.units * link / 10_000 }
 
-// How long this many slots take, in milliseconds.
-pub fn duration_of(slots: Size, link: LinkRate) -> Fraction { Fraction(slots * 1000, link) }
+// Writes how long this many slots take.
+pub fn milliseconds(slots: Size, link: LinkRate, rounding: Rounding) -> Text {
+  claim is_rounded(result, slots * 1000, link, rounding)
+
+  Fraction(slots * 1000, link).decimal(rounding)
+}
 
 // Writes a need without a trailing ".0".
 pub fn written(amount: Tenths) -> Text { Fraction(amount.units, 10).decimal(:down) }

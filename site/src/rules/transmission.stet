@@ -3,7 +3,7 @@ import csv
 import ./plan { idle_name }
 import ./report { Report }
 import ./rotation { Slot }
-import ./sensor { Sensor, duration_of }
+import ./sensor { Sensor, milliseconds }
 
 pub table Format | label: Str | file_name: Str           | language: Str {
   spreadsheet    | "CSV"      | "transmission-table.csv" | "csv"
@@ -26,7 +26,7 @@ fn as_csv(report: Report) -> Text {
   var out = csv.Writer.for_people(',')
   out.write_row(["slot", "starts_at_ms", "channel", "sensor"])
   for at, slot in report.slots {
-    start = duration_of(at, report.link).decimal(:down)
+    start = milliseconds(at, report.link, :down)
     name = report.sensor_in(slot)?.name else idle_name
     out.write_row(["{at + 1}", start, "{channel_number(slot)}", name])
   }

@@ -1,18 +1,29 @@
 // How the page writes its figures.
+import ../rules/fraction { is_rounded }
 import ../rules/report { Channel }
-import ../rules/sensor { LinkRate, duration_of }
+import ../rules/sensor { LinkRate, milliseconds }
 
 pub fn time_text(slots: Size, link: LinkRate) -> Text {
-  "{duration_of(slots, link).decimal(:up)} ms"
+  claim result.strip_suffix(" ms") is some(figure) and is_rounded(figure, slots * 1000, link, :up)
+
+  "{milliseconds(slots, link, :up)} ms"
 }
 
-pub fn rate_text(channel: Channel) -> Text { "{channel.rate.decimal(:down)} Hz" }
+pub fn rate_text(channel: Channel) -> Text {
+  claim result.strip_suffix(" Hz") is some(figure)
+    and is_rounded(figure, channel.rate.top, channel.rate.bottom, :down)
+
+  "{channel.rate.decimal(:down)} Hz"
+}
 
 pub fn gap_text(channel: Channel, link: LinkRate) -> Text {
   if channel.gap is some(gap) { time_text(gap.length, link) } else { "endless" }
 }
 
 pub fn verdict_text(channel: Channel) -> Str {
+  claim (result == "Pass")
+    == (channel.gap is not none and channel.is_rate_met and channel.is_gap_met)
+
   if channel.gap is none { return "Never sent" }
   match (channel.is_rate_met, channel.is_gap_met) {
     (true, true) => "Pass"
