@@ -111,11 +111,11 @@ pub fn assess(plan: Plan) -> Report? {
 
 // The rest of this file is proof.
 
-spec fn is_known(slot: Slot, sensors: [Sensor]) -> Bool {
+pub spec fn is_known(slot: Slot, sensors: [Sensor]) -> Bool {
   if slot is :sensor(id) { is_among(id, sensors) } else { true }
 }
 
-proof fn sends_known_sensors(group: Group, sensors: [Sensor], turn: Size) {
+pub proof fn sends_known_sensors(group: Group, sensors: [Sensor], turn: Size) {
   require is_listing_only(group, sensors)
   claim is_known(rotation.sender(group, turn), sensors)
 

@@ -1,8 +1,9 @@
 // The transmission table, as files for a spreadsheet or for the car's firmware.
 import csv
-import ./plan { idle_name }
-import ./report { Report }
-import ./rotation { Slot }
+import ./fraction { is_rounded }
+import ./plan { Plan, a_name_means_one_sensor, idle_name }
+import ./report { Report, assess, sends_known_sensors }
+import ./rotation { Slot, sender }
 import ./sensor { Sensor, milliseconds }
 
 pub table Format | label: Str | file_name: Str           | language: Str {
@@ -11,8 +12,10 @@ pub table Format | label: Str | file_name: Str           | language: Str {
 }
 
 pub fn exported(report: Report, format: Format) -> Text {
+  claim if format is :spreadsheet { reads_as(result, rows_of(report)) }
+
   match format {
-    :spreadsheet => as_csv(report)
+    :spreadsheet => as_csv(rows_of(report))
     :c_header => as_c_header(report)
   }
 }
@@ -22,16 +25,64 @@ fn channel_number(slot: Slot) -> Int {
   if slot is :sensor(id) { id + 1 } else { 0 }
 }
 
-fn as_csv(report: Report) -> Text {
+// After the headings, there's one row for each slot, in order.
+fn rows_of(report: Report) -> List<List<Text>> {
+  claim result.size == report.slots.size + 1
+    and result[0] == ["slot", "starts_at_ms", "channel", "sensor"]
+    and every at in 1..result.size { is_row_of(result[at], at - 1, report) }
+
+  var rows: List<List<Text>> = [["slot", "starts_at_ms", "channel", "sensor"]]
+  for at in 0..report.slots.size { rows.push(row_of(at, report)) }
+  rows
+}
+
+fn row_of(at: Size, report: Report) -> List<Text> {
+  require at < report.slots.size
+  claim is_row_of(result, at, report)
+
+  slot = report.slots[at]
+  name = report.sensor_in(slot)?.name else idle_name
+  ["{at + 1}", milliseconds(at, report.link, :down), "{channel_number(slot)}", name]
+}
+
+// Slots are counted from 1, and their times are rounded down to a hundredth of a millisecond.
+spec fn is_row_of(row: [Text], at: Size, report: Report) -> Bool {
+  at < report.slots.size
+    and row.size == 4
+    and parsed_int(row[0]) == at + 1
+    and is_rounded(row[1], at * 1000, report.link, :down)
+    and match report.slots[at] {
+      :idle => row[2] == "0" and row[3] == "idle"
+      :sensor(id) => parsed_int(row[2]) == id + 1
+        and if report.channel(id) is some(channel) { row[3] == channel.sensor.name }
+    }
+}
+
+fn as_csv(rows: [List<Text>]) -> Text {
+  proved require every row in rows { row.size == 4 }
+  claim reads_as(result, rows)
+
   var out = csv.Writer.for_people(',')
-  out.write_row(["slot", "starts_at_ms", "channel", "sensor"])
-  for at, slot in report.slots {
-    start = milliseconds(at, report.link, :down)
-    name = report.sensor_in(slot)?.name else idle_name
-    out.write_row(["{at + 1}", start, "{channel_number(slot)}", name])
+  for at, row in rows {
+    invariant out.escapes_formulas() and out.separator_byte() == ','
+    invariant csv.is_written_table(out.pending_text(), rows[..at], ',', true)
+
+    spec before = out.pending_text()
+    out.write_row(row)
+    proof csv.written_table_grows(out.pending_text(), before, rows, at, out)
   }
 
-  out.take_text()
+  text = out.take_text()
+  proof written_rows_read_back(text, rows)
+  text
+}
+
+// A CSV reader finds just these cells, once it drops any ' that stops one running as a formula.
+spec fn reads_as(text: Str, rows: [List<Text>]) -> Bool {
+  csv.rows(text, ',') returns found and found.size == rows.size and every at, row in rows {
+    found[at].size == row.size
+      and every column, cell in row { csv.unescape_formula(found[at][column]) == cell }
+  }
 }
 
 fn as_c_header(report: Report) -> Text {
@@ -67,4 +118,64 @@ fn c_name(sensor: Sensor) -> Text {
   var name = "TELEMETRY_{channel_number(:sensor(sensor.id))}"
   for word in spelled.words() { name.add("_{word.utf8_lossy()}") }
   name
+}
+
+// The harm is a table that has the car send something other than what was planned. This is about
+// the rotating groups themselves, at any turn, in any cycle.
+pub proof fn a_row_names_what_is_sent(plan: Plan, turn: Size) {
+  claim if assess(plan) is some(report) and rows_of(report) returns rows {
+    row = rows[turn % (rows.size - 1) + 1]
+    match sender(plan.outline, turn) {
+      :idle => row[2] == "0" and row[3] == "idle"
+      :sensor(id) => parsed_int(row[2]) == id + 1
+        and row[3] != "idle"
+        and every sensor in plan.sensors { (sensor.name == row[3]) == (sensor.id == id) }
+    }
+  }
+
+  if assess(plan) is some(report) and rows_of(report) returns rows {
+    at = turn % report.slots.size
+    prove report.slots[at] == sender(plan.outline, turn)
+    prove is_row_of(rows[at + 1], at, report)
+    if report.slots[at] is :sensor(id) { has_a_channel(plan, report, turn) }
+  }
+}
+
+// The rest of this file is proof.
+
+proof fn has_a_channel(plan: Plan, report: Report, turn: Size) {
+  require report.channels.size == plan.sensors.size
+  require every at, channel in report.channels { channel.sensor == plan.sensors[at] }
+  claim if sender(plan.outline, turn) is :sensor(id) {
+    report.channel(id) is some(channel)
+      and channel.sensor.name != "idle"
+      and every sensor in plan.sensors { (sensor.name == channel.sensor.name) == (sensor.id == id) }
+  }
+
+  sends_known_sensors(plan.outline, plan.sensors, turn)
+  if sender(plan.outline, turn) is :sensor(id)
+      and report.channels.find_where(it => it.sensor.id == id) is some(own) {
+    a_name_means_one_sensor(plan, own, own)
+    prove every other in 0..plan.sensors.size {
+      if plan.sensors[other].name == plan.sensors[own].name { other == own }
+    } by {
+      a_name_means_one_sensor(plan, own, other)
+    }
+  }
+}
+
+proof fn written_rows_read_back(text: Str, rows: [List<Text>]) {
+  require every row in rows { row.size == 4 }
+  require csv.is_written_table(text, rows, ',', true)
+  claim reads_as(text, rows)
+
+  csv.written_table_reads_back(text, rows, ',', true)
+  prove csv.rows(text, ',') succeeds
+  if csv.rows(text, ',') returns found {
+    prove every at, row in rows {
+      every column, cell in row { csv.unescape_formula(found[at][column]) == cell }
+    } by {
+      csv.unescaping_gives_cell(found[at][column], cell)
+    }
+  }
 }

@@ -1,6 +1,7 @@
+import decimal
 import ./helpers { Stroke, outline_from, outline_of, plan_of }
-import ./plan { Plan }
-import ./report { assess }
+import ./outline { Name }
+import ./sensor { LinkRate }
 
 fn example(first_name: Str, format: Format) -> Text {
   plan = plan_of(outline_of("a(c-)"), [(1, 1), (1, 1), (1, 1)]).without_sensor(1)
@@ -16,6 +17,41 @@ test "the CSV has a row for every slot, and marks the idle ones" {
     `3,5,1,"Damper, left"`,
     "4,7.5,0,idle",
   ]
+}
+
+test "a start time is rounded down to a hundredth, which keeps the fastest link's slots apart" {
+  starts = [4800, 100_000].map(link => {
+    plan = Plan { ..plan_of(outline_of("aaaa"), [(1, 1)]), link }
+    text = exported(assess(plan) else panic("it's short"), :spreadsheet)
+    csv.rows(text, ',')[1..].map(row => row[1]).join(" ")
+  })
+
+  expect starts == ["0 0.2 0.41 0.62", "0 0.01 0.02 0.03"]
+}
+
+test "every cell of the CSV reads back, whatever the link and the names" (
+  strokes: List<Stroke>,
+  link: LinkRate,
+  name: Name,
+) {
+  set_time_limit(120s)
+  var plan = Plan { ..plan_of(outline_from(strokes), [(1, 1), (1, 1), (1, 1), (1, 1)]), link }
+  plan = plan.with_sensor(Sensor { ..plan.sensors[1], name: "-\"é\",\r\n'=x" })
+  if not name.is_blank() and not plan.is_name_taken(name, 0) {
+    plan = plan.with_sensor(Sensor { ..plan.sensors[0], name })
+  }
+
+  report = assess(plan) else return
+  rows = csv.rows(exported(report, :spreadsheet), ',')[1..]
+  expect rows.size == report.slots.size
+  for at, row in rows {
+    expect row.size == 4 and row[0] == "{at + 1}"
+    expect decimal.read(row[1], 2) == at * 100_000 / link
+    expect "{row[2]} {csv.unescape_formula(row[3])}" == match sender(plan.outline, at) {
+      :sensor(id) => "{id + 1} {plan.sensors[id].name}"
+      :idle => "0 idle"
+    }
+  }
 }
 
 test "a name can't run as a formula" { expect example("=1+1", :spreadsheet).contains("'=1+1") }
