@@ -13,6 +13,7 @@ pub table Format | label: Str | file_name: Str           | language: Str {
 
 pub fn exported(report: Report, format: Format) -> Text {
   claim if format is :spreadsheet { reads_as(result, rows_of(report)) }
+  claim if format is :c_header { is_header_of(result, report) }
 
   match format {
     :spreadsheet => as_csv(rows_of(report))
@@ -85,30 +86,61 @@ spec fn reads_as(text: Str, rows: [List<Text>]) -> Bool {
   }
 }
 
-fn as_c_header(report: Report) -> Text {
-  channels =
-    report.channels.map(it => "  {c_name(it.sensor)} = {channel_number(:sensor(it.sensor.id))},")
-  var rows = List<Text>()
-  for row in report.slots.chunks(12) {
-    rows.push("  " + row.map(slot => "{channel_number(slot)},".pad_start(3)).join(" "))
-  }
+// The header begins with the link's speed and the cycle's length, and ends with the table.
+spec fn is_header_of(text: Str, report: Report) -> Bool {
+  text.starts_with(
+    c_opening
+      + "#define TELEMETRY_SLOTS_PER_SECOND {report.link}\n"
+      + "#define TELEMETRY_CYCLE_LENGTH {report.slots.size}\n"
+  ) and text.ends_with("table[TELEMETRY_CYCLE_LENGTH] = \{{c_table(report.slots)}\n};\n")
+}
+
+const c_opening = """
+  /* Send telemetry_table[n % TELEMETRY_CYCLE_LENGTH] in slot n, counting from 0. */
+  #pragma once
+
 
   """
-    /* Send telemetry_table[n % TELEMETRY_CYCLE_LENGTH] in slot n, counting from 0. */
-    #pragma once
 
-    #define TELEMETRY_SLOTS_PER_SECOND {report.link}
+fn as_c_header(report: Report) -> Text {
+  claim is_header_of(result, report)
+
+  channels =
+    report.channels.map(it => "  {c_name(it.sensor)} = {channel_number(:sensor(it.sensor.id))},")
+  """
+    {c_opening}#define TELEMETRY_SLOTS_PER_SECOND {report.link}
     #define TELEMETRY_CYCLE_LENGTH {report.slots.size}
 
     enum telemetry_channel \{
     {(["  TELEMETRY_IDLE = 0,"] + channels).join("\n")}
     };
 
-    static const unsigned char telemetry_table[TELEMETRY_CYCLE_LENGTH] = \{
-    {rows.join("\n")}
+    static const unsigned char telemetry_table[TELEMETRY_CYCLE_LENGTH] = \{{c_table(report.slots)}
     };
 
     """
+}
+
+// Each slot's channel number and a comma, with twelve to a line.
+fn c_table(slots: [Slot]) -> Text {
+  claim result.word_list() == slots.map(slot => c_item(slot))
+
+  var text = ""
+  for at, slot in slots {
+    invariant text.word_list() == slots[..at].map(done => c_item(done))
+
+    text.add(if at % 12 == 0 { "\n  " } else { " " })
+    text.add("{channel_number(slot)},".pad_start(3))
+  }
+
+  text
+}
+
+spec fn c_item(slot: Slot) -> List<u8> {
+  match slot {
+    :sensor(id) => signed_decimal(id + 1) + ","
+    :idle => "0,"
+  }
 }
 
 // The number keeps two sensors apart, even if their names differ only in what C can't spell.
