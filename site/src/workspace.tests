@@ -1,6 +1,6 @@
 import test_tabs { css, open_tab }
-import ./page_helpers { column_of, downloaded, enter, first_step }
-import ./rules/helpers { first_version_text }
+import ./page_helpers { column_of, downloaded, enter, entry, first_step, open_with }
+import ./rules/helpers { first_version_text, outline_of, plan_of }
 
 with test_tabs
 
@@ -33,6 +33,26 @@ test "two tabs that each add a sensor keep both, and neither can undo the other'
   first.type("Name", "Pitch")
   first.click("Save")
   expect column_of(second, "name").ends_with("Fuel level, Yaw, Pitch")
+}
+
+test "two tabs can't give the same name to two sensors" {
+  (first, second) = (open_tab("/"), open_tab("/"))
+  first.click("New sensor")
+  first.type("Name", "Yaw")
+  second.click("Edit Gear")
+  second.type("Name", "yaw")
+  first.click("Save")
+  second.click("Save")
+  expect second.is_visible("That name is taken.")
+  expect column_of(first, "name").contains(", Gear, ") and column_of(first, "name").ends_with("Yaw")
+}
+
+test "an edit that would pass the outline's limit is refused with a reason, and changes nothing" {
+  tab = open_with(plan_of(outline_of("-".repeat(240)), []))
+  tab.click(entry(1))
+  tab.click("List again")
+  expect tab.is_visible("An outline can have 240 entries, in 12 levels.")
+  expect tab.is_visible("240 slots in 240 ms, and then it repeats") and tab.is_disabled("Undo")
 }
 
 test "the page says so when what was saved can't be read, and works when nothing can be saved" {

@@ -1,5 +1,4 @@
 import ./helpers { Stroke, outline_from, outline_of, text_of }
-import ./outline { max_entries, max_levels }
 
 // The ids are a 1, the group 2, b 3, the inner group 4, c 5 and d 6.
 fn after(change: Edit) -> Text? { text_of(try edited(outline_of("a(b(c))d"), change)) }
@@ -32,10 +31,10 @@ test "an edit that makes no sense is refused" {
   expect after(:dissolve(1)) is none
 }
 
-test "an outline can reach its limits, but not pass them" {
-  expect edited(outline_of("a".repeat(max_entries - 1)), :repeat(1)) is not none
-  expect edited(outline_of("a".repeat(max_entries)), :repeat(1)) is none
-  nested = outline_of("(".repeat(max_levels - 2) + ")".repeat(max_levels - 2))
+test "an outline can reach 240 entries and 12 levels, but not pass them" {
+  expect edited(outline_of("a".repeat(239)), :repeat(1)) is not none
+  expect edited(outline_of("a".repeat(240)), :repeat(1)) is none
+  nested = outline_of("(".repeat(10) + ")".repeat(10))
   deepest = edited(nested, :nest(1, "New")) else panic("that's the last level")
   expect edited(deepest, :nest(1, "New")) is none
 }

@@ -44,7 +44,10 @@ pub fn spelled(slots: [Slot]) -> Text {
   slots.map(slot => if slot is :sensor(id) { letter_of(id) } else { "-" }).join("")
 }
 
-fn letter_of(sensor: Int) -> Text { "{Char(u8(sensor) + 'a')}" }
+// Some of the characters after z are blank, which a sensor's name can't be.
+fn letter_of(sensor: Int) -> Text {
+  if sensor < 26 { "{Char(u8(sensor) + 'a')}" } else { "<{sensor}>" }
+}
 
 // A generated list of these spells an outline. With four sensors, most are listed more than once.
 pub type Stroke = a | b | c | d | idle | open | close

@@ -1,5 +1,4 @@
-import ./helpers { Stroke, outline_from, outline_of, plan_of }
-import ./outline { max_levels }
+import ./helpers { first_version_text, Stroke, outline_from, outline_of, plan_of }
 
 test "a plan reads back as it was" (strokes: List<Stroke>) {
   plan = plan_of(outline_from(strokes), [(0, 0.1), (0.5, 7), (150, 6), (100_000, 600_000)])
@@ -7,7 +6,7 @@ test "a plan reads back as it was" (strokes: List<Stroke>) {
 }
 
 test "so does the deepest one" {
-  plan = plan_of(outline_of("(".repeat(max_levels - 1) + ")".repeat(max_levels - 1)), [])
+  plan = plan_of(outline_of("(".repeat(11) + ")".repeat(11)), [])
   expect from_text(to_text(plan)) == plan
 }
 
@@ -28,4 +27,34 @@ test "a file that's been tampered with is refused" {
     expect text.contains(sound)
     expect from_text(text.replace(sound, damaged)) is none
   }
+}
+
+test "a file with a 41st sensor, a 241st entry or a 13th level is refused" {
+  idle = `{"id":1,"item":"idle"}`
+  (plan, sound, one_more) = each(
+    (
+      plan_of(outline_of(""), List.filled(40, (1, 1))),
+      `"sensors":[`,
+      `"sensors":[{"id":99,"name":"New","hue":0,"min_rate":1,"max_gap":1},`,
+    ),
+    (plan_of(outline_of("-".repeat(240)), []), idle, idle + `,{"id":999,"item":"idle"}`),
+    (
+      plan_of(outline_of("(".repeat(11) + "-" + ")".repeat(11)), []),
+      `"idle"`,
+      `{"group":{"name":"New"}}`,
+    ),
+  )
+
+  text = to_text(plan)
+  expect from_text(text) == plan and text.contains(sound)
+  expect from_text(text.replace(sound, one_more)) is none
+
+  // The same addition to a smaller plan is read, so it's the limit that refuses it.
+  small = to_text(plan_of(outline_of("-"), [(1, 1)]))
+  expect small.contains(sound) and from_text(small.replace(sound, one_more)) is not none
+}
+
+test "the first version is mended only in its names" {
+  expect from_text(first_version_text(List.filled(41, "Gear"))) is none
+  expect from_text(first_version_text(["a", "a"]).replace(`"sensor":1`, `"sensor":7`)) is none
 }
