@@ -133,8 +133,14 @@ fn helps(outline: Group, kind: Kind, channel: Channel, before: Report) -> Bool {
 
 // No sensor ends up further from either of its needs. `shortfall` can't tell, since it's rounded.
 fn is_harmless(before: Report, after: Report) -> Bool {
+  claim result
+    == (after.channels.size == before.channels.size
+      and every at, was in before.channels { is_no_further(after.channels[at], was) })
+
   if after.channels.size != before.channels.size { return false }
   for at, was in before.channels {
+    invariant every done in 0..at { is_no_further(after.channels[done], before.channels[done]) }
+
     now = after.channels[at]
     if not now.is_rate_met and (was.is_rate_met or now.rate.is_below(was.rate)) { return false }
     if not now.is_gap_met and (was.is_gap_met or gap_length(now) > gap_length(was)) { return false }
