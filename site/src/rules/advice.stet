@@ -139,8 +139,6 @@ fn is_harmless(before: Report, after: Report) -> Bool {
 
   if after.channels.size != before.channels.size { return false }
   for at, was in before.channels {
-    invariant every done in 0..at { is_no_further(after.channels[done], before.channels[done]) }
-
     now = after.channels[at]
     if not now.is_rate_met and (was.is_rate_met or now.rate.is_below(was.rate)) { return false }
     if not now.is_gap_met and (was.is_gap_met or gap_length(now) > gap_length(was)) { return false }

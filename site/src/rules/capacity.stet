@@ -19,7 +19,6 @@ pub fn is_overloaded(plan: Plan) -> Bool {
 
   var demand = 0
   for at, sensor in plan.sensors {
-    invariant every done in plan.sensors[..at] { done.gap_allowed(plan.link) > 0 }
     invariant demand == plan.sensors[..at].sum(done => least_share(done, plan.link))
 
     allowed = sensor.gap_allowed(plan.link)
@@ -44,10 +43,6 @@ pub proof fn no_sequence_fits_an_overloaded_link(plan: Plan, slots: [Slot]) {
   claim any sensor in plan.sensors { not is_served(sensor, slots, plan.link) }
 
   if every sensor in plan.sensors { is_served(sensor, slots, plan.link) } {
-    prove every sensor in plan.sensors { sensor.gap_allowed(plan.link) > 0 } by {
-      takes_its_share(sensor, slots, plan.link)
-    }
-
     shares_fit(plan.sensors, slots, plan.link)
   }
 }
@@ -81,7 +76,6 @@ pub fn slowest_passing_link(report: Report) -> LinkRate? {
 
   var link = 1
   for at, channel in report.channels {
-    invariant link >= 1
     invariant every speed: LinkRate {
       (speed >= link)
         == every done in report.channels[..at] { would_pass(done, report.slots.size, speed) }
@@ -90,10 +84,6 @@ pub fn slowest_passing_link(report: Report) -> LinkRate? {
     gap = try channel.gap
     for_rate = (channel.sensor.min_rate.units * report.slots.size).ceil_div(10 * channel.turns)
     for_gap = (gap.length * 10_000).ceil_div(channel.sensor.max_gap.units)
-    prove every speed: LinkRate {
-      would_pass(channel, report.slots.size, speed) == (speed >= for_rate and speed >= for_gap)
-    }
-
     link = max(link, max(for_rate, for_gap))
   }
 

@@ -74,13 +74,6 @@ pub fn cycle_length(group: Group) -> CycleLength? {
     }
 
     :group(inner) = entry.item else continue
-    prove every turns in 1..=max_cycle {
-      if is_back_after(group, turns) {
-        1 <= turns / group.entries.size <= max_cycle
-          and is_back_after(inner, turns / group.entries.size)
-      }
-    }
-
     inner_turns = try cycle_length(inner)
     common = try CycleLength.of(least_common_multiple(rounds, inner_turns))
     proof is_back_after_multiple(inner, inner_turns, common)
@@ -189,6 +182,7 @@ proof fn divides_common_multiples(a: CycleLength, b: CycleLength, least: Int, ot
   prove b == shared / a * divisor
   division_is_unique(a, divisor, shared / b, 0)
   division_is_unique(b, divisor, shared / a, 0)
-  prove a.gcd(b) % divisor == 0
+
+  // `divisor` divides both a and b, so it's no more than their greatest common divisor.
   prove times == 1
 }

@@ -65,7 +65,7 @@ fn as_csv(rows: [List<Text>]) -> Text {
 
   var out = csv.Writer.for_people(',')
   for at, row in rows {
-    invariant out.escapes_formulas() and out.separator_byte() == ','
+    // What has been written so far reads back as the rows so far.
     invariant csv.is_written_table(out.pending_text(), rows[..at], ',', true)
 
     spec before = out.pending_text()
@@ -167,7 +167,6 @@ pub proof fn a_row_names_what_is_sent(plan: Plan, turn: Size) {
 
   if assess(plan) is some(report) and rows_of(report) returns rows {
     at = turn % report.slots.size
-    prove report.slots[at] == sender(plan.outline, turn)
     prove is_row_of(rows[at + 1], at, report)
     if report.slots[at] is :sensor(id) { has_a_channel(plan, report, turn) }
   }
@@ -190,8 +189,6 @@ proof fn has_a_channel(plan: Plan, report: Report, turn: Size) {
     a_name_means_one_sensor(plan, own, own)
     prove every other in 0..plan.sensors.size {
       if plan.sensors[other].name == plan.sensors[own].name { other == own }
-    } by {
-      a_name_means_one_sensor(plan, own, other)
     }
   }
 }
@@ -202,7 +199,6 @@ proof fn written_rows_read_back(text: Str, rows: [List<Text>]) {
   claim reads_as(text, rows)
 
   csv.written_table_reads_back(text, rows, ',', true)
-  prove csv.rows(text, ',') succeeds
   if csv.rows(text, ',') returns found {
     prove every at, row in rows {
       every column, cell in row { csv.unescape_formula(found[at][column]) == cell }

@@ -45,8 +45,6 @@ proof fn readings_cover_the_cycle(slots: [Slot], id: SensorId, wait: Int) {
   require slots.size > 0, always_comes_within(slots, id, wait)
   claim wait > 0 and slots.count(slot => slot.holds(id)) * wait >= slots.size
 
-  prove gaps.comes_within(slots, id, 0, wait)
-
   if slots.find_where(slot => slot.holds(id)) is some(first) {
     readings_reach(slots, id, wait, first, slots.size, first + slots.size)
   }
@@ -62,10 +60,6 @@ proof fn readings_reach(slots: [Slot], id: SensorId, wait: Int, first: Int, end:
 
   last = end - 1
   if is_sent(slots, id, last) {
-    prove gaps.comes_within(slots, id, last, wait)
-    prove next <= last + wait
-    prove slots[..end].count(slot => slot.holds(id))
-      == slots[..last].count(slot => slot.holds(id)) + 1
     if last > first { readings_reach(slots, id, wait, first, last, last) }
   } else {
     readings_reach(slots, id, wait, first, last, next)

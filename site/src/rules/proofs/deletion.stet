@@ -12,7 +12,6 @@ proof fn keeps_its_slots(after: Group, before: Group, id: SensorId) {
   }
 
   if unroll(after) is some(now) and unroll(before) is some(was) {
-    prove now.size == was.size
     prove every at in 0..was.size {
       now[at] == if was[at].holds(id) { :idle } else { was[at] }
     } by {
