@@ -1,4 +1,6 @@
 // Telemetry Taking Turns: plans how a racing car's sensors share one radio link.
+must be proved
+
 import widgets/toasts
 import widgets/tooltips
 import ./commands
