@@ -47,6 +47,28 @@ test "two tabs can't give the same name to two sensors" {
   expect column_of(first, "name").contains(", Gear, ") and column_of(first, "name").ends_with("Yaw")
 }
 
+test "a form that's left open doesn't put back a need that another tab has changed" {
+  (first, second) = (open_tab("/"), open_tab("/"))
+  first.click("Edit Gear")
+  enter(second, "Longest gap for Gear", "20")
+  first.click("Save")
+  expect second.value("Longest gap for Gear") == "20.0"
+  expect first.has_text(css("dialog .alert"), "Another tab has changed this sensor.")
+}
+
+test "a form that's left open can't replace or delete the sensor that has taken its channel" {
+  (first, second) = (open_tab("/"), open_tab("/"))
+  first.click("Edit Gear")
+  second.click("Edit Gear")
+  second.click("Delete sensor")
+  second.click("New sensor")
+  second.type("Name", "Yaw")
+  second.click("Save")
+  first.click(each("Save", "Delete sensor"))
+  expect column_of(second, "name").ends_with("Fuel level, Yaw")
+  expect first.has_text(css("dialog .alert"), "Another tab has changed this sensor.")
+}
+
 test "an edit that would pass the outline's limit is refused with a reason, and changes nothing" {
   tab = open_with(plan_of(outline_of("-".repeat(240)), []))
   tab.click(entry(1))
