@@ -4,7 +4,7 @@ import extra/undo
 import widgets/toasts
 import ./rules/edits { Edit }
 import ./rules/examples
-import ./rules/outline { SensorId, max_entries, max_levels }
+import ./rules/outline { max_entries, max_levels }
 import ./rules/plan { Plan }
 import ./rules/plan_file
 import ./rules/report
@@ -65,10 +65,12 @@ pub fn edit_outline(change: Edit) -> ignorable Bool {
 
 pub fn set_link(link: LinkRate) { adopt(Plan { ..@current, link }) }
 
-pub fn save_sensor(sensor: Sensor) { adopt(@current.with_sensor(sensor)) }
+pub fn save_sensor(sensor: Sensor, seen: Sensor?) {
+  adopt(@current.with_sensor(sensor, seen: seen))
+}
 
-pub fn delete_sensor(id: SensorId) {
-  name = @current.sensor(id)?.name else return
-  adopt(@current.without_sensor(id))
-  toasts.show("{name} is deleted, and any turns that it had are idle.")
+pub fn delete_sensor(seen: Sensor) {
+  if @current.sensor(seen.id) is none { return }
+  adopt(@current.without_sensor(seen))
+  toasts.show("{seen.name} is deleted, and any turns that it had are idle.")
 }

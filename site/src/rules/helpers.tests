@@ -1,6 +1,6 @@
 // Short ways to write outlines and plans in tests.
 import json
-import ./outline { Entry, Group, Item }
+import ./outline { Entry, Group, Item, Name, SensorId }
 import ./plan { Plan }
 import ./rotation { Slot }
 import ./sensor { Hertz, Milliseconds, Sensor }
@@ -83,6 +83,15 @@ pub fn plan_of(outline: Group, needs: [(Hertz, Milliseconds)]) -> Plan {
   })
 
   Plan { link: 1000, sensors, outline }
+}
+
+pub fn renamed(plan: Plan, id: SensorId, name: Name) -> Plan {
+  seen = plan.sensor(id) else panic("the plan has that sensor")
+  plan.with_sensor(Sensor { ..seen, name }, seen: seen)
+}
+
+pub fn without(plan: Plan, id: SensorId) -> Plan {
+  plan.without_sensor(plan.sensor(id) else panic("the plan has that sensor"))
 }
 
 // A plan as the page's first version saved it, which lists each of these sensors once.

@@ -116,11 +116,16 @@ pub fn Plan.is_name_taken(self, name: Str, own_id: SensorId) -> Bool {
     or @sensors.any(other => other.id != own_id and are_alike(name, other.name))
 }
 
-// The name has to be one that isn't blank or taken.
-pub fn Plan.with_sensor(self, sensor: Sensor) -> Plan {
+// The name has to be one that isn't blank or taken. `seen` is the sensor that the person was shown,
+// or none for a new one. An id won't do, since another tab may have changed what it stands for.
+pub fn Plan.with_sensor(self, sensor: Sensor, seen: Sensor? = none) -> Plan {
+  proved require @sensor(sensor.id) == seen
   claim result.link == @link and result.outline == @outline and result.sensors.has(sensor)
   claim result.sensors.size == @sensors.size + if is_among(sensor.id, @sensors) { 0 } else { 1 }
   claim every at, other in @sensors { other.id == sensor.id or result.sensors[at] == other }
+
+  // Nothing is lost but the sensor that the person saw, just as they saw it.
+  claim every other in @sensors { other == seen or result.sensors.has(other) }
 
   var sensors: List<Sensor> = @sensors
   match sensors.find_where(other => other.id == sensor.id) {
@@ -132,11 +137,14 @@ pub fn Plan.with_sensor(self, sensor: Sensor) -> Plan {
 }
 
 // The sensor's listings become idle slots, so that every other sensor keeps its turns.
-pub fn Plan.without_sensor(self, id: SensorId) -> Plan {
-  claim result.link == @link and result.sensors == @sensors.filter(sensor => sensor.id != id)
-  claim is_silenced(result.outline, @outline, id)
-  claim idles_only(unroll(result.outline), unroll(@outline), id)
+pub fn Plan.without_sensor(self, seen: Sensor) -> Plan {
+  proved require @sensor(seen.id) == seen
+  claim result.link == @link and result.sensors == @sensors.filter(sensor => sensor.id != seen.id)
+  claim every other in @sensors { other == seen or result.sensors.has(other) }
+  claim is_silenced(result.outline, @outline, seen.id)
+  claim idles_only(unroll(result.outline), unroll(@outline), seen.id)
 
+  id = seen.id
   var outline = @outline
   silence(edit outline, id)
   proof keeps_its_slots(outline, @outline, id)

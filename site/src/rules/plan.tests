@@ -1,9 +1,9 @@
-import ./helpers { outline_of, plan_of, text_of }
+import ./helpers { outline_of, plan_of, renamed, text_of, without }
 
 fn example() -> Plan { plan_of(outline_of("a(ba)c"), [(1, 1), (1, 1), (1, 1)]) }
 
 test "a deleted sensor's turns go idle, so no other sensor moves" {
-  plan = example().without_sensor(0)
+  plan = without(example(), 0)
   expect text_of(plan.outline) == "-(b-)c"
   expect plan.sensors.map(sensor => sensor.id) == [1, 2]
   expect plan.draft_sensor()?.id == 0
@@ -11,8 +11,7 @@ test "a deleted sensor's turns go idle, so no other sensor moves" {
 
 test "saving a sensor replaces the one with its id, or else adds it" {
   plan = example()
-  renamed = plan.with_sensor(Sensor { ..plan.sensors[1], name: "Gear" })
-  expect renamed.sensors.map(sensor => sensor.name) == ["a", "Gear", "c"]
+  expect renamed(plan, 1, "Gear").sensors.map(sensor => sensor.name) == ["a", "Gear", "c"]
   expect plan.with_sensor(plan.draft_sensor() else panic("there's room")).sensors.size == 4
 }
 
@@ -32,7 +31,7 @@ test "a name is taken by another sensor, or by idle slots, in any case" {
 }
 
 test "the form lets through just the names that a plan can hold" {
-  plan = example().with_sensor(Sensor { ..example().sensors[2], name: "D\u{e9}bit" })
+  plan = renamed(example(), 2, "D\u{e9}bit")
   (name, is_allowed) = each(
     ("A", true),
     ("idler", true),

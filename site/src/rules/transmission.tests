@@ -1,12 +1,14 @@
 import decimal
-import ./helpers { Stroke, outline_from, outline_of, plan_of }
+import ./helpers { Stroke, outline_from, outline_of, plan_of, renamed, without }
 import ./outline { Name }
 import ./sensor { LinkRate }
 
 fn example(first_name: Str, format: Format) -> Text {
-  plan = plan_of(outline_of("a(c-)"), [(1, 1), (1, 1), (1, 1)]).without_sensor(1)
-  renamed = plan.with_sensor(Sensor { ..plan.sensors[0], name: first_name })
-  exported(assess(Plan { ..renamed, link: 400 }) else panic("it's short"), format)
+  plan = without(plan_of(outline_of("a(c-)"), [(1, 1), (1, 1), (1, 1)]), 1)
+  exported(
+    assess(Plan { ..renamed(plan, 0, first_name), link: 400 }) else panic("it's short"),
+    format,
+  )
 }
 
 test "the CSV has a row for every slot, and marks the idle ones" {
@@ -36,10 +38,8 @@ test "every cell of the CSV reads back, whatever the link and the names" (
 ) {
   set_time_limit(120s)
   var plan = Plan { ..plan_of(outline_from(strokes), [(1, 1), (1, 1), (1, 1), (1, 1)]), link }
-  plan = plan.with_sensor(Sensor { ..plan.sensors[1], name: "-\"é\",\r\n'=x" })
-  if not name.is_blank() and not plan.is_name_taken(name, 0) {
-    plan = plan.with_sensor(Sensor { ..plan.sensors[0], name })
-  }
+  plan = renamed(plan, 1, "-\"é\",\r\n'=x")
+  if not name.is_blank() and not plan.is_name_taken(name, 0) { plan = renamed(plan, 0, name) }
 
   report = assess(plan) else return
   rows = csv.rows(exported(report, :spreadsheet), ',')[1..]
@@ -92,6 +92,6 @@ test "deleting a sensor changes only its own rows of the CSV" (
 ) {
   plan = plan_of(outline_from(strokes), [(1, 1), (1, 1), (1, 1), (1, 1)])
   before = exported(assess(plan) else return, :spreadsheet)
-  after = exported(assess(plan.without_sensor(id)) else panic("it's as short"), :spreadsheet)
+  after = exported(assess(without(plan, id)) else panic("it's as short"), :spreadsheet)
   expect after == before.replace(",{id + 1},{plan.sensors[id].name}\r\n", ",0,idle\r\n")
 }

@@ -95,7 +95,7 @@ view Cell(channel: Channel, report: Report, field: Str) {
         aria-label="Lowest rate for {sensor.name}"
         inputmode="decimal"
         value={sensor.min_rate}
-        on.change={workspace.save_sensor(Sensor { ..sensor, min_rate: value })}
+        on.change={workspace.save_sensor(Sensor { ..sensor, min_rate: value }, sensor)}
       />
       "Hz"
     </label>
@@ -111,7 +111,7 @@ view Cell(channel: Channel, report: Report, field: Str) {
         aria-label="Longest gap for {sensor.name}"
         inputmode="decimal"
         value={sensor.max_gap}
-        on.change={workspace.save_sensor(Sensor { ..sensor, max_gap: value })}
+        on.change={workspace.save_sensor(Sensor { ..sensor, max_gap: value }, sensor)}
       />
       "ms"
     </label>

@@ -41,7 +41,8 @@ view SensorForm(sensor: Sensor) {
     rate = @min_rate else return complain("Say what rate it needs, even if that's 0.")
     gap = @max_gap else return complain("Say how long a gap it allows.")
     id = id_to_save() else return complain("The plan has no room for another sensor.")
-    workspace.save_sensor(Sensor { id, name: valid_name, hue: @hue, min_rate: rate, max_gap: gap })
+    filled = Sensor { id, name: valid_name, hue: @hue, min_rate: rate, max_gap: gap }
+    workspace.save_sensor(filled, if @is_new { none } else { sensor })
     if @is_new and @first_place is some(place) {
       workspace.edit_outline(:insert(:sensor(id), place))
     }
@@ -59,7 +60,7 @@ view SensorForm(sensor: Sensor) {
   fn complain(message: Str) { @problem = message }
 
   fn delete() {
-    workspace.delete_sensor(sensor.id)
+    workspace.delete_sensor(sensor)
     @editing = none
   }
 
