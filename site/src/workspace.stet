@@ -65,12 +65,18 @@ pub fn edit_outline(change: Edit) -> ignorable Bool {
 
 pub fn set_link(link: LinkRate) { adopt(Plan { ..@current, link }) }
 
-pub fn save_sensor(sensor: Sensor, seen: Sensor?) {
-  adopt(@current.with_sensor(sensor, seen: seen))
+// These two do nothing, and return false, if the sensor is no longer as the person saw it.
+pub fn save_sensor(sensor: Sensor, seen: Sensor?) -> ignorable Bool {
+  plan = copy @current
+  if plan.sensor(sensor.id) != seen { return false }
+  adopt(plan.with_sensor(sensor, seen: seen))
+  true
 }
 
-pub fn delete_sensor(seen: Sensor) {
-  if @current.sensor(seen.id) is none { return }
-  adopt(@current.without_sensor(seen))
+pub fn delete_sensor(seen: Sensor) -> Bool {
+  plan = copy @current
+  if plan.sensor(seen.id) != seen { return false }
+  adopt(plan.without_sensor(seen))
   toasts.show("{seen.name} is deleted, and any turns that it had are idle.")
+  true
 }

@@ -52,7 +52,7 @@ test "a form that's left open doesn't put back a need that another tab has chang
   first.click("Edit Gear")
   enter(second, "Longest gap for Gear", "20")
   first.click("Save")
-  expect second.value("Longest gap for Gear") == "20.0"
+  expect first.value("Longest gap for Gear") == "20.0"
   expect first.has_text(css("dialog .alert"), "Another tab has changed this sensor.")
 }
 
@@ -67,6 +67,16 @@ test "a form that's left open can't replace or delete the sensor that has taken 
   first.click(each("Save", "Delete sensor"))
   expect column_of(second, "name").ends_with("Fuel level, Yaw")
   expect first.has_text(css("dialog .alert"), "Another tab has changed this sensor.")
+}
+
+test "saving a sensor that another tab has deleted brings it back, with no turns" {
+  (first, second) = (open_tab("/"), open_tab("/"))
+  first.click("Edit Gear")
+  second.click("Edit Gear")
+  second.click("Delete sensor")
+  first.click("Save")
+  expect column_of(second, "name").ends_with("Fuel level, Gear")
+  expect column_of(second, "passes").ends_with("Never sent")
 }
 
 test "an edit that would pass the outline's limit is refused with a reason, and changes nothing" {

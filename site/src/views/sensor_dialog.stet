@@ -6,6 +6,8 @@ import ../rules/sensor { Hertz, Hue, Milliseconds, Sensor }
 import ../selection
 import ../workspace
 
+const out_of_date = "Another tab has changed this sensor. Cancel, and open it again."
+
 var editing: Sensor? = none
 
 // Where in the outline to list a new sensor, if that's where it was asked for.
@@ -29,6 +31,7 @@ view SensorForm(sensor: Sensor) {
   var max_gap: Milliseconds? = sensor.max_gap
   var problem: Text? = none
 
+  live is_gone = workspace.current.sensor(sensor.id) is none
   live title = if @is_new { "New sensor" } else { "Edit sensor" }
 
   fn save() {
@@ -40,9 +43,13 @@ view SensorForm(sensor: Sensor) {
 
     rate = @min_rate else return complain("Say what rate it needs, even if that's 0.")
     gap = @max_gap else return complain("Say how long a gap it allows.")
-    id = id_to_save() else return complain("The plan has no room for another sensor.")
+
+    // If another tab has deleted the sensor, it's saved as a new one.
+    seen = if @is_new or @is_gone { none } else { some(sensor) }
+    id = (seen?.id else workspace.current.draft_sensor()?.id)
+      else return complain("The plan has no room for another sensor.")
     filled = Sensor { id, name: valid_name, hue: @hue, min_rate: rate, max_gap: gap }
-    workspace.save_sensor(filled, if @is_new { none } else { sensor })
+    if not workspace.save_sensor(filled, seen) { return complain(out_of_date) }
     if @is_new and @first_place is some(place) {
       workspace.edit_outline(:insert(:sensor(id), place))
     }
@@ -51,16 +58,10 @@ view SensorForm(sensor: Sensor) {
     @editing = none
   }
 
-  // Another tab may have added or deleted sensors while this form was open.
-  fn id_to_save() -> SensorId? {
-    plan = workspace.current
-    if @is_new or plan.sensor(sensor.id) is none { plan.draft_sensor()?.id } else { sensor.id }
-  }
-
   fn complain(message: Str) { @problem = message }
 
   fn delete() {
-    workspace.delete_sensor(sensor)
+    if not @is_gone and not workspace.delete_sensor(sensor) { return complain(out_of_date) }
     @editing = none
   }
 
