@@ -1,6 +1,7 @@
 import test_tabs { css, open_tab }
-import ./page_helpers { column_of, downloaded, enter, entry, first_step, open_with }
+import ./page_helpers { column_of, downloaded, enter, entry, first_step, open_with, rows_of }
 import ./rules/helpers { first_version_text, outline_of, plan_of }
+import ./rules/plan_file { to_text }
 
 with test_tabs
 
@@ -77,6 +78,23 @@ test "saving a sensor that another tab has deleted brings it back, with no turns
   first.click("Save")
   expect column_of(second, "name").ends_with("Fuel level, Gear")
   expect column_of(second, "passes").ends_with("Never sent")
+}
+
+test "a form that's left open doesn't rename, or add to, a group that has taken its group's id" {
+  tab = open_tab("/")
+  (menu, item, field, button) = each(
+    ("More changes", "Rename…", "Group name", "Rename"),
+    ("Add", "A new sensor…", "Name", "Save"),
+  )
+
+  tab.click(entry(4))
+  tab.click(menu)
+  tab.click(item)
+  tab.type(field, "Clutch")
+  tab.store(:local, "telemetry-plan", to_text(plan_of(outline_of("aaa(a)"), [(1, 1)])))
+  tab.click(button)
+  expect rows_of(tab) == ["a 1/4", "a 1/4", "a 1/4", "Group 4 1/4", "a 1/4"]
+  expect tab.is_visible("Another tab has changed Driver, so it was left alone.")
 }
 
 test "an edit that would pass the outline's limit is refused with a reason, and changes nothing" {
