@@ -4,7 +4,7 @@ import extra/undo
 import widgets/toasts
 import ./rules/edits { Edit }
 import ./rules/examples
-import ./rules/outline { max_entries, max_levels }
+import ./rules/outline { GroupTag, max_entries, max_levels }
 import ./rules/plan { Plan }
 import ./rules/plan_file
 import ./rules/report
@@ -61,6 +61,15 @@ pub fn edit_outline(change: Edit) -> ignorable Bool {
 
   adopt(Plan { ..@current, outline: changed })
   true
+}
+
+// This is for a form, which may have been open while another tab changed the outline.
+pub fn edit_group(seen: GroupTag, change: Edit) {
+  if @current.outline.tag(seen.id) == seen {
+    edit_outline(change)
+  } else {
+    toasts.show("Another tab has changed {seen.name}, so it was left alone.", kind: :warning)
+  }
 }
 
 pub fn set_link(link: LinkRate) { adopt(Plan { ..@current, link }) }

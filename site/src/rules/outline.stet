@@ -119,3 +119,12 @@ pub fn Group.item(self, id: EntryId) -> Item? {
 
   none
 }
+
+// What a form remembers of a group. The id alone may come to mean another group while it's open.
+pub data GroupTag { id: EntryId, name: Name }
+
+// Returns none unless the id is that of a group, or of the whole outline.
+pub fn Group.tag(self, id: EntryId) -> GroupTag? {
+  if id == top { return GroupTag { id, name: @name } }
+  if @item(id) is some(:group(group)) { GroupTag { id, name: group.name } } else { none }
+}

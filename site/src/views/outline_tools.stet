@@ -6,7 +6,7 @@ import widgets/dialog
 import widgets/menus
 import ../rules/edits { Edit, Place }
 import ../rules/outline {
-  EntryId, Item, Listing, Name, group_of, max_name_length, top, unused_name,
+  EntryId, GroupTag, Item, Listing, Name, group_of, max_name_length, top, unused_name,
 }
 import ../selection
 import ../workspace
@@ -96,20 +96,17 @@ view StepButton(content: trees.Tree, step: movable.Step, label: Str, icon: icons
 }
 
 view AddMenu() {
-  root = workspace.current.outline
-  parent = if root.item(@destination) is some(:group(group)) { group.name } else { root.name }
+  parent = workspace.current.outline.tag(@destination) else panic("the destination is a group")
 
   <menus.Menu class="small" popup_class="long-menu">
     view label() { <Icon name={icons.plus}/> "Add" }
-    <p class="menu-title">"To the end of {parent}"</p>
+    <p class="menu-title">"To the end of {parent.name}"</p>
     <menus.MenuItem on.click={add(:group(group_of(unused_name("Group", workspace.listings), [])))}>
       "A group"
     </menus.MenuItem>
     <menus.MenuItem on.click={add(:idle)}>"An idle slot"</menus.MenuItem>
     if workspace.current.draft_sensor() is not none {
-      <menus.MenuItem on.click={add_sensor(Place { parent: @destination })}>
-        "A new sensor…"
-      </menus.MenuItem>
+      <menus.MenuItem on.click={add_sensor(group: parent)}>"A new sensor…"</menus.MenuItem>
     }
     for sensor in workspace.current.sensors {
       <menus.MenuItem on.click={add(:sensor(sensor.id))}>
@@ -120,7 +117,7 @@ view AddMenu() {
 }
 
 view MoreMenu() {
-  var is_renaming = false
+  var renaming: GroupTag? = none
 
   <menus.Menu class="ghost icon small" aria-label="More changes" disabled={selection.entry is none}>
     view label() { <Icon name={icons.ellipsis}/> }
@@ -135,24 +132,24 @@ view MoreMenu() {
           "Replace with an idle slot"
         </menus.MenuItem>
       }
-      if picked.item is :group(_) {
+      if workspace.current.outline.tag(picked.id) is some(group) {
         <menus.MenuItem on.click={workspace.edit_outline(:dissolve(picked.id))}>
           "Ungroup"
         </menus.MenuItem>
-        <menus.MenuItem on.click={@is_renaming = true}>"Rename…"</menus.MenuItem>
+        <menus.MenuItem on.click={@renaming = group}>"Rename…"</menus.MenuItem>
       }
     }
   </menus.Menu>
-  if @is_renaming and selection.entry is some(Listing { id, item: :group(group), .. }) {
-    <RenameDialog id={id} name={group.name} on.close={@is_renaming = false}/>
+  if @renaming is some(group) {
+    <RenameDialog group={group} on.close={@renaming = none}/>
   }
 }
 
-view RenameDialog(id: EntryId, name: Text, on.close) {
-  var typed = name
+view RenameDialog(group: GroupTag, on.close) {
+  var typed: Text = group.name
 
   fn rename() {
-    workspace.edit_outline(:rename(id, Name.of(@typed.trim()) else return))
+    workspace.edit_group(group, :rename(group.id, Name.of(@typed.trim()) else return))
     on.close()
   }
 

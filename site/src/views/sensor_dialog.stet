@@ -1,7 +1,7 @@
 // The form that adds a sensor, or changes or deletes one.
 import widgets/dialog
 import ../rules/edits { Place }
-import ../rules/outline { Name, SensorId, max_name_length }
+import ../rules/outline { GroupTag, Name, SensorId, max_name_length }
 import ../rules/sensor { Hertz, Hue, Milliseconds, Sensor }
 import ../selection
 import ../workspace
@@ -10,11 +10,11 @@ const out_of_date = "Another tab has changed this sensor. Cancel, and open it ag
 
 var editing: Sensor? = none
 
-// Where in the outline to list a new sensor, if that's where it was asked for.
-var first_place: Place? = none
+// The group in which to list a new sensor, if it was asked for in the outline.
+var first_group: GroupTag? = none
 
-pub fn add_sensor(place: Place? = none) {
-  (@editing, @first_place) = (workspace.current.draft_sensor(), place)
+pub fn add_sensor(group: GroupTag? = none) {
+  (@editing, @first_group) = (workspace.current.draft_sensor(), group)
 }
 
 pub fn edit_sensor(id: SensorId) { @editing = workspace.current.sensor(id) }
@@ -50,8 +50,8 @@ view SensorForm(sensor: Sensor) {
       else return complain("The plan has no room for another sensor.")
     filled = Sensor { id, name: valid_name, hue: @hue, min_rate: rate, max_gap: gap }
     if not workspace.save_sensor(filled, seen) { return complain(out_of_date) }
-    if @is_new and @first_place is some(place) {
-      workspace.edit_outline(:insert(:sensor(id), place))
+    if @is_new and @first_group is some(group) {
+      workspace.edit_group(group, :insert(:sensor(id), Place { parent: group.id }))
     }
 
     selection.pick_sensor(id)
