@@ -97,6 +97,18 @@ test "a form that's left open doesn't rename, or add to, a group that has taken 
   expect tab.is_visible("Another tab has changed Driver, so it was left alone.")
 }
 
+// A tab that's frozen, or that was left by a link and come back to, can miss another's save.
+test "a tab that has missed another's save shows that plan, and doesn't overwrite it" {
+  tab = open_tab("/")
+  theirs = to_text(plan_of(outline_of("ab"), [(1, 1), (1, 1)]))
+  tab.store(:local, "telemetry-plan", theirs, is_heard: false)
+  enter(tab, "Link speed", "600")
+  expect tab.stored(:local, "telemetry-plan") == theirs
+  expect rows_of(tab) == ["a 1/2", "b 1/2"]
+  enter(tab, "Link speed", "2000")
+  expect tab.is_visible("2 slots in 1 ms, and then it repeats")
+}
+
 test "an edit that would pass the outline's limit is refused with a reason, and changes nothing" {
   tab = open_with(plan_of(outline_of("-".repeat(240)), []))
   tab.click(entry(1))
