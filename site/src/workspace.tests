@@ -109,6 +109,42 @@ test "a tab that has missed another's save shows that plan, and doesn't overwrit
   expect tab.is_visible("2 slots in 1 ms, and then it repeats")
 }
 
+test "no control saves over a plan that its tab hasn't shown, or says that it has done its work" {
+  set_time_limit(180s)
+  clicks = each(
+    "Undo",
+    "Redo",
+    "Remove",
+    "List again",
+    "Move later",
+    "Add; An idle slot",
+    "Add; A new sensor…; Save",
+    "More changes; Rename…; Rename",
+    "Edit Gear; Save",
+    "Edit Gear; Delete sensor",
+    "Apply: Swap Rear suspension with Car (turns 1 and 6 of Radio link).",
+    "Rebuild from the needs",
+    "Use 1,080 slots/s",
+    "Start from; A blank plan",
+  )
+
+  tab = open_tab("/")
+  for speed in ["501", "502"] { enter(tab, "Link speed", speed) }
+  tab.click("Undo")
+  tab.click(entry(4))
+  theirs = to_text(plan_of(outline_of("ab"), [(1, 1), (1, 1)]))
+  tab.store(:local, "telemetry-plan", theirs, is_heard: false)
+  for target in clicks.split_text("; ") {
+    if target is "Save" | "Rename" { tab.type(css("dialog [autofocus]"), "Clutch") }
+    tab.click(target)
+  }
+
+  expect tab.stored(:local, "telemetry-plan") == theirs and rows_of(tab) == ["a 1/2", "b 1/2"]
+  expect tab.has_text(css("body"), "Another tab has changed the plan, so that wasn't done.")
+  expect not tab.has_text(css("body"), "is deleted")
+    and not tab.has_text(css("body"), "brings back")
+}
+
 test "an edit that would pass the outline's limit is refused with a reason, and changes nothing" {
   tab = open_with(plan_of(outline_of("-".repeat(240)), []))
   tab.click(entry(1))
