@@ -32,21 +32,39 @@ pub live findings = report.assess(@current)
 pub live can_undo = @history.can_undo()
 pub live can_redo = @history.can_redo()
 
+type OutOfDate {}
+
+// A tab that was frozen may have missed another's save. It then shows that plan, and returns false.
+fn save(next: Plan) -> Bool {
+  shown = copy @current
+  @saved.change(newest => {
+    if newest != shown { fail OutOfDate {} }
+    newest = copy next
+  }) catch OutOfDate(_) {
+    toasts.show("Another tab has changed the plan, so that wasn't done.", kind: :warning)
+    return false
+  }
+
+  true
+}
+
 // Every change comes through here, and is one step for Undo.
-pub fn adopt(next: Plan) {
-  if next == @current { return }
-  @history.record(@current)
-  @saved.set(next)
+pub fn adopt(next: Plan) -> ignorable Bool {
+  before = copy @current
+  if next == before { return true }
+  if not save(next) { return false }
+  @history.record(before)
+  true
 }
 
 pub fn undo_change() {
   var plan = copy @current
-  if @history.undo(edit plan) { @saved.set(plan) }
+  if @history.undo(edit plan) { _ = save(plan) }
 }
 
 pub fn redo_change() {
   var plan = copy @current
-  if @history.redo(edit plan) { @saved.set(plan) }
+  if @history.redo(edit plan) { _ = save(plan) }
 }
 
 // The page only offers edits that make sense, so one that's refused has met a limit.
@@ -60,7 +78,6 @@ pub fn edit_outline(change: Edit) -> ignorable Bool {
   }
 
   adopt(Plan { ..@current, outline: changed })
-  true
 }
 
 // This is for a form, which may have been open while another tab changed the outline.
@@ -74,18 +91,17 @@ pub fn edit_group(seen: GroupTag, change: Edit) {
 
 pub fn set_link(link: LinkRate) { adopt(Plan { ..@current, link }) }
 
-// These two do nothing, and return false, if the sensor is no longer as the person saw it.
+// These two do nothing, and return false, if another tab's change is in the way.
 pub fn save_sensor(sensor: Sensor, seen: Sensor?) -> ignorable Bool {
   plan = copy @current
   if plan.sensor(sensor.id) != seen { return false }
   adopt(plan.with_sensor(sensor, seen: seen))
-  true
 }
 
 pub fn delete_sensor(seen: Sensor) -> Bool {
   plan = copy @current
   if plan.sensor(seen.id) != seen { return false }
-  adopt(plan.without_sensor(seen))
+  if not adopt(plan.without_sensor(seen)) { return false }
   toasts.show("{seen.name} is deleted, and any turns that it had are idle.")
   true
 }

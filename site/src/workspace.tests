@@ -141,6 +141,7 @@ test "no control saves over a plan that its tab hasn't shown, or says that it ha
 
   expect tab.stored(:local, "telemetry-plan") == theirs and rows_of(tab) == ["a 1/2", "b 1/2"]
   expect tab.has_text(css("body"), "Another tab has changed the plan, so that wasn't done.")
+  expect tab.count(css("button:is([aria-label=Undo], [aria-label=Redo]):disabled")) == 2
   expect not tab.has_text(css("body"), "is deleted")
     and not tab.has_text(css("body"), "brings back")
 }
@@ -161,4 +162,14 @@ test "the page says so when what was saved can't be read, and works when nothing
   tab.set_storage_full(true)
   tab.click(first_step)
   expect tab.is_visible("9 of 11 pass")
+
+  // Changes that couldn't be saved aren't taken for another tab's, and are saved once there's room.
+  enter(tab, "Link speed", "1000")
+  expect tab.is_visible("11 of 11 pass")
+  tab.click("Undo")
+  expect tab.is_visible("9 of 11 pass")
+  tab.set_storage_full(false)
+  enter(tab, "Link speed", "501")
+  tab.reload()
+  expect tab.is_visible("9 of 11 pass") and tab.value("Link speed") == "501"
 }

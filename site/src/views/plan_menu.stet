@@ -16,8 +16,9 @@ import ./tool_button { ToolButton }
 const max_file_size = 1_000_000
 
 fn start_from(plan: Plan) {
-  if plan != workspace.current { toasts.show("Undo brings back the plan that was open.") }
-  workspace.adopt(plan)
+  is_change = plan != workspace.current
+  if not workspace.adopt(plan) { return }
+  if is_change { toasts.show("Undo brings back the plan that was open.") }
   selection.clear()
   playback.stop_at(0)
 }

@@ -6,8 +6,6 @@ import ../rules/sensor { Hertz, Hue, Milliseconds, Sensor }
 import ../selection
 import ../workspace
 
-const out_of_date = "Another tab has changed this sensor. Cancel, and open it again."
-
 var editing: Sensor? = none
 
 // The group in which to list a new sensor, if it was asked for in the outline.
@@ -49,7 +47,7 @@ view SensorForm(sensor: Sensor) {
     id = (seen?.id else workspace.current.draft_sensor()?.id)
       else return complain("The plan has no room for another sensor.")
     filled = Sensor { id, name: valid_name, hue: @hue, min_rate: rate, max_gap: gap }
-    if not workspace.save_sensor(filled, seen) { return complain(out_of_date) }
+    if not workspace.save_sensor(filled, seen) { return explain_refusal() }
     if @is_new and @first_group is some(group) {
       workspace.edit_group(group, :insert(:sensor(id), Place { parent: group.id }))
     }
@@ -60,8 +58,15 @@ view SensorForm(sensor: Sensor) {
 
   fn complain(message: Str) { @problem = message }
 
+  // If it was only the rest of the plan that had changed, a second try will work.
+  fn explain_refusal() {
+    if not @is_new and not @is_gone and workspace.current.sensor(sensor.id) != sensor {
+      complain("Another tab has changed this sensor. Cancel, and open it again.")
+    }
+  }
+
   fn delete() {
-    if not @is_gone and not workspace.delete_sensor(sensor) { return complain(out_of_date) }
+    if not @is_gone and not workspace.delete_sensor(sensor) { return explain_refusal() }
     @editing = none
   }
 
