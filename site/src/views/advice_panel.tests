@@ -66,3 +66,16 @@ test "a suggestion that lengthens the cycle says so" {
     "Cycle 72 → 144 slots",
   ]
 }
+
+// Pressing the button takes the focus from the field, which changes the need and the suggestions.
+test "a click on Apply doesn't take a suggestion that appeared while the button was down" {
+  tab = open_tab("/")
+  before = rows_of(tab)
+  tab.type("Longest gap for Gear", "50")
+  expect tab.has_text(css(".step:first-child"), "with Gear (turn 3 of Car)")
+  tab.hover(first_step)
+  tab.pointer_down()
+  tab.pointer_up()
+  expect tab.has_text(css(".step:first-child"), "with Tyres (turn 4 of Car)")
+  expect rows_of(tab) == before
+}
