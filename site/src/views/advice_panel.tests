@@ -79,3 +79,29 @@ test "a click on Apply doesn't take a suggestion that appeared while the button 
   expect tab.has_text(css(".step:first-child"), "with Tyres (turn 4 of Car)")
   expect rows_of(tab) == before
 }
+
+test "whatever changes the plan during a press, a button does what it said or nothing" {
+  set_time_limit(120s)
+  button = each(first_step, css(".step:nth-child(2) button"), css(".advice footer > :last-child"))
+  is_by_finger = each(false, true)
+  tab = open_tab("/")
+  said = tab.name_of(button)
+  tab.type("Lowest rate for Oil pressure", "1")
+  if is_by_finger {
+    tab.tap(button)
+  } else {
+    tab.hover(button)
+    tab.pointer_down()
+    tab.pointer_up()
+  }
+
+  // The twin gets the same need, and then presses the button with those words, if there still is
+  // one.
+  twin = open_tab("/", browser: "twin")
+  enter(twin, "Lowest rate for Oil pressure", "1")
+  untouched = twin.stored(:local, "telemetry-plan")
+  if twin.is_visible(said) { twin.click(said) }
+  expect [untouched, twin.stored(:local, "telemetry-plan")].has(
+    tab.stored(:local, "telemetry-plan")
+  )
+}
