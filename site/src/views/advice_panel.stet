@@ -18,7 +18,11 @@ pub view AdvicePanel(report: Report) {
     </header>
     <ul tabindex="-1">
       for position, step in suggestions.steps key position {
-        <Step position={position} step={step} before={report}/>
+        sentence = describe.instruction(step.idea.change, workspace.current)
+
+        // A press can save a field and so change the steps. The key makes a new button for new
+        // words, so that the click can't do what the person never read.
+        <Step key={sentence} position={position} step={step} sentence={sentence} before={report}/>
       }
       if suggestions.is_all_well
           and suggestions.steps.is_empty()
@@ -31,6 +35,7 @@ pub view AdvicePanel(report: Report) {
         <RebuildButton/>
         if capacity.slowest_passing_link(report) is some(link) {
           <button
+            key={link}
             class="small"
             data-tip="The slowest link on which this outline passes"
             on.click={workspace.set_link(link)}
@@ -81,9 +86,7 @@ pub view RebuildButton() {
   }
 }
 
-view Step(position: Int, step: Advice, before: Report) {
-  live sentence = describe.instruction(step.idea.change, workspace.current)
-
+view Step(position: Int, step: Advice, sentence: Str, before: Report) {
   // The second click of a double click would land on whichever step comes next.
   fn apply(clicks: Int) {
     if clicks > 1 { return }
@@ -100,9 +103,9 @@ view Step(position: Int, step: Advice, before: Report) {
     on.focusout={suggestions.point_at(none)}
   >
     <p class="instruction">
-      <b class="kind {step.idea.kind.name}">{step.idea.kind.label}</b>" {@sentence}"
+      <b class="kind {step.idea.kind.name}">{step.idea.kind.label}</b>" {sentence}"
     </p>
-    <button class="small" aria-label="Apply: {@sentence}" on.click={apply(event.click_count)}>
+    <button class="small" aria-label="Apply: {sentence}" on.click={apply(event.click_count)}>
       "Apply"
     </button>
     <Effects step={step} before={before}/>

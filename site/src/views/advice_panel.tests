@@ -105,3 +105,10 @@ test "whatever changes the plan during a press, a button does what it said or no
     tab.stored(:local, "telemetry-plan")
   )
 }
+
+test "after Enter has taken a suggestion, Tab reaches the next one" {
+  tab = open_tab("/")
+  tab.press_in(first_step, "enter")
+  tab.press("tab")
+  expect tab.is_visible("9 of 11 pass") and tab.is_focused(first_step)
+}
