@@ -51,6 +51,12 @@ test "a long cycle still gets advice, but none that lengthens it" {
   expect not lengths.is_empty() and lengths.all(length => length <= 3003)
 }
 
+// Sensor a has 21 of the 42 slots, and needs one more.
+test "a sensor that's listed many times is still offered the idle slot that would pass it" {
+  plan = plan_of(outline_of("ab".repeat(20) + "a-"), [(510, 100), (100, 100)])
+  expect advice_for(plan).any(advice => advice.outcome.passing() == 2)
+}
+
 test "taking the first suggestion three times mends the race day example" {
   var plan = examples.race_day()
   for _ in 0..3 { plan = advice_for(plan)[0].plan }
