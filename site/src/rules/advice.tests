@@ -88,3 +88,25 @@ test "every suggestion brings a failing sensor closer, frees slots or shortens a
     }
   }
 }
+
+type Rounds = Int where 1 <= it <= 29
+type Position = Int where 0 <= it < 240
+
+// The claim would let the search find nothing. Here a lacks one turn, and one turn is there to be
+// had, wherever it is. Six sensors that can't pass may be ahead of it, and four get advice.
+test "a sensor that lacks one turn gets a suggestion if there's an idle one, at any size" (
+  rounds: Rounds,
+  position: Position,
+  has_rivals: Bool,
+) {
+  set_time_limit(120s)
+  letters = "abcdefgh".repeat(rounds)
+  at = position % (letters.size + 1)
+  rate = Hertz.units(10_000 * (rounds + 1) / (letters.size + 1))
+  rival: (Hertz, Milliseconds) = if has_rivals { (0, 0.5) } else { (0, 1000) }
+  needs = [(rate, Milliseconds(1000)), (0, 1000)] + List.filled(6, rival)
+  plan = plan_of(outline_of(letters[..at] + "-" + letters[at..]), needs)
+  found = advice_for(plan)
+  is_list_full = Set.of(found.map(advice => advice.sensor)).size == 4
+  expect is_list_full or found.any(advice => advice.outcome.channels[0].passes())
+}
