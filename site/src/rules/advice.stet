@@ -1,6 +1,6 @@
 // Tries ideas by unrolling the outlines that they'd give, and keeps those that help and do no harm.
 import ./edits
-import ./ideas { Idea, Kind }
+import ./ideas { Family, Idea, Kind }
 import ./outline { Group, SensorId }
 import ./plan { Plan }
 import ./report { Channel, Report, assess }
@@ -10,6 +10,7 @@ import ./rotation
 pub data Advice { idea: Idea, sensor: SensorId, plan: Plan, outcome: Report }
 
 // The search runs after every change, so its work is limited. This is roughly in slots unrolled.
+// Once it's all spent, each failing sensor that's left is still tried in one idle slot.
 const effort_per_sensor = 500_000
 const effort_in_all = 2_000_000
 const max_sensors_advised = 4
@@ -64,7 +65,7 @@ fn search(plan: Plan, report: Report, channels: [Channel]) -> List<Advice> {
     invariant every advice in firsts { is_sound(advice, plan, report) }
     invariant every advice in others { is_sound(advice, plan, report) }
 
-    if firsts.size == max_sensors_advised or effort > effort_in_all { break }
+    if firsts.size == max_sensors_advised { break }
     found = advise_on(channel, plan, report, edit effort)
     firsts.push(found.first() else continue)
     others.extend(found[1..])
@@ -79,19 +80,29 @@ fn advise_on(channel: Channel, plan: Plan, report: Report, edit effort: Int) -> 
   claim every advice in result { is_sound(advice, plan, report) }
 
   (id, listings) = (channel.sensor.id, plan.outline.listings())
-  limit = effort + effort_per_sensor
+  is_spent = effort > effort_in_all
+  limit = if is_spent { 0 } else { effort + effort_per_sensor }
+  families: List<Family> = match (channel.passes(), is_spent) {
+    (true, false) => ideas.to_tidy(id, listings)
+    (true, true) => []
+    (false, false) => ideas.to_help(id, channel.is_gap_met, listings)
+    (false, true) => [ideas.from_idle(id, listings)]
+  }
+
   var best = List<Advice>()
-  for idea in if channel.passes() {
-    ideas.to_tidy(id, listings)
-  } else {
-    ideas.to_help(id, listings)
-  } {
-    if effort > limit { break }
-    effort += 10 * listings.size
-    advice = try_out(idea, channel, plan, report, edit effort) else continue
-    match best.find_where(other => other.idea.kind == idea.kind) {
-      some(at) => if cost(advice, report) < cost(best[at], report) { best[at] = advice }
-      none => best.push(advice)
+  for family in families {
+    invariant every kept in best { is_sound(kept, plan, report) }
+
+    for tried, idea in family {
+      invariant every kept in best { is_sound(kept, plan, report) }
+
+      if tried > 0 and effort > limit { break }
+      effort += 10 * listings.size
+      advice = try_out(idea, channel, plan, report, edit effort) else continue
+      match best.find_where(other => other.idea.kind == idea.kind) {
+        some(at) => if cost(advice, report) < cost(best[at], report) { best[at] = advice }
+        none => best.push(advice)
+      }
     }
   }
 

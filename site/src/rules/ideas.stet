@@ -10,27 +10,37 @@ pub table Kind | label: Str {
 
 pub data Idea { kind: Kind, change: Edit }
 
-// Ideas for a sensor that fails. The search may not reach them all, so the gentlest come first.
-pub fn to_help(sensor: SensorId, listings: [Listing]) -> List<Idea> {
+// Ideas of one sort. The search may not reach them all, but it tries the first of each family.
+pub type Family = List<Idea>
+
+// Ideas for a sensor that fails, with the gentlest first. Spacing can only mend a gap.
+pub fn to_help(sensor: SensorId, is_gap_met: Bool, listings: [Listing]) -> List<Family> {
   own = listings.filter(listing => listing.item == :sensor(sensor))
-  as_ideas(:spacing, spacings(own, listings))
-    + as_ideas(:promotion, trades(sensor, own, listings))
-    + as_ideas(:demotion, sacrifices(sensor, listings))
-    + as_ideas(:promotion, reshapings(sensor, own, listings))
-    + as_ideas(:demotion, clearings(own, listings))
+  [
+    as_ideas(:spacing, if is_gap_met { [] } else { spacings(own, listings) }),
+    from_idle(sensor, listings),
+    as_ideas(:promotion, trades(own, listings)),
+    as_ideas(:demotion, sacrifices(sensor, listings)),
+    as_ideas(:promotion, reshapings(sensor, own, listings)),
+    as_ideas(:demotion, clearings(own, listings)),
+  ]
+}
+
+// The sensor takes an idle slot, which can hurt no other.
+pub fn from_idle(sensor: SensorId, listings: [Listing]) -> Family {
+  spare = listings.filter(listing => listing.item is :idle)
+  as_ideas(:promotion, spare.map(listing => Edit.replace(listing.id, :sensor(sensor))))
 }
 
 // Ideas for a sensor that passes, which might be spaced better or might get by with less.
-pub fn to_tidy(sensor: SensorId, listings: [Listing]) -> List<Idea> {
+pub fn to_tidy(sensor: SensorId, listings: [Listing]) -> List<Family> {
   own = listings.filter(listing => listing.item == :sensor(sensor))
   name = unused_name("Pair", listings)
   savings = own.flat_map(it => [Edit.replace(it.id, :idle), shared(it, :idle, name)])
-  as_ideas(:demotion, savings) + as_ideas(:spacing, spacings(own, listings))
+  [as_ideas(:demotion, savings), as_ideas(:spacing, spacings(own, listings))]
 }
 
-fn as_ideas(kind: Kind, changes: [Edit]) -> List<Idea> {
-  changes.map(change => Idea { kind, change })
-}
+fn as_ideas(kind: Kind, changes: [Edit]) -> Family { changes.map(change => Idea { kind, change }) }
 
 // These change no sensor's rate. A sensor that's listed once is already evenly spaced.
 fn spacings(own: [Listing], listings: [Listing]) -> List<Edit> {
@@ -53,11 +63,10 @@ fn spacings(own: [Listing], listings: [Listing]) -> List<Edit> {
   changes
 }
 
-// The sensor takes an idle slot, or changes places with an entry whose turn comes more often.
-fn trades(sensor: SensorId, own: [Listing], listings: [Listing]) -> List<Edit> {
+// The sensor changes places with an entry whose turn comes more often.
+fn trades(own: [Listing], listings: [Listing]) -> List<Edit> {
   var changes = List<Edit>()
   for other in listings {
-    if other.item is :idle { changes.push(:replace(other.id, :sensor(sensor))) }
     for mine in own {
       if other.period < mine.period and other.item != mine.item {
         changes.push(:swap(mine.id, other.id))

@@ -67,7 +67,7 @@ fn summary(report: Report) -> Str {
     (false, true) => "These only bring a sensor closer. Rebuilding would pass them all at once."
     (false, false) => "These bring a sensor closer, but none makes it pass."
     (true, true) => "No single step was found that helps, but rebuilding would pass every sensor."
-    (true, false) => "No single step was found that helps. Ease a need, or use a faster link."
+    (true, false) => "No single step was found that helps. Try a change by hand, ease a need, or use a faster link."
   }
 }
 

@@ -55,7 +55,9 @@ test "when no step passes a sensor, the page says what would" {
 
   // The shares would fit, but a sensor in every 2 slots and one in every 3 leave no slot free.
   tight = open_with(plan_of(outline_of("ab"), [(0, 2), (0, 3), (0, 100)]))
-  expect tight.is_visible("No single step was found that helps. Ease a need, or use a faster link.")
+  expect tight.is_visible(
+    "No single step was found that helps. Try a change by hand, ease a need, or use a faster link."
+  )
 }
 
 test "a suggestion that lengthens the cycle says so" {
