@@ -1,5 +1,6 @@
 import test_tabs { css, open_tab, role, wait }
-import ../page_helpers { entry }
+import ../page_helpers { entry, open_with }
+import ../rules/helpers { outline_of, plan_of }
 
 with test_tabs
 
@@ -46,4 +47,9 @@ test "the car stays on the lap when the cycle gets shorter under it" {
   tab.click("Remove")
   expect tab.is_visible("20 slots in 40 ms, and then it repeats")
   expect tab.texts(css(".on-air")) == ["Slot 12: Front suspension"] and tab.value("Slot") == "12"
+}
+
+test "a slot that falls to an empty group is marked idle" {
+  tab = open_with(plan_of(outline_of("()a"), [(1, 1)]))
+  expect tab.texts(css(".on-air")) == ["Slot 1: Group 1 › Idle"]
 }
