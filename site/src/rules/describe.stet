@@ -1,7 +1,8 @@
-// Puts an edit into words, as an instruction.
+// Puts edits and turns into words.
 import ./edits { Edit, Place }
 import ./outline { EntryId, Listing }
 import ./plan { Plan }
+import ./rotation
 
 pub fn instruction(change: Edit, plan: Plan) -> Text {
   match change {
@@ -32,6 +33,12 @@ pub fn named_entries(change: Edit) -> List<EntryId> {
     :remove(id) | :replace(id, _) | :spread(id) | :repeat(id) | :dissolve(id) => [id]
     :nest(id, _) | :rename(id, _) => [id]
   }
+}
+
+// Names the entries that hand this turn down, from the outermost in, and ends with what's sent.
+pub fn route_names(plan: Plan, turn: Size) -> List<Text> {
+  names = rotation.route(plan.outline, turn).map(id => plan.label(id))
+  if names.is_empty() { ["Idle"] } else { names }
 }
 
 fn listing(id: EntryId, plan: Plan) -> Listing {

@@ -1,4 +1,5 @@
 import ./examples
+import ./helpers { Stroke, outline_from, plan_of }
 import ./outline { Item, group_of, top }
 
 fn said(change: Edit) -> Text { instruction(change, examples.race_day()) }
@@ -14,4 +15,17 @@ test "an instruction says which listing it means" {
     == "Move Oil pressure (turn 1 of Fluids) so that it's before Gear (turn 3 of Car)."
   expect said(:swap(5, 8)) == "Swap Brake pressure with Throttle (turns 1 and 4 of Driver)."
   expect said(:spread(top)) == "Spread the repeats in Radio link evenly."
+}
+
+test "a turn's route passes through groups, and ends with the sensor that's sent or with Idle" (
+  strokes: List<Stroke>,
+  turn: u16,
+) {
+  plan = plan_of(outline_from(strokes), List.filled(4, (1, 1)))
+  names = route_names(plan, turn)
+  expect names[..names.size - 1].all(name => name.starts_with("Group "))
+  expect names.last() == match rotation.sender(plan.outline, turn) {
+    :sensor(id) => Text(plan.sensors[id].name)
+    :idle => "Idle"
+  }
 }

@@ -1,6 +1,7 @@
 // One cycle drawn as a lap of a circuit, so that a gap across the wrap is just one more stretch.
 import icons { Icon }
 import ../playback
+import ../rules/describe
 import ../rules/report { Channel, Report }
 import ../rules/rotation { Slot }
 import ../rules/sensor { written }
@@ -125,7 +126,7 @@ view Infield(report: Report) {
 
 view Transport(report: Report) {
   live number: Int = playback.slot + 1
-  live names = playback.route.map(id => workspace.current.label(id))
+  live names = describe.route_names(workspace.current, playback.slot)
 
   <footer>
     <button class="small" on.click={playback.toggle()}>
@@ -142,7 +143,7 @@ view Transport(report: Report) {
     />
     <p class="on-air">
       <b>"Slot {@number}: "</b>
-      if @names.is_empty() { "Idle" } else { {@names.join(" › ")} }
+      {@names.join(" › ")}
     </p>
   </footer>
 }
