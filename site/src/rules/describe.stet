@@ -1,6 +1,6 @@
 // Puts edits and turns into words.
 import ./edits { Edit, Place }
-import ./outline { EntryId, Listing }
+import ./outline { EntryId, Item, Listing }
 import ./plan { Plan }
 import ./rotation
 
@@ -35,10 +35,11 @@ pub fn named_entries(change: Edit) -> List<EntryId> {
   }
 }
 
-// Names the entries that hand this turn down, from the outermost in, and ends with what's sent.
+// Names the groups that hand this turn down, from the outermost in, and ends with what's sent.
 pub fn route_names(plan: Plan, turn: Size) -> List<Text> {
-  names = rotation.route(plan.outline, turn).map(id => plan.label(id))
-  if names.is_empty() { ["Idle"] } else { names }
+  groups = rotation.route(plan.outline, turn).filter(id => plan.outline.tag(id) is not none)
+  sent = if rotation.sender(plan.outline, turn) is :sensor(id) { Item.sensor(id) } else { :idle }
+  groups.map(id => plan.label(id)) + [plan.name_of(sent)]
 }
 
 fn listing(id: EntryId, plan: Plan) -> Listing {
