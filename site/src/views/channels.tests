@@ -1,4 +1,4 @@
-import test_tabs { css, open_tab }
+import test_tabs { css, open_tab, role, wait }
 import ../page_helpers { column_of, enter, entry }
 
 with test_tabs
@@ -67,4 +67,12 @@ test "sorting by the longest gap goes by its length, and not by the rate" {
   tab = open_tab("/")
   tab.click("Longest gap")
   expect column_of(tab, "gap").starts_with("6 ms, 8 ms, 36 ms, 48 ms,")
+}
+
+test "the keyboard can find a sensor's exact rate" {
+  tab = open_tab("/")
+  tab.press_in("Edit Rear suspension", "tab")
+  wait(1s)
+  expect tab.is_focused(role(:button, "Brake pressure"))
+  expect tab.texts(role(:tooltip)).any(tip => tip.contains("Exactly 125/3 Hz"))
 }
