@@ -1,4 +1,4 @@
-import test_tabs { css, open_tab, role, wait }
+import test_tabs { css, in_row, open_tab, role, wait }
 import ../page_helpers { column_of, enter, entry }
 
 with test_tabs
@@ -75,4 +75,21 @@ test "the keyboard can find a sensor's exact rate" {
   wait(1s)
   expect tab.is_focused(role(:button, "Brake pressure"))
   expect tab.texts(role(:tooltip)).any(tip => tip.contains("Exactly 125/3 Hz"))
+}
+
+test "every tooltip that the keyboard can't reach is repeated in one that it can" {
+  tab = open_tab("/")
+  unreachable = "[data-tip]:not(button, button *, input)"
+  var repeated = 0
+  for name in tab.texts(css("[data-field=name]")) {
+    whole = tab.attribute(role(:button, name), "data-tip") else ""
+    for field in ["share", "rate", "gap"] {
+      tip = tab.attribute(in_row(name, css("[data-field={field}] [data-tip]")), "data-tip")
+      expect tip is some(part) and whole.contains(part)
+      repeated += 1
+    }
+  }
+
+  // The bar's tooltips only repeat the table's shares.
+  expect tab.count(css("{unreachable}:not(.shares i)")) == repeated
 }
