@@ -68,10 +68,15 @@ pub view Channels(report: Report) {
 
 view Cell(channel: Channel, report: Report, field: Str) {
   sensor = channel.sensor
+  share_tip = "{channel.turns} of {report.slots.size} slots"
+  rate_tip = "Exactly {channel.rate.exact()} Hz"
+  gap_tip = words.gap_place(channel, report.slots.size)
 
+  // The figures can't take the focus, so the name has their tooltips too.
   match field {
     "name" => <button
       class="plain sensor-name"
+      data-tip="Share: {share_tip}. Rate: {rate_tip}. Longest gap: {gap_tip}."
       aria-pressed={selection.channel?.sensor.id == sensor.id}
       on.click={selection.pick_sensor(sensor.id)}
     >
@@ -80,13 +85,8 @@ view Cell(channel: Channel, report: Report, field: Str) {
     "passes" => <span class="badge {if channel.passes() { "success" } else { "danger" }}">
       {words.verdict_text(channel)}
     </span>
-    "share" => <span data-tip="{channel.turns} of {report.slots.size} slots">
-      {channel.share.exact()}
-    </span>
-    "rate" => <span
-      class.missed={not channel.is_rate_met}
-      data-tip="Exactly {channel.rate.exact()} Hz"
-    >
+    "share" => <span data-tip={share_tip}>{channel.share.exact()}</span>
+    "rate" => <span class.missed={not channel.is_rate_met} data-tip={rate_tip}>
       {words.rate_text(channel)}
     </span>
     "min_rate" => <label class="need">
@@ -99,10 +99,7 @@ view Cell(channel: Channel, report: Report, field: Str) {
       />
       "Hz"
     </label>
-    "gap" => <span
-      class.missed={not channel.is_gap_met}
-      data-tip={words.gap_place(channel, report.slots.size)}
-    >
+    "gap" => <span class.missed={not channel.is_gap_met} data-tip={gap_tip}>
       {words.gap_text(channel, report.link)}
     </span>
     "max_gap" => <label class="need">
