@@ -28,10 +28,22 @@ test "a name that can't be seen, or that marks idle slots, is refused" {
     ("\u{a0}", "Give the sensor a name."),
     (" IDLE ", "That name is taken."),
     ("\u{200b} ", "Give the sensor a name."),
+    ("\u{200e}", "Give the sensor a name."),
+    ("idle\u{200b}", "That name is taken."),
   ] {
     tab.type("Name", name)
     tab.click("Save")
     expect tab.is_visible(complaint) and column_of(tab, "name").contains(", Gear, ")
+  }
+}
+
+test "a name that the page would draw just like another sensor's is refused" {
+  tab = open_tab("/")
+  tab.click("New sensor")
+  for name in ["Oil  pressure", "Oil\u{a0}pressure", "Gear\u{200b}"] {
+    tab.type("Name", name)
+    tab.click("Save")
+    expect tab.is_visible("That name is taken.")
   }
 }
 
