@@ -110,13 +110,18 @@ pub fn Plan.draft_sensor(self) -> Sensor? {
   Sensor { id, name: "New sensor", hue: Hue((190 + id * 137) % 360), min_rate: 5, max_gap: 250 }
 }
 
-// Whether the name would be mistaken for an idle slot, or for a sensor other than `own_id`.
-pub fn Plan.is_name_taken(self, name: Str, own_id: SensorId) -> Bool {
-  are_alike(name, idle_name)
-    or @sensors.any(other => other.id != own_id and are_alike(name, other.name))
+pub type NameFault = blank | taken
+
+// Says why the sensor `own_id` can't be given this name, if it can't.
+pub fn Plan.name_fault(self, name: Str, own_id: SensorId) -> NameFault? {
+  claim if result is none { is_clear(name, @sensors.filter(other => other.id != own_id)) }
+
+  if name.is_blank() { return :blank }
+  others = @sensors.filter(other => other.id != own_id)
+  if is_clear(name, others) { none } else { :taken }
 }
 
-// The name has to be one that isn't blank or taken. `seen` is the sensor that the person was shown,
+// The name has to be one with no fault. `seen` is the sensor that the person was shown,
 // or none for a new one. An id won't do, since another tab may have changed what it stands for.
 pub fn Plan.with_sensor(self, sensor: Sensor, seen: Sensor? = none) -> Plan {
   proved require @sensor(sensor.id) == seen

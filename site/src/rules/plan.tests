@@ -26,8 +26,8 @@ test "a full plan has no room for another sensor" {
 
 test "a name is taken by another sensor, or by idle slots, in any case" {
   plan = example()
-  expect plan.is_name_taken("B", 0) and plan.is_name_taken("idle", 0)
-  expect not plan.is_name_taken("B", 1)
+  expect plan.name_fault("B", 0) == :taken and plan.name_fault("idle", 0) == :taken
+  expect plan.name_fault("B", 1) is none
 }
 
 test "the form lets through just the names that a plan can hold" {
@@ -43,6 +43,52 @@ test "the form lets through just the names that a plan can hold" {
     ("DE\u{301}BIT", false),
   )
 
-  expect (not name.is_blank() and not plan.is_name_taken(name, 0)) == is_allowed
+  expect (plan.name_fault(name, 0) is none) == is_allowed
   expect have_clear_names([Sensor { ..plan.sensors[0], name }] + plan.sensors[1..]) == is_allowed
+}
+
+table Unseen     | text: Str {
+  nothing        | ""
+  zero_width     | "\u{200b}"
+  joiner         | "\u{200d}"
+  soft_hyphen    | "\u{ad}"
+  direction_mark | "\u{200e}"
+  selector       | "\u{fe0f}"
+  filler         | "\u{3164}"
+  control        | "\u{1}"
+}
+
+table Space | text: Str {
+  plain     | " "
+  no_break  | "\u{a0}"
+  tab       | "\t"
+  thin      | "\u{2009}"
+}
+
+// Puts something unseen after each character, and writes each space as a run of them.
+fn disguised(name: Str, unseen: [Unseen; 3], spaces: [Space]) -> Text {
+  var text = "", count = 0
+  for letter in name.chars {
+    text.add(if letter == ' ' { spaces.map(it => it.text).join("") + "\u{a0}" } else { "{letter}" })
+    text.add(unseen[count % 3].text)
+    count += 1
+  }
+
+  text
+}
+
+test "what can't be seen in a name, and how it's spaced, never make it a new one" (
+  unseen: [Unseen; 3],
+  spaces: List<Space>,
+) {
+  plan = renamed(example(), 1, "Oil pressure")
+  for (name, fault) in [
+    ("Oil pressure", some(NameFault.taken)),
+    (" idle ", :taken),
+    ("  ", :blank),
+    ("Oilpressure", none),
+    ("Oil pressure 2", none),
+  ] {
+    expect plan.name_fault(disguised(name, unseen, spaces), 0) == fault
+  }
 }

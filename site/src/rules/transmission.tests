@@ -39,7 +39,7 @@ test "every cell of the CSV reads back, whatever the link and the names" (
   set_time_limit(120s)
   var plan = Plan { ..plan_of(outline_from(strokes), [(1, 1), (1, 1), (1, 1), (1, 1)]), link }
   plan = renamed(plan, 1, "-\"é\",\r\n'=x")
-  if not name.is_blank() and not plan.is_name_taken(name, 0) { plan = renamed(plan, 0, name) }
+  if plan.name_fault(name, 0) is none { plan = renamed(plan, 0, name) }
 
   report = assess(plan) else return
   rows = csv.rows(exported(report, :spreadsheet), ',')[1..]

@@ -33,12 +33,14 @@ view SensorForm(sensor: Sensor) {
   live title = if @is_new { "New sensor" } else { "Edit sensor" }
 
   fn save() {
-    if @name.is_blank() { return complain("Give the sensor a name.") }
-    valid_name = Name.of(@name.trim()) else return complain("Use a shorter name.")
-    if workspace.current.is_name_taken(valid_name, sensor.id) {
-      return complain("That name is taken.")
+    trimmed = Text(@name.trim())
+    match workspace.current.name_fault(trimmed, sensor.id) {
+      some(:blank) => return complain("Give the sensor a name.")
+      some(:taken) => return complain("That name is taken.")
+      none => {}
     }
 
+    valid_name = Name.of(trimmed) else return complain("Use a shorter name.")
     rate = @min_rate else return complain("Say what rate it needs, even if that's 0.")
     gap = @max_gap else return complain("Say how long a gap it allows.")
 
