@@ -112,13 +112,28 @@ pub fn Plan.draft_sensor(self) -> Sensor? {
 
 pub type NameFault = blank | taken
 
-// Says why the sensor `own_id` can't be given this name, if it can't.
+// Says why the sensor `own_id` can't be given this name, if it can't. This is stricter than the
+// plan's type, which has to go on reading the plans that people have saved.
 pub fn Plan.name_fault(self, name: Str, own_id: SensorId) -> NameFault? {
   claim if result is none { is_clear(name, @sensors.filter(other => other.id != own_id)) }
 
-  if name.is_blank() { return :blank }
+  drawn = as_drawn(name)
+  if drawn.is_blank() { return :blank }
   others = @sensors.filter(other => other.id != own_id)
-  if is_clear(name, others) { none } else { :taken }
+  looks_taken =
+    are_alike(drawn, idle_name) or others.any(other => are_alike(drawn, as_drawn(other.name)))
+  if looks_taken or not is_clear(name, others) { :taken } else { none }
+}
+
+// The name as a reader sees it, with no invisible characters, and one space between its words.
+pub fn as_drawn(name: Str) -> Text {
+  var seen = ""
+  for letter in name.chars {
+    is_unseen = unicode.is_default_ignorable(letter) or unicode.category(letter) is :control
+    if letter.is_space() or not is_unseen { seen.push_char(letter) }
+  }
+
+  unicode.words(seen).join(" ")
 }
 
 // The name has to be one with no fault. `seen` is the sensor that the person was shown,

@@ -57,8 +57,11 @@ test "a new group is idle until it's filled, and can be renamed and ungrouped" {
   tab.click(role(:menuitem, "Gear"))
   tab.click("More changes")
   tab.click("Rename…")
-  tab.type("Group name", "  ")
-  expect tab.is_disabled("Rename")
+  for unseen in ["  ", "\u{200e}"] {
+    tab.type("Group name", unseen)
+    expect tab.is_disabled("Rename")
+  }
+
   tab.type("Group name", " Gearbox ")
   tab.click("Rename")
   expect rows_of(tab)[8..10] == ["Gearbox 1/30", "Gear 1/30"]

@@ -8,6 +8,7 @@ import ../rules/edits { Edit, Place }
 import ../rules/outline {
   EntryId, GroupTag, Item, Listing, Name, group_of, max_name_length, top, unused_name,
 }
+import ../rules/plan { as_drawn }
 import ../selection
 import ../workspace
 import ./sensor_dialog { add_sensor }
@@ -158,7 +159,7 @@ view RenameDialog(group: GroupTag, on.close) {
       <label>"Group name" <input autofocus maxlength={max_name_length} value={edit @typed}/></label>
       <footer>
         <button type="button" on.click={on.close()}>"Cancel"</button>
-        <button class="primary" disabled={@typed.is_blank()}>"Rename"</button>
+        <button class="primary" disabled={as_drawn(@typed).is_blank()}>"Rename"</button>
       </footer>
     </form>
   </dialog.Dialog>
