@@ -173,3 +173,13 @@ test "the page says so when what was saved can't be read, and works when nothing
   tab.reload()
   expect tab.is_visible("9 of 11 pass") and tab.value("Link speed") == "501"
 }
+
+test "a plan that a later version of the page saved can be rescued as a file" {
+  tab = open_tab("/")
+  later = to_text(plan_of(outline_of("a"), [(1, 1)])).replace(`version":2`, `version":3`)
+  tab.store(:local, "telemetry-plan", later)
+  tab.reload()
+  expect tab.has_text(css(".app > .alert"), "Your first change will replace it.")
+  tab.click("Save it as a file")
+  expect downloaded(tab, "unread-telemetry-plan.json") == later
+}
