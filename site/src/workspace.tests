@@ -183,3 +183,17 @@ test "a plan that a later version of the page saved can be rescued as a file" {
   tab.click("Save it as a file")
   expect downloaded(tab, "unread-telemetry-plan.json") == later
 }
+
+test "whatever was saved, and whenever it came, it's either opened or offered byte for byte" {
+  sound = to_text(plan_of(outline_of("ab"), [(1, 1), (1, 1)]))
+  text = each(sound, sound.first_bytes(50), sound.replace(`"b"`, `"a"`), "é\r\n")
+  tab = open_tab("/")
+  tab.store(:local, "telemetry-plan", text)
+  if each(false, true) { tab.reload() }
+  if text == sound {
+    expect rows_of(tab) == ["a 1/2", "b 1/2"] and not tab.is_visible("Save it as a file")
+  } else {
+    tab.click("Save it as a file")
+    expect downloaded(tab, "unread-telemetry-plan.json") == text
+  }
+}
