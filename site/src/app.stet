@@ -9,6 +9,7 @@ import ./views/advice_panel { AdvicePanel, RebuildButton }
 import ./views/help { Help }
 import ./views/lap { Lap }
 import ./views/outline_panel { OutlinePanel }
+import ./views/plan_menu { UnreadablePlan }
 import ./views/results { Results }
 import ./views/sensor_dialog { SensorDialog }
 import ./views/top_bar { TopBar }
@@ -17,11 +18,7 @@ import ./workspace
 view Page() {
   <div class="app dark" on.keydown={commands.press(event)}>
     <TopBar/>
-    if workspace.is_unreadable {
-      <p class="alert warning" role="alert">
-        "The plan saved in this browser couldn't be read, so this is the example."
-      </p>
-    }
+    if workspace.is_unreadable { <UnreadablePlan/> }
     <main>
       <OutlinePanel/>
       if workspace.findings is some(report) {

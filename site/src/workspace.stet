@@ -10,9 +10,11 @@ import ./rules/plan_file
 import ./rules/report
 import ./rules/sensor { LinkRate, Sensor }
 
+const storage_key = "telemetry-plan"
+
 // Undo mustn't erase what another tab has done, so a change from outside ends the history.
 live saved = storage.slot(
-  "telemetry-plan",
+  storage_key,
   examples.race_day(),
   from_text: plan_file.from_text,
   to_text: plan_file.to_text,
@@ -31,6 +33,9 @@ pub live findings = report.assess(@current)
 
 pub live can_undo = @history.can_undo()
 pub live can_redo = @history.can_redo()
+
+// What's saved in this browser, even if it can't be read as a plan.
+pub fn saved_text() -> Text? { Storage.get(:local, storage_key) }
 
 type OutOfDate {}
 

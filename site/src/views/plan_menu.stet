@@ -58,3 +58,19 @@ pub view PlanMenu() {
     <menus.MenuItem on.click={start_from(examples.blank())}>"A blank plan"</menus.MenuItem>
   </menus.Menu>
 }
+
+// A later version of the page may have saved it, or it may be easy to mend by hand.
+pub view UnreadablePlan() {
+  fn rescue() {
+    text = workspace.saved_text() else return
+    Files.download(File([text], "unread-telemetry-plan.json"))
+  }
+
+  <div class="alert warning" role="alert">
+    <p>
+      "This is the example, since the plan saved in this browser couldn't be read."
+      " Your first change will replace it. "
+      <button class="small" on.click={rescue()}>"Save it as a file"</button>
+    </p>
+  </div>
+}
