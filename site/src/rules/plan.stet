@@ -100,6 +100,7 @@ pub fn Plan.label(self, id: EntryId) -> Text {
 
 // Returns a sensor to fill in, with an id and a color of its own, or none if the plan is full.
 pub fn Plan.draft_sensor(self) -> Sensor? {
+  claim (result is none) == (@sensors.size >= 40)
   claim if result is some(draft) { not is_among(draft.id, @sensors) }
 
   if @sensors.size >= max_sensors { return none }

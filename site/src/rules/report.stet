@@ -23,7 +23,15 @@ pub fn Channel.passes(self) -> Bool { @is_rate_met and @is_gap_met }
 // The channels are in the order of the plan's sensors.
 pub data Report { link: LinkRate, slots: List<Slot>, channels: List<Channel>, idle_slots: Size }
 
-pub fn Report.passing(self) -> Size { @channels.count(channel => channel.passes()) }
+pub fn Report.passing(self) -> Size {
+  claim result == @channels.count(channel => channel.is_rate_met and channel.is_gap_met)
+
+  // The page says that all is well just when this is the number of channels.
+  claim (result == @channels.size)
+    == every channel in @channels { channel.is_rate_met and channel.is_gap_met }
+
+  @channels.count(channel => channel.passes())
+}
 
 pub fn Report.idle_share(self) -> Fraction {
   claim result.top * @slots.size == @idle_slots * result.bottom

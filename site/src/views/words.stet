@@ -17,12 +17,25 @@ pub fn rate_text(channel: Channel) -> Text {
 }
 
 pub fn gap_text(channel: Channel, link: LinkRate) -> Text {
+  claim match channel.gap {
+    some(gap) => result.strip_suffix(" ms") is some(figure)
+      and is_rounded(figure, gap.length * 1000, link, :up)
+    none => result == "endless"
+  }
+
   if channel.gap is some(gap) { time_text(gap.length, link) } else { "endless" }
 }
 
 pub fn verdict_text(channel: Channel) -> Str {
   claim (result == "Pass")
     == (channel.gap is not none and channel.is_rate_met and channel.is_gap_met)
+
+  // It blames a need just when that need is unmet.
+  claim (result == "Never sent") == (channel.gap is none)
+  claim if channel.gap is not none {
+    (result == "Fails rate" or result == "Fails both") == not channel.is_rate_met
+      and (result == "Fails gap" or result == "Fails both") == not channel.is_gap_met
+  }
 
   if channel.gap is none { return "Never sent" }
   match (channel.is_rate_met, channel.is_gap_met) {
