@@ -1,6 +1,6 @@
 import decimal
 import ./helpers { Stroke, outline_from, outline_of, plan_of, renamed, without }
-import ./outline { Name }
+import ./outline { Item, Name, SensorId, group_of }
 import ./sensor { LinkRate }
 
 fn example(first_name: Str, format: Format) -> Text {
@@ -71,6 +71,23 @@ test "the header is C, whatever the sensors are called" {
     "   1,  3,  1,  0,",
     "};",
   ]
+}
+
+// The header's claim leaves out its list of names, where a slip would mislabel every reading.
+test "the header names each channel once, with the number that the table uses for it" (
+  ids: [SensorId; 6],
+) {
+  sensors =
+    Set.of(ids).map(id => Sensor { id, name: "Probe {id}", hue: 0, min_rate: 1, max_gap: 1 })
+  outline = group_of("Link", sensors.map(sensor => Item.sensor(sensor.id))).numbered()
+  report = assess(Plan { link: 1, sensors, outline }) else panic("it's short")
+  header = exported(report, :c_header)
+  (_, some(table)) = header.cut_last('{') else panic("it has a table")
+  sent = table.replace("};", "").words().list()
+  expect header.lines().filter(line => line.starts_with("  TELEMETRY_")).map(line => Text(line))
+    == ["  TELEMETRY_IDLE = 0,"] + List.filled_by(sensors.size, at => {
+      "  TELEMETRY_{sensors[at].id + 1}_PROBE_{sensors[at].id} = {sent[at]}"
+    })
 }
 
 test "both files read back as the cycle" (strokes: List<Stroke>) {
