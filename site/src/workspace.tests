@@ -197,3 +197,15 @@ test "whatever was saved, and whenever it came, it's either opened or offered by
     expect downloaded(tab, "unread-telemetry-plan.json") == text
   }
 }
+
+test "Undo goes back 200 changes, and no further" {
+  set_time_limit(300s)
+  tab = open_with(plan_of(outline_of(""), []))
+  tab.focus("Link speed")
+  for speed in 1..=201 { enter(tab, "Link speed", "{speed}") }
+  tab.focus("Undo")
+  for _ in 0..199 { tab.press("control+z") }
+  expect tab.value("Link speed") == "2"
+  tab.click("Undo")
+  expect tab.value("Link speed") == "1" and tab.is_disabled("Undo")
+}
