@@ -94,8 +94,6 @@ fn advise_on(channel: Channel, plan: Plan, report: Report, edit effort: Int) -> 
     invariant every kept in best { is_sound(kept, plan, report) }
 
     for tried, idea in family {
-      invariant every kept in best { is_sound(kept, plan, report) }
-
       if tried > 0 and effort > limit { break }
       effort += 10 * listings.size
       advice = try_out(idea, channel, plan, report, edit effort) else continue

@@ -137,8 +137,8 @@ pub fn as_drawn(name: Str) -> Text {
   unicode.words(seen).join(" ")
 }
 
-// The name has to be one with no fault. `seen` is the sensor that the person was shown,
-// or none for a new one. An id won't do, since another tab may have changed what it stands for.
+// The name has to be one with no fault. `seen` is the sensor that the person was shown, or none for
+// a new one. An id won't do, since another tab may have changed what it stands for.
 pub fn Plan.with_sensor(self, sensor: Sensor, seen: Sensor? = none) -> Plan {
   proved require @sensor(sensor.id) == seen
   claim result.link == @link and result.outline == @outline and result.sensors.has(sensor)
