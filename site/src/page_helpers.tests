@@ -36,3 +36,22 @@ pub fn open_with(plan: Plan) -> BrowserTab {
 }
 
 pub const first_step = css(".step:first-child button")
+
+pub fn add_named(tab: BrowserTab, name: Str) {
+  tab.click("New sensor")
+  tab.type("Name", name)
+  tab.click("Save")
+}
+
+pub fn delete_named(tab: BrowserTab, name: Str) {
+  tab.click("Edit {name}")
+  tab.click("Delete sensor")
+}
+
+pub fn c_header(tab: BrowserTab) -> Text {
+  tab.click("Export")
+  tab.click("C header")
+  tab.click("Download")
+  tab.click("Close")
+  downloaded(tab, "transmission_table.h")
+}

@@ -1,5 +1,5 @@
 import test_tabs { open_tab }
-import ../page_helpers { column_of, entry, rows_of }
+import ../page_helpers { add_named, c_header, column_of, delete_named, entry, rows_of }
 
 with test_tabs
 
@@ -69,4 +69,17 @@ test "a sensor that's made from the outline is listed there at once" {
   tab.type("Name", "Clutch")
   tab.click("Save")
   expect rows_of(tab)[8] == "Clutch 1/30"
+}
+
+test "a new sensor doesn't take a deleted one's channel, even after a reload" {
+  tab = open_tab("/")
+  delete_named(tab, "Gear")
+  add_named(tab, "Yaw")
+  header = c_header(tab)
+  expect header.contains("TELEMETRY_12_YAW = 12,")
+  expect not header.contains("TELEMETRY_7_") and not header.contains(" 7,")
+  delete_named(tab, "Yaw")
+  tab.reload()
+  add_named(tab, "Clutch")
+  expect c_header(tab).contains("TELEMETRY_13_CLUTCH = 13,")
 }
