@@ -44,7 +44,12 @@ fn largest_plan() -> Plan {
     )
   })
 
-  Plan { link: 1000, sensors, outline: group_of("Radio link", groups).numbered() }
+  Plan {
+    link: 1000,
+    sensors,
+    outline: group_of("Radio link", groups).numbered(),
+    channels_used: 40,
+  }
 }
 
 test "the largest plan can be edited and exported" {

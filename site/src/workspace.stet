@@ -100,6 +100,7 @@ pub fn set_link(link: LinkRate) { adopt(Plan { ..@current, link }) }
 pub fn save_sensor(sensor: Sensor, seen: Sensor?) -> ignorable Bool {
   plan = copy @current
   if plan.sensor(sensor.id) != seen { return false }
+  if seen is none and plan.draft_sensor()?.id != sensor.id { return false }
   adopt(plan.with_sensor(sensor, seen: seen))
 }
 

@@ -1,6 +1,6 @@
 // Plans to start from.
 import ./outline { Item, Name, group_of }
-import ./plan { Plan }
+import ./plan { Plan, highest_channel }
 import ./sensor { Hertz, Hue, Milliseconds, Sensor }
 
 table Car          | label: Name        | hue: Hue | min_rate: Hertz | max_gap: Milliseconds {
@@ -27,7 +27,8 @@ fn group(name: Name, items: [Item]) -> Item { :group(group_of(name, items)) }
 
 fn car_plan(items: [Item]) -> Plan {
   sensors = Car.all.map(car => car.sensor())
-  Plan { link: 500, sensors, outline: group_of("Radio link", items).numbered() }
+  outline = group_of("Radio link", items).numbered()
+  Plan { link: 500, sensors, outline, channels_used: highest_channel(sensors) }
 }
 
 // This has one fault of each kind: a sensor that's badly spaced across the wrap, one that's badly
@@ -46,5 +47,5 @@ pub fn race_day() -> Plan {
 pub fn flat_list() -> Plan { car_plan(Car.all.map(listed) + [Item.idle]) }
 
 pub fn blank() -> Plan {
-  Plan { link: 500, sensors: [], outline: group_of("Radio link", []) }
+  Plan { link: 500, sensors: [], outline: group_of("Radio link", []), channels_used: 0 }
 }

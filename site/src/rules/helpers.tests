@@ -82,7 +82,7 @@ pub fn plan_of(outline: Group, needs: [(Hertz, Milliseconds)]) -> Plan {
     Sensor { id, name: letter_of(id), hue: 0, min_rate: needs[id].0, max_gap: needs[id].1 }
   })
 
-  Plan { link: 1000, sensors, outline }
+  Plan { link: 1000, sensors, outline, channels_used: sensors.size }
 }
 
 pub fn renamed(plan: Plan, id: SensorId, name: Name) -> Plan {
@@ -105,6 +105,26 @@ pub fn first_version_text(names: [Text]) -> Text {
   }
 
   `{"link":1000,"sensors":[`
+    + sensors.join(",")
+    + `],"outline":{"name":"Link","entries":[`
+    + entries.join(",")
+    + `]}}`
+}
+
+// A plan as the page's second version saved it, which lists a sensor on each of these channels
+// once.
+pub fn second_version_text(channels: [Int]) -> Text {
+  sensors = channels.map(channel => {
+    `{"id":`
+      + "{channel - 1}"
+      + `,"name":"Probe `
+      + "{channel}"
+      + `","hue":7,"min_rate":1.5,"max_gap":9.0}`
+  })
+
+  entries =
+    channels.map(channel => `{"id":` + "{channel}" + `,"item":{"sensor":` + "{channel - 1}" + `}}`)
+  `{"stet_version":2,"link":1000,"sensors":[`
     + sensors.join(",")
     + `],"outline":{"name":"Link","entries":[`
     + entries.join(",")

@@ -2,7 +2,7 @@
 import json { Json }
 import unicode
 import ./outline { EntryId, Group, Item, SensorId }
-import ./plan_v1 { PlanV1 }
+import ./plan_v2 { PlanV2 }
 import ./rotation { Slot, is_back_after, sender, unroll }
 import ./sensor { Hue, LinkRate, Sensor }
 
@@ -15,16 +15,30 @@ pub const idle_name = "idle"
 
 pub type Roster = List<Sensor> where have_clear_names(it)
 
-pub data Plan { link: LinkRate, sensors: Roster, outline: Group }
+pub const max_channels = 255
+
+pub type ChannelCount = Int where 0 <= it <= max_channels
+
+// Channels are given out in order, so those that the plan has ever used are 1 to `channels_used`.
+pub data Plan { link: LinkRate, sensors: Roster, outline: Group, channels_used: ChannelCount }
   where sensors.size <= max_sensors
     and have_distinct_ids(sensors)
+    and sensors.all(sensor => sensor.channel() <= channels_used)
     and lists_only(outline, sensors)
     and outline.is_well_formed()
 
 pub Plan is Json {
   is_saved = true
-  version = 2
-  fn upgrade(take old: PlanV1) -> Plan { old.upgraded() }
+  version = 3
+  fn upgrade(take old: PlanV2) -> Plan { old.upgraded() }
+}
+
+// Returns 0 if there are no sensors.
+pub fn highest_channel(sensors: [Sensor]) -> ChannelCount {
+  claim every sensor in sensors { sensor.id + 1 <= result }
+  claim if sensors.is_empty() { result == 0 } else { is_among(result - 1, sensors) }
+
+  sensors.max_by(sensor => sensor.id)?.channel() else 0
 }
 
 pub fn have_distinct_ids(sensors: [Sensor]) -> Bool {
@@ -98,13 +112,24 @@ pub fn Plan.label(self, id: EntryId) -> Text {
   if @outline.item(id) is some(item) { @name_of(item) } else { @outline.name }
 }
 
-// Returns a sensor to fill in, with an id and a color of its own, or none if the plan is full.
+pub fn Plan.has_unused_channel(self) -> Bool { @channels_used < max_channels }
+
+// Returns a sensor to fill in, with a channel and a color of its own, or none if the plan is full.
 pub fn Plan.draft_sensor(self) -> Sensor? {
   claim (result is none) == (@sensors.size >= 40)
   claim if result is some(draft) { not is_among(draft.id, @sensors) }
 
+  // It's the lowest channel that has never been used, or else the lowest that's free.
+  claim if result is some(draft) {
+    if @channels_used < 255 {
+      draft.channel() == @channels_used + 1
+    } else {
+      every lower in 0..draft.id { is_among(lower, @sensors) }
+    }
+  }
+
   if @sensors.size >= max_sensors { return none }
-  var id = 0
+  var id = if @has_unused_channel() { @channels_used } else { 0 }
   while is_among(id, @sensors) { id += 1 }
 
   // Steps of the golden angle keep the colors far apart.
@@ -141,6 +166,7 @@ pub fn as_drawn(name: Str) -> Text {
 // a new one. An id won't do, since another tab may have changed what it stands for.
 pub fn Plan.with_sensor(self, sensor: Sensor, seen: Sensor? = none) -> Plan {
   proved require @sensor(sensor.id) == seen
+  proved require seen is not none or @draft_sensor()?.id == sensor.id
   claim result.link == @link and result.outline == @outline and result.sensors.has(sensor)
   claim result.sensors.size == @sensors.size + if is_among(sensor.id, @sensors) { 0 } else { 1 }
   claim every at, other in @sensors { other.id == sensor.id or result.sensors[at] == other }
@@ -148,13 +174,20 @@ pub fn Plan.with_sensor(self, sensor: Sensor, seen: Sensor? = none) -> Plan {
   // Nothing is lost but the sensor that the person saw, just as they saw it.
   claim every other in @sensors { other == seen or result.sensors.has(other) }
 
+  // A receiver with an older list mustn't take a new sensor for one that's gone.
+  claim if @channels_used < 255 {
+    every now in result.sensors { is_among(now.id, @sensors) or now.id + 1 > @channels_used }
+  }
+
+  claim result.channels_used == max(@channels_used, sensor.id + 1)
+
   var sensors: List<Sensor> = @sensors
   match sensors.find_where(other => other.id == sensor.id) {
     some(at) => sensors[at] = sensor
     none => sensors.push(sensor)
   }
 
-  Plan { ..self, sensors }
+  Plan { ..self, sensors, channels_used: max(@channels_used, sensor.channel()) }
 }
 
 // The sensor's listings become idle slots, so that every other sensor keeps its turns.
@@ -162,6 +195,7 @@ pub fn Plan.without_sensor(self, seen: Sensor) -> Plan {
   proved require @sensor(seen.id) == seen
   claim result.link == @link and result.sensors == @sensors.filter(sensor => sensor.id != seen.id)
   claim every other in @sensors { other == seen or result.sensors.has(other) }
+  claim result.channels_used == @channels_used
   claim is_silenced(result.outline, @outline, seen.id)
   claim idles_only(unroll(result.outline), unroll(@outline), seen.id)
 
@@ -169,7 +203,7 @@ pub fn Plan.without_sensor(self, seen: Sensor) -> Plan {
   var outline = @outline
   silence(edit outline, id)
   proof keeps_its_slots(outline, @outline, id)
-  Plan { link: @link, sensors: @sensors.filter(sensor => sensor.id != id), outline }
+  Plan { ..self, sensors: @sensors.filter(sensor => sensor.id != id), outline }
 }
 
 fn silence(edit group: Group, id: SensorId) {

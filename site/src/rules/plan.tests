@@ -7,7 +7,7 @@ test "a deleted sensor's turns go idle, so no other sensor moves" {
   plan = without(example(), 0)
   expect text_of(plan.outline) == "-(b-)c"
   expect plan.sensors.map(sensor => sensor.id) == [1, 2]
-  expect plan.draft_sensor()?.id == 0
+  expect plan.draft_sensor()?.id == 3
 }
 
 test "saving a sensor replaces the one with its id, or else adds it" {

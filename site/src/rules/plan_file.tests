@@ -23,6 +23,9 @@ test "a file that's been tampered with is refused" {
     (`"name":"a"`, `"name":"idle"`),
     (`"name":"a"`, `"name":"B"`),
     (`"max_gap":1.0`, `"max_gap":0`),
+    (`"channels_used":2`, `"channels_used":1`),
+    (`"channels_used":2`, `"channels_used":256`),
+    (`,"channels_used":2`, ""),
   ] {
     expect text.contains(sound)
     expect from_text(text.replace(sound, damaged)) is none
@@ -45,12 +48,14 @@ test "a file with a 41st sensor, a 241st entry or a 13th level is refused" {
     ),
   )
 
-  text = to_text(plan)
-  expect from_text(text) == plan and text.contains(sound)
+  // The new sensor's channel has to be among those used, or that would be why it's refused.
+  large = Plan { ..plan, channels_used: 100 }
+  text = to_text(large)
+  expect from_text(text) == large and text.contains(sound)
   expect from_text(text.replace(sound, one_more)) is none
 
   // The same addition to a smaller plan is read, so it's the limit that refuses it.
-  small = to_text(plan_of(outline_of("-"), [(1, 1)]))
+  small = to_text(Plan { ..plan_of(outline_of("-"), [(1, 1)]), channels_used: 100 })
   expect small.contains(sound) and from_text(small.replace(sound, one_more)) is not none
 }
 

@@ -2,8 +2,9 @@
 import json { Json }
 import ./outline { Group, Name, max_name_length }
 import ./plan {
-  Plan, have_clear_names, have_distinct_ids, is_clear, is_listing_only, lists_only, max_sensors,
+  have_clear_names, have_distinct_ids, is_clear, is_listing_only, lists_only, max_sensors,
 }
+import ./plan_v2 { PlanV2 }
 import ./sensor { LinkRate, Sensor }
 
 pub data PlanV1 { link: LinkRate, sensors: List<Sensor>, outline: Group }
@@ -15,7 +16,7 @@ pub data PlanV1 { link: LinkRate, sensors: List<Sensor>, outline: Group }
 pub PlanV1 is Json
 
 // Refusing the plan for a name would lose someone's work, so the name is mended.
-pub fn PlanV1.upgraded(self) -> Plan {
+pub fn PlanV1.upgraded(self) -> PlanV2 {
   claim result.link == @link and result.outline == @outline
   claim result.sensors.size == @sensors.size and every at, sensor in @sensors {
     result.sensors[at] == Sensor { ..sensor, name: result.sensors[at].name }
@@ -23,7 +24,7 @@ pub fn PlanV1.upgraded(self) -> Plan {
 
   sensors = with_clear_names(@sensors)
   proof still_listed(@outline, @sensors, sensors)
-  Plan { link: @link, sensors, outline: @outline }
+  PlanV2 { link: @link, sensors, outline: @outline }
 }
 
 fn with_clear_names(sensors: [Sensor]) -> List<Sensor> {

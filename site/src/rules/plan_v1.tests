@@ -1,4 +1,5 @@
 import ./helpers { first_version_text, text_of }
+import ./plan { Plan }
 import ./plan_file
 
 fn opened(names: [Text]) -> Plan {

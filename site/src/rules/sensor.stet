@@ -13,6 +13,9 @@ pub type Hue = Int where 0 <= it < 360
 pub data Sensor { key id: SensorId, name: Name, hue: Hue, min_rate: Hertz, max_gap: Milliseconds }
 Sensor is Json
 
+// The number that an export gives the sensor.
+pub fn Sensor.channel(self) -> Int { @id + 1 }
+
 // The fewest slots that meet the sensor's rate, in a cycle of this length.
 pub fn Sensor.turns_needed(self, link: LinkRate, cycle: u16) -> Size {
   (@min_rate.units * cycle).ceil_div(10 * link)

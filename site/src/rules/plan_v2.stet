@@ -1,0 +1,32 @@
+// The second version of a saved plan, which didn't remember the channels of deleted sensors.
+import json { Json }
+import ./outline { Group }
+import ./plan {
+  Plan, Roster, have_distinct_ids, highest_channel, is_among, lists_only, max_sensors,
+}
+import ./plan_v1 { PlanV1 }
+import ./sensor { LinkRate }
+
+pub data PlanV2 { link: LinkRate, sensors: Roster, outline: Group }
+  where sensors.size <= max_sensors
+    and have_distinct_ids(sensors)
+    and lists_only(outline, sensors)
+    and outline.is_well_formed()
+
+pub PlanV2 is Json {
+  version = 2
+  fn upgrade(take old: PlanV1) -> PlanV2 { old.upgraded() }
+}
+
+// A free channel below the highest may have been a deleted sensor's, so it counts as used.
+pub fn PlanV2.upgraded(self) -> Plan {
+  claim result.link == @link and result.sensors == @sensors and result.outline == @outline
+  claim if result.channels_used > 0 { is_among(result.channels_used - 1, @sensors) }
+
+  Plan {
+    link: @link,
+    sensors: @sensors,
+    outline: @outline,
+    channels_used: highest_channel(@sensors),
+  }
+}

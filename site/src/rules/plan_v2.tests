@@ -1,0 +1,26 @@
+import ./helpers { first_version_text, second_version_text }
+import ./outline { SensorId }
+import ./plan_file
+
+fn opened(text: Str) -> Plan {
+  plan_file.from_text(text) else panic("an earlier page saved it")
+}
+
+test "every channel up to an old plan's highest counts as used" {
+  for (channels, next) in [([5, 1, 2], 6), ([3, 254, 1], 255), ([3, 255, 1], 2)] {
+    expect opened(second_version_text(channels)).draft_sensor()?.channel() == next
+  }
+
+  expect opened(second_version_text([])).draft_sensor()?.channel() == 1
+  expect opened(first_version_text(["Gear", "Gear"])).draft_sensor()?.channel() == 3
+}
+
+test "an old plan is saved again with nothing changed but its version and that count" (
+  ids: [SensorId; 4],
+) {
+  channels = Set.of(ids).map(id => id + 1)
+  text = second_version_text(channels)
+  expect plan_file.to_text(opened(text)) == text
+    .replace(`version":2`, `version":3`)
+    .replace("]}}", `]},"channels_used":` + "{channels.max() else 0}}")
+}
