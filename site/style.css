@@ -39,7 +39,7 @@ main {
 .long-menu { max-height: min(34rem, 70vh); overflow-y: auto }
 
 /* These restyle Stet's data table. */
-.results table { font-variant-numeric: tabular-nums }
+.results table { min-width: 0 !important; font-variant-numeric: tabular-nums }
 .results :is(td, th) { height: 2.3rem; padding-block: 0; padding-inline: 0.5rem; vertical-align: middle }
 .results :is(td, th):first-child { padding-left: 1rem }
 .results :is(td, th):last-child { padding-right: 1rem }
@@ -50,9 +50,14 @@ main {
 .sequence { max-height: 32rem }
 .app > .alert { margin-bottom: 0.75rem }
 
+/* The table no longer fits beside the outline. */
+@media (width < 1350px) {
+  main { grid-template-areas: "outline lap advice" "results results results" }
+  .outline { position: static; height: auto; min-height: 32rem; contain: size }
+}
+
 @media (width < 1260px) {
   main { grid-template: "outline lap" auto "outline advice" 1fr "results results" auto / 19rem minmax(0, 1fr) }
-  .outline { position: static; height: auto; min-height: 32rem; contain: size }
   .too-long { grid-area: 1 / 2 / 3 / 3 }
 }
 
@@ -64,15 +69,18 @@ main {
 }
 
 /* On a narrow screen each channel is a card, with its needs beside its figures and its lane below. */
-@media (width < 980px) {
+@media (width < 1020px) {
   .channels :is(colgroup, thead) { display: none }
-  .channels :is(table, tbody) { display: block; width: auto !important; min-width: 0 !important }
+  .channels :is(table, tbody) { display: block; width: auto !important }
   .channels tr:has([data-field]) { display: grid; grid-template-columns: minmax(0, 1fr) 7.5rem 2rem; gap: 0.2rem 0.5rem; align-items: center; padding: 0.6rem 1rem; border-bottom: 1px solid var(--border); background: var(--row-background) }
   .results .channels td:has([data-field]) { width: auto !important; max-width: none !important; height: auto; padding: 0; overflow: visible; border: 0; background: none; text-align: left }
   .channels td:has([data-field="actions"]) { grid-area: 1 / 3 }
-  .channels td:has([data-field="share"], [data-field="lane"]) { grid-column: 1 / -1 }
+  .channels td:has([data-field="passes"]) { grid-area: 1 / 2 }
+  .channels td:has([data-field="lane"]) { grid-column: 1 / -1 }
+  .channels td:has([data-field="share"]) { grid-column: 2 / -1 }
   .channels td:has([data-field="min_rate"], [data-field="max_gap"]) { grid-column: 2 / -1 }
   .channels [data-field]::before { color: var(--muted-foreground) }
+  .channels [data-field="channel"]::before { content: "Channel " }
   .channels [data-field="share"]::before { content: "Share " }
   .channels [data-field="rate"]::before { content: "Rate " }
   .channels [data-field="gap"]::before { content: "Longest gap " }

@@ -18,12 +18,11 @@ test "an outline that's too long to unroll can't be exported, until it's mended"
 
 test "the page fits a phone, a tablet and a laptop" {
   tab = open_tab("/")
-  for width in [360, 820, 1280] {
+  for width in [360, 820, 1024, 1280, 1366] {
     tab.resize(width, 800)
     expect not tab.overflows_horizontally(css("html"))
+    expect not tab.overflows_horizontally(css(".channels"))
   }
-
-  expect not tab.overflows_horizontally(css(".channels"))
 }
 
 // This has the most sensors and the longest cycle allowed, and nearly every sensor fails.

@@ -28,9 +28,11 @@ pub fn downloaded(tab: BrowserTab, name: Str) -> Text {
   file.text()
 }
 
-pub fn open_with(plan: Plan) -> BrowserTab {
+pub fn open_with(plan: Plan) -> BrowserTab { open_saved(plan_file.to_text(plan)) }
+
+pub fn open_saved(text: Str) -> BrowserTab {
   tab = open_tab("/")
-  tab.store(:local, "telemetry-plan", plan_file.to_text(plan))
+  tab.store(:local, "telemetry-plan", text)
   tab.reload()
   tab
 }
@@ -54,4 +56,9 @@ pub fn c_header(tab: BrowserTab) -> Text {
   tab.click("Download")
   tab.click("Close")
   downloaded(tab, "transmission_table.h")
+}
+
+pub fn open_file(tab: BrowserTab, text: Str) {
+  tab.add_file("plan.json", "application/json", text.bytes)
+  tab.type(css("input[type=file]"), "plan.json")
 }

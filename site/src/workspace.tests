@@ -75,8 +75,10 @@ test "saving a sensor that another tab has deleted brings it back, with no turns
   first.click("Edit Gear")
   second.click("Edit Gear")
   second.click("Delete sensor")
+  expect first.is_visible("Channel 12")
   first.click("Save")
   expect column_of(second, "name").ends_with("Fuel level, Gear")
+  expect column_of(second, "channel").ends_with(", 11, 12")
   expect column_of(second, "passes").ends_with("Never sent")
 }
 

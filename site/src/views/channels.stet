@@ -15,13 +15,14 @@ import ./tool_button { ToolButton }
 import ./words
 
 // The table sorts by these, and each cell is drawn from the channel itself.
-data Row { id: SensorId, name: Text, share: Int, rate: Int, gap: Int, passes: Bool }
+data Row { id: SensorId, name: Text, channel: Int, share: Int, rate: Int, gap: Int, passes: Bool }
 Row is fields.Fields
 
 fn row_of(channel: Channel) -> Row {
   Row {
     id: channel.sensor.id,
     name: channel.sensor.name,
+    channel: channel.sensor.channel(),
     share: channel.turns,
     rate: channel.turns,
     gap: channel.gap?.length else Int.max_value(),
@@ -32,6 +33,7 @@ fn row_of(channel: Channel) -> Row {
 pub view Channels(report: Report) {
   live columns = [
     column("name", "Sensor", width: 164),
+    column("channel", "Channel", width: 92, numeric: true),
     column("passes", "Verdict", width: 94),
     column("share", "Share", width: 78, numeric: true),
     column("rate", "Rate", width: 90, numeric: true),
@@ -82,6 +84,7 @@ view Cell(channel: Channel, report: Report, field: Str) {
     >
       {sensor.name}
     </button>
+    "channel" => "{sensor.channel()}"
     "passes" => <span class="badge {if channel.passes() { "success" } else { "danger" }}">
       {words.verdict_text(channel)}
     </span>

@@ -1,5 +1,5 @@
 import test_tabs { css, in_row, open_tab, role, wait }
-import ../page_helpers { column_of, enter, entry }
+import ../page_helpers { add_named, column_of, delete_named, enter, entry }
 
 with test_tabs
 
@@ -92,4 +92,16 @@ test "every tooltip that the keyboard can't reach is repeated in one that it can
 
   // The bar's tooltips only repeat the table's shares.
   expect tab.count(css("{unreachable}:not(.shares i)")) == repeated
+}
+
+test "each sensor's channel is shown, and sorts as a number" {
+  tab = open_tab("/")
+  expect column_of(tab, "channel") == "1, 2, 3, 4, 5, 6, 7, 8, 9, 10, 11"
+  delete_named(tab, "Gear")
+  add_named(tab, "Yaw")
+  tab.click(role(:button, "Channel"))
+  expect column_of(tab, "channel") == "1, 2, 3, 4, 5, 6, 8, 9, 10, 11, 12"
+  tab.click(role(:button, "Channel"))
+  expect column_of(tab, "channel") == "12, 11, 10, 9, 8, 6, 5, 4, 3, 2, 1"
+  expect column_of(tab, "name").starts_with("Yaw, Fuel level, ")
 }

@@ -2,6 +2,7 @@
 import widgets/dialog
 import ../rules/edits { Place }
 import ../rules/outline { GroupTag, Name, SensorId, max_name_length }
+import ../rules/plan { max_channels }
 import ../rules/sensor { Hertz, Hue, Milliseconds, Sensor }
 import ../selection
 import ../workspace
@@ -30,6 +31,12 @@ view SensorForm(sensor: Sensor) {
   var problem: Text? = none
 
   live is_gone = workspace.current.sensor(sensor.id) is none
+
+  // If another tab has deleted the sensor, it's saved as a new one.
+  live seen = if @is_new or @is_gone { none } else { some(sensor) }
+
+  // This has the channel that Save will give. Another tab may take the one that was first offered.
+  live target = if @seen is none { workspace.current.draft_sensor() } else { @seen }
   live title = if @is_new { "New sensor" } else { "Edit sensor" }
 
   fn save() {
@@ -44,12 +51,9 @@ view SensorForm(sensor: Sensor) {
     rate = @min_rate else return complain("Say what rate it needs, even if that's 0.")
     gap = @max_gap else return complain("Say how long a gap it allows.")
 
-    // If another tab has deleted the sensor, it's saved as a new one.
-    seen = if @is_new or @is_gone { none } else { some(sensor) }
-    id = (seen?.id else workspace.current.draft_sensor()?.id)
-      else return complain("The plan has no room for another sensor.")
+    id = @target?.id else return complain("The plan has no room for another sensor.")
     filled = Sensor { id, name: valid_name, hue: @hue, min_rate: rate, max_gap: gap }
-    if not workspace.save_sensor(filled, seen) { return explain_refusal() }
+    if not workspace.save_sensor(filled, @seen) { return explain_refusal() }
     if @is_new and @first_group is some(group) {
       workspace.edit_group(group, :insert(:sensor(id), Place { parent: group.id }))
     }
@@ -75,6 +79,15 @@ view SensorForm(sensor: Sensor) {
   <dialog.Dialog aria-label={@title} on.close={@editing = none}>
     <h2>{@title}</h2>
     <form on.submit={save()} on.input={@problem = none}>
+      if @target is some(target) {
+        <p class="channel muted">"Channel {target.channel()}"</p>
+        if @seen is none and not workspace.current.has_unused_channel() {
+          <p class="alert warning" role="alert">
+            "This plan has used all {max_channels} channels, so another sensor may have had channel"
+            " {target.channel()}. Send the receiver a new export."
+          </p>
+        }
+      }
       <label>"Name" <input autofocus maxlength={max_name_length} value={edit @name}/></label>
       <div class="pair">
         <label>"Lowest rate, in Hz" <input inputmode="decimal" value={edit @min_rate}/></label>

@@ -1,5 +1,8 @@
-import test_tabs { open_tab }
-import ../page_helpers { add_named, c_header, column_of, delete_named, entry, rows_of }
+import test_tabs { BrowserTab, css, open_tab }
+import ../page_helpers {
+  add_named, c_header, column_of, delete_named, downloaded, entry, open_file, open_saved, rows_of,
+}
+import ../rules/helpers { second_version_text }
 
 with test_tabs
 
@@ -82,4 +85,63 @@ test "a new sensor doesn't take a deleted one's channel, even after a reload" {
   tab.reload()
   add_named(tab, "Clutch")
   expect c_header(tab).contains("TELEMETRY_13_CLUTCH = 13,")
+}
+
+// The form's channel, and any warning about it.
+fn channel_notes(tab: BrowserTab) -> List<Text> { tab.texts(css("dialog :is(.channel, .warning)")) }
+
+test "the form shows a sensor's channel, and Undo makes a new one's unused again" {
+  tab = open_tab("/")
+  tab.click("Edit Gear")
+  expect channel_notes(tab) == ["Channel 7"]
+  tab.click("Delete sensor")
+  add_named(tab, "Yaw")
+  tab.click("Undo")
+  tab.click("New sensor")
+  expect channel_notes(tab) == ["Channel 12"]
+}
+
+test "a plan's file remembers its used channels in another browser" {
+  (home, away) = (open_tab("/"), open_tab("/", browser: "away"))
+  add_named(home, "Yaw")
+  delete_named(home, "Yaw")
+  home.click("Save the plan as a file")
+  open_file(away, downloaded(home, "telemetry-plan.json"))
+  add_named(away, "Clutch")
+  expect column_of(away, "channel").ends_with(", 11, 13")
+}
+
+test "a plan of version 2 exports as it did, and a new sensor comes after its highest channel" {
+  tab = open_saved(second_version_text([1, 2, 5]))
+  tab.click("Export")
+  tab.click("Download")
+  expect downloaded(tab, "transmission-table.csv").lines()[1..]
+    == ["1,0,1,Probe 1", "2,1,2,Probe 2", "3,2,5,Probe 5"]
+  tab.click("Close")
+  tab.click("New sensor")
+  expect channel_notes(tab) == ["Channel 6"]
+}
+
+const reuse_warning = "This plan has used all 255 channels, so another sensor may have had channel 2. Send the receiver a new export."
+
+test "once every channel has been used, a new sensor's form warns before Save" {
+  tab = open_saved(second_version_text([1, 255]))
+  tab.click("New sensor")
+  expect channel_notes(tab) == ["Channel 2", reuse_warning]
+  tab.type("Name", "Yaw")
+  tab.click("Save")
+  expect column_of(tab, "channel") == "1, 255, 2"
+  tab.click("Edit Yaw")
+  expect channel_notes(tab) == ["Channel 2"]
+}
+
+test "an open form follows another tab that takes the last unused channel" {
+  (first, second) = (open_saved(second_version_text([1, 254])), open_tab("/"))
+  first.click("New sensor")
+  expect channel_notes(first) == ["Channel 255"]
+  add_named(second, "Pitch")
+  expect channel_notes(first) == ["Channel 2", reuse_warning]
+  first.type("Name", "Yaw")
+  first.click("Save")
+  expect column_of(second, "channel") == "1, 254, 255, 2"
 }
