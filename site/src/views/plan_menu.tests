@@ -1,5 +1,5 @@
 import test_tabs { css, open_tab }
-import ../page_helpers { downloaded, first_step, rows_of }
+import ../page_helpers { downloaded, enter, first_step, rows_of }
 
 with test_tabs
 
@@ -30,4 +30,13 @@ test "a blank plan is all idle, and its first sensor is offered a place" {
   tab.click("Save")
   tab.click("Apply: List Speed last in Radio link.")
   expect rows_of(tab) == ["Speed 1"] and tab.is_visible("1 of 1 pass")
+}
+
+test "one click and a reload don't lose a plan" {
+  tab = open_tab("/")
+  enter(tab, "Link speed", "640")
+  tab.click("Start from")
+  tab.click("A blank plan")
+  tab.reload()
+  expect tab.value("Link speed") == "640" and rows_of(tab).size == 20
 }
