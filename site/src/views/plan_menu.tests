@@ -1,5 +1,6 @@
-import test_tabs { css, open_tab }
-import ../page_helpers { downloaded, enter, first_step, rows_of }
+import test_tabs { BrowserTab, css, open_tab }
+import ../page_helpers { downloaded, enter, first_step, open_file, open_saved, rows_of }
+import ../rules/helpers { outline_of, plan_of, renamed }
 
 with test_tabs
 
@@ -39,4 +40,44 @@ test "one click and a reload don't lose a plan" {
   tab.click("A blank plan")
   tab.reload()
   expect tab.value("Link speed") == "640" and rows_of(tab).size == 20
+}
+
+const sources: List<Text> = [
+  "Race day, with three faults",
+  "One flat list",
+  "A blank plan",
+  "A file",
+]
+
+fn choose(tab: BrowserTab, source: Str) {
+  if source == "A file" {
+    open_file(tab, plan_file.to_text(plan_of(outline_of("a"), [(1, 1)])))
+  } else {
+    tab.click("Start from")
+    tab.click(source)
+  }
+}
+
+// Each of the plans differs from an example in just one of its parts.
+fn saved_work() -> List<Text> {
+  (race_day, blank) = (examples.race_day(), examples.blank())
+  plans = [
+    Plan { ..blank, link: 640 },
+    Plan { ..blank, outline: outline_of("-") },
+    Plan { ..blank, channels_used: 1 },
+    renamed(race_day, 6, "Ratio"),
+  ]
+  plans.map(plan_file.to_text) + ["A plan that this version can't read"]
+}
+
+test "no example or file replaces any kind of work before its author has agreed" {
+  set_time_limit(180s)
+  work = saved_work()[each(0..5)]
+  tab = open_saved(work)
+  for source in sources {
+    choose(tab, source)
+    expect tab.stored(:local, "telemetry-plan") == work
+    tab.press("escape")
+    expect tab.stored(:local, "telemetry-plan") == work and tab.is_disabled("Undo")
+  }
 }
