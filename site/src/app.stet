@@ -9,7 +9,7 @@ import ./views/advice_panel { AdvicePanel, RebuildButton }
 import ./views/help { Help }
 import ./views/lap { Lap }
 import ./views/outline_panel { OutlinePanel }
-import ./views/plan_menu { UnreadablePlan }
+import ./views/plan_menu { ReplaceDialog, UnreadablePlan }
 import ./views/results { Results }
 import ./views/sensor_dialog { SensorDialog }
 import ./views/top_bar { TopBar }
@@ -30,6 +30,7 @@ view Page() {
       }
     </main>
     <SensorDialog/>
+    <ReplaceDialog/>
     if commands.shows_help { <Help/> }
     <tooltips.Tooltips/>
     <toasts.ToastList/>

@@ -12,16 +12,22 @@ import ./rules/sensor { LinkRate, Sensor }
 
 const storage_key = "telemetry-plan"
 
-// Undo mustn't erase what another tab has done, so a change from outside ends the history.
 live saved = storage.slot(
   storage_key,
   examples.race_day(),
   from_text: plan_file.from_text,
   to_text: plan_file.to_text,
-  on.outside_change: @history.clear(),
+  on.outside_change: note_outside_change(),
 )
 
 var history = undo.History<Plan>.new(max_steps: 200)
+var outside_changes = 0
+
+// Undo mustn't erase what another tab has done, so a change from outside ends the history.
+fn note_outside_change() {
+  @history.clear()
+  @outside_changes += 1
+}
 
 pub live current = @saved.value
 pub live is_unreadable = @saved.is_unreadable
@@ -37,6 +43,21 @@ pub live can_redo = @history.can_redo()
 // What's saved in this browser, even if it can't be read as a plan.
 pub fn saved_text() -> Text? { Storage.get(:local, storage_key) }
 
+// This changes whenever another tab changes what's saved, even to text that can't be read.
+pub data Stamp { outside_changes: Int, is_unreadable: Bool }
+pub live stamp = Stamp { outside_changes: @outside_changes, is_unreadable: @is_unreadable }
+
+// Looks for a save that this tab has missed too. If it returns false, it has said why.
+pub fn check_stamp(seen: Stamp) -> Bool {
+  @saved.read_again()
+  if @stamp != seen { explain_out_of_date() }
+  @stamp == seen
+}
+
+fn explain_out_of_date() {
+  toasts.show("Another tab has changed the plan, so that wasn't done.", kind: :warning)
+}
+
 type OutOfDate {}
 
 // A tab that was frozen may have missed another's save. It then shows that plan, and returns false.
@@ -46,7 +67,7 @@ fn save(next: Plan) -> Bool {
     if newest != shown { fail OutOfDate {} }
     newest = copy next
   }) catch OutOfDate(_) {
-    toasts.show("Another tab has changed the plan, so that wasn't done.", kind: :warning)
+    explain_out_of_date()
     return false
   }
 

@@ -127,7 +127,8 @@ test "no control saves over a plan that its tab hasn't shown, or says that it ha
     "Apply: Swap Rear suspension with Car (turns 1 and 6 of Radio link).",
     "Rebuild from the needs",
     "Use 1,080 slots/s",
-    "Start from; A blank plan",
+    "Start from; A blank plan; Replace without saving",
+    "Start from; A blank plan; Save as a file, then replace",
   )
 
   tab = open_tab("/")

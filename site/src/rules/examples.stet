@@ -49,3 +49,5 @@ pub fn flat_list() -> Plan { car_plan(Car.all.map(listed) + [Item.idle]) }
 pub fn blank() -> Plan {
   Plan { link: 500, sensors: [], outline: group_of("Radio link", []), channels_used: 0 }
 }
+
+pub fn is_example(plan: Plan) -> Bool { plan == race_day() or plan == flat_list() or plan == blank() }

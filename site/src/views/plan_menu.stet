@@ -2,6 +2,7 @@
 import browser
 import icons { Icon }
 import uploads
+import widgets/dialog
 import widgets/menus
 import widgets/toasts
 import ../playback
@@ -9,16 +10,38 @@ import ../rules/examples
 import ../rules/plan { Plan }
 import ../rules/plan_file
 import ../selection
-import ../workspace
+import ../workspace { Stamp }
 import ./tool_button { ToolButton }
 
 // The largest plan is about a twentieth of this.
 const max_file_size = 1_000_000
 
+// A plan that's to take the open one's place, and how things stood when it was chosen.
+data Replacement { plan: Plan, stamp: Stamp }
+
+var question: Replacement? = none
+
+live is_own_work = not examples.is_example(workspace.current)
+
+// The example stands in for a saved plan that can't be read, which is someone's work too.
 fn start_from(plan: Plan) {
-  is_change = plan != workspace.current
-  if not workspace.adopt(plan) { return }
-  if is_change { toasts.show("Undo brings back the plan that was open.") }
+  chosen = Replacement { plan, stamp: workspace.stamp }
+  if plan != workspace.current and (@is_own_work or workspace.is_unreadable) {
+    @question = chosen
+  } else {
+    replace_plan(chosen)
+  }
+}
+
+fn replace_plan(chosen: Replacement, saves_first: Bool = false) {
+  @question = none
+  if not workspace.check_stamp(chosen.stamp) { return }
+  if saves_first and workspace.is_unreadable { save_unreadable() }
+  if saves_first and @is_own_work { save_file() }
+
+  can_undo = chosen.plan != workspace.current and not workspace.is_unreadable
+  if not workspace.adopt(chosen.plan) { return }
+  if can_undo { toasts.show("Undo brings back the plan that was open.") }
   selection.clear()
   playback.stop_at(0)
 }
@@ -35,6 +58,11 @@ action open_file(file: File) {
 
 fn save_file() {
   Files.download(File([plan_file.to_text(workspace.current)], "telemetry-plan.json"))
+}
+
+fn save_unreadable() {
+  text = workspace.saved_text() else return
+  Files.download(File([text], "unread-telemetry-plan.json"))
 }
 
 pub view PlanMenu() {
@@ -59,18 +87,35 @@ pub view PlanMenu() {
   </menus.Menu>
 }
 
+pub view ReplaceDialog() {
+  if @question is some(chosen) {
+    <dialog.AlertDialog class="replace" aria-label="Replace your plan?" on.close={@question = none}>
+      <h2>"Replace your plan?"</h2>
+      <p>
+        if workspace.is_unreadable {
+          "The plan saved in this browser couldn't be read, so Undo won't bring it back."
+        } else {
+          "Undo can bring it back, but only until the page is reloaded or another tab makes a change."
+        }
+      </p>
+      <footer>
+        <button autofocus on.click={@question = none}>"Cancel"</button>
+        <button on.click={replace_plan(chosen)}>"Replace without saving"</button>
+        <button class="primary" on.click={replace_plan(chosen, saves_first: true)}>
+          "Save as a file, then replace"
+        </button>
+      </footer>
+    </dialog.AlertDialog>
+  }
+}
+
 // A later version of the page may have saved it, or it may be easy to mend by hand.
 pub view UnreadablePlan() {
-  fn rescue() {
-    text = workspace.saved_text() else return
-    Files.download(File([text], "unread-telemetry-plan.json"))
-  }
-
   <div class="alert warning" role="alert">
     <p>
       "This is the example, since the plan saved in this browser couldn't be read."
       " Your first change will replace it. "
-      <button class="small" on.click={rescue()}>"Save it as a file"</button>
+      <button class="small" on.click={save_unreadable()}>"Save it as a file"</button>
     </p>
   </div>
 }

@@ -12,6 +12,7 @@ test "a saved file opens again, and a wrong one changes nothing" {
   tab.add_file("wrong.json", "application/json", "[1, 2]".bytes)
   tab.click("Start from")
   tab.click("One flat list")
+  tab.click("Replace without saving")
   tab.type(css("input[type=file]"), "wrong.json")
   expect tab.is_visible("That file isn't a plan that was saved from this page.")
   expect tab.is_visible("12 slots in 24 ms, and then it repeats")
@@ -80,4 +81,95 @@ test "no example or file replaces any kind of work before its author has agreed"
     tab.press("escape")
     expect tab.stored(:local, "telemetry-plan") == work and tab.is_disabled("Undo")
   }
+}
+
+const asking = "Replace your plan?"
+const undo_hint = "Undo brings back the plan that was open."
+
+fn at_640() -> Plan { Plan { ..examples.race_day(), link: 640 } }
+
+fn saved_plan(tab: BrowserTab) -> Plan? {
+  plan_file.from_text(try tab.stored(:local, "telemetry-plan"))
+}
+
+test "an unchanged example is replaced with no question" {
+  tab = open_tab("/")
+  for (source, rows) in [(sources[2], 0), (sources[1], 12), (sources[0], 20), (sources[3], 1)] {
+    choose(tab, source)
+    expect not tab.is_visible(asking) and rows_of(tab).size == rows
+  }
+}
+
+test "nothing is asked about a file that's the open plan, or isn't a plan" {
+  tab = open_saved(plan_file.to_text(at_640()))
+  open_file(tab, plan_file.to_text(at_640()))
+  expect not tab.is_visible(asking) and tab.is_disabled("Undo")
+  open_file(tab, "[1, 2]")
+  expect tab.is_visible("That file isn't a plan that was saved from this page.")
+  expect not tab.is_visible(asking) and saved_plan(tab) == at_640()
+}
+
+test "a changed plan can be kept, or replaced with or without a file, and Undo brings it back" {
+  set_time_limit(120s)
+  (source, rows) = each(("A blank plan", 0), ("A file", 1))
+  tab = open_tab("/")
+  enter(tab, "Link speed", "640")
+  choose(tab, source)
+  expect tab.is_visible(asking)
+  tab.click("Cancel")
+  expect not tab.is_visible(asking) and saved_plan(tab) == at_640()
+
+  for answer in ["Replace without saving", "Save as a file, then replace"] {
+    expect tab.downloads().is_empty()
+    choose(tab, source)
+    tab.click(answer)
+    expect not tab.is_visible(asking) and rows_of(tab).size == rows
+    expect tab.is_visible(undo_hint)
+    tab.click("Undo")
+    expect saved_plan(tab) == at_640() and tab.value("Link speed") == "640"
+  }
+
+  expect plan_file.from_text(downloaded(tab, "telemetry-plan.json")) == at_640()
+}
+
+test "agreeing replaces nothing once another tab has changed the plan, even back again" {
+  set_time_limit(120s)
+  (answer, speeds, last) = each(
+    ("Replace without saving", "700", 700),
+    ("Save as a file, then replace", "700", 700),
+    ("Replace without saving", "700 640", 640),
+  )
+
+  (first, second) = (open_tab("/"), open_tab("/"))
+  enter(first, "Link speed", "640")
+  choose(first, "One flat list")
+  for speed in speeds.split(' ') { enter(second, "Link speed", speed) }
+  first.click(answer)
+  expect first.is_visible("Another tab has changed the plan, so that wasn't done.")
+  expect saved_plan(first) == Plan { ..examples.race_day(), link: last }
+  expect first.value("Link speed") == "{last}" and rows_of(first).size == 20
+  expect first.downloads().is_empty() and not first.is_visible(asking)
+}
+
+test "a plan that can't be read is what's saved first, even if this tab missed its coming" {
+  tab = open_tab("/")
+  tab.store(:local, "telemetry-plan", "From a later version", is_heard: false)
+  choose(tab, "A blank plan")
+  expect tab.stored(:local, "telemetry-plan") == "From a later version"
+  choose(tab, "A blank plan")
+  tab.click("Save as a file, then replace")
+  expect downloaded(tab, "unread-telemetry-plan.json") == "From a later version"
+  expect tab.downloads().size == 1 and saved_plan(tab) == examples.blank()
+  expect not tab.is_visible(undo_hint)
+}
+
+test "changes that the browser had no room for are in the file that's saved first" {
+  tab = open_tab("/")
+  enter(tab, "Link speed", "600")
+  tab.set_storage_full(true)
+  enter(tab, "Link speed", "640")
+  choose(tab, "A blank plan")
+  tab.click("Save as a file, then replace")
+  expect plan_file.from_text(downloaded(tab, "telemetry-plan.json")) == at_640()
+  expect rows_of(tab).is_empty()
 }
