@@ -1,5 +1,5 @@
-import test_tabs { open_tab }
-import ./page_helpers { entry, rows_of }
+import test_tabs { BrowserTab, css, open_tab }
+import ./page_helpers { column_of, entry, rows_of }
 
 with test_tabs
 
@@ -28,4 +28,25 @@ test "Delete in a field leaves the picked entry alone" {
   tab.click(entry(1))
   tab.press_in("Link speed", "delete")
   expect rows_of(tab).size == 20
+}
+
+fn top_level(tab: BrowserTab) -> Text {
+  tab.texts(css("[aria-level='1'] .entry > :first-child")).join(", ")
+}
+
+test "Delete and Ctrl+D act on the row that Down has reached" {
+  (key, names, shares) = each(
+    ("delete", "Rear suspension, Rear suspension, Driver, Front suspension, Car", "1/5, 2/5,"),
+    (
+      "control+d",
+      "Rear suspension, Front suspension, Front suspension, Rear suspension, Driver, Front suspension, Car",
+      "3/7, 2/7,",
+    ),
+  )
+
+  tab = open_tab("/")
+  tab.click(entry(1))
+  tab.press("down")
+  tab.press(key)
+  expect top_level(tab) == names and column_of(tab, "share").starts_with(shares)
 }
