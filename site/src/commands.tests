@@ -1,5 +1,7 @@
 import test_tabs { BrowserTab, css, open_tab }
-import ./page_helpers { column_of, entry, rows_of }
+import ./page_helpers { column_of, entry, rows_of, saved_plan }
+import ./rules/edits { Edit }
+import ./rules/examples
 
 with test_tabs
 
@@ -49,4 +51,36 @@ test "Delete and Ctrl+D act on the row that Down has reached" {
   tab.press("down")
   tab.press(key)
   expect top_level(tab) == names and column_of(tab, "share").starts_with(shares)
+}
+
+// The entry that a screen reader is told has the focus.
+fn focused_entry(tab: BrowserTab) -> Int {
+  row = tab.attribute(css("[role=tree]:focus"), "aria-activedescendant") else panic("a row has it")
+  tab.attribute(css("[id='{row}'] .entry"), "data-entry")?.to_int() else panic("each has an id")
+}
+
+// Each walk goes on from where Undo left the last. Some close a group, or change the outline.
+test "however the focus got to a row, the keys change that row and no other" {
+  set_time_limit(120s)
+  key = each("delete", "control+d")
+  tab = open_tab("/")
+  tab.focus(css("[role=tree]"))
+  for walk in [
+    "down",
+    "enter end",
+    "home d left down",
+    "space up",
+    "c right right",
+    "enter g left",
+    "enter delete",
+    "control+d up up",
+    "alt+shift+down down",
+  ] {
+    for step in walk.split(' ') { tab.press(step) }
+    (before, id) = (saved_plan(tab) else examples.race_day(), focused_entry(tab))
+    tab.press(key)
+    change = if key == "delete" { Edit.remove(id) } else { Edit.repeat(id) }
+    expect saved_plan(tab)?.outline == edits.edited(before.outline, change)
+    tab.press("control+z")
+  }
 }

@@ -62,3 +62,7 @@ pub fn open_file(tab: BrowserTab, text: Str) {
   tab.add_file("plan.json", "application/json", text.bytes)
   tab.type(css("input[type=file]"), "plan.json")
 }
+
+pub fn saved_plan(tab: BrowserTab) -> Plan? {
+  plan_file.from_text(try tab.stored(:local, "telemetry-plan"))
+}

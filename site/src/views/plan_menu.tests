@@ -1,5 +1,5 @@
 import test_tabs { BrowserTab, css, open_tab }
-import ../page_helpers { downloaded, enter, first_step, open_file, open_saved, rows_of }
+import ../page_helpers { downloaded, enter, first_step, open_file, open_saved, rows_of, saved_plan }
 import ../rules/helpers { outline_of, plan_of, renamed }
 
 with test_tabs
@@ -87,10 +87,6 @@ const asking = "Replace your plan?"
 const undo_hint = "Undo brings back the plan that was open."
 
 fn at_640() -> Plan { Plan { ..examples.race_day(), link: 640 } }
-
-fn saved_plan(tab: BrowserTab) -> Plan? {
-  plan_file.from_text(try tab.stored(:local, "telemetry-plan"))
-}
 
 test "an unchanged example is replaced with no question" {
   tab = open_tab("/")
