@@ -38,6 +38,9 @@ main {
 .hint { margin: 0; padding: 1rem; color: var(--muted-foreground) }
 .long-menu { max-height: min(34rem, 70vh); overflow-y: auto }
 
+/* Delete acts on this row, so it's marked even if a click on its arrow put the focus there. */
+.entries:focus .is-current:not([aria-selected="true"]) { outline: 2px solid var(--ring); outline-offset: -2px }
+
 /* These restyle Stet's data table. */
 .results table { min-width: 0 !important; font-variant-numeric: tabular-nums }
 .results :is(td, th) { height: 2.3rem; padding-block: 0; padding-inline: 0.5rem; vertical-align: middle }

@@ -8,7 +8,8 @@ with test_tabs
 test "the keys that the help lists do what it says" {
   tab = open_tab("/")
   tab.press("?")
-  expect tab.is_visible("List the picked entry again")
+  expect tab.is_visible("List an entry again")
+  expect tab.has_text(css(".help"), "While the focus is on a row of the outline, Delete and Ctrl+D")
   tab.click("Close")
   tab.click(entry(1))
   tab.press("control+d")
@@ -83,4 +84,26 @@ test "however the focus got to a row, the keys change that row and no other" {
     expect saved_plan(tab)?.outline == edits.edited(before.outline, change)
     tab.press("control+z")
   }
+}
+
+test "outside the outline, the keys act on the picked row" {
+  (key, names) = each(
+    ("delete", "Front suspension, Rear suspension, Driver,"),
+    ("control+d", "Rear suspension, Rear suspension, Front suspension, Rear suspension, Driver,"),
+  )
+
+  tab = open_tab("/")
+  tab.click(entry(1))
+  tab.press("down")
+  tab.press_in("Play", key)
+  expect top_level(tab).starts_with(names)
+}
+
+test "holding Delete removes one row" {
+  tab = open_tab("/")
+  tab.click(entry(1))
+  tab.key_down("delete")
+  tab.key_repeat("delete")
+  tab.key_up("delete")
+  expect rows_of(tab).size == 19
 }

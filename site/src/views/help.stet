@@ -26,7 +26,10 @@ pub view Help() {
       <li><b>"A sensor passes "</b>"only if both its rate and its longest gap meet its needs."</li>
     </ul>
     <shortcuts.Sheet commands={commands.all}/>
-    <p class="muted">"In the outline, Alt, Shift and an arrow key move a row."</p>
+    <p class="muted">
+      "While the focus is on a row of the outline, Delete and Ctrl+D (⌘D on a Mac) act on that row."
+      " Elsewhere they act on the picked entry. In the outline, Alt, Shift and an arrow key move a row."
+    </p>
     <footer><button on.click={commands.set_help(false)}>"Close"</button></footer>
   </dialog.Dialog>
 }

@@ -3,6 +3,7 @@ import icons { Icon }
 import extra/tree_view
 import extra/tree_view/movable
 import extra/viewers/trees
+import ../commands
 import ../playback
 import ../rules/fraction { Fraction }
 import ../rules/outline { Group, Listing }
@@ -30,6 +31,7 @@ pub view OutlinePanel() {
     selects_branches: true,
     on.select: selection.pick_entry(value.to_int()),
   )
+  live focused = @tree.shown.nodes.get(@tree.shown.current)?.value.id.to_int()
 
   <section class="panel outline" aria-label="Outline">
     <header>
@@ -49,7 +51,7 @@ pub view OutlinePanel() {
     if workspace.listings.is_empty() {
       <p class="hint">"The outline is empty, so every slot is idle. Add an entry to begin."</p>
     } else {
-      <movable.Movable class="entries" tree={@tree} label="Entries" on.move={make_move(value)}>
+      <movable.Movable class="entries" tree={@tree} label="Entries" on.move={make_move(value)} on.keydown={commands.press(event, @focused)}>
         view text(row) {
           if workspace.listings.first_where(it => "{it.id}" == row.id) is some(listing) {
             <EntryText listing={listing} label={row.label}/>
