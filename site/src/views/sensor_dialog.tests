@@ -145,3 +145,18 @@ test "an open form follows another tab that takes the last unused channel" {
   first.click("Save")
   expect column_of(second, "channel") == "1, 254, 255, 2"
 }
+
+test "adding a sensor from the outline is one step for Undo and for Redo" {
+  tab = open_tab("/")
+  tab.click("Add")
+  tab.click("A new sensor…")
+  tab.type("Name", "Yaw")
+  tab.click("Save")
+  tab.click("Undo")
+  expect column_of(tab, "channel") == "1, 2, 3, 4, 5, 6, 7, 8, 9, 10, 11"
+  expect rows_of(tab).size == 20 and tab.is_disabled("Undo")
+  tab.click("Redo")
+  expect column_of(tab, "name").ends_with(", Yaw")
+    and column_of(tab, "channel").ends_with(", 11, 12")
+  expect rows_of(tab)[20..] == ["Yaw 1/7"] and tab.is_disabled("Redo")
+}
