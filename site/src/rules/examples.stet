@@ -50,4 +50,6 @@ pub fn blank() -> Plan {
   Plan { link: 500, sensors: [], outline: group_of("Radio link", []), channels_used: 0 }
 }
 
-pub fn is_example(plan: Plan) -> Bool { plan == race_day() or plan == flat_list() or plan == blank() }
+pub fn is_example(plan: Plan) -> Bool {
+  plan == race_day() or plan == flat_list() or plan == blank()
+}

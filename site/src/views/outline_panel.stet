@@ -51,7 +51,13 @@ pub view OutlinePanel() {
     if workspace.listings.is_empty() {
       <p class="hint">"The outline is empty, so every slot is idle. Add an entry to begin."</p>
     } else {
-      <movable.Movable class="entries" tree={@tree} label="Entries" on.move={make_move(value)} on.keydown={commands.press(event, @focused)}>
+      <movable.Movable
+        class="entries"
+        tree={@tree}
+        label="Entries"
+        on.move={make_move(value)}
+        on.keydown={commands.press(event, @focused)}
+      >
         view text(row) {
           if workspace.listings.first_where(it => "{it.id}" == row.id) is some(listing) {
             <EntryText listing={listing} label={row.label}/>
