@@ -1,5 +1,7 @@
 import test_tabs { css, open_tab }
-import ./page_helpers { column_of, downloaded, enter, entry, first_step, open_with, rows_of }
+import ./page_helpers {
+  column_of, downloaded, enter, entry, first_step, open_with, rows_of, saved_plan,
+}
 import ./rules/helpers { first_version_text, outline_of, plan_of }
 import ./rules/plan_file { to_text }
 
@@ -147,6 +149,44 @@ test "no control saves over a plan that its tab hasn't shown, or says that it ha
   expect tab.count(css("button:is([aria-label=Undo], [aria-label=Redo]):disabled")) == 2
   expect not tab.has_text(css("body"), "is deleted")
     and not tab.has_text(css("body"), "brings back")
+}
+
+test "whatever a control does, one Undo takes it all back, and one Redo does it all again" {
+  set_time_limit(180s)
+  tab = open_tab("/")
+  for clicks in [
+    "Remove",
+    "List again",
+    "Move later",
+    "Add; A group",
+    "Add; An idle slot",
+    "Add; A new sensor…; Save",
+    "More changes; Put in a new group",
+    "More changes; Replace with an idle slot",
+    "More changes; Ungroup",
+    "More changes; Rename…; Rename",
+    "New sensor; Save",
+    "Edit Gear; Save",
+    "Edit Gear; Delete sensor",
+    "Apply: Swap Rear suspension with Car (turns 1 and 6 of Radio link).",
+    "Rebuild from the needs",
+    "Use 1,080 slots/s",
+    "Start from; A blank plan",
+  ] {
+    tab.click(entry(4))
+    for target in clicks.split_text("; ") {
+      if target is "Save" | "Rename" { tab.type(css("dialog [autofocus]"), "Clutch") }
+      tab.click(target)
+    }
+
+    changed = saved_plan(tab)
+    tab.click("Undo")
+    expect tab.is_disabled("Undo")
+    expect saved_plan(tab) == examples.race_day() and changed != examples.race_day()
+    tab.click("Redo")
+    expect saved_plan(tab) == changed and tab.is_disabled("Redo")
+    tab.click("Undo")
+  }
 }
 
 test "an edit that would pass the outline's limit is refused with a reason, and changes nothing" {
