@@ -2,9 +2,9 @@
 import storage
 import extra/undo
 import widgets/toasts
-import ./rules/edits { Edit }
+import ./rules/edits { Edit, Place }
 import ./rules/examples
-import ./rules/outline { GroupTag, max_entries, max_levels }
+import ./rules/outline { Group, GroupTag, max_entries, max_levels }
 import ./rules/plan { Plan }
 import ./rules/plan_file
 import ./rules/report
@@ -94,35 +94,51 @@ pub fn redo_change() {
 }
 
 // The page only offers edits that make sense, so one that's refused has met a limit.
-pub fn edit_outline(change: Edit) -> ignorable Bool {
-  changed = edits.edited(@current.outline, change) else {
+fn outline_after(change: Edit) -> Group? {
+  changed = edits.edited(@current.outline, change)
+  if changed is none {
     toasts.show(
       "An outline can have {max_entries} entries, in {max_levels} levels.",
       kind: :warning,
     )
-    return false
   }
 
-  adopt(Plan { ..@current, outline: changed })
+  changed
+}
+
+pub fn edit_outline(change: Edit) -> ignorable Bool {
+  outline = outline_after(change) else return false
+  adopt(Plan { ..@current, outline })
 }
 
 // This is for a form, which may have been open while another tab changed the outline.
+fn check_group(seen: GroupTag) -> Bool {
+  if @current.outline.tag(seen.id) == seen { return true }
+  toasts.show("Another tab has changed {seen.name}, so it was left alone.", kind: :warning)
+  false
+}
+
 pub fn edit_group(seen: GroupTag, change: Edit) {
-  if @current.outline.tag(seen.id) == seen {
-    edit_outline(change)
-  } else {
-    toasts.show("Another tab has changed {seen.name}, so it was left alone.", kind: :warning)
-  }
+  if check_group(seen) { edit_outline(change) }
 }
 
 pub fn set_link(link: LinkRate) { adopt(Plan { ..@current, link }) }
 
 // These two do nothing, and return false, if another tab's change is in the way.
-pub fn save_sensor(sensor: Sensor, seen: Sensor?) -> ignorable Bool {
+pub fn save_sensor(sensor: Sensor, seen: Sensor?, listed_in: GroupTag? = none) -> ignorable Bool {
   plan = copy @current
   if plan.sensor(sensor.id) != seen { return false }
   if seen is none and plan.draft_sensor()?.id != sensor.id { return false }
-  adopt(plan.with_sensor(sensor, seen: seen))
+  var next = plan.with_sensor(sensor, seen: seen)
+
+  // If it can't be listed, it's saved all the same.
+  if listed_in is some(group)
+      and check_group(group)
+      and outline_after(:insert(:sensor(sensor.id), Place { parent: group.id })) is some(outline) {
+    next = Plan { ..next, outline }
+  }
+
+  adopt(next)
 }
 
 pub fn delete_sensor(seen: Sensor) -> Bool {

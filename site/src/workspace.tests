@@ -197,6 +197,16 @@ test "an edit that would pass the outline's limit is refused with a reason, and 
   expect tab.is_visible("240 slots in 240 ms, and then it repeats") and tab.is_disabled("Undo")
 }
 
+test "a new sensor that the outline has no room to list is kept, and the page says why" {
+  tab = open_with(plan_of(outline_of("-".repeat(240)), []))
+  tab.click("Add")
+  tab.click("A new sensor…")
+  tab.type("Name", "Yaw")
+  tab.click("Save")
+  expect tab.is_visible("An outline can have 240 entries, in 12 levels.")
+  expect column_of(tab, "name") == "Yaw" and column_of(tab, "passes") == "Never sent"
+}
+
 test "the page says so when what was saved can't be read, and works when nothing can be saved" {
   tab = open_tab("/")
   tab.store(:local, "telemetry-plan", "\{}")

@@ -1,6 +1,5 @@
 // The form that adds a sensor, or changes or deletes one.
 import widgets/dialog
-import ../rules/edits { Place }
 import ../rules/outline { GroupTag, Name, SensorId, max_name_length }
 import ../rules/plan { max_channels }
 import ../rules/sensor { Hertz, Hue, Milliseconds, Sensor }
@@ -16,7 +15,9 @@ pub fn add_sensor(group: GroupTag? = none) {
   (@editing, @first_group) = (workspace.current.draft_sensor(), group)
 }
 
-pub fn edit_sensor(id: SensorId) { @editing = workspace.current.sensor(id) }
+pub fn edit_sensor(id: SensorId) {
+  (@editing, @first_group) = (workspace.current.sensor(id), none)
+}
 
 pub view SensorDialog() {
   if @editing is some(sensor) { <SensorForm key={sensor.id} sensor={sensor}/> }
@@ -53,9 +54,8 @@ view SensorForm(sensor: Sensor) {
 
     id = @target?.id else return complain("The plan has no room for another sensor.")
     filled = Sensor { id, name: valid_name, hue: @hue, min_rate: rate, max_gap: gap }
-    if not workspace.save_sensor(filled, @seen) { return explain_refusal() }
-    if @is_new and @first_group is some(group) {
-      workspace.edit_group(group, :insert(:sensor(id), Place { parent: group.id }))
+    if not workspace.save_sensor(filled, @seen, listed_in: @first_group) {
+      return explain_refusal()
     }
 
     selection.pick_sensor(id)

@@ -72,6 +72,11 @@ test "a sensor that's made from the outline is listed there at once" {
   tab.type("Name", "Clutch")
   tab.click("Save")
   expect rows_of(tab)[8] == "Clutch 1/30"
+
+  // The next form doesn't list its sensor there too.
+  tab.click("Edit Gear")
+  tab.click("Save")
+  expect rows_of(tab).size == 21
 }
 
 test "a new sensor doesn't take a deleted one's channel, even after a reload" {
