@@ -105,3 +105,18 @@ test "each sensor's channel is shown, and sorts as a number" {
   expect column_of(tab, "channel") == "12, 11, 10, 9, 8, 6, 5, 4, 3, 2, 1"
   expect column_of(tab, "name").starts_with("Yaw, Fuel level, ")
 }
+
+test "a need with two decimal places is refused in words that say so" {
+  tab = open_tab("/")
+  enter(tab, "Lowest rate for Gear", "7.96")
+  expect tab.has_text(css("body"), "a number with at most one decimal place")
+  tab.click("Edit Gear")
+  tab.type("Longest gap, in ms", "12.25")
+  tab.click("Save")
+  expect tab.has_text(css("dialog"), "a number with at most one decimal place")
+  tab.click("Cancel")
+  expect tab.value("Lowest rate for Gear") == "5.0" and tab.value("Longest gap for Gear") == "200.0"
+  enter(tab, "Lowest rate for Gear", "7.9")
+  tab.reload()
+  expect tab.value("Lowest rate for Gear") == "7.9"
+}
