@@ -1,5 +1,5 @@
 import test_tabs { css, open_tab }
-import ./page_helpers { downloaded, entry, open_with }
+import ./page_helpers { downloaded, enter, entry, open_with }
 import ./rules/helpers { outline_of, plan_of }
 import ./rules/outline { Item, group_of }
 import ./rules/plan { Plan, max_sensors }
@@ -22,6 +22,32 @@ test "the page fits a phone, a tablet and a laptop" {
     tab.resize(width, 800)
     expect not tab.overflows_horizontally(css("html"))
     expect not tab.overflows_horizontally(css(".channels"))
+  }
+}
+
+test "every field for a number says what it takes, whatever is wrong with an entry" {
+  set_time_limit(180s)
+  (field, form, takes, range) = each(
+    ("Lowest rate for Gear", "", "at most one decimal place", "from 0 to 100,000 Hz"),
+    ("Longest gap for Gear", "", "at most one decimal place", "from 0.1 to 600,000 ms"),
+    ("Lowest rate, in Hz", "Edit Gear", "at most one decimal place", "from 0 to 100,000 Hz"),
+    ("Longest gap, in ms", "New sensor", "at most one decimal place", "from 0.1 to 600,000 ms"),
+    ("Link speed", "", "a whole number", "from 1 to 100,000"),
+  )
+
+  tab = open_tab("/")
+  for typed in ["7.96", "0.001", "-1", "600001", "fast"] {
+    if form != "" {
+      tab.click(form)
+      tab.type("Name", "Yaw")
+    }
+
+    enter(tab, field, typed)
+    said = tab.texts(css(".toast, dialog .alert"))
+    expect said.size == 1 and said[0].contains(takes) and said[0].contains(range)
+    expect not tab.has_text(css("body"), "isn't valid")
+    expect tab.stored(:local, "telemetry-plan") is none
+    tab.click(if form == "" { css(".toast button") } else { "Cancel" })
   }
 }
 
