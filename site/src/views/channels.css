@@ -5,4 +5,3 @@
 .shares .idle { background: var(--idle) }
 .missed { color: var(--destructive); font-weight: 650 }
 .need { display: flex; align-items: center; gap: 0.25rem; color: var(--muted-foreground); font-weight: 400 }
-.need input { width: 4rem; height: 1.75rem; min-height: 0; padding: 0 0.3rem; border-color: var(--border); color: var(--foreground); text-align: right }

@@ -6,10 +6,9 @@ import extra/data_table { column }
 import ../rules/fraction { Fraction }
 import ../rules/outline { SensorId }
 import ../rules/report { Channel, Report }
-import ../rules/sensor { Sensor }
 import ../selection
-import ../workspace
 import ./lane { Lane }
+import ./number_fields { NeedField }
 import ./sensor_dialog { edit_sensor }
 import ./tool_button { ToolButton }
 import ./words
@@ -94,12 +93,7 @@ view Cell(channel: Channel, report: Report, field: Str) {
     </span>
     "min_rate" => <label class="need">
       "≥"
-      <input
-        aria-label="Lowest rate for {sensor.name}"
-        inputmode="decimal"
-        value={sensor.min_rate}
-        on.change={workspace.save_sensor(Sensor { ..sensor, min_rate: value }, sensor)}
-      />
+      <NeedField key={sensor.id} sensor={sensor} need={:rate}/>
       "Hz"
     </label>
     "gap" => <span class.missed={not channel.is_gap_met} data-tip={gap_tip}>
@@ -107,12 +101,7 @@ view Cell(channel: Channel, report: Report, field: Str) {
     </span>
     "max_gap" => <label class="need">
       "≤"
-      <input
-        aria-label="Longest gap for {sensor.name}"
-        inputmode="decimal"
-        value={sensor.max_gap}
-        on.change={workspace.save_sensor(Sensor { ..sensor, max_gap: value }, sensor)}
-      />
+      <NeedField key={sensor.id} sensor={sensor} need={:gap}/>
       "ms"
     </label>
     "actions" => <ToolButton

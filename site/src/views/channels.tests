@@ -1,5 +1,5 @@
-import test_tabs { css, in_row, open_tab, role, wait }
-import ../page_helpers { add_named, column_of, delete_named, enter, entry }
+import test_tabs { css, in_row, open_blank_tab, open_tab, role, wait }
+import ../page_helpers { add_named, column_of, delete_named, enter, entry, saved_plan }
 
 with test_tabs
 
@@ -119,4 +119,16 @@ test "a need with two decimal places is refused in words that say so" {
   enter(tab, "Lowest rate for Gear", "7.9")
   tab.reload()
   expect tab.value("Lowest rate for Gear") == "7.9"
+}
+
+test "a need's field reads the person's decimal mark, and follows Undo and a sort" {
+  tab = open_blank_tab()
+  tab.set_language("de")
+  tab.visit("/")
+  enter(tab, "Lowest rate for Gear", "7,9")
+  expect saved_plan(tab)?.sensor(6)?.min_rate == 7.9 and tab.is_focused("Lowest rate for Gear")
+  tab.click(role(:button, "Sensor"))
+  expect tab.value("Lowest rate for Gear") == "7.9"
+  tab.click("Undo")
+  expect tab.value("Lowest rate for Gear") == "5.0"
 }

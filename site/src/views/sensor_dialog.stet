@@ -1,10 +1,12 @@
 // The form that adds a sensor, or changes or deletes one.
+import editing { Draft }
 import widgets/dialog
 import ../rules/outline { GroupTag, Name, SensorId, max_name_length }
 import ../rules/plan { max_channels }
 import ../rules/sensor { Hertz, Hue, Milliseconds, Sensor }
 import ../selection
 import ../workspace
+import ./words
 
 var editing: Sensor? = none
 
@@ -27,8 +29,8 @@ view SensorForm(sensor: Sensor) {
   var is_new = workspace.current.sensor(sensor.id) is none
   var name = if @is_new { "" } else { sensor.name }
   var hue: Hue = sensor.hue
-  var min_rate: Hertz? = sensor.min_rate
-  var max_gap: Milliseconds? = sensor.max_gap
+  var min_rate = Draft<Hertz>.of(sensor.min_rate)
+  var max_gap = Draft<Milliseconds>.of(sensor.max_gap)
   var problem: Text? = none
 
   live is_gone = workspace.current.sensor(sensor.id) is none
@@ -49,8 +51,10 @@ view SensorForm(sensor: Sensor) {
     }
 
     valid_name = Name.of(trimmed) else return complain("Use a shorter name.")
-    rate = @min_rate else return complain("Say what rate it needs, even if that's 0.")
-    gap = @max_gap else return complain("Say how long a gap it allows.")
+    if @min_rate.text().is_blank() { return complain("Say what rate it needs, even if that's 0.") }
+    rate = @min_rate.value() else return complain(words.rate_rule)
+    if @max_gap.text().is_blank() { return complain("Say how long a gap it allows.") }
+    gap = @max_gap.value() else return complain(words.gap_rule)
 
     id = @target?.id else return complain("The plan has no room for another sensor.")
     filled = Sensor { id, name: valid_name, hue: @hue, min_rate: rate, max_gap: gap }

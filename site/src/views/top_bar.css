@@ -5,7 +5,6 @@ hgroup p { margin: 0; color: var(--muted-foreground); font-size: 0.85rem }
 .flag { width: 36px; height: 36px; margin-left: 4px; background: repeating-conic-gradient(var(--primary) 0 25%, transparent 0 50%) 0 0 / 18px 18px; transform: skewX(-12deg) }
 .controls { display: flex; flex-wrap: wrap; align-items: center; gap: 0.4rem }
 .link { display: flex; align-items: center; gap: 0.4rem; margin-right: 0.5rem; color: var(--muted-foreground); font-weight: 400 }
-.link input { width: 5.2rem; color: var(--foreground); font-weight: 650; text-align: right }
 
 @media (width < 760px) {
   hgroup { flex-basis: calc(100% - 4rem) }

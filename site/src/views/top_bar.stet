@@ -3,6 +3,7 @@ import icons { Icon }
 import ../commands
 import ../workspace
 import ./export_dialog { ExportDialog }
+import ./number_fields { LinkField }
 import ./plan_menu { PlanMenu }
 import ./tool_button { ToolButton }
 
@@ -18,12 +19,7 @@ pub view TopBar() {
     <div class="controls">
       <label class="link">
         "Link"
-        <input
-          aria-label="Link speed"
-          inputmode="numeric"
-          value={workspace.current.link}
-          on.change={workspace.set_link(value)}
-        />
+        <LinkField/>
         "slots/s"
       </label>
       <ToolButton

@@ -64,3 +64,9 @@ pub fn change_text(was: Channel, now: Channel, link: LinkRate) -> Text {
 
   changes.join(", ")
 }
+
+// What each kind of field takes.
+const need_rule = "A need is a number with at most one decimal place."
+pub const rate_rule = "{need_rule} Use a rate from 0 to 100,000 Hz."
+pub const gap_rule = "{need_rule} Use a gap from 0.1 to 600,000 ms."
+pub const link_rule = "Use a whole number from 1 to 100,000."
