@@ -1,9 +1,9 @@
 import test_tabs { css, open_tab }
-import ./page_helpers { downloaded, enter, entry, open_with }
+import ./page_helpers { column_of, downloaded, enter, entry, open_with }
 import ./rules/helpers { outline_of, plan_of }
 import ./rules/outline { Item, group_of }
 import ./rules/plan { Plan, max_sensors }
-import ./rules/sensor { Sensor }
+import ./rules/sensor { Hertz, Milliseconds, Sensor }
 
 with test_tabs
 
@@ -14,6 +14,56 @@ test "an outline that's too long to unroll can't be exported, until it's mended"
   tab.click(entry(2))
   tab.click("Remove")
   expect tab.is_visible("3,432 slots in 3432 ms, and then it repeats") and tab.is_enabled("Export")
+}
+
+// This has 36 sensors in groups of 5, 7, 11 and 13, so it repeats after 20,020 slots.
+fn long_plan() -> Plan {
+  sensors = List.filled_by(36, id => {
+    Sensor {
+      id,
+      name: "Probe {id + 1}",
+      hue: id * 10,
+      min_rate: Hertz(id),
+      max_gap: Milliseconds(100 + id),
+    }
+  })
+
+  groups = [(0, 5), (5, 7), (12, 11), (23, 13)].map(((first, size)) => {
+    Item.group(group_of("Group of {size}", List.filled_by(size, at => Item.sensor(first + at))))
+  })
+
+  Plan {
+    link: 1000,
+    sensors,
+    outline: group_of("Radio link", groups).numbered(),
+    channels_used: 36,
+  }
+}
+
+test "a cycle that's too long to measure still lists the sensors, and their needs can be changed" {
+  set_time_limit(120s)
+  tab = open_with(long_plan())
+  expect tab.is_visible("This outline takes more than 10,000 slots to repeat")
+  expect column_of(tab, "name") == List.filled_by(36, id => "Probe {id + 1}").join(", ")
+  expect column_of(tab, "channel") == List.filled_by(36, id => "{id + 1}").join(", ")
+  for id in 0..36 {
+    expect tab.value("Lowest rate for Probe {id + 1}") == "{id}.0"
+    expect tab.value("Longest gap for Probe {id + 1}") == "{100 + id}.0"
+  }
+
+  expect tab.texts(css(".channels th")) == ["Sensor", "Channel", "Needs", "Allows", "Edit"]
+  expect tab.count(css(".badge, .budget, .failing")) == 0 and tab.is_disabled("Export")
+  enter(tab, "Longest gap for Probe 36", "52")
+  tab.reload()
+  expect tab.value("Longest gap for Probe 36") == "52.0"
+
+  tab.focus(css("[role=tree]"))
+  for key in ["end", "enter"] { tab.press(key) }
+  tab.click("Add")
+  tab.click("An idle slot")
+  expect tab.is_visible("3,080 slots in 3080 ms, and then it repeats") and tab.is_enabled("Export")
+  expect column_of(tab, "gap").ends_with(", 56 ms")
+    and column_of(tab, "passes").ends_with("Fails both")
 }
 
 test "the page fits a phone, a tablet and a laptop" {
