@@ -1,5 +1,5 @@
 import test_tabs { css, open_tab }
-import ./page_helpers { column_of, downloaded, enter, entry, open_with }
+import ./page_helpers { add_named, column_of, delete_named, downloaded, enter, entry, open_with }
 import ./rules/helpers { outline_of, plan_of }
 import ./rules/outline { Item, group_of }
 import ./rules/plan { Plan, max_sensors }
@@ -64,6 +64,20 @@ test "a cycle that's too long to measure still lists the sensors, and their need
   expect tab.is_visible("3,080 slots in 3080 ms, and then it repeats") and tab.is_enabled("Export")
   expect column_of(tab, "gap").ends_with(", 56 ms")
     and column_of(tab, "passes").ends_with("Fails both")
+}
+
+test "whatever the outline, every sensor is listed, and can be added, edited and deleted" {
+  set_time_limit(120s)
+  idle_groups = [7, 11, 13].map(size => "({"-".repeat(size)})").join("")
+  outline = each("", "a(b-)", "{idle_groups}(ab-)", "{idle_groups}(---)")
+  tab = open_with(plan_of(outline_of(outline), [(1, 1), (1, 1)]))
+  expect column_of(tab, "name") == "a, b"
+  delete_named(tab, "a")
+  add_named(tab, "Yaw")
+  tab.click("Edit b")
+  tab.type("Name", "Pitch")
+  tab.click("Save")
+  expect column_of(tab, "name") == "Pitch, Yaw" and column_of(tab, "channel") == "2, 3"
 }
 
 test "the page fits a phone, a tablet and a laptop" {
