@@ -28,7 +28,7 @@ main {
 
 .outline { grid-area: outline; position: sticky; top: 0.75rem; height: calc(100dvh - 5.2rem) }
 .results { grid-area: results; overflow: hidden }
-.too-long { grid-area: 1 / 2 / 3 / 4; padding: 4rem max(1.5rem, 50% - 17rem) }
+.too-long { grid-area: lap; padding: 2rem max(1.5rem, 50% - 17rem) }
 .too-long p { margin-block: 0.75rem; color: var(--muted-foreground) }
 
 .panel { min-width: 0; border: 1px solid var(--border); border-radius: 12px; background: var(--card) }
@@ -53,6 +53,11 @@ main {
 .sequence { max-height: 32rem }
 .app > .alert { margin-bottom: 0.75rem }
 
+/* With nothing measured, the table is narrow enough to stay beside the outline. */
+@media (width >= 760px) {
+  main:has(.too-long) { grid-template: "outline lap" auto "outline results" 1fr / clamp(18.5rem, 22vw, 23rem) minmax(0, 1fr) }
+}
+
 /* The table no longer fits beside the outline. */
 @media (width < 1350px) {
   main { grid-template-areas: "outline lap advice" "results results results" }
@@ -61,14 +66,13 @@ main {
 
 @media (width < 1260px) {
   main { grid-template: "outline lap" auto "outline advice" 1fr "results results" auto / 19rem minmax(0, 1fr) }
-  .too-long { grid-area: 1 / 2 / 3 / 3 }
 }
 
 @media (width < 760px) {
   .app { padding-inline: 0.5rem }
   main { grid-template: "lap" "advice" "outline" "results" / minmax(0, 1fr) }
   .outline { min-height: 0; max-height: 85dvh; contain: none }
-  .too-long { grid-area: lap; padding-block: 1.5rem }
+  .too-long { padding-block: 1.5rem }
 }
 
 /* On a narrow screen each channel is a card, with its needs beside its figures and its lane below. */
@@ -82,6 +86,7 @@ main {
   .channels td:has([data-field="lane"]) { grid-column: 1 / -1 }
   .channels td:has([data-field="share"]) { grid-column: 2 / -1 }
   .channels td:has([data-field="min_rate"], [data-field="max_gap"]) { grid-column: 2 / -1 }
+  .channels td:has([data-field="channel"]) { grid-area: 2 / 1 }
   .channels [data-field]::before { color: var(--muted-foreground) }
   .channels [data-field="channel"]::before { content: "Channel " }
   .channels [data-field="share"]::before { content: "Share " }

@@ -27,6 +27,7 @@ view Page() {
         <Results report={report}/>
       } else {
         <TooLong/>
+        <Results report={none}/>
       }
     </main>
     <SensorDialog/>

@@ -1,4 +1,4 @@
-import test_tabs { css, open_tab }
+import test_tabs { css, open_tab, role }
 import ./page_helpers { add_named, column_of, delete_named, downloaded, enter, entry, open_with }
 import ./rules/helpers { outline_of, plan_of }
 import ./rules/outline { Item, group_of }
@@ -14,6 +14,12 @@ test "an outline that's too long to unroll can't be exported, until it's mended"
   tab.click(entry(2))
   tab.click("Remove")
   expect tab.is_visible("3,432 slots in 3432 ms, and then it repeats") and tab.is_enabled("Export")
+
+  // There's no sequence to show then, so the sensors take its place.
+  tab.click(role(:tab, "Sequence"))
+  tab.click("Undo")
+  expect tab.texts(css("[role=tab][aria-selected=true]")) == ["Channels"]
+  expect tab.count(role(:tab)) == 1 and column_of(tab, "name") == "a"
 }
 
 // This has 36 sensors in groups of 5, 7, 11 and 13, so it repeats after 20,020 slots.

@@ -6,22 +6,34 @@ import extra/data_table { column }
 import ../rules/fraction { Fraction }
 import ../rules/outline { SensorId }
 import ../rules/report { Channel, Report }
+import ../rules/sensor { Sensor }
 import ../selection
+import ../workspace
 import ./lane { Lane }
 import ./number_fields { NeedField }
 import ./sensor_dialog { edit_sensor }
 import ./tool_button { ToolButton }
 import ./words
 
-// The table sorts by these, and each cell is drawn from the channel itself.
-data Row { id: SensorId, name: Text, channel: Int, share: Int, rate: Int, gap: Int, passes: Bool }
+// The table sorts by these, and each cell is drawn from the sensor or its channel.
+data Row {
+  id: SensorId,
+  name: Text,
+  channel: Int,
+  share: Int = 0,
+  rate: Int = 0,
+  gap: Int = 0,
+  passes: Bool = false,
+}
+
 Row is fields.Fields
 
-fn row_of(channel: Channel) -> Row {
+// With no report, the columns that would sort by the other fields aren't there.
+fn row_of(sensor: Sensor, report: Report?) -> Row {
+  row = Row { id: sensor.id, name: sensor.name, channel: sensor.channel() }
+  channel = report?.channel(sensor.id) else return row
   Row {
-    id: channel.sensor.id,
-    name: channel.sensor.name,
-    channel: channel.sensor.channel(),
+    ..row,
     share: channel.turns,
     rate: channel.turns,
     gap: channel.gap?.length else Int.max_value(),
@@ -29,7 +41,10 @@ fn row_of(channel: Channel) -> Row {
   }
 }
 
-pub view Channels(report: Report) {
+fn is_measured(field: Str) -> Bool { field is "passes" | "share" | "rate" | "gap" | "lane" }
+
+// There's no report while the cycle is too long to unroll.
+pub view Channels(report: Report?) {
   live columns = [
     column("name", "Sensor", width: 164),
     column("channel", "Channel", width: 92, numeric: true),
@@ -38,11 +53,17 @@ pub view Channels(report: Report) {
     column("rate", "Rate", width: 90, numeric: true),
     column("min_rate", "Needs", sortable: false, width: 112, has_data: false),
     column("gap", "Longest gap", width: 108, numeric: true),
-    column("max_gap", "Allows", sortable: false, width: 112, has_data: false),
+    column(
+      "max_gap",
+      "Allows",
+      sortable: false,
+      width: if report is none { none } else { 112 },
+      has_data: false,
+    ),
     column("lane", "One cycle", sortable: false, cell_class: "lane-cell", has_data: false),
     data_table.actions_column("Edit", width: 48),
-  ]
-  live rows = report.channels.map(row_of)
+  ].filter(it => report is not none or not is_measured(it.field))
+  live rows = workspace.current.sensors.map(sensor => row_of(sensor, report))
   live table = data_table.table(@rows, row => "{row.id}", @columns, is_paged: false)
 
   <data_table.Table
@@ -53,21 +74,46 @@ pub view Channels(report: Report) {
     cards={false}
   >
     view cell(row, field) {
-      if report.channel(row.id) is some(channel) {
-        <div
-          class="toned"
-          data-field={markup.attribute_text(field)}
-          style.--hue={channel.sensor.hue}
-        >
-          <Cell channel={channel} report={report} field={field}/>
+      if workspace.current.sensor(row.id) is some(sensor) {
+        <div class="toned" data-field={markup.attribute_text(field)} style.--hue={sensor.hue}>
+          if (field == "name" or is_measured(field))
+              and report is some(found)
+              and found.channel(row.id) is some(channel) {
+            <MeasuredCell channel={channel} report={found} field={field}/>
+          } else {
+            <SensorCell sensor={sensor} field={field}/>
+          }
         </div>
       }
     }
   </data_table.Table>
-  <Budget report={report}/>
+  if report is some(found) { <Budget report={found}/> }
 }
 
-view Cell(channel: Channel, report: Report, field: Str) {
+view SensorCell(sensor: Sensor, field: Str) {
+  match field {
+    "name" => <span class="sensor-name">{sensor.name}</span>
+    "channel" => "{sensor.channel()}"
+    "min_rate" => <label class="need">
+      "≥"
+      <NeedField key={sensor.id} sensor={sensor} need={:rate}/>
+      "Hz"
+    </label>
+    "max_gap" => <label class="need">
+      "≤"
+      <NeedField key={sensor.id} sensor={sensor} need={:gap}/>
+      "ms"
+    </label>
+    "actions" => <ToolButton
+      label="Edit {sensor.name}"
+      icon={icons.pencil}
+      on.click={edit_sensor(sensor.id)}
+    />
+    else => {}
+  }
+}
+
+view MeasuredCell(channel: Channel, report: Report, field: Str) {
   sensor = channel.sensor
   share_tip = "{channel.turns} of {report.slots.size} slots"
   rate_tip = "Exactly {channel.rate.exact()} Hz"
@@ -83,7 +129,6 @@ view Cell(channel: Channel, report: Report, field: Str) {
     >
       {sensor.name}
     </button>
-    "channel" => "{sensor.channel()}"
     "passes" => <span class="badge {if channel.passes() { "success" } else { "danger" }}">
       {words.verdict_text(channel)}
     </span>
@@ -91,24 +136,9 @@ view Cell(channel: Channel, report: Report, field: Str) {
     "rate" => <span class.missed={not channel.is_rate_met} data-tip={rate_tip}>
       {words.rate_text(channel)}
     </span>
-    "min_rate" => <label class="need">
-      "≥"
-      <NeedField key={sensor.id} sensor={sensor} need={:rate}/>
-      "Hz"
-    </label>
     "gap" => <span class.missed={not channel.is_gap_met} data-tip={gap_tip}>
       {words.gap_text(channel, report.link)}
     </span>
-    "max_gap" => <label class="need">
-      "≤"
-      <NeedField key={sensor.id} sensor={sensor} need={:gap}/>
-      "ms"
-    </label>
-    "actions" => <ToolButton
-      label="Edit {sensor.name}"
-      icon={icons.pencil}
-      on.click={edit_sensor(sensor.id)}
-    />
     else => <Lane channel={channel} report={report}/>
   }
 }

@@ -3,6 +3,7 @@ import icons { Icon }
 import widgets/tabs
 import ../rules/plan { max_sensors }
 import ../rules/report { Report }
+import ../workspace
 import ./channels { Channels }
 import ./sensor_dialog { add_sensor }
 import ./sequence { Sequence }
@@ -12,7 +13,8 @@ table Sheet | label: Str {
   sequence  | "Sequence"
 }
 
-pub view Results(report: Report) {
+// With no report, there are only the sensors and their needs to show.
+pub view Results(report: Report?) {
   var sheet = Sheet.channels
 
   <section class="panel results" aria-label="Results">
@@ -20,22 +22,23 @@ pub view Results(report: Report) {
       <tabs.Tabs
         id="results"
         aria-label="Results"
-        items={Sheet.all}
+        items={Sheet.all.filter(it => it is :channels or report is not none)}
         selected={@sheet}
         on.select={@sheet = value}
       >
         view label(choice) { {choice.label} }
       </tabs.Tabs>
-      if report.channels.size < max_sensors {
+      if workspace.current.sensors.size < max_sensors {
         <button class="small" on.click={add_sensor()}><Icon name={icons.plus}/>"New sensor"</button>
       } else {
         <p>"A plan can have {max_sensors} sensors."</p>
       }
     </header>
     <tabs.Panel id="results">
-      match @sheet {
-        :channels => <Channels report={report}/>
-        :sequence => <Sequence report={report}/>
+      if @sheet is :sequence and report is some(found) {
+        <Sequence report={found}/>
+      } else {
+        <Channels report={report}/>
       }
     </tabs.Panel>
   </section>
