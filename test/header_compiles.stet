@@ -30,7 +30,7 @@ fn awkward_plan() -> Plan {
   ]
   rest = [Item.sensor(1), :idle, :sensor(9), :sensor(254), :idle, :idle, :sensor(9)]
   outline = group_of("Link", [Item.sensor(0), :group(group_of("Rest", rest))]).numbered()
-  Plan { link: 4800, sensors, outline, channels_used: 255 }
+  Plan { link: 4800, sensors, outline, used_ids: Set.of(sensors.map(sensor => sensor.id)) }
 }
 
 fn main() -> u8 {

@@ -2,7 +2,7 @@ import test_tabs { css, open_tab, role }
 import ./page_helpers { add_named, column_of, delete_named, downloaded, enter, entry, open_with }
 import ./rules/helpers { outline_of, plan_of }
 import ./rules/outline { Item, group_of }
-import ./rules/plan { Plan, max_sensors }
+import ./rules/plan { Plan, first_ids, max_sensors }
 import ./rules/sensor { Hertz, Milliseconds, Sensor }
 
 with test_tabs
@@ -42,7 +42,7 @@ fn long_plan() -> Plan {
     link: 1000,
     sensors,
     outline: group_of("Radio link", groups).numbered(),
-    channels_used: 36,
+    used_ids: first_ids(36),
   }
 }
 
@@ -143,7 +143,7 @@ fn largest_plan() -> Plan {
     link: 1000,
     sensors,
     outline: group_of("Radio link", groups).numbered(),
-    channels_used: 40,
+    used_ids: first_ids(max_sensors),
   }
 }
 

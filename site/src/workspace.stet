@@ -128,7 +128,7 @@ pub fn set_link(link: LinkRate) { adopt(Plan { ..@current, link }) }
 pub fn save_sensor(sensor: Sensor, seen: Sensor?, listed_in: GroupTag? = none) -> ignorable Bool {
   plan = copy @current
   if plan.sensor(sensor.id) != seen { return false }
-  if seen is none and plan.draft_sensor()?.id != sensor.id { return false }
+  if seen is none and not plan.can_add(sensor.id) { return false }
   var next = plan.with_sensor(sensor, seen: seen)
 
   // If it can't be listed, it's saved all the same.

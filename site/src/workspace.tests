@@ -3,6 +3,7 @@ import ./page_helpers {
   column_of, downloaded, enter, entry, first_step, open_with, rows_of, saved_plan,
 }
 import ./rules/helpers { first_version_text, outline_of, plan_of }
+import ./rules/plan { first_ids }
 import ./rules/plan_file { to_text }
 
 with test_tabs
@@ -60,7 +61,8 @@ test "a form that's left open doesn't put back a need that another tab has chang
 }
 
 test "a form that's left open can't replace or delete the sensor that has taken its channel" {
-  (first, second) = (open_with(Plan { ..examples.race_day(), channels_used: 255 }), open_tab("/"))
+  (first, second) =
+    (open_with(Plan { ..examples.race_day(), used_ids: first_ids(255) }), open_tab("/"))
   first.click("Edit Gear")
   second.click("Edit Gear")
   second.click("Delete sensor")
@@ -229,7 +231,7 @@ test "the page says so when what was saved can't be read, and works when nothing
 
 test "a plan that a later version of the page saved can be rescued as a file" {
   tab = open_tab("/")
-  later = to_text(plan_of(outline_of("a"), [(1, 1)])).replace(`version":3`, `version":4`)
+  later = to_text(plan_of(outline_of("a"), [(1, 1)])).replace(`version":4`, `version":5`)
   tab.store(:local, "telemetry-plan", later)
   tab.reload()
   expect tab.has_text(css(".app > .alert"), "Your first change will replace it.")

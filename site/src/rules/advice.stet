@@ -36,7 +36,7 @@ pub fn advise(plan: Plan, report: Report) -> List<Advice> {
 spec fn is_sound(advice: Advice, plan: Plan, report: Report) -> Bool {
   advice.plan.link == plan.link
     and advice.plan.sensors == plan.sensors
-    and advice.plan.channels_used == plan.channels_used
+    and advice.plan.used_ids == plan.used_ids
     and edits.edited(plan.outline, advice.idea.change) == advice.plan.outline
     and assess(advice.plan) == advice.outcome
     and advice.outcome.slots.size <= max(report.slots.size, 1000)

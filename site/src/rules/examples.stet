@@ -1,6 +1,6 @@
 // Plans to start from.
 import ./outline { Item, Name, group_of }
-import ./plan { Plan, highest_channel }
+import ./plan { Plan }
 import ./sensor { Hertz, Hue, Milliseconds, Sensor }
 
 table Car          | label: Name        | hue: Hue | min_rate: Hertz | max_gap: Milliseconds {
@@ -28,7 +28,7 @@ fn group(name: Name, items: [Item]) -> Item { :group(group_of(name, items)) }
 fn car_plan(items: [Item]) -> Plan {
   sensors = Car.all.map(car => car.sensor())
   outline = group_of("Radio link", items).numbered()
-  Plan { link: 500, sensors, outline, channels_used: highest_channel(sensors) }
+  Plan { link: 500, sensors, outline, used_ids: Set.of(sensors.map(sensor => sensor.id)) }
 }
 
 // This has one fault of each kind: a sensor that's badly spaced across the wrap, one that's badly
@@ -47,7 +47,7 @@ pub fn race_day() -> Plan {
 pub fn flat_list() -> Plan { car_plan(Car.all.map(listed) + [Item.idle]) }
 
 pub fn blank() -> Plan {
-  Plan { link: 500, sensors: [], outline: group_of("Radio link", []), channels_used: 0 }
+  Plan { link: 500, sensors: [], outline: group_of("Radio link", []), used_ids: Set() }
 }
 
 pub fn is_example(plan: Plan) -> Bool {

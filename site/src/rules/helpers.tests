@@ -1,7 +1,8 @@
 // Short ways to write outlines and plans in tests.
 import json
 import ./outline { Entry, Group, Item, Name, SensorId }
-import ./plan { Plan }
+import ./plan { Plan, first_ids }
+import ./plan_file
 import ./rotation { Slot }
 import ./sensor { Hertz, Milliseconds, Sensor }
 
@@ -82,7 +83,7 @@ pub fn plan_of(outline: Group, needs: [(Hertz, Milliseconds)]) -> Plan {
     Sensor { id, name: letter_of(id), hue: 0, min_rate: needs[id].0, max_gap: needs[id].1 }
   })
 
-  Plan { link: 1000, sensors, outline, channels_used: sensors.size }
+  Plan { link: 1000, sensors, outline, used_ids: first_ids(sensors.size) }
 }
 
 pub fn renamed(plan: Plan, id: SensorId, name: Name) -> Plan {
@@ -129,4 +130,10 @@ pub fn second_version_text(channels: [Int]) -> Text {
     + `],"outline":{"name":"Link","entries":[`
     + entries.join(",")
     + `]}}`
+}
+
+// The plan as the page's third version saved it, with this count of used channels.
+pub fn third_version_text(plan: Plan, count: Int) -> Text {
+  (start, _) = plan_file.to_text(plan).replace(`version":4`, `version":3`).cut_text(`"used_ids"`)
+  start + `"channels_used":` + "{count}}"
 }

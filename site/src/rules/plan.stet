@@ -2,7 +2,7 @@
 import json { Json }
 import unicode
 import ./outline { EntryId, Group, Item, SensorId }
-import ./plan_v2 { PlanV2 }
+import ./plan_v3 { PlanV3 }
 import ./rotation { Slot, is_back_after, sender, unroll }
 import ./sensor { Hue, LinkRate, Sensor }
 
@@ -19,18 +19,28 @@ pub const max_channels = 255
 
 pub type ChannelCount = Int where 0 <= it <= max_channels
 
-// Channels are given out in order, so those that the plan has ever used are 1 to `channels_used`.
-pub data Plan { link: LinkRate, sensors: Roster, outline: Group, channels_used: ChannelCount }
+// `used_ids` stands for every channel that the plan has ever used, even for a deleted sensor.
+pub data Plan { link: LinkRate, sensors: Roster, outline: Group, used_ids: Set<SensorId> }
   where sensors.size <= max_sensors
     and have_distinct_ids(sensors)
-    and sensors.all(sensor => sensor.channel() <= channels_used)
+    and sensors.all(sensor => used_ids.has(sensor.id))
     and lists_only(outline, sensors)
     and outline.is_well_formed()
 
 pub Plan is Json {
   is_saved = true
-  version = 3
-  fn upgrade(take old: PlanV2) -> Plan { old.upgraded() }
+  version = 4
+  fn upgrade(take old: PlanV3) -> Plan { old.upgraded() }
+}
+
+// The ids of the channels from 1 to `count`.
+pub fn first_ids(count: ChannelCount) -> Set<SensorId> {
+  claim every id in 0..255 { result.has(id) == (id + 1 <= count) }
+
+  var ids = Set<SensorId>()
+  for id in 0..count { ids.add(id) }
+
+  ids
 }
 
 // Returns 0 if there are no sensors.
@@ -112,7 +122,22 @@ pub fn Plan.label(self, id: EntryId) -> Text {
   if @outline.item(id) is some(item) { @name_of(item) } else { @outline.name }
 }
 
-pub fn Plan.has_unused_channel(self) -> Bool { @channels_used < max_channels }
+pub fn Plan.has_unused_channel(self) -> Bool {
+  claim result == any id in 0..255 { not @used_ids.has(id) }
+
+  for id in 0..max_channels {
+    if not @used_ids.has(id) { return true }
+  }
+
+  false
+}
+
+// Whether there's room for a new sensor, and it may have this channel.
+pub fn Plan.can_add(self, id: SensorId) -> Bool {
+  @sensors.size < max_sensors
+    and not is_among(id, @sensors)
+    and not (@used_ids.has(id) and @has_unused_channel())
+}
 
 // Returns a sensor to fill in, with a channel and a color of its own, or none if the plan is full.
 pub fn Plan.draft_sensor(self) -> Sensor? {
@@ -121,16 +146,16 @@ pub fn Plan.draft_sensor(self) -> Sensor? {
 
   // It's the lowest channel that has never been used, or else the lowest that's free.
   claim if result is some(draft) {
-    if @channels_used < 255 {
-      draft.channel() == @channels_used + 1
+    if @has_unused_channel() {
+      not @used_ids.has(draft.id) and every lower in 0..draft.id { @used_ids.has(lower) }
     } else {
       every lower in 0..draft.id { is_among(lower, @sensors) }
     }
   }
 
   if @sensors.size >= max_sensors { return none }
-  var id = if @has_unused_channel() { @channels_used } else { 0 }
-  while is_among(id, @sensors) { id += 1 }
+  var id = 0
+  while not @can_add(id) { id += 1 }
 
   // Steps of the golden angle keep the colors far apart.
   Sensor { id, name: "New sensor", hue: Hue((190 + id * 137) % 360), min_rate: 5, max_gap: 250 }
@@ -166,7 +191,7 @@ pub fn as_drawn(name: Str) -> Text {
 // a new one. An id won't do, since another tab may have changed what it stands for.
 pub fn Plan.with_sensor(self, sensor: Sensor, seen: Sensor? = none) -> Plan {
   proved require @sensor(sensor.id) == seen
-  proved require seen is not none or @draft_sensor()?.id == sensor.id
+  proved require seen is not none or @can_add(sensor.id)
   claim result.link == @link and result.outline == @outline and result.sensors.has(sensor)
   claim result.sensors.size == @sensors.size + if is_among(sensor.id, @sensors) { 0 } else { 1 }
   claim every at, other in @sensors { other.id == sensor.id or result.sensors[at] == other }
@@ -175,19 +200,23 @@ pub fn Plan.with_sensor(self, sensor: Sensor, seen: Sensor? = none) -> Plan {
   claim every other in @sensors { other == seen or result.sensors.has(other) }
 
   // A receiver with an older list mustn't take a new sensor for one that's gone.
-  claim if @channels_used < 255 {
-    every now in result.sensors { is_among(now.id, @sensors) or now.id + 1 > @channels_used }
+  claim if @has_unused_channel() {
+    every now in result.sensors { is_among(now.id, @sensors) or not @used_ids.has(now.id) }
   }
 
-  claim result.channels_used == max(@channels_used, sensor.id + 1)
+  // It uses up its own channel, and no other.
+  claim every id in 0..255 {
+    result.used_ids.has(id) == (@used_ids.has(id) or id == sensor.id)
+  }
 
-  var sensors: List<Sensor> = @sensors
+  var sensors: List<Sensor> = @sensors, used_ids = @used_ids
+  used_ids.add(sensor.id)
   match sensors.find_where(other => other.id == sensor.id) {
     some(at) => sensors[at] = sensor
     none => sensors.push(sensor)
   }
 
-  Plan { ..self, sensors, channels_used: max(@channels_used, sensor.channel()) }
+  Plan { ..self, sensors, used_ids }
 }
 
 // The sensor's listings become idle slots, so that every other sensor keeps its turns.
@@ -195,7 +224,7 @@ pub fn Plan.without_sensor(self, seen: Sensor) -> Plan {
   proved require @sensor(seen.id) == seen
   claim result.link == @link and result.sensors == @sensors.filter(sensor => sensor.id != seen.id)
   claim every other in @sensors { other == seen or result.sensors.has(other) }
-  claim result.channels_used == @channels_used
+  claim result.used_ids == @used_ids
   claim is_silenced(result.outline, @outline, seen.id)
   claim idles_only(unroll(result.outline), unroll(@outline), seen.id)
 

@@ -25,7 +25,7 @@ test "a full plan has no room for another sensor" {
   expect plan.sensors.size == 40
 }
 
-type Chore = add | delete(u8) | reopen
+type Chore = add | choose(SensorId) | delete(u8) | reopen
 
 // The model remembers each channel that has been given out. The first sensors come and go, so that
 // some runs use up all 255.
@@ -42,6 +42,14 @@ test "a new sensor gets the lowest channel never used, or else the lowest that's
         expect draft.id == (free.first_where(id => not used.has(id)) else free[0])
         used.add(draft.id)
         plan = plan.with_sensor(Sensor { ..draft, name: "Sensor {draft.id}" })
+      }
+      :choose(id) => {
+        draft = plan.draft_sensor() else continue
+        expect plan.can_add(id)
+          == (plan.sensor(id) is none and (used.size == 255 or not used.has(id)))
+        if not plan.can_add(id) { continue }
+        used.add(id)
+        plan = plan.with_sensor(Sensor { ..draft, id, name: "Sensor {id}" })
       }
       :delete(age) => if plan.sensors.reversed().get(age % 4) is some(sensor) {
         plan = without(plan, sensor.id)

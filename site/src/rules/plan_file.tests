@@ -1,4 +1,5 @@
 import ./helpers { first_version_text, Stroke, outline_from, outline_of, plan_of }
+import ./plan { first_ids }
 
 test "a plan reads back as it was" (strokes: List<Stroke>) {
   plan = plan_of(outline_from(strokes), [(0, 0.1), (0.5, 7), (150, 6), (100_000, 600_000)])
@@ -23,9 +24,9 @@ test "a file that's been tampered with is refused" {
     (`"name":"a"`, `"name":"idle"`),
     (`"name":"a"`, `"name":"B"`),
     (`"max_gap":1.0`, `"max_gap":0`),
-    (`"channels_used":2`, `"channels_used":1`),
-    (`"channels_used":2`, `"channels_used":256`),
-    (`,"channels_used":2`, ""),
+    (`"used_ids":[0,1]`, `"used_ids":[0,2]`),
+    (`"used_ids":[0,1]`, `"used_ids":[0,1,255]`),
+    (`,"used_ids":[0,1]`, ""),
   ] {
     expect text.contains(sound)
     expect from_text(text.replace(sound, damaged)) is none
@@ -49,13 +50,13 @@ test "a file with a 41st sensor, a 241st entry or a 13th level is refused" {
   )
 
   // The new sensor's channel has to be among those used, or that would be why it's refused.
-  large = Plan { ..plan, channels_used: 100 }
+  large = Plan { ..plan, used_ids: first_ids(100) }
   text = to_text(large)
   expect from_text(text) == large and text.contains(sound)
   expect from_text(text.replace(sound, one_more)) is none
 
   // The same addition to a smaller plan is read, so it's the limit that refuses it.
-  small = to_text(Plan { ..plan_of(outline_of("-"), [(1, 1)]), channels_used: 100 })
+  small = to_text(Plan { ..plan_of(outline_of("-"), [(1, 1)]), used_ids: first_ids(100) })
   expect small.contains(sound) and from_text(small.replace(sound, one_more)) is not none
 }
 

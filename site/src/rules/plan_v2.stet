@@ -1,10 +1,9 @@
 // The second version of a saved plan, which didn't remember the channels of deleted sensors.
 import json { Json }
 import ./outline { Group }
-import ./plan {
-  Plan, Roster, have_distinct_ids, highest_channel, is_among, lists_only, max_sensors,
-}
+import ./plan { Roster, have_distinct_ids, highest_channel, is_among, lists_only, max_sensors }
 import ./plan_v1 { PlanV1 }
+import ./plan_v3 { PlanV3 }
 import ./sensor { LinkRate }
 
 pub data PlanV2 { link: LinkRate, sensors: Roster, outline: Group }
@@ -19,11 +18,11 @@ pub PlanV2 is Json {
 }
 
 // A free channel below the highest may have been a deleted sensor's, so it counts as used.
-pub fn PlanV2.upgraded(self) -> Plan {
+pub fn PlanV2.upgraded(self) -> PlanV3 {
   claim result.link == @link and result.sensors == @sensors and result.outline == @outline
   claim if result.channels_used > 0 { is_among(result.channels_used - 1, @sensors) }
 
-  Plan {
+  PlanV3 {
     link: @link,
     sensors: @sensors,
     outline: @outline,

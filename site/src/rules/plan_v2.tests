@@ -1,5 +1,6 @@
 import ./helpers { first_version_text, second_version_text }
 import ./outline { SensorId }
+import ./plan { Plan }
 import ./plan_file
 
 fn opened(text: Str) -> Plan {
@@ -15,12 +16,13 @@ test "every channel up to an old plan's highest counts as used" {
   expect opened(first_version_text(["Gear", "Gear"])).draft_sensor()?.channel() == 3
 }
 
-test "an old plan is saved again with nothing changed but its version and that count" (
+test "an old plan is saved again with nothing changed but its version and its used channels" (
   ids: [SensorId; 4],
 ) {
   channels = Set.of(ids).map(id => id + 1)
   text = second_version_text(channels)
+  used = List.filled_by(channels.max() else 0, id => "{id}")
   expect plan_file.to_text(opened(text)) == text
-    .replace(`version":2`, `version":3`)
-    .replace("]}}", `]},"channels_used":` + "{channels.max() else 0}}")
+    .replace(`version":2`, `version":4`)
+    .replace("]}}", `]},"used_ids":[` + used.join(",") + "]}")
 }

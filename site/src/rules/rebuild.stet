@@ -14,7 +14,7 @@ pub fn rebuilt(plan: Plan) -> Plan? {
   claim if result is some(built) {
     built.link == plan.link
       and built.sensors == plan.sensors
-      and built.channels_used == plan.channels_used
+      and built.used_ids == plan.used_ids
       and assess(built) is some(report)
       and report.channels.all(channel => channel.passes())
   }

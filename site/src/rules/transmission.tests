@@ -80,7 +80,8 @@ test "the header names each channel once, with the number that the table uses fo
   sensors =
     Set.of(ids).map(id => Sensor { id, name: "Probe {id}", hue: 0, min_rate: 1, max_gap: 1 })
   outline = group_of("Link", sensors.map(sensor => Item.sensor(sensor.id))).numbered()
-  report = assess(Plan { link: 1, sensors, outline, channels_used: 255 }) else panic("it's short")
+  report =
+    assess(Plan { link: 1, sensors, outline, used_ids: Set.of(ids) }) else panic("it's short")
   header = exported(report, :c_header)
   (_, some(table)) = header.cut_last('{') else panic("it has a table")
   sent = table.replace("};", "").words().list()

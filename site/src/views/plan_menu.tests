@@ -65,7 +65,7 @@ fn saved_work() -> List<Text> {
   plans = [
     Plan { ..blank, link: 640 },
     Plan { ..blank, outline: outline_of("-") },
-    Plan { ..blank, channels_used: 1 },
+    Plan { ..blank, used_ids: Set.of([0]) },
     renamed(race_day, 6, "Ratio"),
   ]
   plans.map(plan_file.to_text) + ["A plan that this version can't read"]
