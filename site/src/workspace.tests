@@ -79,7 +79,7 @@ test "saving a sensor that another tab has deleted brings it back, with no turns
   first.click("Edit Gear")
   second.click("Edit Gear")
   second.click("Delete sensor")
-  expect first.is_visible("Channel 12")
+  expect first.value("Channel number") == "12"
   first.click("Save")
   expect column_of(second, "name").ends_with("Fuel level, Gear")
   expect column_of(second, "channel").ends_with(", 11, 12")

@@ -1,7 +1,7 @@
 // A plan is everything that an engineer decides: the link's speed, the sensors and the outline.
 import json { Json }
 import unicode
-import ./outline { EntryId, Group, Item, SensorId }
+import ./outline { EntryId, Group, Item, Name, SensorId }
 import ./plan_v3 { PlanV3 }
 import ./rotation { Slot, is_back_after, sender, unroll }
 import ./sensor { Hue, LinkRate, Sensor }
@@ -132,11 +132,19 @@ pub fn Plan.has_unused_channel(self) -> Bool {
   false
 }
 
-// Whether there's room for a new sensor, and it may have this channel.
+pub type ChannelFault = held(by: Name) | used
+
+// Says why a new sensor can't have this channel, if it can't.
+pub fn Plan.channel_fault(self, id: SensorId) -> ChannelFault? {
+  claim (result is none)
+    == if @has_unused_channel() { not @used_ids.has(id) } else { not is_among(id, @sensors) }
+
+  if @sensor(id) is some(holder) { return :held(holder.name) }
+  if @used_ids.has(id) and @has_unused_channel() { :used } else { none }
+}
+
 pub fn Plan.can_add(self, id: SensorId) -> Bool {
-  @sensors.size < max_sensors
-    and not is_among(id, @sensors)
-    and not (@used_ids.has(id) and @has_unused_channel())
+  @sensors.size < max_sensors and @channel_fault(id) is none
 }
 
 // Returns a sensor to fill in, with a channel and a color of its own, or none if the plan is full.

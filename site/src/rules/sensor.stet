@@ -16,6 +16,12 @@ Sensor is Json
 // The number that an export gives the sensor.
 pub fn Sensor.channel(self) -> Int { @id + 1 }
 
+// Reads a channel's number, and returns the id of the sensor that would have it.
+pub fn id_of_channel(typed: Str) -> SensorId? { SensorId.of((try typed.parse_digits(10)) - 1) }
+
+expect id_of_channel("1") == 0 and id_of_channel("255") == 254
+expect id_of_channel(each("0", "256", "-1", "7.5", "", "9".repeat(30))) is none
+
 // The fewest slots that meet the sensor's rate, in a cycle of this length.
 pub fn Sensor.turns_needed(self, link: LinkRate, cycle: u16) -> Size {
   (@min_rate.units * cycle).ceil_div(10 * link)

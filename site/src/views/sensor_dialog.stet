@@ -1,9 +1,9 @@
 // The form that adds a sensor, or changes or deletes one.
 import editing { Draft }
+import unicode
 import widgets/dialog
 import ../rules/outline { GroupTag, Name, SensorId, max_name_length }
-import ../rules/plan { max_channels }
-import ../rules/sensor { Hertz, Hue, Milliseconds, Sensor }
+import ../rules/sensor { Hertz, Hue, Milliseconds, Sensor, id_of_channel }
 import ../selection
 import ../workspace
 import ./words
@@ -31,6 +31,7 @@ view SensorForm(sensor: Sensor) {
   var hue: Hue = sensor.hue
   var min_rate = Draft<Hertz>.of(sensor.min_rate)
   var max_gap = Draft<Milliseconds>.of(sensor.max_gap)
+  var typed_channel: Text? = none
   var problem: Text? = none
 
   live is_gone = workspace.current.sensor(sensor.id) is none
@@ -38,13 +39,34 @@ view SensorForm(sensor: Sensor) {
   // If another tab has deleted the sensor, it's saved as a new one.
   live seen = if @is_new or @is_gone { none } else { some(sensor) }
 
-  // This has the channel that Save will give. Another tab may take the one that was first offered.
-  live target = if @seen is none { workspace.current.draft_sensor() } else { @seen }
+  // Another tab may take the channel that was first offered, so the field follows until it's
+  // edited.
+  live offered = workspace.current.draft_sensor()
+  live offered_text = @offered.map(draft => "{draft.channel()}") else ""
+
+  // This stands for the channel that Save will give.
+  live target_id: SensorId? = if @seen is not none {
+    sensor.id
+  } else if @typed_channel is some(typed) and not typed.is_blank() {
+    id_of_channel(unicode.trim(typed))
+  } else {
+    @offered?.id
+  }
+
   live title = if @is_new { "New sensor" } else { "Edit sensor" }
 
   fn save() {
+    if @seen is none and @offered is none {
+      return complain("The plan has no room for another sensor.")
+    }
+
+    id = @target_id else return complain(words.channel_rule)
+    if @seen is none and workspace.current.channel_fault(id) is some(fault) {
+      return complain(words.channel_fault_text(id + 1, fault))
+    }
+
     trimmed = Text(@name.trim())
-    match workspace.current.name_fault(trimmed, sensor.id) {
+    match workspace.current.name_fault(trimmed, id) {
       some(:blank) => return complain("Give the sensor a name.")
       some(:taken) => return complain("That name is taken.")
       none => {}
@@ -56,7 +78,6 @@ view SensorForm(sensor: Sensor) {
     if @max_gap.text().is_blank() { return complain("Say how long a gap it allows.") }
     gap = @max_gap.value() else return complain(words.gap_rule)
 
-    id = @target?.id else return complain("The plan has no room for another sensor.")
     filled = Sensor { id, name: valid_name, hue: @hue, min_rate: rate, max_gap: gap }
     if not workspace.save_sensor(filled, @seen, listed_in: @first_group) {
       return explain_refusal()
@@ -83,16 +104,24 @@ view SensorForm(sensor: Sensor) {
   <dialog.Dialog aria-label={@title} on.close={@editing = none}>
     <h2>{@title}</h2>
     <form on.submit={save()} on.input={@problem = none}>
-      if @target is some(target) {
-        <p class="channel muted">"Channel {target.channel()}"</p>
-        if @seen is none and not workspace.current.has_unused_channel() {
-          <p class="alert warning" role="alert">
-            "This plan has used all {max_channels} channels, so another sensor may have had channel"
-            " {target.channel()}. Send the receiver a new export."
-          </p>
+      if @seen is not none { <p class="channel muted">"Channel {sensor.channel()}"</p> }
+      <label>"Name" <input autofocus maxlength={max_name_length} value={edit @name}/></label>
+      if @seen is none {
+        <label>
+          "Channel number"
+          <input
+            inputmode="numeric"
+            placeholder={@offered_text}
+            value={@typed_channel else @offered_text}
+            on.input={@typed_channel = value}
+          />
+        </label>
+        if not workspace.current.has_unused_channel()
+            and @target_id is some(id)
+            and workspace.current.can_add(id) {
+          <p class="alert warning" role="alert">{words.reuse_warning([id + 1])}</p>
         }
       }
-      <label>"Name" <input autofocus maxlength={max_name_length} value={edit @name}/></label>
       <div class="pair">
         <label>"Lowest rate, in Hz" <input inputmode="decimal" value={edit @min_rate}/></label>
         <label>"Longest gap, in ms" <input inputmode="decimal" value={edit @max_gap}/></label>

@@ -2,7 +2,8 @@ import test_tabs { BrowserTab, css, open_tab }
 import ../page_helpers {
   add_named, c_header, column_of, delete_named, downloaded, entry, open_file, open_saved, rows_of,
 }
-import ../rules/helpers { second_version_text }
+import ../rules/examples
+import ../rules/helpers { second_version_text, third_version_text, without }
 
 with test_tabs
 
@@ -93,7 +94,12 @@ test "a new sensor doesn't take a deleted one's channel, even after a reload" {
 }
 
 // The form's channel, and any warning about it.
-fn channel_notes(tab: BrowserTab) -> List<Text> { tab.texts(css("dialog :is(.channel, .warning)")) }
+fn channel_notes(tab: BrowserTab) -> List<Text> {
+  notes = tab.texts(css("dialog :is(.channel, .warning)"))
+  if tab.is_visible(channel_field) { ["Channel {tab.value(channel_field)}"] + notes } else { notes }
+}
+
+const channel_field = "Channel number"
 
 test "the form shows a sensor's channel, and Undo makes a new one's unused again" {
   tab = open_tab("/")
@@ -164,4 +170,60 @@ test "adding a sensor from the outline is one step for Undo and for Redo" {
   expect column_of(tab, "name").ends_with(", Yaw")
     and column_of(tab, "channel").ends_with(", 11, 12")
   expect rows_of(tab)[20..] == ["Yaw 1/7"] and tab.is_disabled("Redo")
+}
+
+// Returns the form's complaints, which are none if the sensor was saved.
+fn save_on(tab: BrowserTab, name: Str, channel: Str) -> List<Text> {
+  tab.type("Name", name)
+  tab.type(channel_field, channel)
+  tab.click("Save")
+  tab.texts(css("dialog .alert.danger"))
+}
+
+fn used(channel: Int) -> Text {
+  "Channel {channel} has been used before, so a receiver may know it as another sensor."
+}
+
+test "a new sensor's channel can be chosen, which uses up none below it" {
+  tab = open_tab("/")
+  delete_named(tab, "Gear")
+  tab.click("New sensor")
+  expect save_on(tab, "Yaw", "7") == [used(7)]
+  expect save_on(tab, "Yaw", "6") == ["Channel 6 is Engine speed's."]
+  for typed in ["0", "256", "12.5", "x"] {
+    expect save_on(tab, "Yaw", typed) == ["A channel is a whole number from 1 to 255."]
+  }
+
+  expect save_on(tab, "Yaw", " 200 ").is_empty()
+  tab.click("New sensor")
+  expect save_on(tab, "Pitch", "").is_empty()
+  expect column_of(tab, "channel").ends_with(", 11, 200, 12")
+}
+
+test "a plan of version 3 still refuses the channel of a sensor that was deleted" {
+  tab = open_saved(third_version_text(without(examples.race_day(), 10), 11))
+  tab.click("New sensor")
+  expect channel_notes(tab) == ["Channel 12"] and save_on(tab, "Yaw", "11") == [used(11)]
+}
+
+test "once every channel has been used, any free one can be chosen, with the warning" {
+  tab = open_saved(second_version_text([1, 255]))
+  tab.click("New sensor")
+  expect save_on(tab, "Yaw", "255") == ["Channel 255 is Probe 255's."]
+  tab.type(channel_field, "90")
+  expect channel_notes(tab) == ["Channel 90", reuse_warning.replace("channel 2.", "channel 90.")]
+  tab.click("Save")
+  expect column_of(tab, "channel") == "1, 255, 90"
+}
+
+test "a channel or a name that another tab takes while the form is open is refused" {
+  (first, second) = (open_tab("/"), open_tab("/"))
+  first.click("New sensor")
+  first.type(channel_field, "12")
+  add_named(second, "Yaw")
+  first.type("Name", "Pitch")
+  first.click("Save")
+  expect first.is_visible("Channel 12 is Yaw's.")
+  expect save_on(first, "yaw", "13") == ["That name is taken."]
+  expect column_of(second, "channel").ends_with(", 11, 12")
 }

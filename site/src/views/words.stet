@@ -1,5 +1,6 @@
 // How the page writes its figures.
 import ../rules/fraction { is_rounded }
+import ../rules/plan { ChannelFault, max_channels }
 import ../rules/report { Channel }
 import ../rules/sensor { LinkRate, milliseconds }
 
@@ -70,3 +71,17 @@ const need_rule = "A need is a number with at most one decimal place."
 pub const rate_rule = "{need_rule} Use a rate from 0 to 100,000 Hz."
 pub const gap_rule = "{need_rule} Use a gap from 0.1 to 600,000 ms."
 pub const link_rule = "Use a whole number from 1 to 100,000."
+pub const channel_rule = "A channel is a whole number from 1 to 255."
+
+pub fn channel_fault_text(channel: Int, fault: ChannelFault) -> Text {
+  match fault {
+    :held(name) => "Channel {channel} is {name}'s."
+    :used => "Channel {channel} has been used before, so a receiver may know it as another sensor."
+  }
+}
+
+pub fn reuse_warning(channels: [Int]) -> Text {
+  noun = if channels.size == 1 { "channel" } else { "channels" }
+  "This plan has used all {max_channels} channels, so another sensor may have had {noun}"
+    + " {channels.map(channel => "{channel}").join(", ")}. Send the receiver a new export."
+}
