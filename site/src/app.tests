@@ -121,19 +121,20 @@ test "every field for a number says what it takes, whatever is wrong with an ent
   }
 }
 
-// This has the most sensors and the longest cycle allowed, and nearly every sensor fails.
+// This has the most sensors and entries, and the longest cycle allowed, and nearly every sensor
+// fails.
 fn largest_plan() -> Plan {
   sensors = List.filled_by(max_sensors, id => {
     Sensor {
       id,
       name: "Sensor with a long name, number {id + 1}",
-      hue: id * 9,
+      hue: id * 3,
       min_rate: 20,
       max_gap: 80,
     }
   })
 
-  groups = [16, 125, 25, 40, 20].map(size => {
+  groups = [400, 125, 25, 40, 5].map(size => {
     Item.group(
       group_of("Group of {size}", List.filled_by(size, at => Item.sensor(at % max_sensors)))
     )
@@ -151,7 +152,7 @@ test "the largest plan can be edited and exported" {
   set_time_limit(120s)
   tab = open_with(largest_plan())
   expect tab.is_visible("10,000 slots in 10000 ms, and then it repeats")
-  expect tab.is_visible("A plan can have 40 sensors.")
+  expect tab.is_visible("A plan can have 120 sensors.")
   tab.click(entry(2))
   tab.click("Move later")
   tab.click("Export")

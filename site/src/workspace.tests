@@ -192,20 +192,20 @@ test "whatever a control does, one Undo takes it all back, and one Redo does it 
 }
 
 test "an edit that would pass the outline's limit is refused with a reason, and changes nothing" {
-  tab = open_with(plan_of(outline_of("-".repeat(240)), []))
+  tab = open_with(plan_of(outline_of("-".repeat(600)), []))
   tab.click(entry(1))
   tab.click("List again")
-  expect tab.is_visible("An outline can have 240 entries, in 12 levels.")
-  expect tab.is_visible("240 slots in 240 ms, and then it repeats") and tab.is_disabled("Undo")
+  expect tab.is_visible("An outline can have 600 entries, in 12 levels.")
+  expect tab.is_visible("600 slots in 600 ms, and then it repeats") and tab.is_disabled("Undo")
 }
 
 test "a new sensor that the outline has no room to list is kept, and the page says why" {
-  tab = open_with(plan_of(outline_of("-".repeat(240)), []))
+  tab = open_with(plan_of(outline_of("-".repeat(600)), []))
   tab.click("Add")
   tab.click("A new sensor…")
   tab.type("Name", "Yaw")
   tab.click("Save")
-  expect tab.is_visible("An outline can have 240 entries, in 12 levels.")
+  expect tab.is_visible("An outline can have 600 entries, in 12 levels.")
   expect column_of(tab, "name") == "Yaw" and column_of(tab, "passes") == "Never sent"
 }
 

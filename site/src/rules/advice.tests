@@ -89,8 +89,8 @@ test "every suggestion brings a failing sensor closer, frees slots or shortens a
   }
 }
 
-type Rounds = Int where 1 <= it <= 29
-type Position = Int where 0 <= it < 240
+type Rounds = Int where 1 <= it <= 74
+type Position = Int where 0 <= it < 600
 
 // The claim would let the search find nothing. Here a lacks one turn, and one turn is there to be
 // had, wherever it is. Six sensors that can't pass may be ahead of it, and four get advice.

@@ -31,9 +31,9 @@ test "an edit that makes no sense is refused" {
   expect after(:dissolve(1)) is none
 }
 
-test "an outline can reach 240 entries and 12 levels, but not pass them" {
-  expect edited(outline_of("a".repeat(239)), :repeat(1)) is not none
-  expect edited(outline_of("a".repeat(240)), :repeat(1)) is none
+test "an outline can reach 600 entries and 12 levels, but not pass them" {
+  expect edited(outline_of("a".repeat(599)), :repeat(1)) is not none
+  expect edited(outline_of("a".repeat(600)), :repeat(1)) is none
   nested = outline_of("(".repeat(10) + ")".repeat(10))
   deepest = edited(nested, :nest(1, "New")) else panic("that's the last level")
   expect edited(deepest, :nest(1, "New")) is none

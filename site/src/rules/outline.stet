@@ -68,8 +68,8 @@ fn Group.fits_in(self, levels: Size) -> Bool {
   })
 }
 
-// The limits keep every entry's period within an Int, and the page quick.
-pub const max_entries = 240
+// The limits keep every entry's period within an i128, and the page quick.
+pub const max_entries = 600
 pub const max_levels = 12
 
 pub fn Group.is_well_formed(self) -> Bool {
@@ -81,10 +81,10 @@ pub fn Group.is_well_formed(self) -> Bool {
 }
 
 // An entry, and where it is. It's offered one slot in every `period`.
-pub data Listing { key id: EntryId, item: Item, parent: EntryId, index: Size, period: Size }
+pub data Listing { key id: EntryId, item: Item, parent: EntryId, index: Size, period: i128 }
 
 // Returns every entry of a well-formed outline, in reading order.
-pub fn Group.listings(self, id: EntryId = top, period: Size = 1) -> List<Listing> {
+pub fn Group.listings(self, id: EntryId = top, period: i128 = 1) -> List<Listing> {
   var listings = List<Listing>()
   inner_period = period * @entries.size
   for index, entry in @entries {

@@ -8,7 +8,10 @@ import ./sensor { Hue, LinkRate, Sensor }
 
 part proofs/deletion
 
-pub const max_sensors = 40
+pub const max_sensors = 120
+
+// This was the limit up to version 3 of the format.
+pub const old_max_sensors = 40
 
 // An export calls an idle slot this, so no sensor may have the name.
 pub const idle_name = "idle"
@@ -149,7 +152,7 @@ pub fn Plan.can_add(self, id: SensorId) -> Bool {
 
 // Returns a sensor to fill in, with a channel and a color of its own, or none if the plan is full.
 pub fn Plan.draft_sensor(self) -> Sensor? {
-  claim (result is none) == (@sensors.size >= 40)
+  claim (result is none) == (@sensors.size >= 120)
   claim if result is some(draft) { not is_among(draft.id, @sensors) }
 
   // It's the lowest channel that has never been used, or else the lowest that's free.

@@ -22,7 +22,7 @@ test "a full plan has no room for another sensor" {
     plan = plan.with_sensor(Sensor { ..sensor, name: "Sensor {sensor.id}" })
   }
 
-  expect plan.sensors.size == 40
+  expect plan.sensors.size == 120
 }
 
 type Chore = add | choose(SensorId) | delete(u8) | reopen

@@ -33,15 +33,15 @@ test "a file that's been tampered with is refused" {
   }
 }
 
-test "a file with a 41st sensor, a 241st entry or a 13th level is refused" {
+test "a file with a 121st sensor, a 601st entry or a 13th level is refused" {
   idle = `{"id":1,"item":"idle"}`
   (plan, sound, one_more) = each(
     (
-      plan_of(outline_of(""), List.filled(40, (1, 1))),
+      plan_of(outline_of(""), List.filled(120, (1, 1))),
       `"sensors":[`,
-      `"sensors":[{"id":99,"name":"New","hue":0,"min_rate":1,"max_gap":1},`,
+      `"sensors":[{"id":199,"name":"New","hue":0,"min_rate":1,"max_gap":1},`,
     ),
-    (plan_of(outline_of("-".repeat(240)), []), idle, idle + `,{"id":999,"item":"idle"}`),
+    (plan_of(outline_of("-".repeat(600)), []), idle, idle + `,{"id":999,"item":"idle"}`),
     (
       plan_of(outline_of("(".repeat(11) + "-" + ")".repeat(11)), []),
       `"idle"`,
@@ -50,13 +50,13 @@ test "a file with a 41st sensor, a 241st entry or a 13th level is refused" {
   )
 
   // The new sensor's channel has to be among those used, or that would be why it's refused.
-  large = Plan { ..plan, used_ids: first_ids(100) }
+  large = Plan { ..plan, used_ids: first_ids(200) }
   text = to_text(large)
   expect from_text(text) == large and text.contains(sound)
   expect from_text(text.replace(sound, one_more)) is none
 
   // The same addition to a smaller plan is read, so it's the limit that refuses it.
-  small = to_text(Plan { ..plan_of(outline_of("-"), [(1, 1)]), used_ids: first_ids(100) })
+  small = to_text(Plan { ..plan_of(outline_of("-"), [(1, 1)]), used_ids: first_ids(200) })
   expect small.contains(sound) and from_text(small.replace(sound, one_more)) is not none
 }
 

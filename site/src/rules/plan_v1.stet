@@ -2,13 +2,13 @@
 import json { Json }
 import ./outline { Group, Name, max_name_length }
 import ./plan {
-  have_clear_names, have_distinct_ids, is_clear, is_listing_only, lists_only, max_sensors,
+  have_clear_names, have_distinct_ids, is_clear, is_listing_only, lists_only, old_max_sensors,
 }
 import ./plan_v2 { PlanV2 }
 import ./sensor { LinkRate, Sensor }
 
 pub data PlanV1 { link: LinkRate, sensors: List<Sensor>, outline: Group }
-  where sensors.size <= max_sensors
+  where sensors.size <= old_max_sensors
     and have_distinct_ids(sensors)
     and lists_only(outline, sensors)
     and outline.is_well_formed()

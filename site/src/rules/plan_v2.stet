@@ -1,13 +1,13 @@
 // The second version of a saved plan, which didn't remember the channels of deleted sensors.
 import json { Json }
 import ./outline { Group }
-import ./plan { Roster, have_distinct_ids, highest_channel, is_among, lists_only, max_sensors }
+import ./plan { Roster, have_distinct_ids, highest_channel, is_among, lists_only, old_max_sensors }
 import ./plan_v1 { PlanV1 }
 import ./plan_v3 { PlanV3 }
 import ./sensor { LinkRate }
 
 pub data PlanV2 { link: LinkRate, sensors: Roster, outline: Group }
-  where sensors.size <= max_sensors
+  where sensors.size <= old_max_sensors
     and have_distinct_ids(sensors)
     and lists_only(outline, sensors)
     and outline.is_well_formed()

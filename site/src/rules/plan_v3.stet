@@ -1,12 +1,14 @@
 // The third version of a saved plan, which gave out channels in order, and so only counted them.
 import json { Json }
 import ./outline { Group }
-import ./plan { ChannelCount, Plan, Roster, first_ids, have_distinct_ids, lists_only, max_sensors }
+import ./plan {
+  ChannelCount, Plan, Roster, first_ids, have_distinct_ids, lists_only, old_max_sensors,
+}
 import ./plan_v2 { PlanV2 }
 import ./sensor { LinkRate }
 
 pub data PlanV3 { link: LinkRate, sensors: Roster, outline: Group, channels_used: ChannelCount }
-  where sensors.size <= max_sensors
+  where sensors.size <= old_max_sensors
     and have_distinct_ids(sensors)
     and sensors.all(sensor => sensor.channel() <= channels_used)
     and lists_only(outline, sensors)

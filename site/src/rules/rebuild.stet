@@ -4,10 +4,13 @@
 // turns, and each tier below halves a turn, so a sensor in tier k is sent every width × 2^k slots.
 // This is the usual way to solve what's known as pinwheel scheduling. It can miss a tight fit.
 import ./outline { Group, Item, group_of, max_levels }
-import ./plan { Plan, max_sensors }
+import ./plan { Plan }
 import ./report { assess }
 import ./rotation { max_cycle }
 import ./sensor { LinkRate, Sensor }
+
+// A wider top is hard to read, so it's only tried for a plan that has that many sensors.
+const usual_width = 40
 
 // Returns the plan with a new outline, or none if no width and depth have room for every sensor.
 pub fn rebuilt(plan: Plan) -> Plan? {
@@ -19,7 +22,7 @@ pub fn rebuilt(plan: Plan) -> Plan? {
       and report.channels.all(channel => channel.passes())
   }
 
-  for (width, deepest) in shapes() {
+  for (width, deepest) in shapes(max(usual_width, plan.sensors.size)) {
     turns = tiered(plan, width, deepest) else continue
 
     var outline = group_of(plan.outline.name, turns).numbered(), count = 0
@@ -35,9 +38,9 @@ pub fn rebuilt(plan: Plan) -> Plan? {
 }
 
 // Returns each width with each deepest tier, in order of the cycle's length.
-fn shapes() -> List<(Int, Int)> {
+fn shapes(widest: Int) -> List<(Int, Int)> {
   var all = List<(Int, Int)>()
-  for width in reverse 1..=max_sensors {
+  for width in reverse 1..=widest {
     for deepest in 0..max_levels {
       if width << deepest <= max_cycle { all.push((width, deepest)) }
     }

@@ -1,5 +1,6 @@
 import ./examples
 import ./helpers { outline_of, plan_of, text_of }
+import ./plan { max_sensors }
 import ./sensor { Hertz, Milliseconds }
 
 fn built_for(needs: [(Hertz, Milliseconds)]) -> Text? {
@@ -10,6 +11,14 @@ expect built_for([(0, 2), (0, 4), (0, 4)]) == "a(bc)"
 expect built_for([(500, 100), (0, 9), (0, 9), (125, 50), (0, 8)]) == "a(bdce)"
 expect built_for([(0, 2), (0, 3), (0, 1000)]) is none
 expect rebuilt(examples.flat_list()) is not none
+
+// Only a top of 113 turns fits these, since that's a prime.
+expect built_for(List.filled(113, (0, 113))) is not none
+
+test "a whole car's outline is within the limits, however deep its tiers" {
+  needs = List.filled_by(120, at => (Hertz(0), Milliseconds(if at < 6 { 4 << at } else { 9000 })))
+  expect built_for(needs) is not none
+}
 
 type Period = Int where 2 <= it <= 2000
 

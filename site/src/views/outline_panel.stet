@@ -5,7 +5,6 @@ import extra/tree_view/movable
 import extra/viewers/trees
 import ../commands
 import ../playback
-import ../rules/fraction { Fraction }
 import ../rules/outline { Group, Listing }
 import ../selection
 import ../suggestions
@@ -85,7 +84,7 @@ view EntryText(listing: Listing, label: Str) {
       }
     }
     <span class="share" class.has-turn={playback.route.has(listing.id)}>
-      {Fraction(1, listing.period).exact()}
+      if listing.period == 1 { "1" } else { "1/{listing.period}" }
     </span>
   </span>
 }

@@ -1,5 +1,6 @@
 import test_tabs { css, open_tab, role }
-import ../page_helpers { column_of, entry, rows_of }
+import ../page_helpers { column_of, entry, open_with, rows_of }
+import ../rules/helpers { outline_of, plan_of }
 
 with test_tabs
 
@@ -73,4 +74,12 @@ test "a new group is idle until it's filled, and can be renamed and ungrouped" {
 test "every listing of a failing sensor is flagged" {
   expect open_tab("/").texts(css(".entry:has(.failing) .sensor-name"))
     == ["Rear suspension", "Rear suspension", "Brake pressure", "Brake pressure", "Oil pressure"]
+}
+
+// Twelve levels of 50 entries give the smallest share that there can be.
+test "a share is exact even if it's too small for an Int to count" {
+  set_time_limit(120s)
+  outline = outline_of("(".repeat(11) + "-".repeat(50) + "){"-".repeat(49)}".repeat(11))
+  tab = open_with(plan_of(outline, []))
+  expect tab.texts(css("[data-entry='12'] .share")) == ["1/244140625000000000000"]
 }

@@ -13,7 +13,7 @@ import ../selection
 import ../workspace { Stamp }
 import ./tool_button { ToolButton }
 
-// The largest plan is about a twentieth of this.
+// The largest plan is about a tenth of this.
 const max_file_size = 1_000_000
 
 // A plan that's to take the open one's place, and how things stood when it was chosen.
