@@ -11,8 +11,12 @@ pub data Advice { idea: Idea, sensor: SensorId, plan: Plan, outcome: Report }
 
 // The search runs after every change, so its work is limited. This is roughly in slots unrolled.
 // Once it's all spent, each failing sensor that's left is still tried in one idle slot.
-const effort_per_sensor = 500_000
-const effort_in_all = 2_000_000
+// A larger plan has more ideas, each of which costs more to try.
+fn effort_per_sensor(scale: Int) -> Int { 500_000 * scale * scale / (usual_scale * usual_scale) }
+fn effort_in_all(scale: Int) -> Int { 2_000_000 * scale / usual_scale }
+
+// A plan's scale is its number of sensors, or a sixth of its entries, but no less than this.
+const usual_scale = 40
 const max_sensors_advised = 4
 
 // Advice doesn't lengthen a cycle beyond this, since a long table is hard to check and to store.
@@ -81,8 +85,9 @@ fn advise_on(channel: Channel, plan: Plan, report: Report, edit effort: Int) -> 
   claim every advice in result { is_sound(advice, plan, report) }
 
   (id, listings) = (channel.sensor.id, plan.outline.listings())
-  is_spent = effort > effort_in_all
-  limit = if is_spent { 0 } else { effort + effort_per_sensor }
+  scale = max(usual_scale, max(plan.sensors.size, listings.size / 6))
+  is_spent = effort > effort_in_all(scale)
+  limit = if is_spent { 0 } else { effort + effort_per_sensor(scale) }
   families: List<Family> = match (channel.passes(), is_spent) {
     (true, false) => ideas.to_tidy(id, listings)
     (true, true) => []

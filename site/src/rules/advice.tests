@@ -1,6 +1,7 @@
 import ./examples
-import ./helpers { Stroke, outline_from, outline_of, plan_of, text_of }
-import ./sensor { Hertz, Milliseconds }
+import ./helpers { Stroke, outline_from, outline_of, plan_of, text_of, whole_car_needs }
+import ./rebuild
+import ./sensor { Hertz, Milliseconds, Sensor }
 
 fn advice_for(plan: Plan) -> List<Advice> { advise(plan, assess(plan) else panic("it's short")) }
 
@@ -109,4 +110,16 @@ test "a sensor that lacks one turn gets a suggestion if there's an idle one, at 
   found = advice_for(plan)
   is_list_full = Set.of(found.map(advice => advice.sensor)).size == 4
   expect is_list_full or found.any(advice => advice.outcome.channels[0].passes())
+}
+
+// The rebuilt outline has no idle slot, so the search has to find a sensor with turns to spare.
+test "a whole car's sensor that needs a shorter gap is offered a step that passes it" {
+  set_time_limit(120s)
+  unplaced = Plan { ..plan_of(outline_of(""), whole_car_needs()), link: 4000 }
+  car = rebuild.rebuilt(unplaced) else panic("the needs fit")
+  (id, max_gap): (Int, Milliseconds) = each((0, 2.7), (20, 10.8), (40, 43.2), (119, 43.2))
+  seen = car.sensors[id]
+  plan = car.with_sensor(Sensor { ..seen, max_gap }, seen: seen)
+  expect assess(plan)?.passing() == 119 and assess(plan)?.idle_slots == 0
+  expect advice_for(plan).any(advice => advice.outcome.passing() == 120)
 }
