@@ -1,4 +1,4 @@
-import test_tabs { css, open_tab, role }
+import test_tabs { BrowserTab, css, open_tab, role }
 import ./page_helpers { add_named, column_of, delete_named, downloaded, enter, entry, open_with }
 import ./rules/helpers { outline_of, plan_of }
 import ./rules/outline { Item, group_of }
@@ -7,13 +7,21 @@ import ./rules/sensor { Hertz, Milliseconds, Sensor }
 
 with test_tabs
 
-test "an outline that's too long to unroll can't be exported, until it's mended" {
+fn exports(tab: BrowserTab) -> List<Text> {
+  tab.click("Export")
+  offered = tab.texts(css(".export [role=tab]"))
+  tab.click("Close")
+  offered
+}
+
+test "an outline that's too long to unroll has no table to export, until it's mended" {
   tab = open_with(plan_of(outline_of("(aaaaaaa)(aaaaaaaaaaa)(aaaaaaaaaaaaa)(aaa)"), [(1, 1)]))
   expect tab.is_visible("This outline takes more than 10,000 slots to repeat")
-    and tab.is_disabled("Export")
+  expect exports(tab) == ["Channel list"]
   tab.click(entry(2))
   tab.click("Remove")
-  expect tab.is_visible("3,432 slots in 3432 ms, and then it repeats") and tab.is_enabled("Export")
+  expect tab.is_visible("3,432 slots in 3432 ms, and then it repeats")
+  expect exports(tab) == ["CSV", "C header", "Channel list"]
 
   // There's no sequence to show then, so the sensors take its place.
   tab.click(role(:tab, "Sequence"))
@@ -58,7 +66,7 @@ test "a cycle that's too long to measure still lists the sensors, and their need
   }
 
   expect tab.texts(css(".channels th")) == ["Sensor", "Channel", "Needs", "Allows", "Edit"]
-  expect tab.count(css(".badge, .budget, .failing")) == 0 and tab.is_disabled("Export")
+  expect tab.count(css(".badge, .budget, .failing")) == 0 and exports(tab) == ["Channel list"]
   enter(tab, "Longest gap for Probe 36", "52")
   tab.reload()
   expect tab.value("Longest gap for Probe 36") == "52.0"
@@ -67,7 +75,8 @@ test "a cycle that's too long to measure still lists the sensors, and their need
   for key in ["end", "enter"] { tab.press(key) }
   tab.click("Add")
   tab.click("An idle slot")
-  expect tab.is_visible("3,080 slots in 3080 ms, and then it repeats") and tab.is_enabled("Export")
+  expect tab.is_visible("3,080 slots in 3080 ms, and then it repeats")
+  expect exports(tab) == ["CSV", "C header", "Channel list"]
   expect column_of(tab, "gap").ends_with(", 56 ms")
     and column_of(tab, "passes").ends_with("Fails both")
 }

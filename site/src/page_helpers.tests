@@ -1,5 +1,5 @@
 // Ways for page tests to read the page back.
-import test_tabs { BrowserTab, css, open_tab }
+import test_tabs { BrowserTab, css, open_tab, role }
 import ./rules/plan { Plan }
 import ./rules/plan_file
 
@@ -65,4 +65,12 @@ pub fn open_file(tab: BrowserTab, text: Str) {
 
 pub fn saved_plan(tab: BrowserTab) -> Plan? {
   plan_file.from_text(try tab.stored(:local, "telemetry-plan"))
+}
+
+pub fn exported_list(tab: BrowserTab) -> Text {
+  tab.click("Export")
+  tab.click(role(:tab, "Channel list"))
+  tab.click("Download")
+  tab.click("Close")
+  downloaded(tab, "channel-list.csv")
 }

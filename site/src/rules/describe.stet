@@ -1,7 +1,8 @@
-// Puts edits and turns into words.
+// Puts edits, turns and verdicts into words.
 import ./edits { Edit, Place }
 import ./outline { EntryId, Item, Listing }
 import ./plan { Plan }
+import ./report { Channel }
 import ./rotation
 
 pub fn instruction(change: Edit, plan: Plan) -> Text {
@@ -40,6 +41,26 @@ pub fn route_names(plan: Plan, turn: Size) -> List<Text> {
   groups = rotation.route(plan.outline, turn).filter(id => plan.outline.tag(id) is not none)
   sent = if rotation.sender(plan.outline, turn) is :sensor(id) { Item.sensor(id) } else { :idle }
   groups.map(id => plan.label(id)) + [plan.name_of(sent)]
+}
+
+pub fn verdict_text(channel: Channel) -> Str {
+  claim (result == "Pass")
+    == (channel.gap is not none and channel.is_rate_met and channel.is_gap_met)
+
+  // It blames a need just when that need is unmet.
+  claim (result == "Never sent") == (channel.gap is none)
+  claim if channel.gap is not none {
+    (result == "Fails rate" or result == "Fails both") == not channel.is_rate_met
+      and (result == "Fails gap" or result == "Fails both") == not channel.is_gap_met
+  }
+
+  if channel.gap is none { return "Never sent" }
+  match (channel.is_rate_met, channel.is_gap_met) {
+    (true, true) => "Pass"
+    (false, true) => "Fails rate"
+    (true, false) => "Fails gap"
+    (false, false) => "Fails both"
+  }
 }
 
 fn listing(id: EntryId, plan: Plan) -> Listing {

@@ -140,7 +140,8 @@ pub fn third_version_text(plan: Plan, count: Int) -> Text {
 
 // The needs of a whole car's 120 sensors, which fit a link of 4,000 slots a second.
 pub fn whole_car_needs() -> List<(Hertz, Milliseconds)> {
-  tiers: List<(Int, (Hertz, Milliseconds))> =
-    [(8, (200, 6)), (16, (50, 25)), (32, (10, 150)), (64, (1, 2000))]
+  tiers: List<(Int, (Hertz, Milliseconds))> = [
+    (8, (200, 6)), (16, (50, 25)), (32, (10, 150)), (64, (1, 2000)),
+  ]
   tiers.flat_map(((count, needs)) => List.filled(count, needs))
 }

@@ -38,6 +38,10 @@ pub fn milliseconds(slots: Size, link: LinkRate, rounding: Rounding) -> Text {
 }
 
 // Writes a need without a trailing ".0".
-pub fn written(amount: Tenths) -> Text { Fraction(amount.units, 10).decimal(:down) }
+pub fn written(amount: Tenths) -> Text {
+  claim is_rounded(result, amount.units, 10, :down)
+
+  Fraction(amount.units, 10).decimal(:down)
+}
 
 expect written(12) == "12" and written(0.5) == "0.5"

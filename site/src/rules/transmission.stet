@@ -1,5 +1,5 @@
 // The transmission table, as files for a spreadsheet or for the car's firmware.
-import csv
+import ./csv_file { as_csv, reads_as }
 import ./fraction { is_rounded }
 import ./plan { Plan, a_name_means_one_sensor, idle_name }
 import ./report { Report, assess, sends_known_sensors }
@@ -57,33 +57,6 @@ spec fn is_row_of(row: [Text], at: Size, report: Report) -> Bool {
       :sensor(id) => parsed_int(row[2]) == id + 1
         and if report.channel(id) is some(channel) { row[3] == channel.sensor.name }
     }
-}
-
-fn as_csv(rows: [List<Text>]) -> Text {
-  proved require every row in rows { row.size == 4 }
-  claim reads_as(result, rows)
-
-  var out = csv.Writer.for_people(',')
-  for at, row in rows {
-    // What has been written so far reads back as the rows so far.
-    invariant csv.is_written_table(out.pending_text(), rows[..at], ',', true)
-
-    spec before = out.pending_text()
-    out.write_row(row)
-    proof csv.written_table_grows(out.pending_text(), before, rows, at, out)
-  }
-
-  text = out.take_text()
-  proof written_rows_read_back(text, rows)
-  text
-}
-
-// A CSV reader finds just these cells, once it drops any ' that stops one running as a formula.
-spec fn reads_as(text: Str, rows: [List<Text>]) -> Bool {
-  csv.rows(text, ',') returns found and found.size == rows.size and every at, row in rows {
-    found[at].size == row.size
-      and every column, cell in row { csv.unescape_formula(found[at][column]) == cell }
-  }
 }
 
 // The header begins with the link's speed and the cycle's length, and ends with the table.
@@ -189,21 +162,6 @@ proof fn has_a_channel(plan: Plan, report: Report, turn: Size) {
     a_name_means_one_sensor(plan, own, own)
     prove every other in 0..plan.sensors.size {
       if plan.sensors[other].name == plan.sensors[own].name { other == own }
-    }
-  }
-}
-
-proof fn written_rows_read_back(text: Str, rows: [List<Text>]) {
-  require every row in rows { row.size == 4 }
-  require csv.is_written_table(text, rows, ',', true)
-  claim reads_as(text, rows)
-
-  csv.written_table_reads_back(text, rows, ',', true)
-  if csv.rows(text, ',') returns found {
-    prove every at, row in rows {
-      every column, cell in row { csv.unescape_formula(found[at][column]) == cell }
-    } by {
-      csv.unescaping_gives_cell(found[at][column], cell)
     }
   }
 }

@@ -1,3 +1,4 @@
+import csv
 import decimal
 import ./helpers { Stroke, outline_from, outline_of, plan_of, renamed, without }
 import ./outline { Item, Name, SensorId, group_of }

@@ -3,6 +3,7 @@ import fields
 import icons
 import markup
 import extra/data_table { column }
+import ../rules/describe
 import ../rules/fraction { Fraction }
 import ../rules/outline { SensorId }
 import ../rules/report { Channel, Report }
@@ -130,7 +131,7 @@ view MeasuredCell(channel: Channel, report: Report, field: Str) {
       {sensor.name}
     </button>
     "passes" => <span class="badge {if channel.passes() { "success" } else { "danger" }}">
-      {words.verdict_text(channel)}
+      {describe.verdict_text(channel)}
     </span>
     "share" => <span data-tip={share_tip}>{channel.share.exact()}</span>
     "rate" => <span class.missed={not channel.is_rate_met} data-tip={rate_tip}>

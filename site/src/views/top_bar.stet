@@ -40,12 +40,12 @@ pub view TopBar() {
         on.click={commands.set_help(true)}
       />
       <PlanMenu/>
-      <button class="primary" disabled={workspace.findings is none} on.click={@is_exporting = true}>
+      <button class="primary" on.click={@is_exporting = true}>
         <Icon name={icons.download}/>"Export"
       </button>
     </div>
   </header>
-  if @is_exporting and workspace.findings is some(report) {
-    <ExportDialog report={report} on.close={@is_exporting = false}/>
+  if @is_exporting {
+    <ExportDialog report={workspace.findings} on.close={@is_exporting = false}/>
   }
 }

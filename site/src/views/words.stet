@@ -27,26 +27,6 @@ pub fn gap_text(channel: Channel, link: LinkRate) -> Text {
   if channel.gap is some(gap) { time_text(gap.length, link) } else { "endless" }
 }
 
-pub fn verdict_text(channel: Channel) -> Str {
-  claim (result == "Pass")
-    == (channel.gap is not none and channel.is_rate_met and channel.is_gap_met)
-
-  // It blames a need just when that need is unmet.
-  claim (result == "Never sent") == (channel.gap is none)
-  claim if channel.gap is not none {
-    (result == "Fails rate" or result == "Fails both") == not channel.is_rate_met
-      and (result == "Fails gap" or result == "Fails both") == not channel.is_gap_met
-  }
-
-  if channel.gap is none { return "Never sent" }
-  match (channel.is_rate_met, channel.is_gap_met) {
-    (true, true) => "Pass"
-    (false, true) => "Fails rate"
-    (true, false) => "Fails gap"
-    (false, false) => "Fails both"
-  }
-}
-
 // Says where a gap is. People count slots from 1.
 pub fn gap_place(channel: Channel, cycle: Size) -> Text {
   gap = channel.gap else return "It isn't in the outline"
