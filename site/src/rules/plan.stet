@@ -4,7 +4,7 @@ import unicode
 import ./outline { EntryId, Group, Item, Name, SensorId }
 import ./plan_v3 { PlanV3 }
 import ./rotation { Slot, is_back_after, sender, unroll }
-import ./sensor { Hue, LinkRate, Sensor }
+import ./sensor { LinkRate, Sensor, hue_for }
 
 part proofs/deletion
 
@@ -112,6 +112,10 @@ pub fn Plan.sensor(self, id: SensorId) -> read Sensor? {
   @sensors.first_where(sensor => sensor.id == id)
 }
 
+pub fn Plan.sensor_named(self, name: Str) -> read Sensor? {
+  @sensors.first_where(sensor => are_alike(name, sensor.name))
+}
+
 pub fn Plan.name_of(self, item: Item) -> Text {
   match item {
     :sensor(id) => @sensor(id)?.name else panic("a plan lists only its own sensors")
@@ -168,15 +172,14 @@ pub fn Plan.draft_sensor(self) -> Sensor? {
   var id = 0
   while not @can_add(id) { id += 1 }
 
-  // Steps of the golden angle keep the colors far apart.
-  Sensor { id, name: "New sensor", hue: Hue((190 + id * 137) % 360), min_rate: 5, max_gap: 250 }
+  Sensor { id, name: "New sensor", hue: hue_for(id), min_rate: 5, max_gap: 250 }
 }
 
 pub type NameFault = blank | taken
 
-// Says why the sensor `own_id` can't be given this name, if it can't. This is stricter than the
-// plan's type, which has to go on reading the plans that people have saved.
-pub fn Plan.name_fault(self, name: Str, own_id: SensorId) -> NameFault? {
+// Says why the sensor `own_id`, or else a new one, can't be given this name. This is stricter than
+// the plan's type, which has to go on reading the plans that people have saved.
+pub fn Plan.name_fault(self, name: Str, own_id: SensorId?) -> NameFault? {
   claim if result is none { is_clear(name, @sensors.filter(other => other.id != own_id)) }
 
   drawn = as_drawn(name)

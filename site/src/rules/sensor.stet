@@ -16,6 +16,9 @@ Sensor is Json
 // The number that an export gives the sensor.
 pub fn Sensor.channel(self) -> Int { @id + 1 }
 
+// Steps of the golden angle keep new sensors' colors far apart.
+pub fn hue_for(id: SensorId) -> Hue { Hue((190 + id * 137) % 360) }
+
 // Reads a channel's number, and returns the id of the sensor that would have it.
 pub fn id_of_channel(typed: Str) -> SensorId? { SensorId.of((try typed.parse_digits(10)) - 1) }
 
