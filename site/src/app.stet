@@ -7,6 +7,7 @@ import ./commands
 import ./rules/rotation { max_cycle }
 import ./views/advice_panel { AdvicePanel, RebuildButton }
 import ./views/help { Help }
+import ./views/import_dialog { ImportDialog }
 import ./views/lap { Lap }
 import ./views/outline_panel { OutlinePanel }
 import ./views/plan_menu { ReplaceDialog, UnreadablePlan }
@@ -31,6 +32,7 @@ view Page() {
       }
     </main>
     <SensorDialog/>
+    <ImportDialog/>
     <ReplaceDialog/>
     if commands.shows_help { <Help/> }
     <tooltips.Tooltips/>

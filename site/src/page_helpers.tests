@@ -74,3 +74,13 @@ pub fn exported_list(tab: BrowserTab) -> Text {
   tab.click("Close")
   downloaded(tab, "channel-list.csv")
 }
+
+pub fn paste_list(tab: BrowserTab, text: Str) {
+  tab.click("Import a list")
+  tab.type(css("textarea"), text)
+}
+
+pub fn import_pasted(tab: BrowserTab, text: Str) {
+  paste_list(tab, text)
+  tab.click("Import")
+}

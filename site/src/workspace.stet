@@ -83,6 +83,16 @@ pub fn adopt(next: Plan) -> ignorable Bool {
   true
 }
 
+// This is for a change that was worked out from `seen`, and shown for the person to agree to.
+pub fn adopt_over(seen: Plan, stamp: Stamp, next: Plan) -> Bool {
+  if not check_stamp(stamp) { return false }
+  if @current == seen { return adopt(next) }
+
+  // A file that was slow to open has replaced it.
+  toasts.show("The plan has changed, so that wasn't done.", kind: :warning)
+  false
+}
+
 pub fn undo_change() {
   var plan = copy @current
   if @history.undo(edit plan) { _ = save(plan) }

@@ -24,6 +24,12 @@ pub view Help() {
         " line across each sensor's lane."
       </li>
       <li><b>"A sensor passes "</b>"only if both its rate and its longest gap meet its needs."</li>
+      <li>
+        <b>"Import a list "</b>
+        "takes a CSV file or pasted cells, headed sensor, min_rate_hz, max_gap_ms and, if you like,"
+        " channel. Rows match sensors by name, and the others are new. Nothing changes until you"
+        " agree to the preview. Export has the list too, with verdicts."
+      </li>
     </ul>
     <shortcuts.Sheet commands={commands.all}/>
     <p class="muted">

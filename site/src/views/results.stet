@@ -5,6 +5,7 @@ import ../rules/plan { max_sensors }
 import ../rules/report { Report }
 import ../workspace
 import ./channels { Channels }
+import ./import_dialog { import_list }
 import ./sensor_dialog { add_sensor }
 import ./sequence { Sequence }
 
@@ -28,11 +29,16 @@ pub view Results(report: Report?) {
       >
         view label(choice) { {choice.label} }
       </tabs.Tabs>
-      if workspace.current.sensors.size < max_sensors {
-        <button class="small" on.click={add_sensor()}><Icon name={icons.plus}/>"New sensor"</button>
-      } else {
-        <p>"A plan can have {max_sensors} sensors."</p>
-      }
+      <div class="row actions">
+        <button class="small" on.click={import_list()}>
+          <Icon name={icons.upload}/>"Import a list"
+        </button>
+        if workspace.current.sensors.size < max_sensors {
+          <button class="small" on.click={add_sensor()}><Icon name={icons.plus}/>"New sensor"</button>
+        } else {
+          <p class="muted">"A plan can have {max_sensors} sensors."</p>
+        }
+      </div>
     </header>
     <tabs.Panel id="results">
       if @sheet is :sequence and report is some(found) {

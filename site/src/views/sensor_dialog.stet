@@ -66,10 +66,8 @@ view SensorForm(sensor: Sensor) {
     }
 
     trimmed = Text(@name.trim())
-    match workspace.current.name_fault(trimmed, id) {
-      some(:blank) => return complain("Give the sensor a name.")
-      some(:taken) => return complain("That name is taken.")
-      none => {}
+    if workspace.current.name_fault(trimmed, id) is some(fault) {
+      return complain(words.name_fault_text(fault))
     }
 
     valid_name = Name.of(trimmed) else return complain("Use a shorter name.")

@@ -1,6 +1,6 @@
 // How the page writes its figures.
 import ../rules/fraction { is_rounded }
-import ../rules/plan { ChannelFault, max_channels }
+import ../rules/plan { ChannelFault, NameFault, max_channels }
 import ../rules/report { Channel }
 import ../rules/sensor { LinkRate, milliseconds }
 
@@ -52,6 +52,11 @@ pub const rate_rule = "{need_rule} Use a rate from 0 to 100,000 Hz."
 pub const gap_rule = "{need_rule} Use a gap from 0.1 to 600,000 ms."
 pub const link_rule = "Use a whole number from 1 to 100,000."
 pub const channel_rule = "A channel is a whole number from 1 to 255."
+
+pub table name_fault_text(fault: NameFault) -> Str {
+  :blank => "Give the sensor a name."
+  :taken => "That name is taken."
+}
 
 pub fn channel_fault_text(channel: Int, fault: ChannelFault) -> Text {
   match fault {
