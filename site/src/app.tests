@@ -1,5 +1,8 @@
 import test_tabs { BrowserTab, css, open_tab, role }
-import ./page_helpers { add_named, column_of, delete_named, downloaded, enter, entry, open_with }
+import ./page_helpers {
+  add_named, column_of, delete_named, downloaded, enter, entry, exported_list, open_with,
+  paste_list, saved_plan,
+}
 import ./rules/helpers { outline_of, plan_of }
 import ./rules/outline { Item, group_of }
 import ./rules/plan { Plan, first_ids, max_sensors }
@@ -79,6 +82,20 @@ test "a cycle that's too long to measure still lists the sensors, and their need
   expect exports(tab) == ["CSV", "C header", "Channel list"]
   expect column_of(tab, "gap").ends_with(", 56 ms")
     and column_of(tab, "passes").ends_with("Fails both")
+}
+
+test "a cycle that's too long to measure has a list to export, change and import" {
+  set_time_limit(120s)
+  plan = long_plan()
+  tab = open_with(plan)
+  list = exported_list(tab)
+  expect list.lines()[1..].join(" ")
+    == List.filled_by(36, id => "{id + 1},Probe {id + 1},{id},{100 + id},,,").join(" ")
+  paste_list(tab, list.replace("Probe 3,2,", "Probe 3,2.5,"))
+  expect tab.is_visible("0 new, 1 changed, 35 unchanged, 0 missing")
+  expect tab.texts(css(".changed li")) == ["Probe 3 channel 3 rate 2 → 2.5 Hz"]
+  tab.click("Import")
+  expect saved_plan(tab)?.outline == plan.outline and saved_plan(tab)?.sensor(2)?.min_rate == 2.5
 }
 
 test "whatever the outline, every sensor is listed, and can be added, edited and deleted" {

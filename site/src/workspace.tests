@@ -8,6 +8,8 @@ import ./rules/plan_file { to_text }
 
 with test_tabs
 
+const short_list = "sensor,min_rate_hz,max_gap_ms\nClutch,1,1\nGear,1,1"
+
 test "the plan outlasts a reload" {
   tab = open_tab("/")
   tab.click(first_step)
@@ -131,6 +133,7 @@ test "no control saves over a plan that its tab hasn't shown, or says that it ha
     "Apply: Swap Rear suspension with Car (turns 1 and 6 of Radio link).",
     "Rebuild from the needs",
     "Use 1,080 slots/s",
+    "Import a list; Import",
     "Start from; A blank plan; Replace without saving",
     "Start from; A blank plan; Save as a file, then replace",
   )
@@ -143,6 +146,7 @@ test "no control saves over a plan that its tab hasn't shown, or says that it ha
   tab.store(:local, "telemetry-plan", theirs, is_heard: false)
   for target in clicks.split_text("; ") {
     if target is "Save" | "Rename" { tab.type(css("dialog [autofocus]"), "Clutch") }
+    if target == "Import" { tab.type(css("textarea"), short_list) }
     tab.click(target)
   }
 
@@ -150,6 +154,7 @@ test "no control saves over a plan that its tab hasn't shown, or says that it ha
   expect tab.has_text(css("body"), "Another tab has changed the plan, so that wasn't done.")
   expect tab.count(css("button:is([aria-label=Undo], [aria-label=Redo]):disabled")) == 2
   expect not tab.has_text(css("body"), "is deleted")
+    and not tab.has_text(css("body"), "is imported")
     and not tab.has_text(css("body"), "brings back")
 }
 
@@ -173,11 +178,13 @@ test "whatever a control does, one Undo takes it all back, and one Redo does it 
     "Apply: Swap Rear suspension with Car (turns 1 and 6 of Radio link).",
     "Rebuild from the needs",
     "Use 1,080 slots/s",
+    "Import a list; Import",
     "Start from; A blank plan",
   ] {
     tab.click(entry(4))
     for target in clicks.split_text("; ") {
       if target is "Save" | "Rename" { tab.type(css("dialog [autofocus]"), "Clutch") }
+      if target == "Import" { tab.type(css("textarea"), short_list) }
       tab.click(target)
     }
 

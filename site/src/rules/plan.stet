@@ -243,10 +243,10 @@ pub fn Plan.without_sensor(self, seen: Sensor) -> Plan {
   claim idles_only(unroll(result.outline), unroll(@outline), seen.id)
 
   id = seen.id
-  var outline = @outline
+  var outline = copy @outline
   silence(edit outline, id)
   proof keeps_its_slots(outline, @outline, id)
-  Plan { ..self, sensors: @sensors.filter(sensor => sensor.id != id), outline }
+  Plan { ..copy self, sensors: @sensors.filter(sensor => sensor.id != id), outline }
 }
 
 fn silence(edit group: Group, id: SensorId) {

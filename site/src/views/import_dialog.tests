@@ -1,8 +1,10 @@
 import test_tabs { BrowserTab, css, open_tab }
 import ../page_helpers {
-  column_of, downloaded, enter, exported_list, import_pasted, paste_list, saved_plan,
+  add_named, delete_named, open_saved, open_with, column_of, downloaded, enter, exported_list,
+  import_pasted, paste_list, saved_plan,
 }
 import ../rules/examples
+import ../rules/helpers { second_version_text }
 
 with test_tabs
 
@@ -121,4 +123,126 @@ test "a plan's own list changes nothing, and gives a blank plan the same sensors
   expect again.lines()[7] == "7,Gear,5,200,0,,Never sent"
   expect again.lines().map(line => line.split(',').list()[..4].join(","))
     == list.lines().map(line => line.split(',').list()[..4].join(","))
+}
+
+fn refusal(tab: BrowserTab) -> Text {
+  expect tab.is_disabled("Import")
+  tab.texts(css("dialog .alert.danger")).join("")
+}
+
+test "every faulty row is shown at once, and nothing can be imported" {
+  tab = open_tab("/")
+  delete_named(tab, "Gear")
+  list = """
+    channel,sensor,min_rate_hz,max_gap_ms
+    7,Yaw,50,25
+    ,Throttle,7.96,60
+
+    20,Brake pressure,40,25
+    ,idle,1,100
+    ,Lambda,20,100
+    ,lambda,20,50
+    256,Water,1,1000
+    6,RPM,20,50
+    """
+  paste_list(tab, list)
+  expect refusal(tab) == "7 rows have faults, so nothing can be imported."
+  expect tab.texts(css(".faults li")) == [
+    "Row 2: Channel 7 has been used before, so a receiver may know it as another sensor.",
+    "Row 3: min_rate_hz: A need is a number with at most one decimal place. Use a rate from 0 to 100,000 Hz.",
+    "Row 5: Brake pressure is on channel 3.",
+    "Row 6: That name is taken.",
+    "Row 8: Row 7 has that name.",
+    "Row 9: A channel is a whole number from 1 to 255.",
+    "Row 10: Channel 6 is Engine speed's.",
+  ]
+}
+
+test "a list that's wrong as a whole is refused in words, whether or not the box is ticked" {
+  tab = open_tab("/")
+  tab.click("Import a list")
+  if each(false, true) { tab.click(delete_box) }
+  for (list, reason) in [
+    ("sensor,min_rate_hz\nYaw,50", "The list has no max_gap_ms heading."),
+    ("sensor,min_rate_hz,max_gap_ms", "The list has no sensor rows."),
+    ("sensor,min_rate_hz,max_gap_ms,Sensor", "The list has the sensor heading more than once."),
+    ("sensor,min_rate_hz,max_gap_ms\n\"Yaw,1,1", "Row 2 has a quote that isn't closed."),
+  ] {
+    tab.type(css("textarea"), list)
+    expect refusal(tab) == reason
+  }
+}
+
+fn choose_file(tab: BrowserTab, contents: [u8]) {
+  tab.add_file("list.csv", "text/csv", contents)
+  tab.type(css("dialog input[type=file]"), "list.csv")
+}
+
+test "a file that's empty, or isn't UTF-8, takes the place of the list before it" {
+  tab = open_tab("/")
+  paste_list(tab, changes)
+  choose_file(tab, [0xd6, 'l'])
+  expect refusal(tab).starts_with("That file isn't UTF-8 text.")
+  choose_file(tab, "")
+  expect refusal(tab) == "The list has no sensor rows."
+}
+
+const continental =
+  "channel;sensor;min_rate_hz;max_gap_ms\r\n40;+5V rail;0,5;2000\r\n2;Brake, front;100;12,5\r\n"
+
+test "a file with semicolons and decimal commas is read, and so are the same cells when pasted" {
+  set_time_limit(120s)
+  tab = open_with(examples.blank())
+  tab.click("Import a list")
+  choose_file(tab, "\u{feff}{continental}")
+  tab.click("Import")
+  from_file = saved_plan(tab)
+  list = exported_list(tab)
+  expect list.lines()[1..] == [
+    `2,"Brake, front",100,12.5,0,,Never sent`,
+    `"40","'+5V rail","0.5","2000","0","","Never sent"`,
+  ]
+  tab.click("Undo")
+  import_pasted(tab, continental.replace(";", "\t"))
+  expect saved_plan(tab) == from_file
+
+  paste_list(tab, list)
+  expect tally(tab) == "0 new, 0 changed, 2 unchanged, 0 missing"
+  tab.type(css("textarea"), continental.replace("2000", "2,000"))
+  expect tab.texts(css(".faults li")).join("").starts_with("Row 2: max_gap_ms: A need is a number")
+  tab.type(css("textarea"), "channel,sensor,min_rate_hz,max_gap_ms\n40,+5V rail,0,5,2000")
+  expect tab.texts(css(".faults li")) == ["Row 2: It has a filled cell beyond the headings."]
+}
+
+test "channels that a list or a form chose stay used, and leave those below them" {
+  set_time_limit(120s)
+  tab = open_with(examples.blank())
+  import_pasted(tab, continental)
+  expect offered_channel(tab) == "1"
+  tab.click("New sensor")
+  tab.type("Name", "Yaw")
+  tab.type("Channel number", "200")
+  tab.click("Save")
+  delete_named(tab, "+5V rail")
+  tab.reload()
+  for name in ["Pitch", "Roll"] { add_named(tab, name) }
+  expect column_of(tab, "channel") == "2, 200, 1, 3"
+
+  tab.click("New sensor")
+  tab.type("Name", "Clutch")
+  for (channel, reason) in [("40", "has been used"), ("200", "is Yaw's"), ("0", "from 1 to 255")] {
+    tab.type("Channel number", channel)
+    tab.click("Save")
+    expect tab.has_text(css("dialog .alert"), reason)
+  }
+}
+
+test "the preview warns of each channel that's used again" {
+  tab = open_saved(second_version_text([1, 254]))
+  paste_list(tab, "sensor,min_rate_hz,max_gap_ms\na,1,1")
+  expect tab.count(css("dialog .warning")) == 0
+  tab.type(css("textarea"), "sensor,min_rate_hz,max_gap_ms\na,1,1\nb,1,1\nc,1,1")
+  expect tab.texts(css("dialog .warning")) == [
+    "This plan has used all 255 channels, so another sensor may have had channels 2, 3. Send the receiver a new export.",
+  ]
 }
