@@ -1,9 +1,10 @@
 import test_tabs { BrowserTab, css, open_tab, role }
 import ./page_helpers {
-  add_named, column_of, delete_named, downloaded, enter, entry, exported_list, open_with,
-  paste_list, saved_plan,
+  add_named, column_of, delete_named, downloaded, enter, entry, exported_list, import_pasted,
+  open_with, paste_list, saved_plan,
 }
-import ./rules/helpers { outline_of, plan_of }
+import ./rules/examples
+import ./rules/helpers { outline_of, plan_of, whole_car_needs }
 import ./rules/outline { Item, group_of }
 import ./rules/plan { Plan, first_ids, max_sensors }
 import ./rules/sensor { Hertz, Milliseconds, Sensor }
@@ -185,6 +186,41 @@ test "the largest plan can be edited and exported" {
   tab.click("Download")
   rows = downloaded(tab, "transmission-table.csv").lines()
   expect rows.size == 10_001 and rows[1] == `1,0,2,"Sensor with a long name, number 2"`
+}
+
+test "a whole car is imported, rebuilt, searched and exported, and has no room for more" {
+  set_time_limit(180s)
+  (headings, needs) = ("sensor,min_rate_hz,max_gap_ms\n", whole_car_needs())
+  list = headings + List.filled_by(120, at => "S{at + 1},{needs[at].0},{needs[at].1}\n").join("")
+  tab = open_with(Plan { ..examples.blank(), link: 4000 })
+  import_pasted(tab, list)
+  expect tab.is_visible("0 of 120 pass") and tab.count(css(".step")) > 0
+  tab.click("Rebuild from the needs")
+  expect tab.is_visible("120 of 120 pass")
+  tab.reload()
+
+  // The table only draws the rows that are in the window, or near it.
+  tab.resize(1366, 1200)
+  tab.type("Find a sensor", "s11")
+  expect column_of(tab, "name") == "S11, " + List.filled_by(10, at => "S11{at}").join(", ")
+  expect tab.is_visible("120 of 120 pass")
+  rows = exported_list(tab).lines()[1..].map(line => Text(line))
+  expect rows.size == 120
+  for at, row in rows {
+    expect row.starts_with("{at + 1},S{at + 1},") and row.ends_with(",Pass")
+  }
+
+  tab.type("Find a sensor", "")
+  tab.click("Import a list")
+  for start in [list, headings] {
+    tab.type(css("textarea"), "{start}S121,1,2000")
+    expect tab.is_visible("That would make 121 sensors, and a plan can have 120.")
+    expect tab.is_disabled("Import")
+  }
+
+  tab.click("Delete sensors that are missing from the list")
+  tab.click("Import")
+  expect column_of(tab, "name") == "S121" and column_of(tab, "channel") == "121"
 }
 
 test "nothing that's clicked or typed at random breaks the page" {

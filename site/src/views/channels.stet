@@ -2,6 +2,7 @@
 import fields
 import icons
 import markup
+import text_search
 import extra/data_table { column }
 import ../rules/describe
 import ../rules/fraction { Fraction }
@@ -44,8 +45,9 @@ fn row_of(sensor: Sensor, report: Report?) -> Row {
 
 fn is_measured(field: Str) -> Bool { field is "passes" | "share" | "rate" | "gap" | "lane" }
 
-// There's no report while the cycle is too long to unroll.
-pub view Channels(report: Report?) {
+// There's no report while the cycle is too long to unroll. Only the sensors whose names
+// have `sought` in them are listed.
+pub view Channels(report: Report?, sought: Str) {
   live columns = [
     column("name", "Sensor", width: 164),
     column("channel", "Channel", width: 92, numeric: true),
@@ -64,13 +66,21 @@ pub view Channels(report: Report?) {
     column("lane", "One cycle", sortable: false, cell_class: "lane-cell", has_data: false),
     data_table.actions_column("Edit", width: 48),
   ].filter(it => report is not none or not is_measured(it.field))
-  live rows = workspace.current.sensors.map(sensor => row_of(sensor, report))
+  live rows = workspace.current.sensors
+    .filter(sensor => text_search.contains(sensor.name, sought))
+    .map(sensor => row_of(sensor, report))
   live table = data_table.table(@rows, row => "{row.id}", @columns, is_paged: false)
 
   <data_table.Table
     table={@table}
     label="Channels"
-    empty="There are no sensors yet."
+    empty={
+      if workspace.current.sensors.is_empty() {
+        "There are no sensors yet."
+      } else {
+        "No sensor has that in its name."
+      }
+    }
     class="channels"
     cards={false}
   >

@@ -132,3 +132,20 @@ test "a need's field reads the person's decimal mark, and follows Undo and a sor
   tab.click("Undo")
   expect tab.value("Lowest rate for Gear") == "5.0"
 }
+
+test "typing part of a name narrows the table, and nothing else" {
+  tab = open_tab("/")
+  tab.type("Find a sensor", "L PRES")
+  expect column_of(tab, "name") == "Oil pressure"
+  tab.type("Find a sensor", " pressure ")
+  expect column_of(tab, "channel") == "3, 8, 9" and tab.is_visible("8 of 11 pass")
+  expect tab.is_visible("Sensors 35/36 + idle 1/36 = 1 link")
+  enter(tab, "Longest gap for Brake pressure", "36")
+  expect column_of(tab, "passes") == "Pass, Pass, Fails both"
+
+  // This is a channel, but is in no name.
+  tab.type("Find a sensor", "1")
+  expect tab.is_visible("No sensor has that in its name.")
+  tab.type("Find a sensor", "")
+  expect tab.count(css("[data-field=name]")) == 11
+}

@@ -17,6 +17,7 @@ table Sheet | label: Str {
 // With no report, there are only the sensors and their needs to show.
 pub view Results(report: Report?) {
   var sheet = Sheet.channels
+  var sought = ""
 
   <section class="panel results" aria-label="Results">
     <header>
@@ -30,6 +31,9 @@ pub view Results(report: Report?) {
         view label(choice) { {choice.label} }
       </tabs.Tabs>
       <div class="row actions">
+        if @sheet is :channels or report is none {
+          <input type="search" aria-label="Find a sensor" placeholder="Find a sensor" value={edit @sought}/>
+        }
         <button class="small" on.click={import_list()}>
           <Icon name={icons.upload}/>"Import a list"
         </button>
@@ -44,7 +48,7 @@ pub view Results(report: Report?) {
       if @sheet is :sequence and report is some(found) {
         <Sequence report={found}/>
       } else {
-        <Channels report={report}/>
+        <Channels report={report} sought={@sought.trim()}/>
       }
     </tabs.Panel>
   </section>
