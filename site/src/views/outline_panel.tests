@@ -55,7 +55,7 @@ test "a new group is idle until it's filled, and can be renamed and ungrouped" {
   expect rows_of(tab)[8] == "Group 1 1/30"
     and tab.is_visible("Sensors 169/180 + idle 11/180 = 1 link")
   tab.click("Add")
-  tab.click(role(:menuitem, "Gear"))
+  tab.click(role(:option, "Gear"))
   tab.click("More changes")
   tab.click("Rename…")
   for unseen in ["  ", "\u{200e}"] {
@@ -82,4 +82,34 @@ test "a share is exact even if it's too small for an Int to count" {
   outline = outline_of("(".repeat(11) + "-".repeat(50) + "){"-".repeat(49)}".repeat(11))
   tab = open_with(plan_of(outline, []))
   expect tab.texts(css("[data-entry='12'] .share")) == ["1/244140625000000000000"]
+}
+
+test "typing part of a name narrows the Add menu, which starts afresh each time" {
+  tab = open_tab("/")
+  tab.click("Add")
+  expect tab.is_focused("Find what to add") and tab.count(role(:option)) == 14
+  tab.type("Find what to add", "OIL")
+  expect tab.texts(role(:option)) == ["Oil pressure", "Oil temperature"]
+  tab.press("down")
+  tab.press("enter")
+  expect rows_of(tab)[20..] == ["Oil temperature 1/7"] and tab.is_focused("Add")
+
+  tab.click("Add")
+  expect tab.count(role(:option)) == 14
+  tab.type("Find what to add", "ro")
+  expect tab.texts(role(:option)) == ["Front suspension", "Throttle", "A group"]
+  tab.type("Find what to add", "zz")
+  tab.press("enter")
+  expect tab.is_visible("No matches")
+  tab.press("escape")
+  expect not tab.is_visible("Find what to add") and rows_of(tab).size == 21
+}
+
+test "the keys of a field that finds a name don't change the outline" {
+  tab = open_tab("/")
+  tab.click(entry(5))
+  field = each("Find a sensor", "Find what to add")
+  if field == "Find what to add" { tab.click("Add") }
+  for key in ["?", "delete", "backspace"] { tab.press_in(field, key) }
+  expect rows_of(tab).size == 20 and tab.count(css(".help")) == 0
 }

@@ -1,7 +1,9 @@
 // The buttons above the outline, which act on the row that's picked.
 import icons { Icon }
+import text_search
 import extra/tree_view/movable
 import extra/viewers/trees
+import widgets/combobox
 import widgets/dialog
 import widgets/menus
 import ../rules/edits { Edit, Place }
@@ -9,6 +11,7 @@ import ../rules/outline {
   EntryId, GroupTag, Item, Listing, Name, group_of, max_name_length, top, unused_name,
 }
 import ../rules/plan { as_drawn }
+import ../rules/sensor { Sensor }
 import ../selection
 import ../workspace
 import ./sensor_dialog { add_sensor }
@@ -97,24 +100,69 @@ view StepButton(content: trees.Tree, step: movable.Step, label: Str, icon: icons
 }
 
 view AddMenu() {
-  parent = workspace.current.outline.tag(@destination) else panic("the destination is a group")
-
-  <menus.Menu class="small" popup_class="long-menu">
+  <menus.Popover class="small" popup_label="Add to the outline" popup_class="add-menu">
     view label() { <Icon name={icons.plus}/> "Add" }
-    <p class="menu-title">"To the end of {parent.name}"</p>
-    <menus.MenuItem on.click={add(:group(group_of(unused_name("Group", workspace.listings), [])))}>
-      "A group"
-    </menus.MenuItem>
-    <menus.MenuItem on.click={add(:idle)}>"An idle slot"</menus.MenuItem>
-    if workspace.current.draft_sensor() is not none {
-      <menus.MenuItem on.click={add_sensor(group: parent)}>"A new sensor…"</menus.MenuItem>
+    <AddChoices/>
+  </menus.Popover>
+}
+
+type Addition = group | idle | new_sensor | sensor(Sensor)
+
+fn Addition.label(self) -> Str {
+  match self {
+    :group => "A group"
+    :idle => "An idle slot"
+    :new_sensor => "A new sensor…"
+    :sensor(sensor) => sensor.name
+  }
+}
+
+view AddChoices() {
+  var sought = ""
+
+  live parent = workspace.current.outline.tag(@destination) else panic("the destination is a group")
+  live has_room = workspace.current.draft_sensor() is not none
+  live others = [Addition.group, :idle, :new_sensor].filter(it => it is not :new_sensor or @has_room)
+  live sensors = workspace.current.sensors.map(sensor => Addition.sensor(sensor))
+
+  // Enter picks the first, so a sensor that was typed for comes before "A group".
+  live choices = if @sought.is_blank() {
+    @others + @sensors
+  } else {
+    (@sensors + @others).filter(it => text_search.contains(it.label(), @sought.trim()))
+  }
+
+  fn pick(choice: Addition) {
+    menus.close_popover()
+    match choice {
+      :group => add(:group(group_of(unused_name("Group", workspace.listings), [])))
+      :idle => add(:idle)
+      :new_sensor => add_sensor(group: @parent)
+      :sensor(sensor) => add(:sensor(sensor.id))
     }
-    for sensor in workspace.current.sensors {
-      <menus.MenuItem on.click={add(:sensor(sensor.id))}>
+  }
+
+  <p class="menu-title">"To the end of {@parent.name}"</p>
+  <combobox.Combobox
+    autofocus
+    aria-label="Find what to add"
+    placeholder="Type part of a name"
+    mode={:always_open}
+    popup_label="What to add"
+    popup_class="long-menu"
+    text={@sought}
+    options={@choices}
+    on.input={@sought = value}
+    on.pick={pick(value)}
+  >
+    view row(choice) {
+      if choice is :sensor(sensor) {
         <span class="sensor-name toned" style.--hue={sensor.hue}>{sensor.name}</span>
-      </menus.MenuItem>
+      } else {
+        {choice.label()}
+      }
     }
-  </menus.Menu>
+  </combobox.Combobox>
 }
 
 view MoreMenu() {
