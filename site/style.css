@@ -36,9 +36,9 @@ main {
 .panel > header h2 { margin: 0; font-size: 0.85rem; font-weight: 700; letter-spacing: 0.08em; text-transform: uppercase }
 .panel > header p { margin: 0.2rem 0 0; color: var(--muted-foreground); font-size: 0.85rem }
 .hint { margin: 0; padding: 1rem; color: var(--muted-foreground) }
-.add-menu { --popover-width: 17rem }
+.add-menu { --popover-width: min(24rem, 100vw - 1rem) }
 .add-menu input { width: 100%; margin-bottom: 0.3rem }
-.long-menu { max-height: min(30rem, 55vh); overflow-y: auto }
+.add-menu [role="listbox"] { max-height: min(30rem, 55vh); overflow-y: auto }
 
 /* Delete acts on this row, so it's marked even if a click on its arrow put the focus there. */
 .entries:focus .is-current:not([aria-selected="true"]) { outline: 2px solid var(--ring); outline-offset: -2px }

@@ -149,7 +149,6 @@ view AddChoices() {
     placeholder="Type part of a name"
     mode={:always_open}
     popup_label="What to add"
-    popup_class="long-menu"
     text={@sought}
     options={@choices}
     on.input={@sought = value}
