@@ -42,7 +42,7 @@ fn compared(plan: Plan, listed: [Sensor], deletes_missing: Bool) -> Preview {
     .filter(was => updated(was, listed) != was)
     .map(was => Change { was, now: updated(was, listed) })
 
-  kept = if deletes_missing { without_all(plan, missing) } else { plan }
+  kept = if deletes_missing { plan.without_sensors(missing) } else { plan }
   outcome = Plan {
     ..kept,
     sensors: kept.sensors.map(was => updated(was, listed)) + added,
@@ -54,10 +54,4 @@ fn compared(plan: Plan, listed: [Sensor], deletes_missing: Bool) -> Preview {
 
 fn updated(was: Sensor, listed: [Sensor]) -> Sensor {
   listed.first_where(now => now.id == was.id) else was
-}
-
-fn without_all(plan: Plan, gone: [Sensor]) -> Plan {
-  var rest = plan
-  for sensor in gone { rest = rest.without_sensor(sensor) }
-  rest
 }

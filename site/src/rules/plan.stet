@@ -239,45 +239,59 @@ pub fn Plan.without_sensor(self, seen: Sensor) -> Plan {
   claim result.link == @link and result.sensors == @sensors.filter(sensor => sensor.id != seen.id)
   claim every other in @sensors { other == seen or result.sensors.has(other) }
   claim result.used_ids == @used_ids
-  claim is_silenced(result.outline, @outline, seen.id)
-  claim idles_only(unroll(result.outline), unroll(@outline), seen.id)
+  claim is_silenced(result.outline, @outline, [seen])
+  claim idles_only(unroll(result.outline), unroll(@outline), [seen])
 
-  id = seen.id
-  var outline = copy @outline
-  silence(edit outline, id)
-  proof keeps_its_slots(outline, @outline, id)
-  Plan { ..copy self, sensors: @sensors.filter(sensor => sensor.id != id), outline }
+  @without_sensors([seen])
 }
 
-fn silence(edit group: Group, id: SensorId) {
-  claim is_silenced(group, old group, id)
+pub fn Plan.without_sensors(self, gone: [Sensor]) -> Plan {
+  proved require every seen in gone { @sensors.has(seen) }
+  claim result.link == @link and result.used_ids == @used_ids
+  claim result.sensors == @sensors.filter(sensor => not is_among(sensor.id, gone))
+  claim is_silenced(result.outline, @outline, gone)
+  claim idles_only(unroll(result.outline), unroll(@outline), gone)
+
+  var outline = @outline
+  silence(edit outline, gone)
+  proof keeps_its_slots(outline, @outline, gone)
+  Plan { ..self, sensors: @sensors.filter(sensor => not is_among(sensor.id, gone)), outline }
+}
+
+fn silence(edit group: Group, gone: [Sensor]) {
+  claim is_silenced(group, old group, gone)
 
   for edit entry in group.entries {
-    if entry.item == :sensor(id) { entry.item = :idle }
-    if edit entry.item is :group(inner) { silence(edit inner, id) }
+    if entry.item is :sensor(id) and is_among(id, gone) { entry.item = :idle }
+    if edit entry.item is :group(inner) { silence(edit inner, gone) }
   }
 }
 
-// The two outlines are the same, except that the sensor's listings have become idle slots.
-spec fn is_silenced(after: Group, before: Group, id: SensorId) -> Bool {
+// The two outlines are the same, except that these sensors' listings have become idle slots.
+pub spec fn is_silenced(after: Group, before: Group, gone: [Sensor]) -> Bool {
   after.name == before.name
     and after.entries.size == before.entries.size
     and every at, entry in before.entries {
       after.entries[at].id == entry.id and match entry.item {
-        :sensor(other) => after.entries[at].item == if other == id { Item.idle } else { entry.item }
+        :sensor(id) => after.entries[at].item
+          == if is_among(id, gone) { Item.idle } else { entry.item }
         :idle => after.entries[at].item is :idle
         :group(inner) =>
-          after.entries[at].item is :group(changed) and is_silenced(changed, inner, id)
+          after.entries[at].item is :group(changed) and is_silenced(changed, inner, gone)
       }
     }
 }
 
-// The cycle keeps its length, the sensor's slots go idle, and every other slot is as it was.
-spec fn idles_only(after: List<Slot>?, before: List<Slot>?, id: SensorId) -> Bool {
+// The cycle keeps its length, these sensors' slots go idle, and every other slot is as it was.
+pub spec fn idles_only(after: List<Slot>?, before: List<Slot>?, gone: [Sensor]) -> Bool {
   was = before else return after is none
-  after is some(now) and now.size == was.size and every at, slot in was {
-    now[at] == if slot.holds(id) { :idle } else { slot }
-  }
+  after is some(now)
+    and now.size == was.size
+    and every at, slot in was { now[at] == silenced(slot, gone) }
+}
+
+pub spec fn silenced(slot: Slot, gone: [Sensor]) -> Slot {
+  if slot is :sensor(id) and is_among(id, gone) { :idle } else { slot }
 }
 
 // The harm that the rule about names guards against, in any plan, wherever it came from.
