@@ -1,8 +1,9 @@
 // Works out what importing a list would do to a plan.
 import unicode
 import ./list_reader { Row }
-import ./matching { Faulty, listed_sensors }
-import ./plan { Plan, is_among, max_sensors }
+import ./matching { Faulty, is_as_listed, listed_sensors }
+import ./plan { Plan, have_distinct_ids, is_among, is_silenced, keeps_its_turns, max_sensors }
+import ./rotation { sender }
 import ./sensor { Sensor }
 
 pub data Change { was: Sensor, now: Sensor }
@@ -20,9 +21,70 @@ pub data Preview {
 pub data TooMany { count: Size }
 
 pub fn previewed(plan: Plan, rows: [Row], deletes_missing: Bool) -> Preview fails TooMany | Faulty {
+  claim if succeeds { is_all_shown(result, plan, deletes_missing) }
+
+  // Each row's sensor is in the plan afterwards, as the row has it.
+  claim if succeeds {
+    every row in rows {
+      any now in result.outcome.sensors { is_as_listed(now, row, plan) }
+    }
+  }
+
+  // While a channel is unused, no new sensor gets one that has been used.
+  claim if succeeds and result.outcome.has_unused_channel() {
+    every now in result.added { not plan.used_ids.has(now.id) }
+  }
+
   count = sensors_after(plan, rows, deletes_missing)
   if count > max_sensors { fail TooMany { count } }
-  compared(plan, listed_sensors(plan, rows), deletes_missing)
+  listed = listed_sensors(plan, rows)
+  preview = compared(plan, listed, deletes_missing)
+  prove every now in listed { preview.outcome.used_ids.has(now.id) }
+  prove every id in 0..255 {
+    if plan.used_ids.has(id) or is_among(id, listed) { preview.outcome.used_ids.has(id) }
+  }
+
+  preview
+}
+
+// The outcome differs from the plan in just the ways that the preview lists.
+spec fn is_all_shown(preview: Preview, plan: Plan, deletes_missing: Bool) -> Bool {
+  Preview { added, changed, unchanged, missing, outcome } = preview
+  outcome.link == plan.link
+    and (if deletes_missing {
+      is_silenced(outcome.outline, plan.outline, missing)
+    } else {
+      outcome.outline == plan.outline
+    })
+    and (every id in 0..255 {
+      outcome.used_ids.has(id) == (plan.used_ids.has(id) or is_among(id, added))
+    })
+    and (every now in added {
+      outcome.sensors.has(now) and not is_among(now.id, plan.sensors)
+    })
+    and (every it in changed {
+      plan.sensors.has(it.was)
+        and outcome.sensors.has(it.now)
+        and it.now != it.was
+        and has_same_identity(it.now, it.was)
+    })
+    and (every was in unchanged { plan.sensors.has(was) and outcome.sensors.has(was) })
+    and (every was in missing {
+      plan.sensors.has(was)
+        and if deletes_missing {
+          not is_among(was.id, outcome.sensors)
+        } else {
+          outcome.sensors.has(was)
+        }
+    })
+    and (every was in plan.sensors {
+      unchanged.has(was) or missing.has(was) or any it in changed { it.was == was }
+    })
+    and every now in outcome.sensors { is_among(now.id, plan.sensors) or added.has(now) }
+}
+
+spec fn has_same_identity(now: Sensor, was: Sensor) -> Bool {
+  now.id == was.id and now.name == was.name and now.hue == was.hue
 }
 
 fn sensors_after(plan: Plan, rows: [Row], deletes_missing: Bool) -> Size {
@@ -35,6 +97,17 @@ fn sensors_after(plan: Plan, rows: [Row], deletes_missing: Bool) -> Size {
 }
 
 fn compared(plan: Plan, listed: [Sensor], deletes_missing: Bool) -> Preview {
+  require have_distinct_ids(listed)
+  proved require every now in listed {
+    every was in plan.sensors {
+      if now.id == was.id { has_same_identity(now, was) }
+    }
+  }
+
+  claim is_all_shown(result, plan, deletes_missing)
+  claim every now in listed { result.outcome.sensors.has(now) }
+  claim every now in result.added { listed.has(now) }
+
   added = listed.filter(now => not is_among(now.id, plan.sensors)).sorted_by(now => now.id)
   unchanged = plan.sensors.filter(was => is_among(was.id, listed) and updated(was, listed) == was)
   missing = plan.sensors.filter(was => not is_among(was.id, listed))
@@ -54,4 +127,27 @@ fn compared(plan: Plan, listed: [Sensor], deletes_missing: Bool) -> Preview {
 
 fn updated(was: Sensor, listed: [Sensor]) -> Sensor {
   listed.first_where(now => now.id == was.id) else was
+}
+
+// The harm is a car that sends a sensor less often, or a receiver that reads it under another name.
+// This is about the rotating groups themselves, at any turn, even if the cycle is too long to
+// unroll.
+pub proof fn a_sensor_that_stays_keeps_its_channel_and_slots(
+  plan: Plan,
+  rows: [Row],
+  deletes_missing: Bool,
+  was: Sensor,
+  turn: Size,
+) {
+  require plan.sensors.has(was)
+  claim if previewed(plan, rows, deletes_missing) returns preview
+      and not (deletes_missing and preview.missing.has(was)) {
+    (any now in preview.outcome.sensors { now.name == was.name and now.channel() == was.channel() })
+      and sender(preview.outcome.outline, turn).holds(was.id)
+        == sender(plan.outline, turn).holds(was.id)
+  }
+
+  if previewed(plan, rows, deletes_missing) returns preview and deletes_missing {
+    keeps_its_turns(preview.outcome.outline, plan.outline, preview.missing, turn)
+  }
 }

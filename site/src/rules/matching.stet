@@ -26,16 +26,35 @@ pub fn listed_sensors(plan: Plan, rows: [Row]) -> List<Sensor> fails Faulty {
     result.size == rows.size and every at, row in rows { is_as_listed(result[at], row, plan) }
   }
 
+  claim if succeeds { reuses_only_when_spent(result, plan) }
+
   check_rows(plan, rows)
   given = rows.filter_map(row => id_of_channel(row.channel))
   var listed = List<Sensor>()
-  for row in rows { listed.push(sensor_of(row, plan, given, listed)) }
+  for at, row in rows {
+    invariant listed.size == at
+      and every done in 0..at { is_as_listed(listed[done], rows[done], plan) }
+    invariant every sensor in listed {
+      if is_reused(sensor.id, plan) { are_spent(plan, given, listed) }
+    }
+
+    listed.push(sensor_of(row, plan, given, listed))
+  }
+
   listed
 }
 
 fn check_rows(plan: Plan, rows: [Row]) fails Faulty {
+  claim if succeeds {
+    every row in rows { has_sound_channel(row, plan) }
+  }
+
   var faulty = List<FaultyRow>(), firsts = FirstRows {}
-  for row in rows {
+  for at, row in rows {
+    invariant if faulty.is_empty() {
+      every done in rows[..at] { has_sound_channel(done, plan) }
+    }
+
     faults = faults_of(row, plan, firsts)
     firsts.note(row, plan)
     if not faults.is_empty() { faulty.push(FaultyRow { number: row.number, faults }) }
@@ -55,8 +74,38 @@ pub spec fn is_as_listed(sensor: Sensor, row: Row, plan: Plan) -> Bool {
     }
 }
 
+// A receiver with an older list mustn't take a new sensor for one that's gone. So a new sensor has
+// a used channel only if the import leaves none unused.
+pub spec fn reuses_only_when_spent(listed: [Sensor], plan: Plan) -> Bool {
+  every sensor in listed {
+    if is_reused(sensor.id, plan) { are_spent(plan, [], listed) }
+  }
+}
+
+spec fn is_reused(id: SensorId, plan: Plan) -> Bool {
+  plan.used_ids.has(id) and not is_among(id, plan.sensors)
+}
+
+spec fn are_spent(plan: Plan, given: [SensorId], listed: [Sensor]) -> Bool {
+  every id in 0..255 {
+    plan.used_ids.has(id) or given.has(id) or is_among(id, listed)
+  }
+}
+
+spec fn has_sound_channel(row: Row, plan: Plan) -> Bool {
+  row.channel == ""
+    or (id_of_channel(row.channel) is some(id) and match plan.sensor_named(row.name) {
+      some(own) => id == own.id
+      none => plan.channel_fault(id) is none
+    })
+}
+
 // The row has no fault.
 fn sensor_of(row: Row, plan: Plan, given: [SensorId], earlier: [Sensor]) -> Sensor {
+  proved require has_sound_channel(row, plan)
+  claim is_as_listed(result, row, plan)
+  claim if is_reused(result.id, plan) { are_spent(plan, given, earlier) }
+
   min_rate = rate_of(row) else panic("the rate was checked")
   max_gap = gap_of(row) else panic("the gap was checked")
   if plan.sensor_named(row.name) is some(own) { return Sensor { ..own, min_rate, max_gap } }
@@ -66,6 +115,9 @@ fn sensor_of(row: Row, plan: Plan, given: [SensorId], earlier: [Sensor]) -> Sens
 
 // It's the lowest channel that has never been used, or else the lowest that's free.
 fn spare_id(plan: Plan, given: [SensorId], earlier: [Sensor]) -> SensorId {
+  claim not is_among(result, plan.sensors)
+  claim if plan.used_ids.has(result) { are_spent(plan, given, earlier) }
+
   for id in 0..max_channels {
     if not given.has(id) and not is_among(id, earlier) and not plan.used_ids.has(id) { return id }
   }
@@ -97,6 +149,8 @@ fn name_key(row: Row, plan: Plan) -> Text {
 }
 
 fn faults_of(row: Row, plan: Plan, firsts: FirstRows) -> List<Fault> {
+  claim if result.is_empty() { has_sound_channel(row, plan) }
+
   var faults = List<Fault>()
   if row.has_extra_cell { faults.push(:extra_cell) }
   if name_fault(row, plan, firsts) is some(fault) { faults.push(fault) }

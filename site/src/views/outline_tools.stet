@@ -122,7 +122,8 @@ view AddChoices() {
 
   live parent = workspace.current.outline.tag(@destination) else panic("the destination is a group")
   live has_room = workspace.current.draft_sensor() is not none
-  live others = [Addition.group, :idle, :new_sensor].filter(it => it is not :new_sensor or @has_room)
+  live others =
+    [Addition.group, :idle, :new_sensor].filter(it => it is not :new_sensor or @has_room)
   live sensors = workspace.current.sensors.map(sensor => Addition.sensor(sensor))
 
   // Enter picks the first, so a sensor that was typed for comes before "A group".

@@ -32,13 +32,20 @@ pub view Results(report: Report?) {
       </tabs.Tabs>
       <div class="row actions">
         if @sheet is :channels or report is none {
-          <input type="search" aria-label="Find a sensor" placeholder="Find a sensor" value={edit @sought}/>
+          <input
+            type="search"
+            aria-label="Find a sensor"
+            placeholder="Find a sensor"
+            value={edit @sought}
+          />
         }
         <button class="small" on.click={import_list()}>
           <Icon name={icons.upload}/>"Import a list"
         </button>
         if workspace.current.sensors.size < max_sensors {
-          <button class="small" on.click={add_sensor()}><Icon name={icons.plus}/>"New sensor"</button>
+          <button class="small" on.click={add_sensor()}>
+            <Icon name={icons.plus}/>"New sensor"
+          </button>
         } else {
           <p class="muted">"A plan can have {max_sensors} sensors."</p>
         }
