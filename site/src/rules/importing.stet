@@ -39,7 +39,6 @@ pub fn previewed(plan: Plan, rows: [Row], deletes_missing: Bool) -> Preview fail
   if count > max_sensors { fail TooMany { count } }
   listed = listed_sensors(plan, rows)
   preview = compared(plan, listed, deletes_missing)
-  prove every now in listed { preview.outcome.used_ids.has(now.id) }
   prove every id in 0..255 {
     if plan.used_ids.has(id) or is_among(id, listed) { preview.outcome.used_ids.has(id) }
   }
