@@ -41,6 +41,7 @@ spec fn is_sound(advice: Advice, plan: Plan, report: Report) -> Bool {
   advice.plan.link == plan.link
     and advice.plan.sensors == plan.sensors
     and advice.plan.used_ids == plan.used_ids
+    and advice.plan.table_size == plan.table_size
     and edits.edited(plan.outline, advice.idea.change) == advice.plan.outline
     and assess(advice.plan) == advice.outcome
     and advice.outcome.slots.size <= max(report.slots.size, 1000)

@@ -50,6 +50,7 @@ pub fn previewed(plan: Plan, rows: [Row], deletes_missing: Bool) -> Preview fail
 spec fn is_all_shown(preview: Preview, plan: Plan, deletes_missing: Bool) -> Bool {
   Preview { added, changed, unchanged, missing, outcome } = preview
   outcome.link == plan.link
+    and outcome.table_size == plan.table_size
     and (if deletes_missing {
       is_silenced(outcome.outline, plan.outline, missing)
     } else {

@@ -1,4 +1,5 @@
-// A plan is everything that an engineer decides: the link's speed, the sensors and the outline.
+// A plan is everything that an engineer decides: the link's speed, the sensors, the outline and
+// the size of the radio's table.
 import json { Json }
 import unicode
 import ./outline { EntryId, Group, Item, Name, SensorId }
@@ -22,8 +23,17 @@ pub const max_channels = 255
 
 pub type ChannelCount = Int where 0 <= it <= max_channels
 
-// `used_ids` stands for every channel that the plan has ever used, even for a deleted sensor.
-pub data Plan { link: LinkRate, sensors: Roster, outline: Group, used_ids: Set<SensorId> }
+pub type TableSize = Int where 1 <= it <= 10_000
+
+// `used_ids` stands for every channel that the plan has ever used, even for a deleted sensor. With
+// no `table_size`, the exported table is one cycle.
+pub data Plan {
+  link: LinkRate,
+  sensors: Roster,
+  outline: Group,
+  used_ids: Set<SensorId>,
+  table_size: TableSize? = none,
+}
   where sensors.size <= max_sensors
     and have_distinct_ids(sensors)
     and sensors.all(sensor => used_ids.has(sensor.id))
@@ -207,6 +217,7 @@ pub fn Plan.with_sensor(self, sensor: Sensor, seen: Sensor? = none) -> Plan {
   proved require @sensor(sensor.id) == seen
   proved require seen is not none or @can_add(sensor.id)
   claim result.link == @link and result.outline == @outline and result.sensors.has(sensor)
+  claim result.table_size == @table_size
   claim result.sensors.size == @sensors.size + if is_among(sensor.id, @sensors) { 0 } else { 1 }
   claim every at, other in @sensors { other.id == sensor.id or result.sensors[at] == other }
 
@@ -238,7 +249,7 @@ pub fn Plan.without_sensor(self, seen: Sensor) -> Plan {
   proved require @sensor(seen.id) == seen
   claim result.link == @link and result.sensors == @sensors.filter(sensor => sensor.id != seen.id)
   claim every other in @sensors { other == seen or result.sensors.has(other) }
-  claim result.used_ids == @used_ids
+  claim result.used_ids == @used_ids and result.table_size == @table_size
   claim is_silenced(result.outline, @outline, [seen])
   claim idles_only(unroll(result.outline), unroll(@outline), [seen])
 
@@ -247,7 +258,7 @@ pub fn Plan.without_sensor(self, seen: Sensor) -> Plan {
 
 pub fn Plan.without_sensors(self, gone: [Sensor]) -> Plan {
   proved require every seen in gone { @sensors.has(seen) }
-  claim result.link == @link and result.used_ids == @used_ids
+  claim result.link == @link and result.used_ids == @used_ids and result.table_size == @table_size
   claim result.sensors == @sensors.filter(sensor => not is_among(sensor.id, gone))
   claim is_silenced(result.outline, @outline, gone)
   claim idles_only(unroll(result.outline), unroll(@outline), gone)

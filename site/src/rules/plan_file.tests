@@ -1,5 +1,5 @@
 import ./helpers { first_version_text, Stroke, outline_from, outline_of, plan_of }
-import ./plan { first_ids }
+import ./plan { TableSize, first_ids }
 
 test "a plan reads back as it was" (strokes: List<Stroke>) {
   plan = plan_of(outline_from(strokes), [(0, 0.1), (0.5, 7), (150, 6), (100_000, 600_000)])
@@ -9,6 +9,20 @@ test "a plan reads back as it was" (strokes: List<Stroke>) {
 test "so does the deepest one" {
   plan = plan_of(outline_of("(".repeat(11) + ")".repeat(11)), [])
   expect from_text(to_text(plan)) == plan
+}
+
+test "so does a table's size" (table_size: TableSize?) {
+  plan = Plan { ..plan_of(outline_of("a-"), [(1, 1)]), table_size }
+  expect from_text(to_text(plan)) == plan
+}
+
+test "a file whose table size isn't from 1 to 10,000 is refused" {
+  text = to_text(Plan { ..plan_of(outline_of("a-"), [(1, 1)]), table_size: 288 })
+  for size in [1, 10_000] {
+    expect from_text(text.replace("288", "{size}"))?.table_size == size
+  }
+
+  expect from_text(text.replace("288", each("0", "10001", "72.5", `"big"`))) is none
 }
 
 test "a file that's been tampered with is refused" {

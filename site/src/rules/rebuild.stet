@@ -18,6 +18,7 @@ pub fn rebuilt(plan: Plan) -> Plan? {
     built.link == plan.link
       and built.sensors == plan.sensors
       and built.used_ids == plan.used_ids
+      and built.table_size == plan.table_size
       and assess(built) is some(report)
       and report.channels.all(channel => channel.passes())
   }
