@@ -2,6 +2,7 @@ import csv
 import decimal
 import ./helpers { Stroke, outline_from, outline_of, plan_of, renamed, without }
 import ./outline { Item, Name, SensorId, group_of }
+import ./radio_table
 import ./sensor { LinkRate }
 
 fn example(first_name: Str, format: Format) -> Text {
@@ -101,6 +102,26 @@ test "both files read back as the cycle" (strokes: List<Stroke>) {
   (_, numbers) = header.cut_last('{')
   expect (numbers else "").replace("};", "").replace(",", " ").words().list().join(" ")
     == expected.join(" ")
+}
+
+type SmallSize = Int where 1 <= it <= 300
+
+test "with a size, both files have just that many slots, and the same ones" (
+  strokes: List<Stroke>,
+  size: SmallSize,
+) {
+  plan = plan_of(outline_from(strokes), [(1, 1), (1, 1), (1, 1), (1, 1)])
+  table = radio_table.filled(assess(plan) else return, size) else return
+  expected = List.filled_by(size, at => {
+    if sender(plan.outline, at) is :sensor(id) { "{id + 1}" } else { "0" }
+  })
+
+  expect csv.rows(exported(table, :spreadsheet), ',')[1..].map(row => row[..3].join(" "))
+    == List.filled_by(size, at => "{at + 1} {at} {expected[at]}")
+
+  (start, some(numbers)) = exported(table, :c_header).cut_last('{') else panic("it has a table")
+  expect start.contains("#define TELEMETRY_CYCLE_LENGTH {size}\n")
+  expect numbers.words().list().join("") == "{expected.join(",")},};"
 }
 
 type OneOfFour = Int where 0 <= it < 4
