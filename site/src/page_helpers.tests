@@ -50,6 +50,13 @@ pub fn delete_named(tab: BrowserTab, name: Str) {
   tab.click("Delete sensor")
 }
 
+pub fn transmission_csv(tab: BrowserTab) -> Text {
+  tab.click("Export")
+  tab.click("Download")
+  tab.click("Close")
+  downloaded(tab, "transmission-table.csv")
+}
+
 pub fn c_header(tab: BrowserTab) -> Text {
   tab.click("Export")
   tab.click("C header")

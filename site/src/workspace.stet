@@ -5,8 +5,9 @@ import widgets/toasts
 import ./rules/edits { Edit, Place }
 import ./rules/examples
 import ./rules/outline { Group, GroupTag, max_entries, max_levels }
-import ./rules/plan { Plan }
+import ./rules/plan { Plan, TableSize }
 import ./rules/plan_file
+import ./rules/radio_table
 import ./rules/report
 import ./rules/sensor { LinkRate, Sensor }
 
@@ -36,6 +37,13 @@ pub live listings = @current.outline.listings()
 
 // This is none while the outline's cycle is too long to unroll.
 pub live findings = report.assess(@current)
+
+// The transmission table to export. It's none if the cycle is too long to unroll, or to fit.
+pub live sent_table = if @findings is some(cycle) {
+  radio_table.filled(cycle, @current.table_size)
+} else {
+  none
+}
 
 pub live can_undo = @history.can_undo()
 pub live can_redo = @history.can_redo()
@@ -133,6 +141,8 @@ pub fn edit_group(seen: GroupTag, change: Edit) {
 }
 
 pub fn set_link(link: LinkRate) { adopt(Plan { ..@current, link }) }
+
+pub fn set_table_size(table_size: TableSize?) { adopt(Plan { ..@current, table_size }) }
 
 // These two do nothing, and return false, if another tab's change is in the way.
 pub fn save_sensor(sensor: Sensor, seen: Sensor?, listed_in: GroupTag? = none) -> ignorable Bool {

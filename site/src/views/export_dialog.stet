@@ -8,24 +8,27 @@ import ../rules/channel_list
 import ../rules/report { Report }
 import ../rules/transmission { Format }
 import ../workspace
+import ./number_fields { TableSizeField }
 
 // A choice with no format is the channel list.
 const choices: List<Format?> = Format.all.map(format => some(format)) + [none]
 
-// There's no report, and so no transmission table, while the cycle is too long to unroll.
-pub view ExportDialog(report: Report?, on.close) {
+// `report` is of one cycle, and is none while that's too long to unroll. `table` is of what the
+// radio would send, and is also none if the cycle doesn't fit.
+pub view ExportDialog(report: Report?, table: Report?, on.close) {
   var picked: Format? = Format.spreadsheet
 
-  live format = if report is none { none } else { @picked }
+  live format = if table is none { none } else { @picked }
   live title = if @format is none { "Channel list" } else { "Transmission table" }
   live file_name = @format?.file_name else "channel-list.csv"
-  live text = if report is some(found) and @format is some(format) {
+  live text = if table is some(found) and @format is some(format) {
     transmission.exported(found, format)
   } else {
     channel_list.exported(workspace.current, report)
   }
 
-  live failing = report?.channels.filter(it => not it.passes()).map(it => it.sensor.name) else []
+  live shown = if @format is none { report } else { table }
+  live failing = @shown?.channels.filter(it => not it.passes()).map(it => it.sensor.name) else []
 
   <dialog.Dialog
     class="export"
@@ -34,6 +37,17 @@ pub view ExportDialog(report: Report?, on.close) {
   >
     <h2>{@title}</h2>
     <div class="stack">
+      <label class="table-size">
+        "Table size"
+        <TableSizeField/>
+        <span class="muted">"slots, or blank for one cycle"</span>
+      </label>
+      if report is some(cycle) and table is none and workspace.current.table_size is some(size) {
+        <p class="alert danger" role="alert">
+          "One cycle takes {cycle.slots.size.with_commas()} slots, and the table size is"
+          " {size.with_commas()}, so the transmission table can't be exported."
+        </p>
+      }
       if report is none {
         <p class="alert warning" role="alert">
           "The cycle is too long to measure, so this list has no figures or verdicts, and the"
@@ -48,7 +62,7 @@ pub view ExportDialog(report: Report?, on.close) {
       <tabs.Tabs
         id="format"
         aria-label="Format"
-        items={choices.filter(choice => choice is none or report is not none)}
+        items={choices.filter(choice => choice is none or table is not none)}
         selected={@format}
         on.select={@picked = value}
       >

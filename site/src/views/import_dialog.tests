@@ -1,7 +1,7 @@
 import test_tabs { BrowserTab, css, open_tab }
 import ../page_helpers {
   add_named, delete_named, open_saved, open_with, column_of, downloaded, enter, exported_list,
-  import_pasted, paste_list, saved_plan,
+  import_pasted, paste_list, saved_plan, transmission_csv,
 }
 import ../rules/examples
 import ../rules/helpers { second_version_text }
@@ -24,13 +24,6 @@ const the_nine: List<Text> = [
 ]
 
 fn tally(tab: BrowserTab) -> Text { tab.texts(css(".tally")).join("") }
-
-fn transmission_csv(tab: BrowserTab) -> Text {
-  tab.click("Export")
-  tab.click("Download")
-  tab.click("Close")
-  downloaded(tab, "transmission-table.csv")
-}
 
 fn offered_channel(tab: BrowserTab) -> Text {
   tab.click("New sensor")

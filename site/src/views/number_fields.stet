@@ -2,6 +2,7 @@
 // isn't valid". A draft reads numbers in the same way, and leaves the words to the page.
 import editing { Draft }
 import widgets/toasts
+import ../rules/plan { TableSize }
 import ../rules/sensor { Hertz, LinkRate, Milliseconds, Sensor, Tenths }
 import ../workspace
 import ./words
@@ -75,6 +76,36 @@ pub view LinkField() {
   <input
     class="speed"
     aria-label="Link speed"
+    inputmode="numeric"
+    value={edit @draft}
+    on.change={finish()}
+  />
+}
+
+// Unlike the others, this one can be left blank.
+pub view TableSizeField() {
+  live saved = workspace.current.table_size
+  var draft = Draft<TableSize?>.of(@saved)
+
+  task follow {
+    restart on @saved
+
+    @draft.set(@saved)
+  }
+
+  fn finish() {
+    match @draft.value() {
+      some(size) => workspace.set_table_size(size)
+      none if @draft.text().is_blank() => workspace.set_table_size(none)
+      none => refuse("Table size", @draft.text(), words.table_size_rule)
+    }
+
+    @draft.set(@saved)
+  }
+
+  <input
+    class="size"
+    aria-label="Table size"
     inputmode="numeric"
     value={edit @draft}
     on.change={finish()}

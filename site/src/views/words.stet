@@ -51,6 +51,7 @@ const need_rule = "A need is a number with at most one decimal place."
 pub const rate_rule = "{need_rule} Use a rate from 0 to 100,000 Hz."
 pub const gap_rule = "{need_rule} Use a gap from 0.1 to 600,000 ms."
 pub const link_rule = "Use a whole number from 1 to 100,000."
+pub const table_size_rule = "Use a whole number from 1 to 10,000, or leave it blank for one cycle."
 pub const channel_rule = "A channel is a whole number from 1 to 255."
 
 pub table name_fault_text(fault: NameFault) -> Str {
