@@ -26,7 +26,8 @@ pub view AdvicePanel(report: Report) {
       }
       if suggestions.is_all_well
           and suggestions.steps.is_empty()
-          and not report.channels.is_empty() {
+          and not report.channels.is_empty()
+          and workspace.sent_table?.passing() == report.channels.size {
         <li class="finished"><Icon name={icons.flag}/>"Ready to export."</li>
       }
     </ul>

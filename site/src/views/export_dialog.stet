@@ -9,6 +9,7 @@ import ../rules/report { Report }
 import ../rules/transmission { Format }
 import ../workspace
 import ./number_fields { TableSizeField }
+import ./words
 
 // A choice with no format is the channel list.
 const choices: List<Format?> = Format.all.map(format => some(format)) + [none]
@@ -17,6 +18,9 @@ const choices: List<Format?> = Format.all.map(format => some(format)) + [none]
 // radio would send, and is also none if the cycle doesn't fit.
 pub view ExportDialog(report: Report?, table: Report?, on.close) {
   var picked: Format? = Format.spreadsheet
+
+  // A new Download button mustn't take the focus from the size's field.
+  var has_visited_size = false
 
   live format = if table is none { none } else { @picked }
   live title = if @format is none { "Channel list" } else { "Transmission table" }
@@ -36,12 +40,30 @@ pub view ExportDialog(report: Report?, table: Report?, on.close) {
     on.close={on.close()}
   >
     <h2>{@title}</h2>
-    <div class="stack">
-      <label class="table-size">
+    <div class="parts">
+      <label class="table-size" on.focusin={@has_visited_size = true}>
         "Table size"
         <TableSizeField/>
         <span class="muted">"slots, or blank for one cycle"</span>
       </label>
+      <tabs.Tabs
+        id="format"
+        aria-label="Format"
+        items={choices.filter(choice => choice is none or table is not none)}
+        selected={@format}
+        on.select={@picked = value}
+      >
+        view label(choice) { {choice?.label else "Channel list"} }
+      </tabs.Tabs>
+      <tabs.Panel id="format" class="file">
+        <code_view.Code
+          key={table is none}
+          text={@text}
+          language={@format?.language else "csv"}
+          title={@file_name}
+          line_numbers={false}
+        />
+      </tabs.Panel>
       if report is some(cycle) and table is none and workspace.current.table_size is some(size) {
         <p class="alert danger" role="alert">
           "One cycle takes {cycle.slots.size.with_commas()} slots, and the table size is"
@@ -59,29 +81,45 @@ pub view ExportDialog(report: Report?, table: Report?, on.close) {
           " {@failing.join(", ")}."
         </p>
       }
-      <tabs.Tabs
-        id="format"
-        aria-label="Format"
-        items={choices.filter(choice => choice is none or table is not none)}
-        selected={@format}
-        on.select={@picked = value}
-      >
-        view label(choice) { {choice?.label else "Channel list"} }
-      </tabs.Tabs>
-      <tabs.Panel id="format">
-        <code_view.Code
-          text={@text}
-          language={@format?.language else "csv"}
-          title={@file_name}
-          line_numbers={false}
-        />
-      </tabs.Panel>
+      if report is some(cycle) and table is some(sent) and sent.slots.size % cycle.slots.size != 0 {
+        <CutShort cycle={cycle} table={sent}/>
+      }
     </div>
     <footer>
       <button on.click={on.close()}>"Close"</button>
-      <button class="primary" autofocus on.click={Files.download(File([@text], @file_name))}>
+
+      // A press can set a size that's too small. The key makes a new button then, so that a click
+      // meant for the table doesn't get the channel list.
+      <button
+        key={table is none}
+        class="primary"
+        autofocus={not @has_visited_size}
+        on.click={Files.download(File([@text], @file_name))}
+      >
         <Icon name={icons.download}/>"Download"
       </button>
     </footer>
   </dialog.Dialog>
+}
+
+// The rest of the page measures whole cycles, so it may pass a sensor that this table fails.
+view CutShort(cycle: Report, table: Report) {
+  <div class="alert warning cut-short" role="status">
+    <div>
+      <p>
+        "The table's last cycle stops after {(table.slots.size % cycle.slots.size).with_commas()} of its"
+        " {cycle.slots.size.with_commas()} slots, so the radio's rates and gaps can differ from those"
+        " under Channels and in the channel list."
+      </p>
+      <ul>
+        for at, now in table.channels key now.sensor.id {
+          was = cycle.channels[at]
+          if now.passes() or not was.passes() { continue }
+          <li>
+            "{now.sensor.name} fails only in the table: {words.change_text(was, now, table.link)}"
+          </li>
+        }
+      </ul>
+    </div>
+  </div>
 }

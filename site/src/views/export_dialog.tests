@@ -1,9 +1,10 @@
-import test_tabs { BrowserTab, css, open_tab }
+import test_tabs { BrowserTab, css, open_tab, role }
 import ../page_helpers {
   add_named, c_header, delete_named, downloaded, enter, entry, exported_list, first_step,
   import_pasted, open_file, open_saved, open_with, paste_list, saved_plan, transmission_csv,
 }
 import ../rules/examples
+import ../rules/helpers { outline_of, plan_of }
 import ../rules/plan { Plan }
 import ../rules/plan_file
 
@@ -167,7 +168,7 @@ test "if one cycle doesn't fit, only the channel list can be exported" {
   list = exported_list(tab)
   tab.click("Export")
   enter(tab, "Table size", "71")
-  expect offered(tab) == ["Channel list"]
+  expect offered(tab) == ["Channel list"] and tab.is_focused("Table size")
   expect alerts(tab)[0]
     == "One cycle takes 72 slots, and the table size is 71, so the transmission table can't be exported."
   tab.click("Close")
@@ -185,6 +186,72 @@ test "an edit that outgrows the size leaves it, and stops the export until it's 
   tab.click("Close")
   rows = table_rows(tab)
   expect rows.size == 288 and rows_for("Tyre pressure", rows) == 6 and rows_for("idle", rows) == 6
+}
+
+// In 100 slots, Front suspension's last is 98 and its first is 2, which is a gap of 4 slots.
+// Steering angle has 16, 40, 64 and 88, so it waits 28. So do Engine speed and Throttle, and
+// only Throttle can bear that.
+test "a table that cuts a cycle short warns of the sensors that it fails, and is still exported" {
+  tab = open_tab("/")
+  list = exported_list(tab)
+  tab.click("Export")
+  enter(tab, "Table size", "100")
+  expect alerts(tab)[0]
+    == "This table doesn't meet the needs of: Front suspension, Rear suspension, Brake pressure, Steering angle, Engine speed, Oil pressure."
+  expect alerts(tab)[1].starts_with("The table's last cycle stops after 28 of its 72 slots")
+  expect tab.texts(css(".cut-short li")) == [
+    "Front suspension fails only in the table: 166.66 → 165 Hz, gap 6 → 8 ms",
+    "Steering angle fails only in the table: 20.83 → 20 Hz, gap 48 → 56 ms",
+    "Engine speed fails only in the table: 20.83 → 20 Hz, gap 48 → 56 ms",
+  ]
+
+  tab.click(role(:tab, "Channel list"))
+  expect alerts(tab)[0]
+    == "The outline doesn't meet the needs of: Rear suspension, Brake pressure, Oil pressure."
+  expect tab.count(css(".cut-short li")) == 3
+  tab.click("Close")
+  expect table_rows(tab).last() == "100,198,3,Brake pressure" and exported_list(tab) == list
+
+  tab.click("Export")
+  enter(tab, "Table size", "144")
+  expect alerts(tab)
+    == ["This table doesn't meet the needs of: Rear suspension, Brake pressure, Oil pressure."]
+}
+
+test "an outline that passes is only ready to export if its table fits, and passes too" {
+  tab = open_with(plan_of(outline_of("-a"), [(500, 2)]))
+  for (size, is_ready) in [("1", false), ("2", true), ("3", false), ("4", true), ("", true)] {
+    set_size(tab, size)
+    expect tab.is_visible("1 of 1 pass") and tab.is_visible("Ready to export.") == is_ready
+  }
+}
+
+// Pressing a button leaves the field, so the size is set before the click ends.
+test "a size that's typed without Enter is the one that Download gives, or else it gives nothing" {
+  set_time_limit(120s)
+  (typed, lines) = each(("288", some(289)), ("100", some(101)), ("71", none))
+  tab = open_tab("/")
+  tab.resize(each(1280, 390), 800)
+  tab.click("Export")
+  tab.type("Table size", typed)
+  tab.hover("Download")
+  tab.pointer_down()
+  tab.pointer_up()
+  expect tab.downloads().last().map(file => Int(file.text().lines().size)) == lines
+  expect saved_plan(tab)?.table_size == typed.to_int()
+    and not tab.overflows_horizontally(css(".export"))
+}
+
+test "a warning that a size brings moves no control, and isn't covered by the file" {
+  tab = open_tab("/")
+  tab.click("Export")
+  controls = css(".export button")
+  before = tab.bounding_boxes(controls)
+  enter(tab, "Table size", "100")
+  expect alerts(tab).size == 2 and tab.bounding_boxes(controls) == before
+  file = tab.bounding_box(css(".export .file > *"))
+  expect file.height > 100.0
+    and not tab.bounding_boxes(css(".export .alert")).any(box => box.overlaps(file))
 }
 
 test "a blank plan fills the largest table with idle slots" {
