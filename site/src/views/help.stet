@@ -30,6 +30,12 @@ pub view Help() {
         " channel. Rows match sensors by name, and the others are new. Nothing changes until you"
         " agree to the preview. Export has the list too, with verdicts."
       </li>
+      <li>
+        <b>"Table size, "</b>
+        "in Export, is for a radio that takes a fixed number of slots, from 1 to 10,000. The cycle"
+        " repeats until the table is full, and blank means one cycle. If the last cycle is cut"
+        " short, rates and gaps can change, and Export names any sensor that then fails."
+      </li>
     </ul>
     <shortcuts.Sheet commands={commands.all}/>
     <p class="muted">
