@@ -188,6 +188,23 @@ test "the largest plan can be edited and exported" {
   expect rows.size == 10_001 and rows[1] == `1,0,2,"Sensor with a long name, number 2"`
 }
 
+test "the most sensors fill the largest table, whose last cycle is cut short" {
+  set_time_limit(120s)
+  plan = largest_plan()
+  outline = group_of("Radio link", List.filled_by(600, at => Item.sensor(at % max_sensors)))
+  tab = open_with(Plan { ..plan, link: 2400, outline: outline.numbered() })
+  expect tab.is_visible("120 of 120 pass")
+  tab.click("Export")
+  enter(tab, "Table size", "10,000")
+
+  // Only the first 40 get an 84th turn, and 83 make 19.92 Hz.
+  expect tab.count(css(".cut-short li")) == 80
+  tab.click("Download")
+  rows = downloaded(tab, "transmission-table.csv").lines()
+  expect rows.size == 10_001
+    and rows.last() == `10000,4166.25,40,"Sensor with a long name, number 40"`
+}
+
 test "a whole car is imported, rebuilt, searched and exported, and has no room for more" {
   set_time_limit(400s)
   (headings, needs) = ("sensor,min_rate_hz,max_gap_ms\n", whole_car_needs())
