@@ -2,6 +2,7 @@
 import ./csv_file { as_csv, reads_as }
 import ./fraction { is_rounded }
 import ./plan { Plan, a_name_means_one_sensor, idle_name }
+import ./radio_table { filled }
 import ./report { Report, assess, sends_known_sensors }
 import ./rotation { Slot, sender }
 import ./sensor { Sensor, milliseconds }
@@ -59,7 +60,7 @@ spec fn is_row_of(row: [Text], at: Size, report: Report) -> Bool {
     }
 }
 
-// The header begins with the link's speed and the cycle's length, and ends with the table.
+// The header begins with the link's speed and the table's length, and ends with the table.
 spec fn is_header_of(text: Str, report: Report) -> Bool {
   text.starts_with(
     c_opening
@@ -129,19 +130,41 @@ fn c_name(sensor: Sensor) -> Text {
 // the rotating groups themselves, at any turn, in any cycle.
 pub proof fn a_row_names_what_is_sent(plan: Plan, turn: Size) {
   claim if assess(plan) is some(report) and rows_of(report) returns rows {
-    row = rows[turn % (rows.size - 1) + 1]
-    match sender(plan.outline, turn) {
-      :idle => row[2] == "0" and row[3] == "idle"
-      :sensor(id) => parsed_int(row[2]) == id + 1
-        and row[3] != "idle"
-        and every sensor in plan.sensors { (sensor.name == row[3]) == (sensor.id == id) }
-    }
+    names(rows[turn % (rows.size - 1) + 1], sender(plan.outline, turn), plan)
   }
 
   if assess(plan) is some(report) and rows_of(report) returns rows {
     at = turn % report.slots.size
     prove is_row_of(rows[at + 1], at, report)
     if report.slots[at] is :sensor(id) { has_a_channel(plan, report, turn) }
+  }
+}
+
+// A table of a set size has just that many rows, and the same goes for each of them.
+pub proof fn a_sized_table_names_what_is_sent(plan: Plan, turn: Size) {
+  require plan.table_size is some(size) and turn < size
+  claim if assess(plan) is some(cycle)
+      and filled(cycle, plan.table_size) is some(table)
+      and rows_of(table) returns rows {
+    plan.table_size is some(size)
+      and rows.size == size + 1
+      and names(rows[turn + 1], sender(plan.outline, turn), plan)
+  }
+
+  if assess(plan) is some(cycle)
+      and filled(cycle, plan.table_size) is some(table)
+      and rows_of(table) returns rows {
+    prove is_row_of(rows[turn + 1], turn, table)
+    has_a_channel(plan, table, turn)
+  }
+}
+
+spec fn names(row: [Text], slot: Slot, plan: Plan) -> Bool {
+  row.size == 4 and match slot {
+    :idle => row[2] == "0" and row[3] == "idle"
+    :sensor(id) => parsed_int(row[2]) == id + 1
+      and row[3] != "idle"
+      and every sensor in plan.sensors { (sensor.name == row[3]) == (sensor.id == id) }
   }
 }
 
