@@ -182,6 +182,7 @@ proof fn has_a_channel(plan: Plan, report: Report, turn: Size) {
   sends_known_sensors(plan.outline, plan.sensors, turn)
   if sender(plan.outline, turn) is :sensor(id)
       and report.channels.find_where(it => it.sensor.id == id) is some(own) {
+    // Its name is neither "idle" nor another sensor's.
     a_name_means_one_sensor(plan, own, own)
     prove every other in 0..plan.sensors.size {
       if plan.sensors[other].name == plan.sensors[own].name { other == own }
