@@ -50,6 +50,12 @@ pub fn delete_named(tab: BrowserTab, name: Str) {
   tab.click("Delete sensor")
 }
 
+pub fn set_size(tab: BrowserTab, typed: Str) {
+  tab.click("Export")
+  enter(tab, "Table size", typed)
+  tab.click("Close")
+}
+
 pub fn transmission_csv(tab: BrowserTab) -> Text {
   tab.click("Export")
   tab.click("Download")

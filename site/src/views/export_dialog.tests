@@ -1,7 +1,7 @@
 import test_tabs { BrowserTab, css, open_tab, role }
 import ../page_helpers {
   add_named, c_header, delete_named, downloaded, enter, entry, exported_list, first_step,
-  import_pasted, open_file, open_saved, open_with, paste_list, saved_plan, transmission_csv,
+  import_pasted, open_file, open_saved, open_with, paste_list, saved_plan, set_size, transmission_csv,
 }
 import ../rules/examples
 import ../rules/helpers { outline_of, plan_of }
@@ -44,12 +44,6 @@ test "the channel list has each sensor's needs, figures and verdict" {
     "10,Oil temperature,1,1000,6.94,144,Pass",
     "11,Fuel level,0.5,2000,6.94,144,Pass",
   ]
-}
-
-fn set_size(tab: BrowserTab, typed: Str) {
-  tab.click("Export")
-  enter(tab, "Table size", typed)
-  tab.click("Close")
 }
 
 fn shown_size(tab: BrowserTab) -> Text {
