@@ -3,6 +3,7 @@ import ./edits
 import ./ideas { Family, Idea, Kind }
 import ./outline { Group, SensorId }
 import ./plan { Plan }
+import ./radio_table { has_table }
 import ./report { Channel, Report, assess }
 import ./rotation
 
@@ -36,7 +37,8 @@ pub fn advise(plan: Plan, report: Report) -> List<Advice> {
 }
 
 // Advice makes just the edit that it names, and tells the truth about what follows. It doesn't
-// lengthen a cycle past 1,000 slots, fail a sensor that passes, or set one further back.
+// lengthen a cycle past 1,000 slots or past a table that it fits, fail a sensor that passes, or set
+// one further back.
 spec fn is_sound(advice: Advice, plan: Plan, report: Report) -> Bool {
   advice.plan.link == plan.link
     and advice.plan.sensors == plan.sensors
@@ -45,6 +47,7 @@ spec fn is_sound(advice: Advice, plan: Plan, report: Report) -> Bool {
     and edits.edited(plan.outline, advice.idea.change) == advice.plan.outline
     and assess(advice.plan) == advice.outcome
     and advice.outcome.slots.size <= max(report.slots.size, 1000)
+    and (if has_table(plan) { has_table(advice.plan) })
     and advice.outcome.channels.size == report.channels.size
     and every at, channel in report.channels {
       (if channel.passes() { advice.outcome.channels[at].passes() })

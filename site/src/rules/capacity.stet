@@ -48,7 +48,7 @@ pub proof fn no_sequence_fits_an_overloaded_link(plan: Plan, slots: [Slot]) {
 }
 
 // Repeating these slots gives the sensor its rate, and never keeps it waiting too long.
-spec fn is_served(sensor: Sensor, slots: [Slot], link: LinkRate) -> Bool {
+pub spec fn is_served(sensor: Sensor, slots: [Slot], link: LinkRate) -> Bool {
   slots.count(slot => slot.holds(sensor.id)) * link * 10 >= sensor.min_rate.units * slots.size
     and always_comes_within(slots, sensor.id, sensor.max_gap.units * link / 10_000)
 }

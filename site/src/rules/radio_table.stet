@@ -1,9 +1,10 @@
 // The table that the radio sends over and over, which may have to be of one fixed size.
+import ./capacity { is_served }
 import ./gaps
 import ./outline { SensorId }
 import ./plan { Plan, TableSize }
 import ./report { Report, assess, is_true_of, measure }
-import ./rotation { Slot, sender }
+import ./rotation { Slot, sender, unroll }
 
 // Goes round the cycle until the table is full, or returns none if one cycle doesn't fit. The
 // sensors are measured again, since a last cycle that's cut short changes their rates and gaps.
@@ -28,6 +29,28 @@ pub fn filled(cycle: Report, table_size: TableSize?) -> Report? {
   channels = cycle.channels.map(channel => measure(channel.sensor, slots, cycle.link))
   idle_slots = slots.count(slot => slot is :idle)
   Report { link: cycle.link, slots, channels, idle_slots }
+}
+
+// The plan has a transmission table to export.
+pub spec fn has_table(plan: Plan) -> Bool {
+  unroll(plan.outline) is some(cycle) and if plan.table_size is some(size) { cycle.size <= size }
+}
+
+// These slots are that table, going only by the rotating groups and the size.
+spec fn is_table_of(table: [Slot], plan: Plan) -> Bool {
+  has_table(plan)
+    and table.size == (plan.table_size else unroll(plan.outline)?.size else 0)
+    and every at, slot in table { slot == sender(plan.outline, at) }
+}
+
+// The page's figures all come from `assess`, and so do those of a suggestion, a rebuild, a preview
+// and the offered speed. They're the table's, and a sensor that passes gets both its needs from it.
+pub proof fn what_is_shown_is_true_of_the_table(plan: Plan, table: [Slot]) {
+  require is_table_of(table, plan)
+  claim assess(plan) is some(shown) and every channel in shown.channels {
+    is_true_of(channel, table, plan.link)
+      and if channel.passes() { is_served(channel.sensor, table, plan.link) }
+  }
 }
 
 // One harm is a radio that sends something other than what was planned. It follows the rotating

@@ -5,6 +5,7 @@
 // This is the usual way to solve what's known as pinwheel scheduling. It can miss a tight fit.
 import ./outline { Group, Item, group_of, max_levels }
 import ./plan { Plan }
+import ./radio_table { has_table }
 import ./report { assess }
 import ./rotation { max_cycle }
 import ./sensor { LinkRate, Sensor }
@@ -19,6 +20,7 @@ pub fn rebuilt(plan: Plan) -> Plan? {
       and built.sensors == plan.sensors
       and built.used_ids == plan.used_ids
       and built.table_size == plan.table_size
+      and (if has_table(plan) { has_table(built) })
       and assess(built) is some(report)
       and report.channels.all(channel => channel.passes())
   }

@@ -1,7 +1,8 @@
 import test_tabs { BrowserTab, css, open_tab, role }
 import ../page_helpers {
   add_named, c_header, delete_named, downloaded, enter, entry, exported_list, first_step,
-  import_pasted, open_file, open_saved, open_with, paste_list, saved_plan, set_size, transmission_csv,
+  import_pasted, open_file, open_saved, open_with, paste_list, saved_plan, set_size,
+  transmission_csv,
 }
 import ../rules/examples
 import ../rules/helpers { outline_of, plan_of }
