@@ -4,7 +4,6 @@ import io
 import /site/src/rules/examples
 import /site/src/rules/outline { Item, Name, group_of }
 import /site/src/rules/plan { Plan }
-import /site/src/rules/radio_table
 import /site/src/rules/report { Report, assess }
 import /site/src/rules/sensor { Sensor }
 import /site/src/rules/transmission
@@ -75,8 +74,8 @@ fn main() -> u8 {
     return 1
   }
 
-  race_day = assess(examples.race_day()) else panic("it's short")
-  table = printed_by(table_printer, radio_table.filled(race_day, 288) else panic("it fits"))
+  race_day = assess(Plan { ..examples.race_day(), table_size: 288 }) else panic("it's short")
+  table = printed_by(table_printer, race_day)
   if table == "288 288:" + race_day_cycle.repeat(4) { return 0 }
   Log.line("Race day's table of 288 slots printed as {table}")
   1

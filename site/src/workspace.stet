@@ -7,7 +7,6 @@ import ./rules/examples
 import ./rules/outline { Group, GroupTag, max_entries, max_levels }
 import ./rules/plan { Plan, TableSize }
 import ./rules/plan_file
-import ./rules/radio_table
 import ./rules/report
 import ./rules/sensor { LinkRate, Sensor }
 
@@ -35,15 +34,9 @@ pub live is_unreadable = @saved.is_unreadable
 
 pub live listings = @current.outline.listings()
 
-// This is none while the outline's cycle is too long to unroll.
+// These go by the table, if there's a size that fits. They're none while the cycle is too long to
+// unroll.
 pub live findings = report.assess(@current)
-
-// The transmission table to export. It's none if the cycle is too long to unroll, or to fit.
-pub live sent_table = if @findings is some(cycle) {
-  radio_table.filled(cycle, @current.table_size)
-} else {
-  none
-}
 
 pub live can_undo = @history.can_undo()
 pub live can_redo = @history.can_redo()

@@ -3,7 +3,7 @@ import ./edits
 import ./ideas { Family, Idea, Kind }
 import ./outline { Group, SensorId }
 import ./plan { Plan }
-import ./radio_table { has_table }
+import ./radio_table { Sizing, filled, has_table, sizing_of }
 import ./report { Channel, Report, assess }
 import ./rotation
 
@@ -46,8 +46,8 @@ spec fn is_sound(advice: Advice, plan: Plan, report: Report) -> Bool {
     and advice.plan.table_size == plan.table_size
     and edits.edited(plan.outline, advice.idea.change) == advice.plan.outline
     and assess(advice.plan) == advice.outcome
-    and advice.outcome.slots.size <= max(report.slots.size, 1000)
-    and (if has_table(plan) { has_table(advice.plan) })
+    and advice.outcome.cycle <= max(report.cycle, 1000)
+    and (if report.can_be_sent() { has_table(advice.plan) })
     and advice.outcome.channels.size == report.channels.size
     and every at, channel in report.channels {
       (if channel.passes() { advice.outcome.channels[at].passes() })
@@ -122,13 +122,16 @@ fn try_out(idea: Idea, channel: Channel, plan: Plan, before: Report, edit effort
 
   outline = try edits.edited(plan.outline, idea.change)
   cycle = try rotation.cycle_length(outline)
-  if cycle > max(before.slots.size, comfortable_cycle) { return none }
+  if cycle > max(before.cycle, comfortable_cycle) { return none }
+  sizing = sizing_of(cycle, plan.table_size)
+  if sizing is :too_small(_) and before.can_be_sent() { return none }
+  measured = if sizing is :fits(size) { size } else { cycle }
 
   // Most ideas don't even help their own sensor, which is quick to find out.
-  effort += cycle
-  if not helps(outline, idea.kind, channel, before) { return none }
+  effort += cycle + (measured - cycle) / 4
+  if not helps(outline, sizing, idea.kind, channel, before) { return none }
 
-  effort += cycle * (1 + plan.sensors.size / 4)
+  effort += cycle + measured * (plan.sensors.size / 4)
 
   // allow(slow-guard): checking a plan is quick beside unrolling it.
   changed = Plan { ..plan, outline }
@@ -141,9 +144,9 @@ fn try_out(idea: Idea, channel: Channel, plan: Plan, before: Report, edit effort
   Advice { idea, sensor: channel.sensor.id, plan: changed, outcome }
 }
 
-fn helps(outline: Group, kind: Kind, channel: Channel, before: Report) -> Bool {
-  slots = rotation.unroll(outline) else return false
-  after = report.measure(channel.sensor, slots, before.link)
+fn helps(outline: Group, sizing: Sizing, kind: Kind, channel: Channel, before: Report) -> Bool {
+  cycle = rotation.unroll(outline) else return false
+  after = report.measure(channel.sensor, filled(cycle, sizing), before.link)
   if not channel.passes() { return shortfall(after, before) < shortfall(channel, before) }
 
   // A demotion always frees some of the link, so it only has to leave the sensor passing.
@@ -198,5 +201,5 @@ fn shortfall(channel: Channel, report: Report) -> Int {
 fn cost(advice: Advice, before: Report) -> (Int, Int, Int, Int) {
   after = advice.outcome
   unmet = after.channels.sum(channel => shortfall(channel, after))
-  (-after.passing(), unmet, gaps_lengthened(before, after), after.slots.size)
+  (-after.passing(), unmet, gaps_lengthened(before, after), after.cycle)
 }

@@ -1,4 +1,5 @@
 import ./examples
+import ./fraction { Fraction }
 import ./helpers { Stroke, outline_from, outline_of, plan_of, text_of, whole_car_needs }
 import ./rebuild
 import ./sensor { Hertz, Milliseconds, Sensor }
@@ -58,6 +59,12 @@ test "a sensor that's listed many times is still offered the idle slot that woul
   expect advice_for(plan).any(advice => advice.outcome.passing() == 2)
 }
 
+test "a suggestion that only a longer table has room for isn't made" {
+  plan = plan_of(outline_of("ab"), [(500, 2), (250, 4)])
+  expect advice_for(Plan { ..plan, table_size: each(2, 3) }).is_empty()
+  expect advice_for(Plan { ..plan, table_size: 4 }).map(it => text_of(it.plan.outline)) == ["a(b-)"]
+}
+
 test "taking the first suggestion three times mends the race day example" {
   var plan = examples.race_day()
   for _ in 0..3 { plan = advice_for(plan)[0].plan }
@@ -65,18 +72,24 @@ test "taking the first suggestion three times mends the race day example" {
 }
 
 type Period = Int where 2 <= it <= 24
+type SmallSize = Int where 1 <= it <= 60
 
 fn total_shortfall(report: Report) -> Int { report.channels.sum(it => shortfall(it, report)) }
+
+fn share_of_cycle(plan: Plan, sensor: SensorId) -> Fraction {
+  (assess(Plan { ..plan, table_size: none }) else panic("it's short")).channels[sensor].share
+}
 
 test "every suggestion brings a failing sensor closer, frees slots or shortens a gap" (
   strokes: List<Stroke>,
   periods: [Period; 4],
+  table_size: SmallSize?,
 ) {
   set_time_limit(120s)
   needs = periods.map(period => (Hertz.units(8000 / period), Milliseconds.units(10 * period)))
-  plan = plan_of(outline_from(strokes[..min(strokes.size, 10)]), needs)
+  plan = Plan { ..plan_of(outline_from(strokes[..min(strokes.size, 10)]), needs), table_size }
   before = assess(plan) else return
-  for Advice { idea, sensor, outcome, .. } in advise(plan, before) {
+  for Advice { idea, sensor, plan: changed, outcome } in advise(plan, before) {
     (was, now) = (before.channels[sensor], outcome.channels[sensor])
     expect now.gap is not none
     expect was.passes() == (before.passing() == 4)
@@ -85,7 +98,9 @@ test "every suggestion brings a failing sensor closer, frees slots or shortens a
     } else if idea.kind is :demotion {
       expect outcome.idle_slots * before.slots.size > before.idle_slots * outcome.slots.size
     } else {
-      expect gap_length(now) < gap_length(was) and now.share == was.share
+      // Spacing can move a turn past the end of a table, but leaves a cycle's shares alone.
+      expect gap_length(now) < gap_length(was)
+      expect share_of_cycle(changed, sensor) == share_of_cycle(plan, sensor)
     }
   }
 }

@@ -66,8 +66,8 @@ pub proof fn no_outline_passes_an_overloaded_link(plan: Plan, tried: Plan) {
   }
 }
 
-// Returns the slowest link on which every sensor would pass with the outline as it is. It's none if
-// a sensor is never sent, or if no link is that fast.
+// Returns the slowest link on which every sensor would pass with the slots as they are. It's none
+// if a sensor is never sent, or if no link is that fast.
 pub fn slowest_passing_link(report: Report) -> LinkRate? {
   claim every speed: LinkRate {
     (result is some(slowest) and speed >= slowest)
@@ -100,6 +100,7 @@ spec fn would_pass(channel: Channel, cycle: Int, link: Int) -> Bool {
 // none is offered, no speed would do.
 pub proof fn the_offered_link_is_the_slowest_that_passes(plan: Plan, tried: Plan) {
   require tried.sensors == plan.sensors, tried.outline == plan.outline
+  require tried.table_size == plan.table_size
   claim if assess(plan) is some(report) and slowest_passing_link(report) returns offer {
     assess(tried) is some(outcome)
       and outcome.channels.all(channel => channel.passes())

@@ -42,7 +42,7 @@ pub fn to_tidy(sensor: SensorId, listings: [Listing]) -> List<Family> {
 
 fn as_ideas(kind: Kind, changes: [Edit]) -> Family { changes.map(change => Idea { kind, change }) }
 
-// These change no sensor's rate. A sensor that's listed once is already evenly spaced.
+// These change no sensor's share of a cycle. A sensor that's listed once is already evenly spaced.
 fn spacings(own: [Listing], listings: [Listing]) -> List<Edit> {
   if own.size < 2 { return [] }
 

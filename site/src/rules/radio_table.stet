@@ -3,32 +3,23 @@ import ./capacity { is_served }
 import ./gaps
 import ./outline { SensorId }
 import ./plan { Plan, TableSize }
-import ./report { Report, assess, is_true_of, measure }
+import ./report { assess, is_true_of }
 import ./rotation { Slot, sender, unroll }
 
-// Goes round the cycle until the table is full, or returns none if one cycle doesn't fit. The
-// sensors are measured again, since a last cycle that's cut short changes their rates and gaps.
-pub fn filled(cycle: Report, table_size: TableSize?) -> Report? {
-  require cycle.slots.size > 0
-  claim (result is none) == (table_size is some(size) and size < cycle.slots.size)
-  claim if table_size is none { result == cycle }
-  claim if table_size is some(size) and result is some(table) {
-    table.link == cycle.link
-      and table.slots.size == size
-      and (every at, slot in table.slots { slot == cycle.slots[at % cycle.slots.size] })
-      and table.channels.size == cycle.channels.size
-      and every at, channel in table.channels {
-        channel.sensor == cycle.channels[at].sensor and is_true_of(channel, table.slots, cycle.link)
-      }
-  }
+// How a cycle stands to the table size.
+pub type Sizing = blank | fits(TableSize) | too_small(TableSize)
 
-  size = table_size else return cycle
-  if size < cycle.slots.size { return none }
+pub fn sizing_of(cycle: Size, table_size: TableSize?) -> Sizing {
+  size = table_size else return :blank
+  if cycle <= size { :fits(size) } else { :too_small(size) }
+}
 
-  slots = List.filled_by(size, at => cycle.slots[at % cycle.slots.size])
-  channels = cycle.channels.map(channel => measure(channel.sensor, slots, cycle.link))
-  idle_slots = slots.count(slot => slot is :idle)
-  Report { link: cycle.link, slots, channels, idle_slots }
+// Goes round the cycle until the table is full. With no size that it fits, it stays one cycle.
+pub fn filled(take cycle: List<Slot>, sizing: Sizing) -> List<Slot> {
+  require cycle.size > 0
+
+  :fits(size) = sizing else return cycle
+  List.filled_by(size, at => cycle[at % cycle.size])
 }
 
 // The plan has a transmission table to export.
@@ -56,29 +47,24 @@ pub proof fn what_is_shown_is_true_of_the_table(plan: Plan, table: [Slot]) {
 // One harm is a radio that sends something other than what was planned. It follows the rotating
 // groups to the table's end, and forever if the table is a whole number of cycles.
 pub proof fn the_radio_follows_the_outline(plan: Plan, turn: Size) {
-  claim if assess(plan) is some(cycle)
-      and filled(cycle, plan.table_size) is some(table)
-      and (turn < table.slots.size or table.slots.size % cycle.slots.size == 0) {
+  claim if assess(plan) is some(table)
+      and (turn < table.slots.size or table.slots.size % table.cycle == 0) {
     table.slots[turn % table.slots.size] == sender(plan.outline, turn)
   }
 }
 
-// The other is a sensor that the export doesn't warn of, but that goes quiet for longer than it can
-// bear as the radio repeats the table.
+// The other is a sensor that's shown as passing, but that goes quiet for longer than it can bear as
+// the radio repeats the table.
 pub proof fn a_sensor_that_the_table_passes_is_never_late(plan: Plan, index: Size, now: u32) {
   require index < plan.sensors.size
-  claim if assess(plan) is some(cycle)
-      and filled(cycle, plan.table_size) is some(table)
-      and table.channels[index].passes() {
+  claim if assess(plan) is some(table) and table.channels[index].passes() {
     any wait in 1..=10_000 {
       wait * 10_000 <= plan.sensors[index].max_gap.units * plan.link
         and table.slots[(now + wait) % table.slots.size] == :sensor(plan.sensors[index].id)
     }
   }
 
-  if assess(plan) is some(cycle)
-      and filled(cycle, plan.table_size) is some(table)
-      and table.channels[index].gap is some(gap) {
+  if assess(plan) is some(table) and table.channels[index].gap is some(gap) {
     comes_round(table.slots, plan.sensors[index].id, gap.length, now)
   }
 }

@@ -1,10 +1,12 @@
 import ./helpers { Stroke, outline_from, outline_of, plan_of, spelled }
-import ./report { assess }
+import ./report { Report, assess }
 import ./rotation { sender }
 
 // Sensor a needs just what one slot in four gives it.
 fn table_of(outline: Str, size: TableSize?) -> Report? {
-  filled(assess(plan_of(outline_of(outline), [(250, 4), (1, 99)])) else panic("it's short"), size)
+  plan = Plan { ..plan_of(outline_of(outline), [(250, 4), (1, 99)]), table_size: size }
+  report = assess(plan) else panic("it's short")
+  if report.can_be_sent() { report } else { none }
 }
 
 fn sent(outline: Str, size: TableSize?) -> Text? { spelled((try table_of(outline, size)).slots) }
@@ -38,7 +40,7 @@ test "a table's figures are what a receiver would hear as the radio repeats it" 
   plan = plan_of(outline_from(strokes), [(1, 1), (1, 1), (1, 1), (1, 1)])
   cycle = assess(plan) else return
   size = TableSize.of(cycle.slots.size + spare) else return
-  table = filled(cycle, size) else panic("it fits")
+  table = assess(Plan { ..plan, table_size: size }) else panic("it fits")
   for channel in table.channels {
     heard = List
       .filled_by(2 * size, turn => turn)

@@ -25,6 +25,7 @@ pub fn rebuilt(plan: Plan) -> Plan? {
       and report.channels.all(channel => channel.passes())
   }
 
+  must_fit = assess(plan)?.can_be_sent() == true
   for (width, deepest) in shapes(max(usual_width, plan.sensors.size)) {
     turns = tiered(plan, width, deepest) else continue
 
@@ -34,6 +35,7 @@ pub fn rebuilt(plan: Plan) -> Plan? {
     // allow(slow-guard): a plan is small, and the first shape with room is normally the answer.
     built = Plan { ..plan, outline }
     report = assess(built) else continue
+    if must_fit and not report.can_be_sent() { continue }
     if report.channels.all(channel => channel.passes()) { return built }
   }
 

@@ -1,6 +1,6 @@
 import ./examples
 import ./helpers { outline_of, plan_of, text_of }
-import ./plan { max_sensors }
+import ./plan { TableSize, max_sensors }
 import ./sensor { Hertz, Milliseconds }
 
 fn built_for(needs: [(Hertz, Milliseconds)]) -> Text? {
@@ -18,6 +18,24 @@ expect built_for(List.filled(113, (0, 113))) is not none
 test "a whole car's outline is within the limits, however deep its tiers" {
   needs = List.filled_by(120, at => (Hertz(0), Milliseconds(if at < 6 { 4 << at } else { 9000 })))
   expect built_for(needs) is not none
+}
+
+// Sensor a needs every other slot, and b and c each need one in four.
+fn built_to_fit(outline: Str, table_size: TableSize) -> Text? {
+  plan = plan_of(outline_of(outline), [(0, 2), (0, 4), (0, 4)])
+  text_of((try rebuilt(Plan { ..plan, table_size })).outline)
+}
+
+test "a rebuild passes in the table, and outgrows it only if the cycle already has" {
+  expect built_to_fit("abc", each(4, 8)) == "a(bc)"
+  expect built_to_fit("abc", each(3, 5, 6)) is none
+  expect built_to_fit("abc--", each(3, 4)) == "a(bc)"
+}
+
+test "a rebuild goes on to another shape if the first fails in the table" {
+  plan = plan_of(outline_of(""), [(0, 4), (0, 4), (0, 4)])
+  (table_size, outline): (TableSize?, Text) = each((none, "abc"), (10, "abc"), (11, "abc-"))
+  expect rebuilt(Plan { ..plan, table_size }).map(built => text_of(built.outline)) == outline
 }
 
 type Period = Int where 2 <= it <= 2000

@@ -3,10 +3,11 @@ import ./fraction { Fraction }
 import ./gaps { Gap }
 import ./outline { Group, SensorId }
 import ./plan { Plan, is_among, is_listing_only }
-import ./rotation { Slot, max_cycle }
+import ./radio_table { Sizing, filled, has_table, sizing_of }
+import ./rotation { CycleLength, Slot, max_cycle }
 import ./sensor { LinkRate, Sensor }
 
-// `turns` counts the sensor's slots in one cycle, `share` is its part of the link, and `rate` is in
+// `turns` counts the sensor's slots, `share` is its part of the link, and `rate` is in
 // readings a second. A sensor that's never sent has no `gap`.
 pub data Channel {
   sensor: Sensor,
@@ -20,8 +21,19 @@ pub data Channel {
 
 pub fn Channel.passes(self) -> Bool { @is_rate_met and @is_gap_met }
 
-// The channels are in the order of the plan's sensors.
-pub data Report { link: LinkRate, slots: List<Slot>, channels: List<Channel>, idle_slots: Size }
+// `slots` are what's measured: the table if there's a size that the cycle fits, and otherwise one
+// cycle. `cycle` is one cycle's length. The channels are in the order of the plan's sensors.
+pub data Report {
+  link: LinkRate,
+  cycle: CycleLength,
+  sizing: Sizing,
+  slots: List<Slot>,
+  channels: List<Channel>,
+  idle_slots: Size,
+}
+
+// Whether the slots can be exported as the transmission table.
+pub fn Report.can_be_sent(self) -> Bool { @sizing is not :too_small(_) }
 
 pub fn Report.passing(self) -> Size {
   claim result == @channels.count(channel => channel.is_rate_met and channel.is_gap_met)
@@ -89,9 +101,20 @@ pub fn measure(sensor: Sensor, slots: [Slot], link: LinkRate) -> Channel {
   }
 }
 
-// Returns none if the outline's cycle is too long to unroll.
+// Measures what the radio would send. Returns none if the outline's cycle is too long to unroll.
 pub fn assess(plan: Plan) -> Report? {
-  claim result?.slots == rotation.unroll(plan.outline)
+  claim (result is none) == (rotation.unroll(plan.outline) is none)
+  claim if result is some(report) and rotation.unroll(plan.outline) is some(cycle) {
+    report.cycle == cycle.size
+      and report.can_be_sent() == has_table(plan)
+      and if plan.table_size is some(size) and cycle.size <= size {
+        report.slots.size == size
+          and every at, slot in report.slots { slot == cycle[at % cycle.size] }
+      } else {
+        report.slots == cycle
+      }
+  }
+
   claim if result is some(report) {
     report.link == plan.link
       and report.channels.size == plan.sensors.size
@@ -106,7 +129,10 @@ pub fn assess(plan: Plan) -> Report? {
       and report.idle_slots == report.slots.count(slot => slot is :idle)
   }
 
-  slots = try rotation.unroll(plan.outline)
+  unrolled = try rotation.unroll(plan.outline)
+  cycle = CycleLength(unrolled.size)
+  sizing = sizing_of(cycle, plan.table_size)
+  slots = filled(unrolled, sizing)
   channels = plan.sensors.map(sensor => measure(sensor, slots, plan.link))
   idle_slots = slots.count(slot => slot is :idle)
   prove every at in 0..slots.size { is_known(slots[at], plan.sensors) } by {
@@ -114,7 +140,7 @@ pub fn assess(plan: Plan) -> Report? {
   }
 
   proof turns_add_up(slots, plan.sensors, channels)
-  Report { link: plan.link, slots, channels, idle_slots }
+  Report { link: plan.link, cycle, sizing, slots, channels, idle_slots }
 }
 
 // The rest of this file is proof.
@@ -163,17 +189,28 @@ pub proof fn passing_takes_both(sensor: Sensor, slots: [Slot], link: LinkRate) {
 }
 
 // The harm that all this guards against: a sensor that's shown as passing goes quiet for longer
-// than it can bear. This is about the rotating groups themselves, at any moment, in any cycle.
+// than it can bear. This is about the rotating groups themselves, at any moment, in any cycle. A
+// table that cuts its last cycle short doesn't follow them, and radio_table.stet covers that.
 pub proof fn a_passing_sensor_is_never_late(plan: Plan, index: Size, now: u32) {
   require index < plan.sensors.size
-  claim if assess(plan) is some(report) and report.channels[index].passes() {
+  claim if assess(plan) is some(report)
+      and report.slots.size % report.cycle == 0
+      and report.channels[index].passes() {
     any wait in 1..=max_cycle {
       wait * 10_000 <= plan.sensors[index].max_gap.units * plan.link
         and rotation.sender(plan.outline, now + wait) == :sensor(plan.sensors[index].id)
     }
   }
 
-  if assess(plan) is some(report) and report.channels[index].gap is some(gap) {
+  if assess(plan) is some(report)
+      and report.slots.size % report.cycle == 0
+      and report.channels[index].gap is some(gap) {
+    prove every turn: Size {
+      report.slots[turn % report.slots.size] == rotation.sender(plan.outline, turn)
+    } by {
+      radio_table.the_radio_follows_the_outline(plan, turn)
+    }
+
     comes_on_the_link(plan.outline, report.slots, plan.sensors[index].id, gap.length, now)
   }
 }

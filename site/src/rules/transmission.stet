@@ -2,7 +2,6 @@
 import ./csv_file { as_csv, reads_as }
 import ./fraction { is_rounded }
 import ./plan { Plan, a_name_means_one_sensor, idle_name }
-import ./radio_table { filled }
 import ./report { Report, assess, sends_known_sensors }
 import ./rotation { Slot, sender }
 import ./sensor { Sensor, milliseconds }
@@ -129,6 +128,7 @@ fn c_name(sensor: Sensor) -> Text {
 // The harm is a table that has the car send something other than what was planned. This is about
 // the rotating groups themselves, at any turn, in any cycle.
 pub proof fn a_row_names_what_is_sent(plan: Plan, turn: Size) {
+  require plan.table_size is none
   claim if assess(plan) is some(report) and rows_of(report) returns rows {
     names(rows[turn % (rows.size - 1) + 1], sender(plan.outline, turn), plan)
   }
@@ -143,17 +143,13 @@ pub proof fn a_row_names_what_is_sent(plan: Plan, turn: Size) {
 // A table of a set size has just that many rows, and the same goes for each of them.
 pub proof fn a_sized_table_names_what_is_sent(plan: Plan, turn: Size) {
   require plan.table_size is some(size) and turn < size
-  claim if assess(plan) is some(cycle)
-      and filled(cycle, plan.table_size) is some(table)
-      and rows_of(table) returns rows {
+  claim if assess(plan) is some(table) and table.can_be_sent() and rows_of(table) returns rows {
     plan.table_size is some(size)
       and rows.size == size + 1
       and names(rows[turn + 1], sender(plan.outline, turn), plan)
   }
 
-  if assess(plan) is some(cycle)
-      and filled(cycle, plan.table_size) is some(table)
-      and rows_of(table) returns rows {
+  if assess(plan) is some(table) and table.can_be_sent() and rows_of(table) returns rows {
     prove is_row_of(rows[turn + 1], turn, table)
     has_a_channel(plan, table, turn)
   }

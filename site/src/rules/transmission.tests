@@ -2,7 +2,6 @@ import csv
 import decimal
 import ./helpers { Stroke, outline_from, outline_of, plan_of, renamed, without }
 import ./outline { Item, Name, SensorId, group_of }
-import ./radio_table
 import ./sensor { LinkRate }
 
 fn example(first_name: Str, format: Format) -> Text {
@@ -111,7 +110,8 @@ test "with a size, both files have just that many slots, and the same ones" (
   size: SmallSize,
 ) {
   plan = plan_of(outline_from(strokes), [(1, 1), (1, 1), (1, 1), (1, 1)])
-  table = radio_table.filled(assess(plan) else return, size) else return
+  table = assess(Plan { ..plan, table_size: size }) else return
+  if table.cycle > size { return }
   expected = List.filled_by(size, at => {
     if sender(plan.outline, at) is :sensor(id) { "{id + 1}" } else { "0" }
   })

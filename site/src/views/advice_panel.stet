@@ -27,7 +27,7 @@ pub view AdvicePanel(report: Report) {
       if suggestions.is_all_well
           and suggestions.steps.is_empty()
           and not report.channels.is_empty()
-          and workspace.sent_table?.passing() == report.channels.size {
+          and report.can_be_sent() {
         <li class="finished"><Icon name={icons.flag}/>"Ready to export."</li>
       }
     </ul>
@@ -123,9 +123,7 @@ view Effects(step: Advice, before: Report) {
       if was.share == now.share and was.gap?.length == now.gap?.length { continue }
       <Effect was={was} now={now} link={before.link}/>
     }
-    if after.slots.size != before.slots.size {
-      <p>"Cycle {before.slots.size} → {after.slots.size} slots"</p>
-    }
+    if after.cycle != before.cycle { <p>"Cycle {before.cycle} → {after.cycle} slots"</p> }
   </div>
 }
 

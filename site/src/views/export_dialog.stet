@@ -5,7 +5,8 @@ import extra/code_view
 import widgets/dialog
 import widgets/tabs
 import ../rules/channel_list
-import ../rules/report { Report }
+import ../rules/plan { Plan }
+import ../rules/report { Report, assess }
 import ../rules/transmission { Format }
 import ../workspace
 import ./number_fields { TableSizeField }
@@ -14,25 +15,29 @@ import ./words
 // A choice with no format is the channel list.
 const choices: List<Format?> = Format.all.map(format => some(format)) + [none]
 
-// `report` is of one cycle, and is none while that's too long to unroll. `table` is of what the
-// radio would send, and is also none if the cycle doesn't fit.
-pub view ExportDialog(report: Report?, table: Report?, on.close) {
+// There's no report while the cycle is too long to unroll.
+pub view ExportDialog(report: Report?, on.close) {
   var picked: Format? = Format.spreadsheet
 
   // A new Download button mustn't take the focus from the size's field.
   var has_visited_size = false
 
-  live format = if table is none { none } else { @picked }
+  live has_table = report?.can_be_sent() == true
+  live format = if @has_table { @picked } else { none }
   live title = if @format is none { "Channel list" } else { "Transmission table" }
   live file_name = @format?.file_name else "channel-list.csv"
-  live text = if table is some(found) and @format is some(format) {
+  live text = if report is some(found) and @format is some(format) {
     transmission.exported(found, format)
   } else {
     channel_list.exported(workspace.current, report)
   }
 
-  live shown = if @format is none { report } else { table }
-  live failing = @shown?.channels.filter(it => not it.passes()).map(it => it.sensor.name) else []
+  live failing = report?.channels.filter(it => not it.passes()).map(it => it.sensor.name) else []
+  live judged = match (@format, report?.sizing) {
+    (some(_), _) => "This table"
+    (none, some(:fits(_))) => "The table"
+    else => "The outline"
+  }
 
   <dialog.Dialog
     class="export"
@@ -49,7 +54,7 @@ pub view ExportDialog(report: Report?, table: Report?, on.close) {
       <tabs.Tabs
         id="format"
         aria-label="Format"
-        items={choices.filter(choice => choice is none or table is not none)}
+        items={choices.filter(choice => choice is none or @has_table)}
         selected={@format}
         on.select={@picked = value}
       >
@@ -57,16 +62,16 @@ pub view ExportDialog(report: Report?, table: Report?, on.close) {
       </tabs.Tabs>
       <tabs.Panel id="format" class="file">
         <code_view.Code
-          key={table is none}
+          key={@has_table}
           text={@text}
           language={@format?.language else "csv"}
           title={@file_name}
           line_numbers={false}
         />
       </tabs.Panel>
-      if report is some(cycle) and table is none and workspace.current.table_size is some(size) {
+      if report is some(found) and found.sizing is :too_small(size) {
         <p class="alert danger" role="alert">
-          "One cycle takes {cycle.slots.size.with_commas()} slots, and the table size is"
+          "One cycle takes {found.cycle.with_commas()} slots, and the table size is"
           " {size.with_commas()}, so the transmission table can't be exported."
         </p>
       }
@@ -77,12 +82,11 @@ pub view ExportDialog(report: Report?, table: Report?, on.close) {
         </p>
       } else if not @failing.is_empty() {
         <p class="alert warning" role="alert">
-          "{if @format is none { "The outline" } else { "This table" }} doesn't meet the needs of:"
-          " {@failing.join(", ")}."
+          "{@judged} doesn't meet the needs of: {@failing.join(", ")}."
         </p>
       }
-      if report is some(cycle) and table is some(sent) and sent.slots.size % cycle.slots.size != 0 {
-        <CutShort cycle={cycle} table={sent}/>
+      if report is some(found) and found.slots.size % found.cycle != 0 {
+        <CutShort table={found}/>
       }
     </div>
     <footer>
@@ -91,7 +95,7 @@ pub view ExportDialog(report: Report?, table: Report?, on.close) {
       // A press can set a size that's too small. The key makes a new button then, so that a click
       // meant for the table doesn't get the channel list.
       <button
-        key={table is none}
+        key={@has_table}
         class="primary"
         autofocus={not @has_visited_size}
         on.click={Files.download(File([@text], @file_name))}
@@ -102,14 +106,15 @@ pub view ExportDialog(report: Report?, table: Report?, on.close) {
   </dialog.Dialog>
 }
 
-// The rest of the page measures whole cycles, so it may pass a sensor that this table fails.
-view CutShort(cycle: Report, table: Report) {
+// Says which sensors the size is to blame for, since whole cycles would pass them.
+view CutShort(table: Report) {
+  cycle = assess(Plan { ..workspace.current, table_size: none }) else return
+
   <div class="alert warning cut-short" role="status">
     <div>
       <p>
-        "The table's last cycle stops after {(table.slots.size % cycle.slots.size).with_commas()} of its"
-        " {cycle.slots.size.with_commas()} slots, so the radio's rates and gaps can differ from those"
-        " under Channels and in the channel list."
+        "The table's last cycle stops after {(table.slots.size % table.cycle).with_commas()} of its"
+        " {table.cycle.with_commas()} slots, so its rates and gaps can differ from those of whole cycles."
       </p>
       <ul>
         for at, now in table.channels key now.sensor.id {

@@ -130,7 +130,7 @@ test "setting the size is one step for Undo and for Redo" {
 
 test "editing, importing, taking a suggestion and rebuilding leave the size as it is" {
   set_time_limit(120s)
-  tab = open_with(Plan { ..examples.race_day(), table_size: 100 })
+  tab = open_with(Plan { ..examples.race_day(), table_size: 120 })
   tab.click(first_step)
   tab.click("Rebuild from the needs")
   add_named(tab, "Yaw")
@@ -138,7 +138,7 @@ test "editing, importing, taking a suggestion and rebuilding leave the size as i
   for target in [entry(1), "List again"] { tab.click(target) }
   enter(tab, "Link speed", "600")
   import_pasted(tab, "sensor,min_rate_hz,max_gap_ms\nPitch,1,500")
-  expect saved_plan(tab)?.sensors.size == 12 and shown_size(tab) == "100"
+  expect saved_plan(tab)?.sensors.size == 12 and shown_size(tab) == "120"
 }
 
 test "anything but a whole number from 1 to 10,000 is refused, and the size stays" {
@@ -166,6 +166,8 @@ test "if one cycle doesn't fit, only the channel list can be exported" {
   expect offered(tab) == ["Channel list"] and tab.is_focused("Table size")
   expect alerts(tab)[0]
     == "One cycle takes 72 slots, and the table size is 71, so the transmission table can't be exported."
+  expect alerts(tab)[1]
+    == "The outline doesn't meet the needs of: Rear suspension, Brake pressure, Oil pressure."
   tab.click("Close")
   expect exported_list(tab) == list and list.lines().size == 12
 }
@@ -188,7 +190,6 @@ test "an edit that outgrows the size leaves it, and stops the export until it's 
 // only Throttle can bear that.
 test "a table that cuts a cycle short warns of the sensors that it fails, and is still exported" {
   tab = open_tab("/")
-  list = exported_list(tab)
   tab.click("Export")
   enter(tab, "Table size", "100")
   expect alerts(tab)[0]
@@ -202,10 +203,11 @@ test "a table that cuts a cycle short warns of the sensors that it fails, and is
 
   tab.click(role(:tab, "Channel list"))
   expect alerts(tab)[0]
-    == "The outline doesn't meet the needs of: Rear suspension, Brake pressure, Oil pressure."
+    == "The table doesn't meet the needs of: Front suspension, Rear suspension, Brake pressure, Steering angle, Engine speed, Oil pressure."
   expect tab.count(css(".cut-short li")) == 3
   tab.click("Close")
-  expect table_rows(tab).last() == "100,198,3,Brake pressure" and exported_list(tab) == list
+  expect table_rows(tab).last() == "100,198,3,Brake pressure"
+  expect exported_list(tab).lines()[1] == "1,Front suspension,150,6,165,8,Fails gap"
 
   tab.click("Export")
   enter(tab, "Table size", "144")
@@ -217,7 +219,8 @@ test "an outline that passes is only ready to export if its table fits, and pass
   tab = open_with(plan_of(outline_of("-a"), [(500, 2)]))
   for (size, is_ready) in [("1", false), ("2", true), ("3", false), ("4", true), ("", true)] {
     set_size(tab, size)
-    expect tab.is_visible("1 of 1 pass") and tab.is_visible("Ready to export.") == is_ready
+    expect tab.is_visible(if size == "3" { "0 of 1 pass" } else { "1 of 1 pass" })
+    expect tab.is_visible("Ready to export.") == is_ready
   }
 }
 

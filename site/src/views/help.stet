@@ -34,7 +34,8 @@ pub view Help() {
         <b>"Table size, "</b>
         "in Export, is for a radio that takes a fixed number of slots, from 1 to 10,000. The cycle"
         " repeats until the table is full, and blank means one cycle. If the last cycle is cut"
-        " short, rates and gaps can change, and Export names any sensor that then fails."
+        " short, rates and gaps can change, so the figures, verdicts and suggestions all go by the"
+        " table, as long as one cycle fits in it."
       </li>
     </ul>
     <shortcuts.Sheet commands={commands.all}/>

@@ -13,7 +13,7 @@ Round is fields.Fields
 pub view Sequence(report: Report) {
   live entries = workspace.current.outline.entries
   live width = max(@entries.size, 1)
-  live rounds = List.filled_by(report.slots.size / @width, at => Round { number: at + 1 })
+  live rounds = List.filled_by(report.cycle / @width, at => Round { number: at + 1 })
   live columns = [column("number", "Round", sortable: false, width: 72)]
     + List.filled_by(@width, turn => {
       column("{turn}", "Turn {turn + 1}", sortable: false, has_data: false)
@@ -40,7 +40,7 @@ view SlotButton(at: Int, report: Report) {
     class.toned={sensor is not none}
     class.picked={sensor is some(it) and selection.channel?.sensor.id == it.id}
     style.--hue={sensor?.hue}
-    aria-current={at == playback.slot}
+    aria-current={at == playback.slot % report.cycle}
     on.click={
       playback.stop_at(at)
       if sensor is some(it) { selection.pick_sensor(it.id) }

@@ -46,10 +46,6 @@ pub view TopBar() {
     </div>
   </header>
   if @is_exporting {
-    <ExportDialog
-      report={workspace.findings}
-      table={workspace.sent_table}
-      on.close={@is_exporting = false}
-    />
+    <ExportDialog report={workspace.findings} on.close={@is_exporting = false}/>
   }
 }
