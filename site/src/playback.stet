@@ -9,11 +9,11 @@ pub var is_playing = false
 // How far the car has gone, in slots. It rests in the middle of one.
 var distance = 0.5
 
-live cycle = workspace.findings?.slots.size else 1
+live lap_length = workspace.findings?.slots.size else 1
 
-// The cycle can get shorter under the car, so this wraps.
-pub live laps = @distance / F64(@cycle) - (@distance / F64(@cycle)).floor()
-pub live slot = (@laps * F64(@cycle)).floor().to_int_clamped(0, @cycle - 1)
+// The lap can get shorter under the car, so this wraps.
+pub live laps = @distance / F64(@lap_length) - (@distance / F64(@lap_length)).floor()
+pub live slot = (@laps * F64(@lap_length)).floor().to_int_clamped(0, @lap_length - 1)
 
 // The entries that pass the current slot down, from the top of the outline.
 pub live route = rotation.route(workspace.current.outline, @slot)
@@ -37,6 +37,6 @@ task drive {
     // A hidden tab gets no frames, and the car shouldn't leap when it's shown again.
     seconds = min(now - last_frame, 100.0) / 1000.0
     last_frame = now
-    @distance = @laps * F64(@cycle) + seconds * slots_a_second
+    @distance = @laps * F64(@lap_length) + seconds * slots_a_second
   }
 }

@@ -93,3 +93,38 @@ test "each suggestion gives the figures that it promised, and a table that can b
 
   expect tab.is_enabled("Undo")
 }
+
+test "the page says what it's measuring, and the lap goes on to the table's last slot" {
+  tab = race_day_at(256)
+  expect tab.texts(css(".lap header :is(h2, p)")) == [
+    "The table, as a lap",
+    "256 slots in 512 ms, and then it repeats",
+    "6 of 11 pass",
+    "Measuring the table of 256 slots. One cycle takes 72.",
+  ]
+  expect tab.texts(css(".channels th")).has("The table")
+  expect tab.has_text(css(".summary"), "tried on the whole table")
+  expect tab.is_visible("Sensors 125/128 + idle 3/128 = 1 link")
+  tab.click(role(:button, "Throttle"))
+  expect tab.texts(css(".where")) == ["From slot 238 to slot 22 of the next table"]
+
+  // Sequence lists one cycle, in which the table's last slot is the 40th.
+  tab.type("Slot", "256")
+  tab.click(role(:tab, "Sequence"))
+  expect tab.texts(css(".on-air")) == ["Slot 256: Driver › Steering angle"]
+  expect tab.texts(css(".slot[aria-current=true]")) == ["40 Steering angle"]
+  expect tab.attribute(css(".sequence table"), "aria-rowcount") == "13"
+  set_size(tab, "")
+  expect tab.count(css(".size-note")) == 0 and tab.is_visible("One cycle, as a lap")
+}
+
+test "while one cycle doesn't fit, the figures are one cycle's, as it says beside the score" {
+  tab = race_day_at(71)
+  expect tab.texts(css(".lap header :is(h2, p)")) == [
+    "One cycle, as a lap",
+    "72 slots in 144 ms, and then it repeats",
+    "8 of 11 pass",
+    "One cycle's 72 slots don't fit in the table size of 71, so these figures are one cycle's.",
+  ]
+  expect tab.is_visible("Use 1,080 slots/s")
+}

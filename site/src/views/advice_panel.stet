@@ -49,7 +49,7 @@ pub view AdvicePanel(report: Report) {
   </section>
 }
 
-fn summary(report: Report) -> Str {
+fn summary(report: Report) -> Text {
   if report.channels.is_empty() { return "Add some sensors, and say what each one needs." }
   if suggestions.is_all_well {
     if suggestions.steps.is_empty() { return "Every sensor passes." }
@@ -61,7 +61,7 @@ fn summary(report: Report) -> Str {
   }
 
   if suggestions.steps.any(step => step.outcome.passing() > report.passing()) {
-    return "Each was tried on the whole cycle, and fails no sensor that passes now."
+    return "Each was tried on the whole {words.measured_noun(report)}, and fails no sensor that passes now."
   }
 
   match (suggestions.steps.is_empty(), suggestions.fresh_start is not none) {

@@ -48,6 +48,7 @@ fn is_measured(field: Str) -> Bool { field is "passes" | "share" | "rate" | "gap
 // There's no report while the cycle is too long to unroll. Only the sensors whose names
 // have `sought` in them are listed.
 pub view Channels(report: Report?, sought: Str) {
+  live lane_title = if report is some(found) { words.measured_title(found) } else { "" }
   live columns = [
     column("name", "Sensor", width: 164),
     column("channel", "Channel", width: 92, numeric: true),
@@ -63,7 +64,7 @@ pub view Channels(report: Report?, sought: Str) {
       width: if report is none { none } else { 112 },
       has_data: false,
     ),
-    column("lane", "One cycle", sortable: false, cell_class: "lane-cell", has_data: false),
+    column("lane", @lane_title, sortable: false, cell_class: "lane-cell", has_data: false),
     data_table.actions_column("Edit", width: 48),
   ].filter(it => report is not none or not is_measured(it.field))
   live rows = workspace.current.sensors
@@ -128,7 +129,7 @@ view MeasuredCell(channel: Channel, report: Report, field: Str) {
   sensor = channel.sensor
   share_tip = "{channel.turns} of {report.slots.size} slots"
   rate_tip = "Exactly {channel.rate.exact()} Hz"
-  gap_tip = words.gap_place(channel, report.slots.size)
+  gap_tip = words.gap_place(channel, report)
 
   // The figures can't take the focus, so the name has their tooltips too.
   match field {
@@ -157,7 +158,7 @@ view MeasuredCell(channel: Channel, report: Report, field: Str) {
 // Shows that the shares fill the link. The total is added up here, and isn't just written as 1.
 view Budget(report: Report) {
   used = report.channels.sum(channel => Int(channel.turns))
-  cycle = report.slots.size
+  total = report.slots.size
 
   <div class="budget">
     <div class="shares" aria-hidden="true">
@@ -172,8 +173,8 @@ view Budget(report: Report) {
       if report.idle_slots > 0 { <i class="idle" style.flex-grow={report.idle_slots}></i> }
     </div>
     <p>
-      "Sensors {Fraction(used, cycle).exact()} + idle {report.idle_share().exact()}"
-      " = {Fraction(used + report.idle_slots, cycle).exact()} link"
+      "Sensors {Fraction(used, total).exact()} + idle {report.idle_share().exact()}"
+      " = {Fraction(used + report.idle_slots, total).exact()} link"
     </p>
   </div>
 }

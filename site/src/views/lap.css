@@ -1,8 +1,10 @@
 .lap { grid-area: lap; display: flex; flex-direction: column; background: radial-gradient(ellipse at 50% 50%, #1a2524, var(--card) 70%) }
-header { display: flex; align-items: start; justify-content: space-between; gap: 1rem }
+header { display: grid; grid-template-columns: 1fr auto; align-items: start; gap: 0 1rem }
 hgroup { gap: 0 }
 .lap header .score { margin: 0; padding: 0.2rem 0.8rem; border-radius: 1rem; background: var(--destructive-soft); color: var(--destructive); font-size: 1rem; font-weight: 700; white-space: nowrap }
 .lap header .score.clear { background: var(--success-soft); color: var(--success) }
+.lap header .size-note { grid-column: 1 / -1; color: var(--foreground); text-align: right }
+.lap header .size-note.unfit { color: var(--warning) }
 
 .lap > svg { flex: 1; width: 100%; max-height: 24rem; padding: 0 0.75rem }
 .asphalt, .slots, .silence { fill: none; stroke-linejoin: round }

@@ -1,4 +1,5 @@
-// One cycle drawn as a lap of a circuit, so that a gap across the wrap is just one more stretch.
+// One cycle, or the table, drawn as a lap of a circuit, so that a gap across the wrap is just one
+// more stretch.
 import icons { Icon }
 import ../playback
 import ../rules/describe
@@ -13,15 +14,16 @@ import ./words
 const whole_lap = circuit.stretch(0.0, 1.0) + "Z"
 
 pub view Lap(report: Report) {
-  live cycle = report.slots.size
+  live length = report.slots.size
+  live title = words.measured_title(report)
   live has_all_passed = report.passing() == report.channels.size
 
-  <section class="panel lap" aria-label="One cycle">
+  <section class="panel lap" aria-label={@title}>
     <header>
       <hgroup>
-        <h2>"One cycle, as a lap"</h2>
+        <h2>"{@title}, as a lap"</h2>
         <p class="cycle">
-          "{@cycle.with_noun("slot", "slots")} in {words.time_text(@cycle, report.link)}, and then it repeats"
+          "{@length.with_noun("slot", "slots")} in {words.time_text(@length, report.link)}, and then it repeats"
         </p>
       </hgroup>
       if not report.channels.is_empty() {
@@ -29,11 +31,12 @@ pub view Lap(report: Report) {
           "{report.passing()} of {report.channels.size} pass"
         </p>
       }
+      <SizeNote report={report}/>
     </header>
     <svg
       viewBox="-4 0 648 306"
       role="group"
-      aria-label="The cycle's slots, in order round a circuit"
+      aria-label="The {words.measured_noun(report)}'s slots, in order round a circuit"
     >
       if selection.channel is some(channel) { <Silence channel={channel} report={report}/> }
       <path class="asphalt" d={whole_lap}/>
@@ -44,6 +47,21 @@ pub view Lap(report: Report) {
     </svg>
     <Transport report={report}/>
   </section>
+}
+
+// With a table size, this says what the score and the other figures go by.
+view SizeNote(report: Report) {
+  match report.sizing {
+    :blank => {}
+    :fits(size) => <p class="size-note" role="status">
+      "Measuring the table of {size.with_noun("slot", "slots")}. One cycle takes"
+      " {report.cycle.with_commas()}."
+    </p>
+    :too_small(size) => <p class="size-note unfit" role="status">
+      "One cycle's {report.cycle.with_commas()} slots don't fit in the table size of"
+      " {size.with_commas()}, so these figures are one cycle's."
+    </p>
+  }
 }
 
 // Traces every slot that holds `wanted`, with a little space at each end.
@@ -79,14 +97,14 @@ view Slots(report: Report) {
 // Lines the track from one reading to the next, and turns red where the next one is overdue.
 view Silence(channel: Channel, report: Report) {
   gap = channel.gap else return
-  cycle = F64(report.slots.size)
+  lap = F64(report.slots.size)
   start = F64(gap.start) + 0.5
   end = start + F64(gap.length)
   due = start + F64(channel.sensor.max_gap.units * report.link) / 10_000.0
 
-  <path class="silence" d={circuit.stretch(start / cycle, min(end, due) / cycle)}/>
+  <path class="silence" d={circuit.stretch(start / lap, min(end, due) / lap)}/>
   if not channel.is_gap_met {
-    <path class="silence overdue" d={circuit.stretch(due / cycle, end / cycle)}/>
+    <path class="silence overdue" d={circuit.stretch(due / lap, end / lap)}/>
   }
 }
 
@@ -117,7 +135,7 @@ view Infield(report: Report) {
         {words.gap_text(channel, report.link)}
       </text>
       <text y="166">"longest silence, where {written(channel.sensor.max_gap)} ms is allowed"</text>
-      <text class="where" y="187">{words.gap_place(channel, report.slots.size)}</text>
+      <text class="where" y="187">{words.gap_place(channel, report)}</text>
     } else {
       <text y="145">"Radio silence. Add a sensor to begin."</text>
     }

@@ -1,7 +1,7 @@
 // How the page writes its figures.
 import ../rules/fraction { is_rounded }
 import ../rules/plan { ChannelFault, NameFault, max_channels }
-import ../rules/report { Channel }
+import ../rules/report { Channel, Report }
 import ../rules/sensor { LinkRate, milliseconds }
 
 pub fn time_text(slots: Size, link: LinkRate) -> Text {
@@ -27,11 +27,20 @@ pub fn gap_text(channel: Channel, link: LinkRate) -> Text {
   if channel.gap is some(gap) { time_text(gap.length, link) } else { "endless" }
 }
 
+// What the report's figures are of.
+pub fn measured_noun(report: Report) -> Str {
+  if report.sizing is :fits(_) { "table" } else { "cycle" }
+}
+
+pub fn measured_title(report: Report) -> Str {
+  if report.sizing is :fits(_) { "The table" } else { "One cycle" }
+}
+
 // Says where a gap is. People count slots from 1.
-pub fn gap_place(channel: Channel, cycle: Size) -> Text {
+pub fn gap_place(channel: Channel, report: Report) -> Text {
   gap = channel.gap else return "It isn't in the outline"
-  end = "slot {(gap.start + gap.length) % cycle + 1}"
-  "From slot {gap.start + 1} to {end}{if gap.wraps(cycle) { " of the next cycle" } else { "" }}"
+  place = "From slot {gap.start + 1} to slot {(gap.start + gap.length) % report.slots.size + 1}"
+  if gap.wraps(report.slots.size) { "{place} of the next {measured_noun(report)}" } else { place }
 }
 
 // Says how a channel's rate and gap would change, leaving out either if it wouldn't.
