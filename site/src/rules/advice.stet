@@ -125,13 +125,15 @@ fn try_out(idea: Idea, channel: Channel, plan: Plan, before: Report, edit effort
   if cycle > max(before.cycle, comfortable_cycle) { return none }
   sizing = sizing_of(cycle, plan.table_size)
   if sizing is :too_small(_) and before.can_be_sent() { return none }
-  measured = if sizing is :fits(size) { size } else { cycle }
+
+  // The rest of a table is only copied from the cycle, which is quicker than unrolling.
+  pass = cycle + if sizing is :fits(size) { (size - cycle) / 8 } else { 0 }
 
   // Most ideas don't even help their own sensor, which is quick to find out.
-  effort += cycle + (measured - cycle) / 4
+  effort += pass
   if not helps(outline, sizing, idea.kind, channel, before) { return none }
 
-  effort += cycle + measured * (plan.sensors.size / 4)
+  effort += pass + cycle * (plan.sensors.size / 4)
 
   // allow(slow-guard): checking a plan is quick beside unrolling it.
   changed = Plan { ..plan, outline }

@@ -1,6 +1,7 @@
 import ./examples
 import ./fraction { Fraction }
 import ./helpers { Stroke, outline_from, outline_of, plan_of, text_of, whole_car_needs }
+import ./outline { Item, group_of }
 import ./rebuild
 import ./sensor { Hertz, Milliseconds, Sensor }
 
@@ -71,6 +72,14 @@ test "taking the first suggestion three times mends the race day example" {
   expect assess(plan)?.passing() == plan.sensors.size
 }
 
+// This size is a whole number of each cycle that's suggested, so it changes no figure.
+test "a long table of whole cycles gets the suggestions that one cycle does" {
+  set_time_limit(120s)
+  plan = examples.race_day()
+  expect advice_for(Plan { ..plan, table_size: 9936 }).map(advice => advice.idea)
+    == advice_for(plan).map(advice => advice.idea)
+}
+
 type Period = Int where 2 <= it <= 24
 type SmallSize = Int where 1 <= it <= 60
 
@@ -137,4 +146,11 @@ test "a whole car's sensor that needs a shorter gap is offered a step that passe
   plan = car.with_sensor(Sensor { ..seen, max_gap }, seen: seen)
   expect assess(plan)?.passing() == 119 and assess(plan)?.idle_slots == 0
   expect advice_for(plan).any(advice => advice.outcome.passing() == 120)
+}
+
+test "a whole car in one flat list gets suggestions, even with the largest table" {
+  set_time_limit(120s)
+  flat = group_of("Link", List.filled_by(120, id => Item.sensor(id))).numbered()
+  plan = Plan { ..plan_of(flat, whole_car_needs()), link: 4000, table_size: 10_000 }
+  expect not advice_for(plan).is_empty()
 }

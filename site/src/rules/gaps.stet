@@ -32,32 +32,64 @@ pub spec fn comes_within(slots: [Slot], sensor: SensorId, from: Int, wait: Int) 
   any at in from + 1..=from + wait { is_sent(slots, sensor, at) }
 }
 
-// Returns none for a sensor that's never sent. The gap that wraps into the next cycle wins a tie,
-// and otherwise the earliest does.
-pub fn longest_gap(slots: [Slot], sensor: SensorId) -> Gap? {
-  claim (result is none) == not slots.has(:sensor(sensor))
-  claim if result is some(gap) {
-    is_gap(slots, sensor, gap) and always_comes_within(slots, sensor, gap.length)
+// What some slots give a sensor that's among them: how many readings, where the first and last
+// are, and the earliest of the longest gaps between those. That has no length if there's just one.
+pub data Tally { turns: Size, first: Size, last: Size, longest: Gap }
+
+// Returns the tally for each id. A table can be long, so one pass does for all the sensors.
+pub fn tallies(slots: [Slot]) -> List<Tally?> {
+  claim result.size == 255 and every id in 0..255 { is_tally_of(result[id], slots, id, slots.size) }
+
+  var found = List<Tally?>.filled(255, none)
+  for at, slot in slots {
+    invariant found.size == 255 and every id in 0..255 { is_tally_of(found[id], slots, id, at) }
+
+    :sensor(id) = slot else continue
+    found[id] = extended(found[id], at)
   }
 
-  first = try slots.find_where(slot => slot.holds(sensor))
-  last = try slots.find_last_where(slot => slot.holds(sensor))
-  var longest = Gap { start: last, length: first + slots.size - last }
-  var previous = first
-  for at in first + 1..=last {
-    invariant first <= previous < at and is_sent(slots, sensor, previous)
-    invariant every between in previous + 1..at { not is_sent(slots, sensor, between) }
-    invariant is_gap(slots, sensor, longest) and longest.length >= first + slots.size - last
-    invariant every from in first..previous { comes_within(slots, sensor, from, longest.length) }
+  found
+}
 
-    if not slots[at].holds(sensor) { continue }
-    if at - previous > longest.length { longest = Gap { start: previous, length: at - previous } }
-    prove is_sent(slots, sensor, at)
-    previous = at
+fn extended(tally: Tally?, at: Size) -> Tally {
+  was = tally
+    else return Tally { turns: 1, first: at, last: at, longest: Gap { start: at, length: 0 } }
+  gap = Gap { start: was.last, length: at - was.last }
+  longest = if gap.length > was.longest.length { gap } else { was.longest }
+  Tally { turns: was.turns + 1, first: was.first, last: at, longest }
+}
+
+// The tally is of the slots before `end`.
+pub spec fn is_tally_of(tally: Tally?, slots: [Slot], sensor: SensorId, end: Int) -> Bool {
+  0 <= end <= slots.size and match tally {
+    none => (every at in 0..end { not is_sent(slots, sensor, at) })
+      and slots[..end].count(slot => slot.holds(sensor)) == 0
+    some(Tally { turns, first, last, longest }) => first <= last < end
+      and turns == slots[..end].count(slot => slot.holds(sensor))
+      and is_sent(slots, sensor, first)
+      and is_sent(slots, sensor, last)
+      and (every at in 0..first { not is_sent(slots, sensor, at) })
+      and (every at in last + 1..end { not is_sent(slots, sensor, at) })
+      and (longest.length == 0 or is_gap(slots, sensor, longest))
+      and every from in first..last { comes_within(slots, sensor, from, longest.length) }
   }
+}
 
-  prove is_sent(slots, sensor, first) and is_sent(slots, sensor, first + slots.size)
-  longest
+// Takes in the gap that wraps from the last of `size` slots to the first, which wins a tie.
+pub fn Tally.longest_gap(self, size: Size) -> Gap {
+  wrap = Gap { start: @last, length: @first + size - @last }
+  if @longest.length > wrap.length { @longest } else { wrap }
+}
+
+pub proof fn no_wait_is_longer(tally: Tally, slots: [Slot], sensor: SensorId) {
+  require is_tally_of(tally, slots, sensor, slots.size)
+  claim is_gap(slots, sensor, tally.longest_gap(slots.size))
+  claim always_comes_within(slots, sensor, tally.longest_gap(slots.size).length)
+
+  prove is_sent(slots, sensor, tally.first + slots.size)
+  prove every at in slots.size..slots.size + tally.first {
+    not is_sent(slots, sensor, at - slots.size) and not is_sent(slots, sensor, at)
+  }
 }
 
 // Returns the gap after each of the sensor's readings, in order.

@@ -1,6 +1,6 @@
 import ./helpers { slots_of }
 
-fn longest(text: Str) -> Gap? { longest_gap(slots_of(text), 0) }
+fn longest(text: Str) -> Gap? { tallies(slots_of(text))[0]?.longest_gap(text.size) }
 
 expect longest("a") == Gap { start: 0, length: 1 }
 expect longest("-a--") == Gap { start: 1, length: 4 }

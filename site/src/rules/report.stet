@@ -1,6 +1,6 @@
 // Compares what each sensor gets from a plan with what it needs.
 import ./fraction { Fraction }
-import ./gaps { Gap }
+import ./gaps { Gap, Tally }
 import ./outline { Group, SensorId }
 import ./plan { Plan, is_among, is_listing_only }
 import ./radio_table { Sizing, filled, has_table, sizing_of }
@@ -88,8 +88,20 @@ pub fn measure(sensor: Sensor, slots: [Slot], link: LinkRate) -> Channel {
   require 1 <= slots.size <= max_cycle
   claim result.sensor == sensor and is_true_of(result, slots, link)
 
-  turns = slots.count(slot => slot.holds(sensor.id))
-  gap = gaps.longest_gap(slots, sensor.id)
+  channel_of(sensor, gaps.tallies(slots)[sensor.id], slots, link)
+}
+
+fn channel_of(sensor: Sensor, tally: Tally?, slots: [Slot], link: LinkRate) -> Channel {
+  require 1 <= slots.size <= max_cycle
+  proved require gaps.is_tally_of(tally, slots, sensor.id, slots.size)
+  claim result.sensor == sensor and is_true_of(result, slots, link)
+
+  if tally is some(found) {
+    proof gaps.no_wait_is_longer(found, slots, sensor.id)
+  }
+
+  turns = tally?.turns else 0
+  gap = tally?.longest_gap(slots.size)
   Channel {
     sensor,
     turns,
@@ -133,7 +145,8 @@ pub fn assess(plan: Plan) -> Report? {
   cycle = CycleLength(unrolled.size)
   sizing = sizing_of(cycle, plan.table_size)
   slots = filled(unrolled, sizing)
-  channels = plan.sensors.map(sensor => measure(sensor, slots, plan.link))
+  tallies = gaps.tallies(slots)
+  channels = plan.sensors.map(sensor => channel_of(sensor, tallies[sensor.id], slots, plan.link))
   idle_slots = slots.count(slot => slot is :idle)
   prove every at in 0..slots.size { is_known(slots[at], plan.sensors) } by {
     sends_known_sensors(plan.outline, plan.sensors, at)
