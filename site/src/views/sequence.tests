@@ -1,4 +1,9 @@
-import test_tabs { css, open_tab, role }
+import test_tabs { BrowserTab, css, open_tab, role }
+import ../page_helpers { open_with }
+import ../rules/examples
+import ../rules/outline { Item, Name, group_of }
+import ../rules/plan { Plan, first_ids }
+import ../rules/sensor { Sensor }
 
 with test_tabs
 
@@ -12,4 +17,41 @@ test "the sequence lists the slots in order, and a click sends the car to one" {
     == ["6 Engine speed", "12 Oil pressure", "18 Gear", "24 Tyre pressure"]
   tab.click("18 Gear")
   expect tab.texts(css(".on-air")) == ["Slot 18: Car › Gear"] and tab.texts(css(".who")) == ["Gear"]
+}
+
+fn open_sequence(plan: Plan, window: (Int, Int)) -> BrowserTab {
+  tab = open_with(plan)
+  tab.resize(window.0, window.1)
+  tab.click(role(:tab, "Sequence"))
+  tab
+}
+
+// Text that's cut off still reads whole, so this goes by the layout.
+fn is_anything_cut(tab: BrowserTab) -> Bool {
+  tab.overflows_horizontally(css(".sequence :is(th, td, .slot)"))
+}
+
+fn plan_with(names: [Name], items: [Item]) -> Plan {
+  sensors = List.filled_by(names.size, id => {
+    Sensor { id, name: names[id], hue: 0, min_rate: 0, max_gap: 600_000 }
+  })
+
+  outline = group_of("Radio link", items).numbered()
+  Plan { link: 500, sensors, outline, used_ids: first_ids(names.size) }
+}
+
+test "the flat list's slots have their whole names, on a laptop and on a phone" {
+  tab = open_sequence(examples.flat_list(), each((1366, 768), (390, 800)))
+  slots = tab.texts(css(".slot"))
+  expect slots[1] == "2 Rear suspension" and slots[9] == "10 Oil temperature"
+  expect not is_anything_cut(tab)
+}
+
+test "with 120 sensors at the top, each slot has its own whole number and name" {
+  set_time_limit(120s)
+  names = List.filled_by(120, at => Name("Probe {at + 1}"))
+  plan = plan_with(names, List.filled_by(120, id => Item.sensor(id)))
+  tab = open_sequence(plan, each((1366, 768), (390, 800)))
+  expect tab.texts(css(".slot"))[99..107] == List.filled_by(8, at => "{100 + at} Probe {100 + at}")
+  expect not is_anything_cut(tab)
 }
