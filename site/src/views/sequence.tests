@@ -1,4 +1,4 @@
-import test_tabs { BrowserTab, css, open_tab, role }
+import test_tabs { BrowserTab, css, open_tab, role, wait }
 import ../page_helpers { open_with }
 import ../rules/examples
 import ../rules/outline { Item, Name, group_of }
@@ -54,4 +54,28 @@ test "with 120 sensors at the top, each slot has its own whole number and name" 
   tab = open_sequence(plan, each((1366, 768), (390, 800)))
   expect tab.texts(css(".slot"))[99..107] == List.filled_by(8, at => "{100 + at} Probe {100 + at}")
   expect not is_anything_cut(tab)
+}
+
+// The names run from the shortest to the widest that's allowed. The first entry is a group, so the
+// rows that are drawn later have other names, and one plan's numbers reach five digits.
+test "whatever the outline, names and window, every slot can be scrolled to and read whole" {
+  set_time_limit(240s)
+  names = [Name("i"), Name("Oil temperature"), Name("W".repeat(40)), Name("油".repeat(40))]
+  (width, rounds) = each((1, 200), (2, 4), (7, 60), (20, 500), (40, 2))
+  group = group_of("Group", List.filled_by(rounds, at => Item.sensor(4 * at / rounds)))
+  others = List.filled_by(width - 1, at => if at == 1 { Item.idle } else { Item.sensor(at % 4) })
+  tab = open_sequence(plan_with(names, [Item.group(group)] + others), (390, 800))
+  for window in [390, 820, 1366, 1920] {
+    tab.resize(window, 800)
+    for distance in [-1e6, 1e6, 1e6] {
+      tab.scroll_by(css(".sequence"), distance, distance)
+      wait(100ms)
+      expect not is_anything_cut(tab) and not tab.overflows_horizontally(css("html"))
+    }
+
+    frame = tab.bounding_box(css(".sequence"))
+    last = tab.bounding_boxes(css(".slot")).last() else panic("there are slots")
+    expect tab.texts(css(".slot small")).last() == "{width * rounds}"
+    expect last.overlaps(frame) and last.x + last.width <= frame.x + frame.width
+  }
 }
