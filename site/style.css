@@ -52,7 +52,10 @@ main {
 .results > header { display: flex; flex-wrap: wrap; align-items: center; justify-content: space-between; gap: 0.5rem; padding-block: 0; border-bottom: 1px solid var(--border) }
 .results [role="tablist"] { border: 0; box-shadow: none }
 .results [role="tabpanel"] { margin: 0; padding: 0 }
-.sequence { max-height: 32rem }
+.sequence { max-height: 32rem; margin-inline: 0; padding-inline: 0 }
+
+/* Each column is as wide as its slots need, and the table scrolls sideways if that's too wide. */
+.sequence table { table-layout: auto }
 .app > .alert { margin-bottom: 0.75rem }
 
 /* With nothing measured, the table is narrow enough to stay beside the outline. */

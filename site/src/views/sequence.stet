@@ -14,6 +14,7 @@ pub view Sequence(report: Report) {
   live entries = workspace.current.outline.entries
   live width = max(@entries.size, 1)
   live rounds = List.filled_by(report.cycle / @width, at => Round { number: at + 1 })
+  live digits = "{report.cycle}".size
   live columns = [column("number", "Round", sortable: false, width: 72)]
     + List.filled_by(@width, turn => {
       column("{turn}", "Turn {turn + 1}", sortable: false, has_data: false)
@@ -21,7 +22,13 @@ pub view Sequence(report: Report) {
 
   live table = data_table.table(@rounds, round => "{round.number}", @columns, is_paged: false)
 
-  <data_table.Table table={@table} label="Sequence" cards={false} class="sequence pin-first">
+  <data_table.Table
+    table={@table}
+    label="Sequence"
+    cards={false}
+    class="sequence pin-first"
+    style.--digits={@digits}
+  >
     view cell(round, field) {
       match field.to_int() {
         some(turn) => <SlotButton at={(round.number - 1) * @width + turn} report={report}/>

@@ -73,7 +73,7 @@ test "whatever the outline, names and window, every slot can be scrolled to and 
       expect not is_anything_cut(tab) and not tab.overflows_horizontally(css("html"))
     }
 
-    frame = tab.bounding_box(css(".sequence"))
+    frame = tab.bounding_box(css(".results"))
     last = tab.bounding_boxes(css(".slot")).last() else panic("there are slots")
     expect tab.texts(css(".slot small")).last() == "{width * rounds}"
     expect last.overlaps(frame) and last.x + last.width <= frame.x + frame.width
