@@ -239,3 +239,18 @@ test "the preview warns of each channel that's used again" {
     "This plan has used all 255 channels, so another sensor may have had channels 2, 3. Send the receiver a new export.",
   ]
 }
+
+test "pasted ditto marks refuse the list, and don't give one sensor another's needs" {
+  tab = open_tab("/")
+  paste_list(
+    tab,
+    "sensor\tunit\tmin_rate_hz\tmax_gap_ms\nFront suspension\t\"\t200\t5\nRear suspension\t\"\t100\t10",
+  )
+  expect tally(tab) == "" and refusal(tab).starts_with("Row 2 has a quoted cell that holds a tab")
+
+  tab.type(
+    css("textarea"),
+    "sensor\tnotes\tmin_rate_hz\tmax_gap_ms\nGear\t\"Two\nlines\"\t10\t100\nThrottle\t12\" pipe\t15\t50",
+  )
+  expect tally(tab) == "0 new, 2 changed, 0 unchanged, 9 missing"
+}
