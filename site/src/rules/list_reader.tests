@@ -76,3 +76,23 @@ test "whatever a spreadsheet has in its cells comes back, with any separator" (
   for cell in cells { out.write_row([cell, cells[0], "0,5", "2"]) }
   expect found(out.take_text()) == List.filled_by(3, at => "{at + 2}|{cells[at].trim()}|0,5|2|")
 }
+
+type Mark = quote | space | letter
+type Column = Int where 0 <= it <= 3
+
+// A spreadsheet copies a cell of one line just as it is, whatever quotes it has.
+test "pasted cells are refused, or else each line is a row with its own needs" (
+  notes: [[Mark?; 3]; 4],
+  column: Column,
+) {
+  var lines: List<List<Text>> = [["sensor", "min_rate_hz", "max_gap_ms"]]
+  lines[0].insert(column, "notes")
+  for at, marks in notes {
+    lines.push(["S{at}", "{at}", "1{at}"])
+    note = marks.filter_map(mark => mark).map(mark => ["\"", " ", "x"][Int(mark)]).join("")
+    lines[at + 1].insert(column, note)
+  }
+
+  rows = found(lines.map(cells => cells.join("\t")).join("\n")) catch Unreadable(_) { return }
+  expect rows == List.filled_by(4, at => "{at + 2}|S{at}|{at}|1{at}|")
+}
