@@ -19,6 +19,7 @@ pub type Unreadable =
   | missing(List<Heading>)
   | repeated(Heading)
   | unclosed_quote(row: Size)
+  | quoted_tab(row: Size)
   | stray_return(row: Size)
   | no_rows
 
@@ -68,6 +69,12 @@ fn cells_of(text: Str, separator: Separator) -> List<List<Text>> fails Unreadabl
     }
 
     if not has_row { return cells }
+
+    // A spreadsheet pastes a ditto mark as a bare quote, so this may be several cells run together.
+    if separator == '\t' and reader.row.any(cell => cell.has('\t')) {
+      fail Unreadable.quoted_tab(cells.size + 1)
+    }
+
     cells.push(trimmed(reader.row))
   }
 }

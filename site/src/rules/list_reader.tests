@@ -52,6 +52,15 @@ test "a list that can't be read as a whole is refused" {
   expect read_rows(each("", " \n", headings, "{headings},,\n")) fails Unreadable.no_rows
 }
 
+test "where tabs separate cells, a quoted tab is refused in any column, with its row" {
+  start = "sensor\tmin_rate_hz\tmax_gap_ms\tnotes\na\t1\t2\t\"x\ny\"\n\n"
+  row = each("b\t1\t2\t\"\t\"", "\"b\tc\"\t1\t2", "b\t1\t2\t\"\nc\t3\t4\t\"", "\"b\tc\" d\t1\t2")
+  expect read_rows(start + row) fails Unreadable.quoted_tab(4)
+  expect read_rows("sensor\t\"\tmin_rate_hz\tmax_gap_ms\na\t\"\t1\t2") fails Unreadable.quoted_tab(
+    1
+  )
+}
+
 test "a need has at most one digit after its point or comma" {
   expect read_need(each("0,5", "0.5", ".5", "00.5")) == 0.5
   expect read_need(each("2000", "2000.", "2000,0")) == 2000
@@ -64,7 +73,7 @@ test "a need has at most one digit after its point or comma" {
 
 type Piece = comma | semicolon | tab | quote | space | line | letter
 
-test "whatever a spreadsheet has in its cells comes back, with any separator" (
+test "whatever a spreadsheet has in its cells comes back, except a tab where tabs separate them" (
   names: [List<Piece>; 3],
 ) {
   separator: Separator = each(',', ';', '\t')
@@ -74,7 +83,12 @@ test "whatever a spreadsheet has in its cells comes back, with any separator" (
   var out = csv.Writer.for_programs(separator)
   out.write_row(["sensor", "notes", "min_rate_hz", "max_gap_ms"])
   for cell in cells { out.write_row([cell, cells[0], "0,5", "2"]) }
-  expect found(out.take_text()) == List.filled_by(3, at => "{at + 2}|{cells[at].trim()}|0,5|2|")
+  text = out.take_text()
+  if separator == '\t' and cells.find_where(cell => cell.has('\t')) is some(at) {
+    expect read_rows(text) fails Unreadable.quoted_tab(at + 2)
+  } else {
+    expect found(text) == List.filled_by(3, at => "{at + 2}|{cells[at].trim()}|0,5|2|")
+  }
 }
 
 type Mark = quote | space | letter

@@ -12,6 +12,8 @@ pub fn unreadable_text(reason: Unreadable) -> Text {
     :missing(headings) => "The list has no {headings.map(it => it.name).join(" or ")} heading."
     :repeated(heading) => "The list has the {heading.name} heading more than once."
     :unclosed_quote(row) => "Row {row} has a quote that isn't closed."
+    :quoted_tab(row) => "Row {row} has a quoted cell that holds a tab, so it's unclear where its"
+      + " cells end. Take out the quote or the tab, or save the list as a CSV file."
     :stray_return(row) => "Row {row} has another kind of line end. Save the list again."
     :no_rows => "The list has no sensor rows."
   }
