@@ -4,7 +4,8 @@ import ../page_helpers {
   import_pasted, paste_list, saved_plan, transmission_csv,
 }
 import ../rules/examples
-import ../rules/helpers { second_version_text }
+import ../rules/helpers { renamed, second_version_text }
+import ../rules/outline { Name }
 
 with test_tabs
 
@@ -253,4 +254,35 @@ test "pasted ditto marks refuse the list, and don't give one sensor another's ne
     "sensor\tnotes\tmin_rate_hz\tmax_gap_ms\nGear\t\"Two\nlines\"\t10\t100\nThrottle\t12\" pipe\t15\t50",
   )
   expect tally(tab) == "0 new, 2 changed, 0 unchanged, 9 missing"
+}
+
+fn name_in_form(tab: BrowserTab) -> Text {
+  tab.click("Edit Yaw rate")
+  name = tab.value("Name")
+  tab.click("Cancel")
+  name
+}
+
+test "a line break in an imported name is one space, and a later list finds that sensor" {
+  tab = open_tab("/")
+  import_pasted(tab, "sensor,min_rate_hz,max_gap_ms\n\"Yaw\nrate\",50,25")
+  expect saved_plan(tab)?.sensor(11)?.name == "Yaw rate" and name_in_form(tab) == "Yaw rate"
+  paste_list(tab, "sensor,min_rate_hz,max_gap_ms\nYaw rate,50,20")
+  expect tally(tab) == "0 new, 1 changed, 0 unchanged, 11 missing"
+  tab.click("Import")
+  expect tab.value("Longest gap for Yaw rate") == "20.0" and saved_plan(tab)?.sensors.size == 12
+}
+
+// The field that a list is pasted into turns every kind of line end into one kind.
+test "a name that was saved with a line break is found by its own list, and without the break" {
+  set_time_limit(120s)
+  plan = renamed(examples.race_day(), 6, Name(each("Yaw\nrate", "Yaw\r\nrate")))
+  tab = open_with(plan)
+  paste_list(tab, exported_list(tab))
+  tab.click(delete_box)
+  expect tally(tab) == "0 new, 0 changed, 11 unchanged, 0 missing"
+  tab.click("Import")
+  expect saved_plan(tab) == plan and name_in_form(tab) == "Yaw rate"
+  paste_list(tab, "sensor,min_rate_hz,max_gap_ms\nYaw rate,5,20")
+  expect tally(tab) == "0 new, 1 changed, 0 unchanged, 10 missing"
 }
