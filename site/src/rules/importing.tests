@@ -1,6 +1,6 @@
 import ./channel_list
 import ./examples
-import ./helpers { Stroke, outline_from, outline_of, plan_of, text_of }
+import ./helpers { Stroke, outline_from, outline_of, plan_of, renamed, text_of }
 import ./list_reader { read_rows }
 import ./outline { Name, SensorId }
 import ./plan { first_ids, is_clear }
@@ -72,6 +72,54 @@ test "importing a plan's own exported list changes nothing, whatever its names" 
     expect previewed(plan, rows, deletes)
       == Preview { added: [], changed: [], unchanged: sensors, missing: [], outcome: plan }
   }
+}
+
+const breaks: List<Text> = ["\n", "\r\n", "\r", "\n\n", "\n \n", "\u{b}", "\u{85}", "\u{2028}"]
+const paddings: List<Text> = ["", " ", "  ", "\t", "\u{a0}"]
+
+// Two words of a name are parted by one space, or by a line break that may have spaces around it.
+data Joint { line_break: u8?, before: u8, after: u8 }
+
+fn wrapped(joints: [Joint; 2]) -> Text {
+  parts = joints.map(joint => match joint.line_break {
+    some(at) => paddings[joint.before % 5] + breaks[at % 8] + paddings[joint.after % 5]
+    none => " "
+  })
+
+  "Yaw{parts[0]}rate  of{parts[1]}car"
+}
+
+fn rows_named(names: [Text]) -> List<Row> {
+  read_rows(headings + names.map(name => ",\"{name}\",2,2\n").join(""))
+}
+
+test "however a name is wrapped, in a list or in a saved plan, it's one sensor" (
+  first: [Joint; 2],
+  second: [Joint; 2],
+) {
+  (one, other) = (wrapped(first), wrapped(second))
+  added = previewed(examples.blank(), rows_named([one]), false).outcome
+  expect names_of(added.sensors) == "Yaw rate  of car"
+  expect previewed(added, rows_named([other]), true).outcome == added
+  expect previewed(examples.blank(), rows_named([one, other]), false) fails Faulty { .. }
+
+  // A full plan has no room for the row to be counted as a new sensor.
+  full = renamed(plan_of(outline_of("a"), List.filled(120, (2, 2))), 0, Name(one))
+  expect previewed(full, rows_named([other]), false).outcome == full
+  expect previewed(full, rows_named([one, other]), false) fails Faulty { .. }
+}
+
+test "saved names that differ only in how they're wrapped are each found by their own row" (
+  spellings: [[Joint; 2]; 4],
+) {
+  names = Set.of(spellings.map(wrapped))
+  var plan = plan_of(outline_of(""), List.filled(names.size, (1, 1))), id = 0
+  for name in names {
+    plan = renamed(plan, id, Name(name))
+    id += 1
+  }
+
+  expect previewed(plan, read_rows(channel_list.exported(plan, assess(plan))), true).outcome == plan
 }
 
 type Letter = a | b | c | d | e | f | g | h
