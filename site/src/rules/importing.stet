@@ -1,7 +1,7 @@
 // Works out what importing a list would do to a plan.
 import unicode
 import ./list_reader { Row }
-import ./matching { Faulty, is_as_listed, listed_sensors }
+import ./matching { Faulty, is_as_listed, listed_sensors, unwrapped }
 import ./plan { Plan, have_distinct_ids, is_among, is_silenced, keeps_its_turns, max_sensors }
 import ./rotation { sender }
 import ./sensor { Sensor }
@@ -25,7 +25,7 @@ pub fn previewed(plan: Plan, rows: [Row], deletes_missing: Bool) -> Preview fail
 
   // Each row's sensor is in the plan afterwards, as the row has it.
   claim if succeeds {
-    every row in rows {
+    every row in unwrapped(plan, rows) {
       any now in result.outcome.sensors { is_as_listed(now, row, plan) }
     }
   }
@@ -35,9 +35,10 @@ pub fn previewed(plan: Plan, rows: [Row], deletes_missing: Bool) -> Preview fail
     every now in result.added { not plan.used_ids.has(now.id) }
   }
 
-  count = sensors_after(plan, rows, deletes_missing)
+  meant = unwrapped(plan, rows)
+  count = sensors_after(plan, meant, deletes_missing)
   if count > max_sensors { fail TooMany { count } }
-  listed = listed_sensors(plan, rows)
+  listed = listed_sensors(plan, meant)
   preview = compared(plan, listed, deletes_missing)
   prove every id in 0..255 {
     if plan.used_ids.has(id) or is_among(id, listed) { preview.outcome.used_ids.has(id) }

@@ -2,7 +2,9 @@
 import unicode
 import ./list_reader { Row, read_need }
 import ./outline { Name, SensorId }
-import ./plan { ChannelFault, NameFault, Plan, as_drawn, is_among, max_channels }
+import ./plan {
+  ChannelFault, NameFault, Plan, are_alike, as_drawn, is_among, max_channels, on_one_line,
+}
 import ./sensor { Hertz, Milliseconds, Sensor, hue_for, id_of_channel }
 
 pub type Fault =
@@ -19,6 +21,40 @@ pub type Fault =
 
 pub data FaultyRow { key number: Size, faults: List<Fault> }
 pub data Faulty { rows: List<FaultyRow> }
+
+// Puts each row's name on one line. But a plan that was saved earlier can have a line break in a
+// name, and a row for that sensor gets its name as it was saved.
+pub fn unwrapped(plan: Plan, rows: [Row]) -> List<Row> {
+  claim result.size == rows.size and every at, row in rows {
+    result[at] == (Row { ..row, name: result[at].name })
+      and is_meant_by(result[at].name, row.name, plan)
+  }
+
+  wrapped = plan.sensors.filter(sensor => on_one_line(sensor.name) != sensor.name)
+  rows.map(row => Row { ..row, name: meant_name(row.name, plan, wrapped) })
+}
+
+fn meant_name(name: Str, plan: Plan, wrapped: [Sensor]) -> Text {
+  proved require every sensor in wrapped { plan.sensors.has(sensor) }
+  claim is_meant_by(result, name, plan)
+
+  plain = on_one_line(name)
+  alike =
+    wrapped.first_where(sensor => are_alike(on_one_line(sensor.name), plain)) else return plain
+
+  // Saved names may differ only in their breaks, so the closest comes first.
+  (plan.sensor_named(name) else plan.sensor_named(plain) else alike).name
+}
+
+// It's the row's name on one line, or a sensor's that differs from that only in case or wrapping.
+spec fn is_meant_by(meant: Str, name: Str, plan: Plan) -> Bool {
+  plain = on_one_line(name)
+  meant == plain
+    or (plan.sensors.any(sensor => sensor.name == meant)
+      and (are_alike(name, meant)
+        or are_alike(plain, meant)
+        or are_alike(on_one_line(meant), plain)))
+}
 
 // Returns each row's sensor as the list would have it. The rows can name at most 120 sensors.
 pub fn listed_sensors(plan: Plan, rows: [Row]) -> List<Sensor> fails Faulty {

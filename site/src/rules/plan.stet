@@ -94,7 +94,9 @@ pub fn is_clear(name: Str, others: [Sensor]) -> Bool {
 }
 
 // Whether two names differ only in case, in spaces at their ends or in how an accent was typed.
-fn are_alike(name: Str, other: Str) -> Bool { unicode.name_key(name) == unicode.name_key(other) }
+pub fn are_alike(name: Str, other: Str) -> Bool {
+  unicode.name_key(name) == unicode.name_key(other)
+}
 
 pub fn is_among(id: SensorId, sensors: [Sensor]) -> Bool { sensors.any(sensor => sensor.id == id) }
 
@@ -209,6 +211,18 @@ pub fn as_drawn(name: Str) -> Text {
   }
 
   unicode.words(seen).join(" ")
+}
+
+// The name with one space in place of each line break and the spaces around it.
+pub fn on_one_line(name: Str) -> Text {
+  var text = ""
+  for letter in name.chars {
+    text.push_char(
+      if letter is '\n'..='\r' | '\u{85}' | '\u{2028}' | '\u{2029}' { '\n' } else { letter }
+    )
+  }
+
+  text.lines().map(line => Text(unicode.trim(line))).filter(line => line != "").join(" ")
 }
 
 // The name has to be one with no fault. `seen` is the sensor that the person was shown, or none for

@@ -3,6 +3,7 @@ import editing { Draft }
 import unicode
 import widgets/dialog
 import ../rules/outline { GroupTag, Name, SensorId, max_name_length }
+import ../rules/plan { on_one_line }
 import ../rules/sensor { Hertz, Hue, Milliseconds, Sensor, id_of_channel }
 import ../selection
 import ../workspace
@@ -27,7 +28,7 @@ pub view SensorDialog() {
 
 view SensorForm(sensor: Sensor) {
   var is_new = workspace.current.sensor(sensor.id) is none
-  var name = if @is_new { "" } else { sensor.name }
+  var name = if @is_new { "" } else { on_one_line(sensor.name) }
   var hue: Hue = sensor.hue
   var min_rate = Draft<Hertz>.of(sensor.min_rate)
   var max_gap = Draft<Milliseconds>.of(sensor.max_gap)
