@@ -1,4 +1,4 @@
-import test_tabs { BrowserTab, css, open_tab }
+import test_tabs { BrowserTab, css, open_tab, role }
 import ./page_helpers { column_of, entry, rows_of, saved_plan }
 import ./rules/edits { Edit }
 import ./rules/examples
@@ -106,4 +106,24 @@ test "holding Delete removes one row" {
   tab.key_repeat("delete")
   tab.key_up("delete")
   expect rows_of(tab).size == 19
+}
+
+// A group's arrow is just before its name.
+fn toggle_fold(tab: BrowserTab, group: Int) {
+  tab.click(css("[role=treeitem]:has([data-entry='{group}']) > :first-child"))
+}
+
+test "Delete and Ctrl+D leave a picked row alone while a folded group hides it" {
+  tab = open_tab("/")
+  tab.click(entry(7))
+  toggle_fold(tab, 4)
+  expect not tab.is_visible(entry(7))
+  tab.click(role(:button, "Gear"))
+  tab.press(each("delete", "control+d"))
+  expect saved_plan(tab) is none and tab.is_disabled("Undo")
+
+  toggle_fold(tab, 4)
+  tab.click(entry(7))
+  tab.press("delete")
+  expect saved_plan(tab)?.outline == edits.edited(examples.race_day().outline, :remove(7))
 }
