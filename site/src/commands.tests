@@ -127,3 +127,50 @@ test "Delete and Ctrl+D leave a picked row alone while a folded group hides it" 
   tab.press("delete")
   expect saved_plan(tab)?.outline == edits.edited(examples.race_day().outline, :remove(7))
 }
+
+const row_tools: List<Text> = [
+  "Move earlier", "Move later", "Promote out of its group", "Demote into the group above",
+  "List again", "Remove", "More changes",
+]
+
+// The window has to be tall enough for every row to be drawn.
+fn expect_tools_to_follow_what_shows(tab: BrowserTab) {
+  if tab.is_visible(css("[role=treeitem][aria-selected=true]")) {
+    expect tab.is_enabled("Remove")
+    return
+  }
+
+  before = saved_plan(tab)
+  for key in ["delete", "control+d"] { tab.press_in("Play", key) }
+  expect saved_plan(tab) == before and row_tools.all(tool => tab.is_disabled(tool))
+  tab.click("Add")
+  expect tab.is_visible("To the end of Radio link")
+  tab.press("escape")
+}
+
+// A number picks that row, and one with a dash folds or unfolds it. Driver is 4, and holds 5 to 8.
+// Car is 10, and holds Fluids, which is 12 and holds 13 to 15.
+test "however a row comes to be hidden or shown, keys and buttons act only on a pick that shows" {
+  set_time_limit(240s)
+  walk = each(
+    "7, -4, -4, -10, -4",
+    "13, -12, -10, -10, -12, -10",
+    "12, -10, -10, -12",
+    "14, left, left, left, left, right",
+    "-4, 9, Demote into the group above, -4, Undo, Redo, -4",
+    "7, Promote out of its group, -4, Undo, -4, Redo",
+    "7, List again, Undo, -4, Redo, -4, Undo",
+  )
+
+  tab = open_tab("/")
+  tab.resize(1366, 1200)
+  for step in walk.split_text(", ") {
+    match step.to_int() {
+      some(id) => if id > 0 { tab.click(entry(id)) } else { toggle_fold(tab, -id) }
+      none if step is "left" | "right" => tab.press_in(css("[role=tree]"), step)
+      none => tab.click(step)
+    }
+
+    expect_tools_to_follow_what_shows(tab)
+  }
+}
