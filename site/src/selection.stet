@@ -5,8 +5,13 @@ import ./workspace
 
 var entry_id: EntryId? = none
 var sensor_id: SensorId? = none
+var hidden_ids = Set<EntryId>()
 
-pub live entry = workspace.listings.first_where(listing => listing.id == @entry_id)
+// The outline keeps this row picked through a fold, and unfolds its groups if it moves.
+pub live remembered = workspace.listings.first_where(listing => listing.id == @entry_id)
+
+// What keys and buttons act on. There's nothing while a folded group hides the picked row.
+pub live entry = if @remembered is some(row) and not @hidden_ids.has(row.id) { row } else { none }
 
 // The channel whose silence is shown on the lap. Until one is picked, it's the most overdue.
 pub live channel = spotlight(workspace.findings, @sensor_id)
@@ -18,8 +23,10 @@ fn spotlight(findings: Report?, picked: SensorId?) -> Channel? {
 
 pub fn pick_entry(id: EntryId?) {
   @entry_id = id
-  if @entry?.item is some(:sensor(sensor)) { @sensor_id = sensor }
+  if @remembered?.item is some(:sensor(sensor)) { @sensor_id = sensor }
 }
+
+pub fn set_hidden(ids: Set<EntryId>) { @hidden_ids = ids }
 
 pub fn pick_sensor(id: SensorId) { @sensor_id = id }
 

@@ -41,7 +41,8 @@ pub view Help() {
     <shortcuts.Sheet commands={commands.all}/>
     <p class="muted">
       "While the focus is on a row of the outline, Delete and Ctrl+D (⌘D on a Mac) act on that row."
-      " Elsewhere they act on the picked entry. In the outline, Alt, Shift and an arrow key move a row."
+      " Elsewhere they act on the picked entry, unless a folded group hides it. In the outline, Alt,"
+      " Shift and an arrow key move a row."
     </p>
     <footer><button on.click={commands.set_help(false)}>"Close"</button></footer>
   </dialog.Dialog>

@@ -5,7 +5,7 @@ import extra/tree_view/movable
 import extra/viewers/trees
 import ../commands
 import ../playback
-import ../rules/outline { Group, Listing }
+import ../rules/outline { EntryId, Group, Listing }
 import ../selection
 import ../suggestions
 import ../workspace
@@ -21,9 +21,19 @@ fn tree_items(group: Group) -> List<trees.Item> {
   })
 }
 
+// The entries that are inside a folded group, at any depth.
+fn hidden_entries(tree: trees.Tree) -> Set<EntryId> {
+  var ids = Set.of(tree.nodes.filter_map(node => node.value.id.to_int()))
+  for position in tree.rows {
+    if tree.nodes[position].value.id.to_int() is some(id) { _ = ids.swap_remove(id) }
+  }
+
+  ids
+}
+
 pub view OutlinePanel() {
   live content = trees.from_items(tree_items(workspace.current.outline))
-  live selected = selection.entry.map(listing => "{listing.id}")
+  live selected = selection.remembered.map(listing => "{listing.id}")
   live tree = tree_view.tree(
     @content,
     selected: @selected,
@@ -31,6 +41,13 @@ pub view OutlinePanel() {
     on.select: selection.pick_entry(value.to_int()),
   )
   live focused = @tree.shown.nodes.get(@tree.shown.current)?.value.id.to_int()
+  live hidden = hidden_entries(@tree.shown)
+
+  task follow_folds {
+    restart on @hidden
+
+    selection.set_hidden(@hidden)
+  }
 
   <section class="panel outline" aria-label="Outline">
     <header>
@@ -40,7 +57,7 @@ pub view OutlinePanel() {
     <OutlineTools content={@content}/>
     <button
       class="plain link-row"
-      aria-pressed={@selected is none}
+      aria-pressed={selection.entry is none}
       on.click={selection.pick_entry(none)}
     >
       <Icon name={icons.radio_tower}/>
