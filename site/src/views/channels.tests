@@ -1,4 +1,4 @@
-import test_tabs { css, in_row, open_blank_tab, open_tab, role, wait }
+import test_tabs { BrowserTab, css, in_row, open_blank_tab, open_tab, role, wait }
 import ../page_helpers { add_named, column_of, delete_named, enter, entry, saved_plan }
 
 with test_tabs
@@ -148,4 +148,25 @@ test "typing part of a name narrows the table, and nothing else" {
   expect tab.is_visible("No sensor has that in its name.")
   tab.type("Find a sensor", "")
   expect tab.count(css("[data-field=name]")) == 11
+}
+
+fn open_on(is_touch: Bool) -> BrowserTab {
+  tab = open_blank_tab()
+  if is_touch { tab.add_touch_screen() }
+  tab.visit("/")
+  tab
+}
+
+// A field that's cut off still has its whole value, so this goes by the layout.
+test "every digit of a long need shows, with a mouse or a touch screen" {
+  set_time_limit(120s)
+  (is_touch, width, height) = each((false, 1500, 950), (true, 1180, 820), (true, 390, 800))
+  tab = open_on(is_touch)
+  enter(tab, "Lowest rate for Tyre pressure", "99999.9")
+  enter(tab, "Longest gap for Tyre pressure", "60000")
+  enter(tab, "Lowest rate for Oil pressure", "100000")
+  enter(tab, "Longest gap for Oil pressure", "600000")
+  tab.resize(width, height)
+  expect tab.value("Longest gap for Oil pressure") == "600000.0"
+  expect not tab.overflows_horizontally(css(".channels :is(.amount, td:has(.amount))"))
 }
