@@ -1,5 +1,9 @@
 import test_tabs { BrowserTab, css, in_row, open_blank_tab, open_tab, role, wait }
 import ../page_helpers { add_named, column_of, delete_named, enter, entry, saved_plan }
+import ../rules/examples
+import ../rules/helpers { outline_of, plan_of }
+import ../rules/plan { Plan }
+import ../rules/plan_file
 
 with test_tabs
 
@@ -150,9 +154,10 @@ test "typing part of a name narrows the table, and nothing else" {
   expect tab.count(css("[data-field=name]")) == 11
 }
 
-fn open_on(is_touch: Bool) -> BrowserTab {
+fn open_on(is_touch: Bool, plan: Plan) -> BrowserTab {
   tab = open_blank_tab()
   if is_touch { tab.add_touch_screen() }
+  tab.store(:local, "telemetry-plan", plan_file.to_text(plan))
   tab.visit("/")
   tab
 }
@@ -161,7 +166,7 @@ fn open_on(is_touch: Bool) -> BrowserTab {
 test "every digit of a long need shows, with a mouse or a touch screen" {
   set_time_limit(120s)
   (is_touch, width, height) = each((false, 1500, 950), (true, 1180, 820), (true, 390, 800))
-  tab = open_on(is_touch)
+  tab = open_on(is_touch, examples.race_day())
   enter(tab, "Lowest rate for Tyre pressure", "99999.9")
   enter(tab, "Longest gap for Tyre pressure", "60000")
   enter(tab, "Lowest rate for Oil pressure", "100000")
@@ -169,4 +174,26 @@ test "every digit of a long need shows, with a mouse or a touch screen" {
   tab.resize(width, height)
   expect tab.value("Longest gap for Oil pressure") == "600000.0"
   expect not tab.overflows_horizontally(css(".channels :is(.amount, td:has(.amount))"))
+}
+
+// Each plan has the widest needs. The first has the widest shares and rates too, the second has a
+// gap of minutes, and the third has no figures, since its cycle is too long.
+test "no number under Channels or in a field is cut off, in any window, by mouse or touch" {
+  set_time_limit(240s)
+  too_long = [5, 7, 11, 13].map(size => "({"a".repeat(size)})").join("")
+  (outline, link) = each(("abb", 99_999), ("a(b{"-".repeat(249)})", 1), (too_long, 100_000))
+  plan = plan_of(outline_of(outline), [(100_000, 600_000), (88_888.8, 588_888.8)])
+  tab = open_on(each(false, true), Plan { ..plan, link, table_size: 10_000 })
+  cells = "td:not(:has([data-field=name], [data-field=actions]))"
+  for width in [390, 759, 760, 1019, 1020, 1180, 1349, 1350, 1500, 1920] {
+    tab.resize(width, 900)
+    expect tab.count(css(".amount")) == 4
+    expect not tab.overflows_horizontally(
+      css("html, .speed, .channels :is(.amount, .need, {cells})")
+    )
+  }
+
+  tab.resize(390, 900)
+  tab.click("Export")
+  expect not tab.overflows_horizontally("Table size")
 }
