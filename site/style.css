@@ -43,9 +43,10 @@ main {
 /* Delete acts on this row, so it's marked even if a click on its arrow put the focus there. */
 .entries:focus .is-current:not([aria-selected="true"]) { outline: 2px solid var(--ring); outline-offset: -2px }
 
-/* These restyle Stet's data table. */
-.results table { min-width: 0 !important; font-variant-numeric: tabular-nums }
+/* These restyle Stet's data table. A column widens to fit its cells, except for Channels' names. */
+.results table { table-layout: auto; min-width: 0 !important; font-variant-numeric: tabular-nums }
 .results :is(td, th) { height: 2.3rem; padding-block: 0; padding-inline: 0.5rem; vertical-align: middle }
+.results td:not(:has([data-field="name"])) { max-width: none }
 .results :is(td, th):first-child { padding-left: 1rem }
 .results :is(td, th):last-child { padding-right: 1rem }
 .results tr:has([aria-pressed="true"]) { --row-background: var(--secondary) }
@@ -53,9 +54,6 @@ main {
 .results [role="tablist"] { border: 0; box-shadow: none }
 .results [role="tabpanel"] { margin: 0; padding: 0 }
 .sequence { max-height: 32rem; margin-inline: 0; padding-inline: 0 }
-
-/* Each column is as wide as its slots need, and the table scrolls sideways if that's too wide. */
-.sequence table { table-layout: auto }
 .app > .alert { margin-bottom: 0.75rem }
 
 /* With nothing measured, the table is narrow enough to stay beside the outline. */
@@ -63,8 +61,8 @@ main {
   main:has(.too-long) { grid-template: "outline lap" auto "outline results" 1fr / clamp(18.5rem, 22vw, 23rem) minmax(0, 1fr) }
 }
 
-/* The table no longer fits beside the outline. */
-@media (width < 1350px) {
+/* The table no longer fits beside the outline. A touch screen's larger font takes more room. */
+@media (width < 1350px), (pointer: coarse) and (width < 1440px) {
   main { grid-template-areas: "outline lap advice" "results results results" }
   .outline { position: static; height: auto; min-height: 32rem; contain: size }
 }
@@ -81,7 +79,7 @@ main {
 }
 
 /* On a narrow screen each channel is a card, with its needs beside its figures and its lane below. */
-@media (width < 1020px) {
+@media (width < 1020px), (pointer: coarse) and (width < 1100px) {
   .channels :is(colgroup, thead) { display: none }
   .channels :is(table, tbody) { display: block; width: auto !important }
   .channels tr:has([data-field]) { display: grid; grid-template-columns: minmax(0, 1fr) 7.5rem 2rem; gap: 0.2rem 0.5rem; align-items: center; padding: 0.6rem 1rem; border-bottom: 1px solid var(--border); background: var(--row-background) }
@@ -92,6 +90,7 @@ main {
   .channels td:has([data-field="share"]) { grid-column: 2 / -1 }
   .channels td:has([data-field="min_rate"], [data-field="max_gap"]) { grid-column: 2 / -1 }
   .channels td:has([data-field="channel"]) { grid-area: 2 / 1 }
+  .channels [data-field="gap"] { white-space: normal }
   .channels [data-field]::before { color: var(--muted-foreground) }
   .channels [data-field="channel"]::before { content: "Channel " }
   .channels [data-field="share"]::before { content: "Share " }

@@ -185,11 +185,11 @@ test "no number under Channels or in a field is cut off, in any window, by mouse
   plan = plan_of(outline_of(outline), [(100_000, 600_000), (88_888.8, 588_888.8)])
   tab = open_on(each(false, true), Plan { ..plan, link, table_size: 10_000 })
   cells = "td:not(:has([data-field=name], [data-field=actions]))"
-  for width in [390, 759, 760, 1019, 1020, 1180, 1349, 1350, 1500, 1920] {
+  for width in [390, 759, 760, 1019, 1020, 1099, 1100, 1349, 1350, 1439, 1440, 1920] {
     tab.resize(width, 900)
     expect tab.count(css(".amount")) == 4
     expect not tab.overflows_horizontally(
-      css("html, .speed, .channels :is(.amount, .need, {cells})")
+      css("html, .speed, .channels, .channels :is(.amount, .need, {cells})")
     )
   }
 
