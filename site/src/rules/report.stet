@@ -218,12 +218,6 @@ pub proof fn a_passing_sensor_is_never_late(plan: Plan, index: Size, now: u32) {
   if assess(plan) is some(report)
       and report.slots.size % report.cycle == 0
       and report.channels[index].gap is some(gap) {
-    prove every turn: Size {
-      report.slots[turn % report.slots.size] == rotation.sender(plan.outline, turn)
-    } by {
-      radio_table.the_radio_follows_the_outline(plan, turn)
-    }
-
     comes_on_the_link(plan.outline, report.slots, plan.sensors[index].id, gap.length, now)
   }
 }
