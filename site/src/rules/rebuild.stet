@@ -13,7 +13,8 @@ import ./sensor { LinkRate, Sensor }
 // A wider top is hard to read, so it's only tried for a plan that has that many sensors.
 const usual_width = 40
 
-// Returns the plan with a new outline, or none if no width and depth have room for every sensor.
+// Returns the plan with a new outline, or none if no width and depth pass every sensor. Its cycle
+// fits the table size, unless the plan's doesn't and even the shortest with room is too long.
 pub fn rebuilt(plan: Plan) -> Plan? {
   claim if result is some(built) {
     built.link == plan.link
@@ -25,8 +26,10 @@ pub fn rebuilt(plan: Plan) -> Plan? {
       and report.channels.all(channel => channel.passes())
   }
 
-  must_fit = assess(plan)?.can_be_sent() == true
+  var must_fit = assess(plan)?.can_be_sent() == true
   for (width, deepest) in shapes(max(usual_width, plan.sensors.size)) {
+    invariant if has_table(plan) { must_fit }
+
     turns = tiered(plan, width, deepest) else continue
 
     var outline = group_of(plan.outline.name, turns).numbered(), count = 0
@@ -35,7 +38,7 @@ pub fn rebuilt(plan: Plan) -> Plan? {
     // allow(slow-guard): a plan is small, and the first shape with room is normally the answer.
     built = Plan { ..plan, outline }
     report = assess(built) else continue
-    if must_fit and not report.can_be_sent() { continue }
+    if report.can_be_sent() { must_fit = true } else if must_fit { continue }
     if report.channels.all(channel => channel.passes()) { return built }
   }
 
