@@ -99,6 +99,36 @@ test "a cycle that's too long to measure has a list to export, change and import
   expect saved_plan(tab)?.outline == plan.outline and saved_plan(tab)?.sensor(2)?.min_rate == 2.5
 }
 
+test "a cycle that's too long to measure can be rebuilt, with or without a table size" {
+  set_time_limit(120s)
+  (size, notes): (Text, List<Text>) = each(
+    ("", ["36 slots in 36 ms, and then it repeats", "36 of 36 pass"]),
+    (
+      "256",
+      [
+        "256 slots in 256 ms, and then it repeats",
+        "36 of 36 pass",
+        "Measuring the table of 256 slots. One cycle takes 36.",
+      ],
+    ),
+  )
+
+  plan = long_plan()
+  sensors = plan.sensors.map(sensor => Sensor { ..sensor, min_rate: 1, max_gap: 1000 })
+  tab = open_with(Plan { ..plan, sensors })
+  tab.click("Export")
+  enter(tab, "Table size", size)
+  expect tab.texts(css(".export .alert")) == [
+    "The cycle is too long to measure, so this list has no figures or verdicts, and the transmission table can't be exported.",
+  ]
+
+  tab.click("Close")
+  tab.click(css(".too-long button", text: "Rebuild from the needs"))
+  expect tab.texts(css(".lap header p")) == notes and tab.count(css(".too-long")) == 0
+  tab.click("Undo")
+  expect tab.is_visible("This outline takes more than 10,000 slots to repeat")
+}
+
 test "whatever the outline, every sensor is listed, and can be added, edited and deleted" {
   set_time_limit(120s)
   idle_groups = [7, 11, 13].map(size => "({"-".repeat(size)})").join("")

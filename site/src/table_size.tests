@@ -128,3 +128,15 @@ test "while one cycle doesn't fit, the figures are one cycle's, as it says besid
   ]
   expect tab.is_visible("Use 1,080 slots/s")
 }
+
+test "sorting by verdict or by share goes by the table" {
+  tab = race_day_at(100)
+  tab.click(role(:button, "Verdict"))
+  expect column_of(tab, "name").starts_with(
+    "Front suspension, Rear suspension, Brake pressure, Steering angle, Engine speed, Oil pressure,"
+  )
+  expect column_of(tab, "passes").ends_with("Fails both{", Pass".repeat(5)}")
+  tab.click(role(:button, "Share"))
+  expect column_of(tab, "share")
+    == "1/100, 1/100, 1/50, 1/50, 1/25, 1/25, 1/25, 1/25, 9/100, 33/100, 17/50"
+}

@@ -152,6 +152,15 @@ test "every faulty row is shown at once, and nothing can be imported" {
   ]
 }
 
+test "a channel that's given twice and a name that's too long are each put in words" {
+  tab = open_tab("/")
+  rows = "20,Yaw,50,25\n20,Pitch,50,25\n,{"a".repeat(41)},1,100"
+  paste_list(tab, "channel,sensor,min_rate_hz,max_gap_ms\n{rows}")
+  expect refusal(tab) == "2 rows have faults, so nothing can be imported."
+  expect tab.texts(css(".faults li"))
+    == ["Row 3: Row 2 has that channel.", "Row 4: A name can have 40 characters."]
+}
+
 test "a list that's wrong as a whole is refused in words, whether or not the box is ticked" {
   tab = open_tab("/")
   tab.click("Import a list")

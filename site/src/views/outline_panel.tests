@@ -1,5 +1,5 @@
 import test_tabs { css, open_tab, role }
-import ../page_helpers { column_of, entry, open_with, rows_of }
+import ../page_helpers { column_of, entry, open_with, rows_of, transmission_csv }
 import ../rules/helpers { outline_of, plan_of }
 
 with test_tabs
@@ -69,6 +69,25 @@ test "a new group is idle until it's filled, and can be renamed and ungrouped" {
   tab.click("More changes")
   tab.click("Ungroup")
   expect rows_of(tab)[8..10] == ["Gear 1/30", "Front suspension 1/6"]
+}
+
+test "a group that's replaced with an idle slot leaves its sensors unsent, and the cycle as long" {
+  tab = open_tab("/")
+  for target in [entry(4), "More changes", "Replace with an idle slot"] { tab.click(target) }
+  expect column_of(tab, "passes")
+    == "Pass, Fails gap, {"Never sent, ".repeat(3)}Pass, Pass, Pass, Fails both, Pass, Pass"
+  expect tab.is_visible("6 of 11 pass")
+    and tab.is_visible("72 slots in 144 ms, and then it repeats")
+  expect tab.is_visible("Sensors 29/36 + idle 7/36 = 1 link")
+}
+
+test "an entry that's put in a new group keeps its share and its slots" {
+  tab = open_tab("/")
+  table = transmission_csv(tab)
+  for target in [entry(16), "More changes", "Put in a new group"] { tab.click(target) }
+  expect rows_of(tab)[15..17] == ["Group 1 1/24", "Gear 1/24"]
+  expect tab.texts(css("[aria-level='3'] .entry > :first-child")).has("Gear")
+  expect transmission_csv(tab) == table
 }
 
 test "every listing of a failing sensor is flagged" {

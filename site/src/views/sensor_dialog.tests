@@ -1,9 +1,10 @@
-import test_tabs { BrowserTab, css, open_tab }
+import test_tabs { BrowserTab, css, open_tab, role }
 import ../page_helpers {
-  add_named, c_header, column_of, delete_named, downloaded, entry, open_file, open_saved, rows_of,
+  add_named, c_header, column_of, delete_named, downloaded, entry, exported_list, import_pasted,
+  open_file, open_saved, open_with, rows_of, transmission_csv,
 }
 import ../rules/examples
-import ../rules/helpers { second_version_text, third_version_text, without }
+import ../rules/helpers { renamed, second_version_text, third_version_text, without }
 
 with test_tabs
 
@@ -63,6 +64,54 @@ test "a canceled form is forgotten, and deleting a sensor leaves its turns idle"
   expect tab.is_visible("Sensors 67/72 + idle 5/72 = 1 link")
   tab.click("Undo")
   expect rows_of(tab)[15] == "Gear 1/24"
+}
+
+test "a rate can be 0 but not blank, and a name with an accent is found without it" {
+  tab = open_tab("/")
+  tab.click("New sensor")
+  tab.type("Name", "Débit")
+  tab.type("Lowest rate, in Hz", "")
+  tab.click("Save")
+  expect tab.is_visible("Say what rate it needs, even if that's 0.")
+  tab.type("Lowest rate, in Hz", "0")
+  tab.click("Save")
+  expect exported_list(tab).lines().last() == "12,Débit,0,250,0,,Never sent"
+
+  tab.type("Find a sensor", "DEBIT")
+  expect column_of(tab, "name") == "Débit"
+  tab.click("Add")
+  tab.type("Find what to add", "DEBIT")
+  expect tab.texts(role(:option)) == ["Débit"]
+}
+
+fn color_in_form(tab: BrowserTab, name: Str) -> Text {
+  tab.click("Edit {name}")
+  hue = tab.value("Color")
+  tab.click("Cancel")
+  hue
+}
+
+test "a sensor's color outlasts a reload and an import, and isn't in the table" {
+  set_time_limit(120s)
+  tab = open_tab("/")
+  table = transmission_csv(tab)
+  tab.click("Edit Gear")
+  tab.type("Color", "10")
+  tab.click("Save")
+  tab.reload()
+  expect color_in_form(tab, "Gear") == "10" and transmission_csv(tab) == table
+  import_pasted(tab, "sensor,min_rate_hz,max_gap_ms\nGear,6,200")
+  expect tab.value("Lowest rate for Gear") == "6.0"
+  expect color_in_form(tab, "Gear") == "10" and transmission_csv(tab) == table
+}
+
+test "saving an untouched form puts a name with a line break on one line, which can be undone" {
+  tab = open_with(renamed(examples.race_day(), 6, "Yaw\nrate"))
+  tab.click("Edit Yaw rate")
+  tab.click("Save")
+  expect exported_list(tab).lines()[7] == "7,Yaw rate,5,200,20.83,48,Pass"
+  tab.click("Undo")
+  expect exported_list(tab).contains("\"7\",\"Yaw\nrate\",\"5\",\"200\"")
 }
 
 test "a sensor that's made from the outline is listed there at once" {
