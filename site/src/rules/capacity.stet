@@ -90,8 +90,8 @@ pub fn slowest_passing_link(report: Report) -> LinkRate? {
   LinkRate.of(link)
 }
 
-spec fn would_pass(channel: Channel, cycle: Int, link: Int) -> Bool {
-  channel.turns * link * 10 >= channel.sensor.min_rate.units * cycle
+spec fn would_pass(channel: Channel, slot_count: Int, link: Int) -> Bool {
+  channel.turns * link * 10 >= channel.sensor.min_rate.units * slot_count
     and channel.gap is some(gap)
     and gap.length * 10_000 <= channel.sensor.max_gap.units * link
 }

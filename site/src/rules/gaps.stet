@@ -1,14 +1,15 @@
-// Finds the silences between a sensor's readings, in a cycle that repeats.
+// Finds the silences between a sensor's readings, in slots that are sent over and over. Those may
+// be one cycle of the outline, or a table that cuts a cycle short.
 import ./outline { SensorId }
 import ./rotation { Slot }
 
 // A reading goes out in the slot `start`, and the next one `length` slots later. So a sensor that
-// has every slot has gaps of 1, and one that's sent once has a gap of the whole cycle.
+// has every slot has gaps of 1, and one that's sent once has a gap as long as all the slots.
 pub data Gap { start: Size, length: Size }
 
-pub fn Gap.wraps(self, cycle: Size) -> Bool { @start + @length >= cycle }
+pub fn Gap.wraps(self, slot_count: Size) -> Bool { @start + @length >= slot_count }
 
-// Whether the sensor is sent in slot `at` of two cycles that run one after the other.
+// Whether the sensor is sent in slot `at`, as the slots are sent twice in a row.
 pub spec fn is_sent(slots: [Slot], sensor: SensorId, at: Int) -> Bool {
   0 <= at < 2 * slots.size
     and slots[if at < slots.size { at } else { at - slots.size }] == :sensor(sensor)
@@ -23,7 +24,7 @@ pub spec fn is_gap(slots: [Slot], sensor: SensorId, gap: Gap) -> Bool {
     and every at in gap.start + 1..gap.start + gap.length { not is_sent(slots, sensor, at) }
 }
 
-// Wherever in the cycle you start waiting, a reading comes within `wait` slots.
+// Wherever in the slots you start waiting, a reading comes within `wait` slots.
 pub spec fn always_comes_within(slots: [Slot], sensor: SensorId, wait: Int) -> Bool {
   every from in 0..slots.size { comes_within(slots, sensor, from, wait) }
 }
@@ -75,9 +76,9 @@ pub spec fn is_tally_of(tally: Tally?, slots: [Slot], sensor: SensorId, end: Int
   }
 }
 
-// Takes in the gap that wraps from the last of `size` slots to the first, which wins a tie.
-pub fn Tally.longest_gap(self, size: Size) -> Gap {
-  wrap = Gap { start: @last, length: @first + size - @last }
+// Takes in the gap that wraps from the last slot to the first, which wins a tie.
+pub fn Tally.longest_gap(self, slot_count: Size) -> Gap {
+  wrap = Gap { start: @last, length: @first + slot_count - @last }
   if @longest.length > wrap.length { @longest } else { wrap }
 }
 

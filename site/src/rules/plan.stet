@@ -23,7 +23,10 @@ pub const max_channels = 255
 
 pub type ChannelCount = Int where 0 <= it <= max_channels
 
-pub type TableSize = Int where 1 <= it <= 10_000
+// With no size, the table is one cycle, so this mustn't be less than `rotation.max_cycle`.
+pub const max_table_size = 10_000
+
+pub type TableSize = Int where 1 <= it <= max_table_size
 
 // `used_ids` stands for every channel that the plan has ever used, even for a deleted sensor. With
 // no `table_size`, the exported table is one cycle.

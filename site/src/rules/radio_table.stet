@@ -2,7 +2,7 @@
 import ./capacity { is_served }
 import ./gaps
 import ./outline { SensorId }
-import ./plan { Plan, TableSize }
+import ./plan { Plan, TableSize, max_table_size }
 import ./report { assess, is_true_of }
 import ./rotation { Slot, sender, unroll }
 
@@ -58,7 +58,7 @@ pub proof fn the_radio_follows_the_outline(plan: Plan, turn: Size) {
 pub proof fn a_sensor_that_the_table_passes_is_never_late(plan: Plan, index: Size, now: u32) {
   require index < plan.sensors.size
   claim if assess(plan) is some(table) and table.channels[index].passes() {
-    any wait in 1..=10_000 {
+    any wait in 1..=table.slots.size {
       wait * 10_000 <= plan.sensors[index].max_gap.units * plan.link
         and table.slots[(now + wait) % table.slots.size] == :sensor(plan.sensors[index].id)
     }
@@ -70,7 +70,7 @@ pub proof fn a_sensor_that_the_table_passes_is_never_late(plan: Plan, index: Siz
 }
 
 proof fn comes_round(slots: [Slot], id: SensorId, limit: Int, now: u32) {
-  require 1 <= limit <= slots.size <= 10_000, gaps.always_comes_within(slots, id, limit)
+  require 1 <= limit <= slots.size <= max_table_size, gaps.always_comes_within(slots, id, limit)
   claim any wait in 1..=limit { slots[(now + wait) % slots.size] == :sensor(id) }
 
   from = now % slots.size

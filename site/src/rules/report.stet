@@ -1,8 +1,11 @@
 // Compares what each sensor gets from a plan with what it needs.
+//
+// Here and elsewhere, a cycle is the outline's, and ends when its rotations are all back at their
+// starts. The table is what the radio repeats, and `slots` may be either.
 import ./fraction { Fraction }
 import ./gaps { Gap, Tally }
 import ./outline { Group, SensorId }
-import ./plan { Plan, is_among, is_listing_only }
+import ./plan { Plan, is_among, is_listing_only, max_table_size }
 import ./radio_table { Sizing, filled, has_table, sizing_of }
 import ./rotation { CycleLength, Slot, max_cycle }
 import ./sensor { LinkRate, Sensor }
@@ -85,14 +88,14 @@ pub spec fn is_true_of(channel: Channel, slots: [Slot], link: Int) -> Bool {
 }
 
 pub fn measure(sensor: Sensor, slots: [Slot], link: LinkRate) -> Channel {
-  require 1 <= slots.size <= max_cycle
+  require 1 <= slots.size <= max_table_size
   claim result.sensor == sensor and is_true_of(result, slots, link)
 
   channel_of(sensor, gaps.tallies(slots)[sensor.id], slots, link)
 }
 
 fn channel_of(sensor: Sensor, tally: Tally?, slots: [Slot], link: LinkRate) -> Channel {
-  require 1 <= slots.size <= max_cycle
+  require 1 <= slots.size <= max_table_size
   proved require gaps.is_tally_of(tally, slots, sensor.id, slots.size)
   claim result.sensor == sensor and is_true_of(result, slots, link)
 
@@ -194,7 +197,7 @@ proof fn turns_add_up(slots: [Slot], sensors: [Sensor], channels: [Channel]) {
 
 // A sensor passes just when it has enough readings, and none is followed by too long a gap.
 pub proof fn passing_takes_both(sensor: Sensor, slots: [Slot], link: LinkRate) {
-  require 1 <= slots.size <= max_cycle
+  require 1 <= slots.size <= max_table_size
   claim measure(sensor, slots, link).passes()
     == (slots.count(slot => slot.holds(sensor.id)) * link * 10 >= sensor.min_rate.units * slots.size
       and measure(sensor, slots, link).gap is some(gap)

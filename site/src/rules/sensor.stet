@@ -25,9 +25,9 @@ pub fn id_of_channel(typed: Str) -> SensorId? { SensorId.of((try typed.parse_dig
 expect id_of_channel("1") == 0 and id_of_channel("255") == 254
 expect id_of_channel(each("0", "256", "-1", "7.5", "", "9".repeat(30))) is none
 
-// The fewest slots that meet the sensor's rate, in a cycle of this length.
-pub fn Sensor.turns_needed(self, link: LinkRate, cycle: u16) -> Size {
-  (@min_rate.units * cycle).ceil_div(10 * link)
+// The fewest slots that meet the sensor's rate, out of every `slot_count` that are sent.
+pub fn Sensor.turns_needed(self, link: LinkRate, slot_count: u16) -> Size {
+  (@min_rate.units * slot_count).ceil_div(10 * link)
 }
 
 // The longest gap that the sensor can bear, in whole slots. It's 0 if one slot takes too long.

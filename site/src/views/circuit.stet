@@ -1,5 +1,6 @@
-// The shape of the racing circuit on which a cycle is drawn. Places on it are given in laps from
-// the start line, so 0.5 is halfway round and 1.25 is a quarter of the way into the next lap.
+// The shape of the racing circuit on which a report's slots are drawn, whether they're the table or
+// one cycle. Places on it are given in laps from the start line, so 0.5 is halfway round and 1.25
+// is a quarter of the way into the next lap.
 
 pub data Point { x: F64, y: F64 }
 

@@ -30,18 +30,18 @@ proof fn takes_its_share(sensor: Sensor, slots: [Slot], link: LinkRate) {
 
   allowed = sensor.gap_allowed(link)
   turns = slots.count(slot => slot.holds(sensor.id))
-  readings_cover_the_cycle(slots, sensor.id, allowed)
+  readings_cover_the_slots(slots, sensor.id, allowed)
   rounded_share_fits(1, allowed, turns, slots.size)
   rounded_share_fits(sensor.min_rate.units, 10 * link, turns, slots.size)
 }
 
-proof fn rounded_share_fits(top: Int, bottom: Int, turns: Int, cycle: Int) {
-  require top >= 0, bottom > 0, cycle > 0, top * cycle <= turns * bottom
-  claim whole_link * top / bottom * cycle <= whole_link * turns
+proof fn rounded_share_fits(top: Int, bottom: Int, turns: Int, slot_count: Int) {
+  require top >= 0, bottom > 0, slot_count > 0, top * slot_count <= turns * bottom
+  claim whole_link * top / bottom * slot_count <= whole_link * turns
 }
 
-// Each reading is followed by another within `wait` slots, so it takes many to get round the cycle.
-proof fn readings_cover_the_cycle(slots: [Slot], id: SensorId, wait: Int) {
+// Each reading is followed by another within `wait` slots, so it takes many to get round them all.
+proof fn readings_cover_the_slots(slots: [Slot], id: SensorId, wait: Int) {
   require slots.size > 0, always_comes_within(slots, id, wait)
   claim wait > 0 and slots.count(slot => slot.holds(id)) * wait >= slots.size
 
