@@ -2,7 +2,7 @@
 import ./gaps { always_comes_within, is_sent }
 import ./outline { SensorId }
 import ./plan { Plan, is_among }
-import ./report { Channel, Report, assess }
+import ./report { Channel, Report, assess, is_served }
 import ./rotation { Slot }
 import ./sensor { LinkRate, Sensor }
 
@@ -45,12 +45,6 @@ pub proof fn no_sequence_fits_an_overloaded_link(plan: Plan, slots: [Slot]) {
   if every sensor in plan.sensors { is_served(sensor, slots, plan.link) } {
     shares_fit(plan.sensors, slots, plan.link)
   }
-}
-
-// Repeating these slots gives the sensor its rate, and never keeps it waiting too long.
-pub spec fn is_served(sensor: Sensor, slots: [Slot], link: LinkRate) -> Bool {
-  slots.count(slot => slot.holds(sensor.id)) * link * 10 >= sensor.min_rate.units * slots.size
-    and always_comes_within(slots, sensor.id, sensor.max_gap.units * link / 10_000)
 }
 
 // So whatever outline is tried, the page shows a sensor that fails.

@@ -6,9 +6,11 @@ import ./fraction { Fraction }
 import ./gaps { Gap, Tally }
 import ./outline { Group, SensorId }
 import ./plan { Plan, is_among, is_listing_only, max_table_size }
-import ./radio_table { Sizing, filled, has_table, sizing_of }
-import ./rotation { CycleLength, Slot, max_cycle }
+import ./radio_table { Sizing, filled, has_table, is_table_of, sizing_of }
+import ./rotation { CycleLength, Slot, sender }
 import ./sensor { LinkRate, Sensor }
+
+part proofs/report
 
 // `turns` counts the sensor's slots, `share` is its part of the link, and `rate` is in
 // readings a second. A sensor that's never sent has no `gap`.
@@ -87,6 +89,14 @@ pub spec fn is_true_of(channel: Channel, slots: [Slot], link: Int) -> Bool {
     }
 }
 
+// Repeating these slots gives the sensor its rate, and never keeps it waiting too long.
+pub spec fn is_served(sensor: Sensor, slots: [Slot], link: LinkRate) -> Bool {
+  slots.count(slot => slot.holds(sensor.id)) * link * 10 >= sensor.min_rate.units * slots.size
+    and gaps.always_comes_within(slots, sensor.id, sensor.max_gap.units * link / 10_000)
+}
+
+// Measures just one sensor, so that the search for advice can drop most ideas early. Every figure
+// that's shown comes from `assess`.
 pub fn measure(sensor: Sensor, slots: [Slot], link: LinkRate) -> Channel {
   require 1 <= slots.size <= max_table_size
   claim result.sensor == sensor and is_true_of(result, slots, link)
@@ -159,79 +169,55 @@ pub fn assess(plan: Plan) -> Report? {
   Report { link: plan.link, cycle, sizing, slots, channels, idle_slots }
 }
 
-// The rest of this file is proof.
-
-pub spec fn is_known(slot: Slot, sensors: [Sensor]) -> Bool {
-  if slot is :sensor(id) { is_among(id, sensors) } else { true }
-}
-
-pub proof fn sends_known_sensors(group: Group, sensors: [Sensor], turn: Size) {
-  require is_listing_only(group, sensors)
-  claim is_known(rotation.sender(group, turn), sensors)
-
-  size = group.entries.size
-  if size > 0 and group.entries[turn % size].item is :group(inner) {
-    sends_known_sensors(inner, sensors, turn / size)
-  }
-}
-
-// No slot is counted for two sensors, since their ids differ.
-proof fn turns_add_up(slots: [Slot], sensors: [Sensor], channels: [Channel]) {
-  require channels.size == sensors.size
-  require every later in 0..sensors.size {
-    every earlier in 0..later { sensors[earlier].id != sensors[later].id }
-  }
-
-  require every at, channel in channels {
-    channel.turns == slots.count(slot => slot.holds(sensors[at].id))
-  }
-
-  claim channels.sum(channel => Int(channel.turns)) + slots.count(slot => slot is :idle)
-    == slots.count(slot => is_known(slot, sensors))
-
-  if sensors.size > 0 {
-    last = sensors.size - 1
-    turns_add_up(slots, sensors[..last], channels[..last])
-  }
-}
-
-// A sensor passes just when it has enough readings, and none is followed by too long a gap.
-pub proof fn passing_takes_both(sensor: Sensor, slots: [Slot], link: LinkRate) {
-  require 1 <= slots.size <= max_table_size
-  claim measure(sensor, slots, link).passes()
-    == (slots.count(slot => slot.holds(sensor.id)) * link * 10 >= sensor.min_rate.units * slots.size
-      and measure(sensor, slots, link).gap is some(gap)
-      and gap.length * 10_000 <= sensor.max_gap.units * link)
-}
-
-// The harm that all this guards against: a sensor that's shown as passing goes quiet for longer
-// than it can bear. This is about the rotating groups themselves, at any moment, in any cycle. A
-// table that cuts its last cycle short doesn't follow them, and radio_table.stet covers that.
-pub proof fn a_passing_sensor_is_never_late(plan: Plan, index: Size, now: u32) {
-  require index < plan.sensors.size
-  claim if assess(plan) is some(report)
-      and report.slots.size % report.cycle == 0
-      and report.channels[index].passes() {
-    any wait in 1..=max_cycle {
-      wait * 10_000 <= plan.sensors[index].max_gap.units * plan.link
-        and rotation.sender(plan.outline, now + wait) == :sensor(plan.sensors[index].id)
+// The main rule: a sensor passes just when it has enough readings, and none is followed by too long
+// a gap.
+pub proof fn passing_takes_both(plan: Plan) {
+  claim if assess(plan) is some(report) {
+    every channel in report.channels {
+      channel.passes() == is_served(channel.sensor, report.slots, plan.link)
     }
   }
 
-  if assess(plan) is some(report)
-      and report.slots.size % report.cycle == 0
-      and report.channels[index].gap is some(gap) {
-    comes_on_the_link(plan.outline, report.slots, plan.sensors[index].id, gap.length, now)
+  if assess(plan) is some(report) {
+    prove every channel in report.channels {
+      channel.passes() == is_served(channel.sensor, report.slots, plan.link)
+    } by {
+      passes_when_served(channel, report.slots, plan.link)
+    }
   }
 }
 
-proof fn comes_on_the_link(outline: Group, slots: [Slot], id: SensorId, limit: Int, now: u32) {
-  require 1 <= limit <= slots.size <= max_cycle, gaps.always_comes_within(slots, id, limit)
-  require every turn: Size { slots[turn % slots.size] == rotation.sender(outline, turn) }
-  claim any wait in 1..=limit { rotation.sender(outline, now + wait) == :sensor(id) }
+// The page's figures all come from `assess`, and so do those of a suggestion, a rebuild, a preview
+// and the offered speed. They're the table's, and a sensor that passes gets both its needs from it.
+pub proof fn what_is_shown_is_true_of_the_table(plan: Plan, table: [Slot]) {
+  require is_table_of(table, plan)
+  claim assess(plan) is some(shown) and every channel in shown.channels {
+    is_true_of(channel, table, plan.link)
+      and if channel.passes() { is_served(channel.sensor, table, plan.link) }
+  }
+}
 
-  from = now % slots.size
-  prove every at in from + 1..=from + limit {
-    if gaps.is_sent(slots, id, at) { rotation.sender(outline, now + (at - from)) == :sensor(id) }
+// One harm is a radio that sends something other than what was planned. It follows the rotating
+// groups to the table's end, and forever if the table is a whole number of cycles.
+pub proof fn the_radio_follows_the_outline(plan: Plan, turn: Size) {
+  claim if assess(plan) is some(report)
+      and (turn < report.slots.size or report.slots.size % report.cycle == 0) {
+    report.slots[turn % report.slots.size] == sender(plan.outline, turn)
+  }
+}
+
+// The other is a sensor that's shown as passing, but that goes quiet for longer than it can bear as
+// the radio repeats the table.
+pub proof fn a_passing_sensor_is_never_late(plan: Plan, index: Size, now: u32) {
+  require index < plan.sensors.size
+  claim if assess(plan) is some(report) and report.channels[index].passes() {
+    any wait in 1..=report.slots.size {
+      wait * 10_000 <= plan.sensors[index].max_gap.units * plan.link
+        and report.slots[(now + wait) % report.slots.size] == :sensor(plan.sensors[index].id)
+    }
+  }
+
+  if assess(plan) is some(report) and report.channels[index].gap is some(gap) {
+    comes_round(report.slots, plan.sensors[index].id, gap.length, now)
   }
 }
