@@ -2,7 +2,7 @@
 import ./csv_file { as_csv, reads_as }
 import ./fraction { is_rounded }
 import ./plan { Plan, a_name_means_one_sensor, idle_name }
-import ./report { Report, assess, sends_known_sensors }
+import ./report { Report, assess, sends_known_sensors, the_radio_follows_the_outline }
 import ./rotation { Slot, sender }
 import ./sensor { Sensor, milliseconds }
 
@@ -126,31 +126,20 @@ fn c_name(sensor: Sensor) -> Text {
 }
 
 // The harm is a table that has the car send something other than what was planned. This is about
-// the rotating groups themselves, at any turn, in any cycle.
+// the rotating groups themselves, to the table's end, and forever if it's a whole number of cycles.
 pub proof fn a_row_names_what_is_sent(plan: Plan, turn: Size) {
-  require plan.table_size is none
-  claim if assess(plan) is some(report) and rows_of(report) returns rows {
-    names(rows[turn % (rows.size - 1) + 1], sender(plan.outline, turn), plan)
-  }
-
-  if assess(plan) is some(report) and rows_of(report) returns rows {
-    at = turn % report.slots.size
-    prove is_row_of(rows[at + 1], at, report)
-    if report.slots[at] is :sensor(id) { has_a_channel(plan, report, turn) }
-  }
-}
-
-// A table of a set size has just that many rows, and the same goes for each of them.
-pub proof fn a_sized_table_names_what_is_sent(plan: Plan, turn: Size) {
-  require plan.table_size is some(size) and turn < size
   claim if assess(plan) is some(table) and table.can_be_sent() and rows_of(table) returns rows {
-    plan.table_size is some(size)
-      and rows.size == size + 1
-      and names(rows[turn + 1], sender(plan.outline, turn), plan)
+    size = plan.table_size else table.cycle
+    rows.size == size + 1
+      and if turn < size or size % table.cycle == 0 {
+        names(rows[turn % size + 1], sender(plan.outline, turn), plan)
+      }
   }
 
   if assess(plan) is some(table) and table.can_be_sent() and rows_of(table) returns rows {
-    prove is_row_of(rows[turn + 1], turn, table)
+    at = turn % table.slots.size
+    the_radio_follows_the_outline(plan, turn)
+    prove is_row_of(rows[at + 1], at, table)
     has_a_channel(plan, table, turn)
   }
 }
