@@ -4,9 +4,9 @@ import ./page_helpers {
   open_with, paste_list, saved_plan,
 }
 import ./rules/examples
-import ./rules/helpers { outline_of, plan_of, whole_car_needs }
+import ./rules/helpers { first_ids, outline_of, plan_of, whole_car_needs }
 import ./rules/outline { Item, group_of }
-import ./rules/plan { Plan, first_ids, max_sensors }
+import ./rules/plan { Plan, max_sensors }
 import ./rules/sensor { Hertz, Milliseconds, Sensor }
 
 with test_tabs

@@ -2,8 +2,7 @@ import test_tabs { css, open_tab }
 import ./page_helpers {
   column_of, downloaded, enter, entry, first_step, open_with, rows_of, saved_plan,
 }
-import ./rules/helpers { first_version_text, outline_of, plan_of }
-import ./rules/plan { first_ids }
+import ./rules/helpers { first_ids, first_version_text, outline_of, plan_of }
 import ./rules/plan_file { to_text }
 
 with test_tabs

@@ -1,7 +1,7 @@
 // Short ways to write outlines and plans in tests.
 import json
 import ./outline { Entry, Group, Item, Name, SensorId }
-import ./plan { Plan, first_ids }
+import ./plan { Plan }
 import ./plan_file
 import ./rotation { Slot }
 import ./sensor { Hertz, Milliseconds, Sensor }
@@ -85,6 +85,9 @@ pub fn plan_of(outline: Group, needs: [(Hertz, Milliseconds)]) -> Plan {
 
   Plan { link: 1000, sensors, outline, used_ids: first_ids(sensors.size) }
 }
+
+// The ids of the channels from 1 to `count`.
+pub fn first_ids(count: Size) -> Set<SensorId> { Set.of(List.filled_by(count, id => SensorId(id))) }
 
 pub fn renamed(plan: Plan, id: SensorId, name: Name) -> Plan {
   seen = plan.sensor(id) else panic("the plan has that sensor")

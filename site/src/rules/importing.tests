@@ -1,9 +1,9 @@
 import ./channel_list
 import ./examples
-import ./helpers { Stroke, outline_from, outline_of, plan_of, renamed, text_of }
+import ./helpers { Stroke, first_ids, outline_from, outline_of, plan_of, renamed, text_of }
 import ./list_reader { read_rows }
 import ./outline { Name, SensorId }
-import ./plan { first_ids, is_clear }
+import ./plan { is_clear }
 import ./report { assess }
 import ./sensor { Hertz, Milliseconds }
 

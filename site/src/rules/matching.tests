@@ -1,7 +1,6 @@
 import ./examples
-import ./helpers { renamed, without }
+import ./helpers { first_ids, renamed, without }
 import ./list_reader { read_rows }
-import ./plan { first_ids }
 
 fn rows_of(lines: [Text]) -> List<Row> {
   read_rows("channel,sensor,min_rate_hz,max_gap_ms\n" + lines.join("\n"))

@@ -11,17 +11,12 @@ part proofs/deletion
 
 pub const max_sensors = 120
 
-// This was the limit up to version 3 of the format.
-pub const old_max_sensors = 40
-
 // An export calls an idle slot this, so no sensor may have the name.
 pub const idle_name = "idle"
 
 pub type Roster = List<Sensor> where have_clear_names(it)
 
 pub const max_channels = 255
-
-pub type ChannelCount = Int where 0 <= it <= max_channels
 
 // With no size, the table is one cycle, so this mustn't be less than `rotation.max_cycle`.
 pub const max_table_size = 10_000
@@ -47,24 +42,6 @@ pub Plan is Json {
   is_saved = true
   version = 4
   fn upgrade(take old: PlanV3) -> Plan { old.upgraded() }
-}
-
-// The ids of the channels from 1 to `count`.
-pub fn first_ids(count: ChannelCount) -> Set<SensorId> {
-  claim every id in 0..255 { result.has(id) == (id + 1 <= count) }
-
-  var ids = Set<SensorId>()
-  for id in 0..count { ids.add(id) }
-
-  ids
-}
-
-// Returns 0 if there are no sensors.
-pub fn highest_channel(sensors: [Sensor]) -> ChannelCount {
-  claim every sensor in sensors { sensor.id + 1 <= result }
-  claim if sensors.is_empty() { result == 0 } else { is_among(result - 1, sensors) }
-
-  sensors.max_by(sensor => sensor.id)?.channel() else 0
 }
 
 pub fn have_distinct_ids(sensors: [Sensor]) -> Bool {

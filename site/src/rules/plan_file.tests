@@ -1,5 +1,5 @@
-import ./helpers { first_version_text, Stroke, outline_from, outline_of, plan_of }
-import ./plan { TableSize, first_ids }
+import ./helpers { Stroke, first_ids, first_version_text, outline_from, outline_of, plan_of }
+import ./plan { TableSize }
 
 test "a plan reads back as it was" (strokes: List<Stroke>) {
   plan = plan_of(outline_from(strokes), [(0, 0.1), (0.5, 7), (150, 6), (100_000, 600_000)])

@@ -1,10 +1,10 @@
 // The second version of a saved plan, which didn't remember the channels of deleted sensors.
 import json { Json }
 import ./outline { Group }
-import ./plan { Roster, have_distinct_ids, highest_channel, is_among, lists_only, old_max_sensors }
+import ./plan { Roster, have_distinct_ids, is_among, lists_only }
 import ./plan_v1 { PlanV1 }
-import ./plan_v3 { PlanV3 }
-import ./sensor { LinkRate }
+import ./plan_v3 { ChannelCount, PlanV3, old_max_sensors }
+import ./sensor { LinkRate, Sensor }
 
 pub data PlanV2 { link: LinkRate, sensors: Roster, outline: Group }
   where sensors.size <= old_max_sensors
@@ -28,4 +28,12 @@ pub fn PlanV2.upgraded(self) -> PlanV3 {
     outline: @outline,
     channels_used: highest_channel(@sensors),
   }
+}
+
+// Returns 0 if there are no sensors.
+fn highest_channel(sensors: [Sensor]) -> ChannelCount {
+  claim every sensor in sensors { sensor.id + 1 <= result }
+  claim if sensors.is_empty() { result == 0 } else { is_among(result - 1, sensors) }
+
+  sensors.max_by(sensor => sensor.id)?.channel() else 0
 }

@@ -1,11 +1,14 @@
 // The third version of a saved plan, which gave out channels in order, and so only counted them.
 import json { Json }
-import ./outline { Group }
-import ./plan {
-  ChannelCount, Plan, Roster, first_ids, have_distinct_ids, lists_only, old_max_sensors,
-}
+import ./outline { Group, SensorId }
+import ./plan { Plan, Roster, have_distinct_ids, lists_only, max_channels }
 import ./plan_v2 { PlanV2 }
 import ./sensor { LinkRate }
+
+// This was the limit in this version of the format, and in those before it.
+pub const old_max_sensors = 40
+
+pub type ChannelCount = Int where 0 <= it <= max_channels
 
 pub data PlanV3 { link: LinkRate, sensors: Roster, outline: Group, channels_used: ChannelCount }
   where sensors.size <= old_max_sensors
@@ -26,4 +29,14 @@ pub fn PlanV3.upgraded(self) -> Plan {
   // The sensors add no id, but Stet's check that an upgrade can't panic only sees so with them.
   used_ids = first_ids(@channels_used).union(Set.of(@sensors.map(sensor => sensor.id)))
   Plan { link: @link, sensors: @sensors, outline: @outline, used_ids }
+}
+
+// The ids of the channels from 1 to `count`.
+fn first_ids(count: ChannelCount) -> Set<SensorId> {
+  claim every id in 0..255 { result.has(id) == (id + 1 <= count) }
+
+  var ids = Set<SensorId>()
+  for id in 0..count { ids.add(id) }
+
+  ids
 }

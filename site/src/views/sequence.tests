@@ -1,8 +1,9 @@
 import test_tabs { BrowserTab, css, open_tab, role, wait }
 import ../page_helpers { open_with }
 import ../rules/examples
+import ../rules/helpers { first_ids }
 import ../rules/outline { Item, Name, group_of }
-import ../rules/plan { Plan, first_ids }
+import ../rules/plan { Plan }
 import ../rules/sensor { Sensor }
 
 with test_tabs
