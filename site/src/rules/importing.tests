@@ -3,9 +3,9 @@ import ./examples
 import ./helpers { Stroke, first_ids, outline_from, outline_of, plan_of, renamed, text_of }
 import ./list_reader { read_rows }
 import ./outline { Name, SensorId }
-import ./plan { is_clear }
 import ./report { assess }
 import ./sensor { Hertz, Milliseconds }
+import ./sensor_names { is_clear }
 
 const headings = "channel,sensor,min_rate_hz,max_gap_ms\n"
 

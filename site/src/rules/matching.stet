@@ -2,10 +2,9 @@
 import unicode
 import ./list_reader { Row, read_need }
 import ./outline { Name, SensorId }
-import ./plan {
-  ChannelFault, NameFault, Plan, are_alike, as_drawn, is_among, max_channels, on_one_line,
-}
+import ./plan { ChannelFault, Plan, is_among, max_channels }
 import ./sensor { Hertz, Milliseconds, Sensor, hue_for, id_of_channel }
+import ./sensor_names { NameFault, are_alike, as_drawn, on_one_line }
 
 pub type Fault =
   | extra_cell
@@ -198,7 +197,7 @@ fn faults_of(row: Row, plan: Plan, firsts: FirstRows) -> List<Fault> {
 
 fn name_fault(row: Row, plan: Plan, firsts: FirstRows) -> Fault? {
   if plan.sensor_named(row.name) is none {
-    if plan.name_fault(row.name, none) is some(fault) { return :name(fault) }
+    if sensor_names.name_fault(row.name, none, plan.sensors) is some(fault) { return :name(fault) }
     if Name.of(row.name) is none { return :long_name }
   }
 

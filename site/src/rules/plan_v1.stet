@@ -1,10 +1,11 @@
 // The first version of a saved plan, in which nothing but the form checked the sensors' names.
 import json { Json }
 import ./outline { Group, Name, max_name_length }
-import ./plan { have_clear_names, have_distinct_ids, is_clear, is_listing_only, lists_only }
+import ./plan { have_distinct_ids, is_listing_only, lists_only }
 import ./plan_v2 { PlanV2 }
 import ./plan_v3 { old_max_sensors }
 import ./sensor { LinkRate, Sensor }
+import ./sensor_names { have_clear_names, is_clear }
 
 pub data PlanV1 { link: LinkRate, sensors: List<Sensor>, outline: Group }
   where sensors.size <= old_max_sensors

@@ -1,10 +1,11 @@
 // The transmission table, as files for a spreadsheet or for the car's firmware.
 import ./csv_file { as_csv, reads_as }
 import ./fraction { is_rounded }
-import ./plan { Plan, a_name_means_one_sensor, idle_name }
+import ./plan { Plan, a_name_means_one_sensor }
 import ./report { Report, assess, sends_known_sensors, the_radio_follows_the_outline }
 import ./rotation { Slot, sender }
 import ./sensor { Sensor, milliseconds }
+import ./sensor_names { idle_name }
 
 pub table Format | label: Str | file_name: Str           | language: Str {
   spreadsheet    | "CSV"      | "transmission-table.csv" | "csv"

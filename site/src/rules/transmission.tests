@@ -3,6 +3,7 @@ import decimal
 import ./helpers { Stroke, outline_from, outline_of, plan_of, renamed, without }
 import ./outline { Item, Name, SensorId, group_of }
 import ./sensor { LinkRate }
+import ./sensor_names { name_fault }
 
 fn example(first_name: Str, format: Format) -> Text {
   plan = without(plan_of(outline_of("a(c-)"), [(1, 1), (1, 1), (1, 1)]), 1)
@@ -40,7 +41,7 @@ test "every cell of the CSV reads back, whatever the link and the names" (
   set_time_limit(120s)
   var plan = Plan { ..plan_of(outline_from(strokes), [(1, 1), (1, 1), (1, 1), (1, 1)]), link }
   plan = renamed(plan, 1, "-\"é\",\r\n'=x")
-  if plan.name_fault(name, 0) is none { plan = renamed(plan, 0, name) }
+  if name_fault(name, 0, plan.sensors) is none { plan = renamed(plan, 0, name) }
 
   report = assess(plan) else return
   rows = csv.rows(exported(report, :spreadsheet), ',')[1..]

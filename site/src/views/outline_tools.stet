@@ -10,8 +10,8 @@ import ../rules/edits { Edit, Place }
 import ../rules/outline {
   EntryId, GroupTag, Item, Listing, Name, group_of, max_name_length, top, unused_name,
 }
-import ../rules/plan { as_drawn }
 import ../rules/sensor { Sensor }
+import ../rules/sensor_names { as_drawn }
 import ../selection
 import ../workspace
 import ./sensor_dialog { add_sensor }

@@ -3,8 +3,8 @@ import editing { Draft }
 import unicode
 import widgets/dialog
 import ../rules/outline { GroupTag, Name, SensorId, max_name_length }
-import ../rules/plan { on_one_line }
 import ../rules/sensor { Hertz, Hue, Milliseconds, Sensor, id_of_channel }
+import ../rules/sensor_names { name_fault, on_one_line }
 import ../selection
 import ../workspace
 import ./words
@@ -67,7 +67,7 @@ view SensorForm(sensor: Sensor) {
     }
 
     trimmed = Text(@name.trim())
-    if workspace.current.name_fault(trimmed, id) is some(fault) {
+    if name_fault(trimmed, id, workspace.current.sensors) is some(fault) {
       return complain(words.name_fault_text(fault))
     }
 

@@ -1,8 +1,9 @@
 // How the page writes its figures.
 import ../rules/fraction { is_rounded }
-import ../rules/plan { ChannelFault, NameFault, max_channels }
+import ../rules/plan { ChannelFault, max_channels }
 import ../rules/report { Channel, Report }
 import ../rules/sensor { LinkRate, milliseconds }
+import ../rules/sensor_names { NameFault }
 
 pub fn time_text(slots: Size, link: LinkRate) -> Text {
   claim result.strip_suffix(" ms") is some(figure) and is_rounded(figure, slots * 1000, link, :up)
