@@ -2,6 +2,7 @@
 import storage
 import extra/undo
 import widgets/toasts
+import ./rules/channel_numbers { can_add }
 import ./rules/edits { Edit, Place }
 import ./rules/examples
 import ./rules/outline { Group, GroupTag, max_entries, max_levels }
@@ -9,6 +10,7 @@ import ./rules/plan { Plan, TableSize }
 import ./rules/plan_file
 import ./rules/report
 import ./rules/sensor { LinkRate, Sensor }
+import ./rules/sensor_edits { with_sensor, without_sensor }
 
 const storage_key = "telemetry-plan"
 
@@ -141,8 +143,8 @@ pub fn set_table_size(table_size: TableSize?) { adopt(Plan { ..@current, table_s
 pub fn save_sensor(sensor: Sensor, seen: Sensor?, listed_in: GroupTag? = none) -> ignorable Bool {
   plan = copy @current
   if plan.sensor(sensor.id) != seen { return false }
-  if seen is none and not plan.can_add(sensor.id) { return false }
-  var next = plan.with_sensor(sensor, seen: seen)
+  if seen is none and not can_add(plan, sensor.id) { return false }
+  var next = with_sensor(plan, sensor, seen: seen)
 
   // If it can't be listed, it's saved all the same.
   if listed_in is some(group)
@@ -157,7 +159,7 @@ pub fn save_sensor(sensor: Sensor, seen: Sensor?, listed_in: GroupTag? = none) -
 pub fn delete_sensor(seen: Sensor) -> Bool {
   plan = copy @current
   if plan.sensor(seen.id) != seen { return false }
-  if not adopt(plan.without_sensor(seen)) { return false }
+  if not adopt(without_sensor(plan, seen)) { return false }
   toasts.show("{seen.name} is deleted, and any turns that it had are idle.")
   true
 }

@@ -4,6 +4,7 @@ import ./helpers { Stroke, outline_from, outline_of, plan_of, text_of, whole_car
 import ./outline { Item, group_of }
 import ./rebuild
 import ./sensor { Hertz, Milliseconds, Sensor }
+import ./sensor_edits { with_sensor }
 
 fn advice_for(plan: Plan) -> List<Advice> { advise(plan, assess(plan) else panic("it's short")) }
 
@@ -143,7 +144,7 @@ test "a whole car's sensor that needs a shorter gap is offered a step that passe
   car = rebuild.rebuilt(unplaced) else panic("the needs fit")
   (id, max_gap): (Int, Milliseconds) = each((0, 2.7), (20, 10.8), (40, 43.2), (119, 43.2))
   seen = car.sensors[id]
-  plan = car.with_sensor(Sensor { ..seen, max_gap }, seen: seen)
+  plan = with_sensor(car, Sensor { ..seen, max_gap }, seen: seen)
   expect assess(plan)?.passing() == 119 and assess(plan)?.idle_slots == 0
   expect advice_for(plan).any(advice => advice.outcome.passing() == 120)
 }

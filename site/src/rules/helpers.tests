@@ -5,6 +5,7 @@ import ./plan { Plan }
 import ./plan_file
 import ./rotation { Slot }
 import ./sensor { Hertz, Milliseconds, Sensor }
+import ./sensor_edits { with_sensor, without_sensor }
 
 // Reads an outline such as "ab(c-)", in which a is sensor 0, a dash is an idle slot and
 // parentheses hold a group. Entries are numbered from 1 in the order that they're written.
@@ -91,11 +92,11 @@ pub fn first_ids(count: Size) -> Set<SensorId> { Set.of(List.filled_by(count, id
 
 pub fn renamed(plan: Plan, id: SensorId, name: Name) -> Plan {
   seen = plan.sensor(id) else panic("the plan has that sensor")
-  plan.with_sensor(Sensor { ..seen, name }, seen: seen)
+  with_sensor(plan, Sensor { ..seen, name }, seen: seen)
 }
 
 pub fn without(plan: Plan, id: SensorId) -> Plan {
-  plan.without_sensor(plan.sensor(id) else panic("the plan has that sensor"))
+  without_sensor(plan, plan.sensor(id) else panic("the plan has that sensor"))
 }
 
 // A plan as the page's first version saved it, which lists each of these sensors once.

@@ -1,10 +1,12 @@
 // Works out what importing a list would do to a plan.
 import unicode
+import ./channel_numbers { has_unused_channel }
 import ./list_reader { Row }
 import ./matching { Faulty, is_as_listed, listed_sensors, unwrapped }
-import ./plan { Plan, have_distinct_ids, is_among, is_silenced, keeps_its_turns, max_sensors }
+import ./plan { Plan, have_distinct_ids, is_among, max_sensors }
 import ./rotation { sender }
 import ./sensor { Sensor }
+import ./sensor_edits { is_silenced, keeps_its_turns, without_sensors }
 
 pub data Change { was: Sensor, now: Sensor }
 
@@ -31,7 +33,7 @@ pub fn previewed(plan: Plan, rows: [Row], deletes_missing: Bool) -> Preview fail
   }
 
   // While a channel is unused, no new sensor gets one that has been used.
-  claim if succeeds and result.outcome.has_unused_channel() {
+  claim if succeeds and has_unused_channel(result.outcome) {
     every now in result.added { not plan.used_ids.has(now.id) }
   }
 
@@ -116,7 +118,7 @@ fn compared(plan: Plan, listed: [Sensor], deletes_missing: Bool) -> Preview {
     .filter(was => updated(was, listed) != was)
     .map(was => Change { was, now: updated(was, listed) })
 
-  kept = if deletes_missing { plan.without_sensors(missing) } else { plan }
+  kept = if deletes_missing { without_sensors(plan, missing) } else { plan }
   outcome = Plan {
     ..kept,
     sensors: kept.sensors.map(was => updated(was, listed)) + added,

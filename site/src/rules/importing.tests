@@ -1,10 +1,12 @@
 import ./channel_list
+import ./channel_numbers { can_add, draft_sensor }
 import ./examples
 import ./helpers { Stroke, first_ids, outline_from, outline_of, plan_of, renamed, text_of }
 import ./list_reader { read_rows }
 import ./outline { Name, SensorId }
 import ./report { assess }
 import ./sensor { Hertz, Milliseconds }
+import ./sensor_edits { with_sensor, without_sensor }
 import ./sensor_names { is_clear }
 
 const headings = "channel,sensor,min_rate_hz,max_gap_ms\n"
@@ -138,20 +140,20 @@ fn by_hand(start: Plan, lines: [Line], deletes: Bool) -> Plan? {
   for line in lines.sorted_by(line => line.channel is none) {
     if start.sensors.first_where(sensor => sensor.name == line.letter.name) is some(seen) {
       if line.channel is not none and line.channel != seen.channel() { return none }
-      plan = plan.with_sensor(Sensor { ..seen, min_rate: line.min_rate }, seen: seen)
+      plan = with_sensor(plan, Sensor { ..seen, min_rate: line.min_rate }, seen: seen)
       continue
     }
 
-    draft = try plan.draft_sensor()
+    draft = try draft_sensor(plan)
     id = try SensorId.of((line.channel else draft.channel()) - 1)
-    if line.channel is not none and not start.can_add(id) { return none }
+    if line.channel is not none and not can_add(start, id) { return none }
     name = Name(line.letter.name.upper_ascii())
-    plan = plan.with_sensor(Sensor { id, name, hue: 0, min_rate: line.min_rate, max_gap: 1 })
+    plan = with_sensor(plan, Sensor { id, name, hue: 0, min_rate: line.min_rate, max_gap: 1 })
   }
 
   for sensor in start.sensors {
     is_listed = lines.any(line => line.letter.name == sensor.name)
-    if deletes and not is_listed { plan = plan.without_sensor(sensor) }
+    if deletes and not is_listed { plan = without_sensor(plan, sensor) }
   }
 
   plan

@@ -1,8 +1,9 @@
 // Matches a list's rows to a plan's sensors, and gives the new ones their channels.
 import unicode
+import ./channel_numbers { ChannelFault, max_channels }
 import ./list_reader { Row, read_need }
 import ./outline { Name, SensorId }
-import ./plan { ChannelFault, Plan, is_among, max_channels }
+import ./plan { Plan, is_among }
 import ./sensor { Hertz, Milliseconds, Sensor, hue_for, id_of_channel }
 import ./sensor_names { NameFault, are_alike, as_drawn, on_one_line }
 
@@ -131,7 +132,7 @@ spec fn has_sound_channel(row: Row, plan: Plan) -> Bool {
   row.channel == ""
     or (id_of_channel(row.channel) is some(id) and match plan.sensor_named(row.name) {
       some(own) => id == own.id
-      none => plan.channel_fault(id) is none
+      none => channel_numbers.channel_fault(plan, id) is none
     })
 }
 
@@ -209,7 +210,9 @@ fn channel_fault(row: Row, plan: Plan, firsts: FirstRows) -> Fault? {
   id = id_of_channel(row.channel) else return :not_a_channel
   match plan.sensor_named(row.name) {
     some(own) => if id != own.id { return :not_its_channel(own) }
-    none => if plan.channel_fault(id) is some(fault) { return :refused_channel(id + 1, fault) }
+    none => if channel_numbers.channel_fault(plan, id) is some(fault) {
+      return :refused_channel(id + 1, fault)
+    }
   }
 
   :repeated_channel(try firsts.channels.get(id))

@@ -1,3 +1,4 @@
+import ./channel_numbers { draft_sensor }
 import ./helpers { first_version_text, second_version_text }
 import ./outline { SensorId }
 import ./plan { Plan }
@@ -9,11 +10,11 @@ fn opened(text: Str) -> Plan {
 
 test "every channel up to an old plan's highest counts as used" {
   for (channels, next) in [([5, 1, 2], 6), ([3, 254, 1], 255), ([3, 255, 1], 2)] {
-    expect opened(second_version_text(channels)).draft_sensor()?.channel() == next
+    expect draft_sensor(opened(second_version_text(channels)))?.channel() == next
   }
 
-  expect opened(second_version_text([])).draft_sensor()?.channel() == 1
-  expect opened(first_version_text(["Gear", "Gear"])).draft_sensor()?.channel() == 3
+  expect draft_sensor(opened(second_version_text([])))?.channel() == 1
+  expect draft_sensor(opened(first_version_text(["Gear", "Gear"])))?.channel() == 3
 }
 
 test "an old plan is saved again with nothing changed but its version and its used channels" (

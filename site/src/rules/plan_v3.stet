@@ -1,7 +1,8 @@
 // The third version of a saved plan, which gave out channels in order, and so only counted them.
 import json { Json }
+import ./channel_numbers { max_channels }
 import ./outline { Group, SensorId }
-import ./plan { Plan, Roster, have_distinct_ids, lists_only, max_channels }
+import ./plan { Plan, Roster, have_distinct_ids, lists_only }
 import ./plan_v2 { PlanV2 }
 import ./sensor { LinkRate }
 

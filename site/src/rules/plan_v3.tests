@@ -1,3 +1,4 @@
+import ./channel_numbers { draft_sensor }
 import ./examples
 import ./helpers { third_version_text, without }
 import ./plan_file
@@ -6,7 +7,8 @@ test "a plan of version 3 has the same used channels, even above its highest sen
   plan = without(examples.race_day(), 10)
   expect plan_file.from_text(third_version_text(plan, 11)) == plan
   for (count, next) in [(10, 11), (11, 12), (254, 255), (255, 11)] {
-    expect plan_file.from_text(third_version_text(plan, count))?.draft_sensor()?.channel() == next
+    opened = plan_file.from_text(third_version_text(plan, count)) else panic("the count is sound")
+    expect draft_sensor(opened)?.channel() == next
   }
 }
 

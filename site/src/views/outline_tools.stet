@@ -6,6 +6,7 @@ import extra/viewers/trees
 import widgets/combobox
 import widgets/dialog
 import widgets/menus
+import ../rules/channel_numbers { draft_sensor }
 import ../rules/edits { Edit, Place }
 import ../rules/outline {
   EntryId, GroupTag, Item, Listing, Name, group_of, max_name_length, top, unused_name,
@@ -121,7 +122,7 @@ view AddChoices() {
   var sought = ""
 
   live parent = workspace.current.outline.tag(@destination) else panic("the destination is a group")
-  live has_room = workspace.current.draft_sensor() is not none
+  live has_room = draft_sensor(workspace.current) is not none
   live others =
     [Addition.group, :idle, :new_sensor].filter(it => it is not :new_sensor or @has_room)
   live sensors = workspace.current.sensors.map(sensor => Addition.sensor(sensor))

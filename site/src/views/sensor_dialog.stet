@@ -2,6 +2,7 @@
 import editing { Draft }
 import unicode
 import widgets/dialog
+import ../rules/channel_numbers { can_add, channel_fault, draft_sensor, has_unused_channel }
 import ../rules/outline { GroupTag, Name, SensorId, max_name_length }
 import ../rules/sensor { Hertz, Hue, Milliseconds, Sensor, id_of_channel }
 import ../rules/sensor_names { name_fault, on_one_line }
@@ -15,7 +16,7 @@ var editing: Sensor? = none
 var first_group: GroupTag? = none
 
 pub fn add_sensor(group: GroupTag? = none) {
-  (@editing, @first_group) = (workspace.current.draft_sensor(), group)
+  (@editing, @first_group) = (draft_sensor(workspace.current), group)
 }
 
 pub fn edit_sensor(id: SensorId) {
@@ -42,7 +43,7 @@ view SensorForm(sensor: Sensor) {
 
   // Another tab may take the channel that was first offered, so the field follows until it's
   // edited.
-  live offered = workspace.current.draft_sensor()
+  live offered = draft_sensor(workspace.current)
   live offered_text = @offered.map(draft => "{draft.channel()}") else ""
 
   // This stands for the channel that Save will give.
@@ -62,7 +63,7 @@ view SensorForm(sensor: Sensor) {
     }
 
     id = @target_id else return complain(words.channel_rule)
-    if @seen is none and workspace.current.channel_fault(id) is some(fault) {
+    if @seen is none and channel_fault(workspace.current, id) is some(fault) {
       return complain(words.channel_fault_text(id + 1, fault))
     }
 
@@ -115,9 +116,9 @@ view SensorForm(sensor: Sensor) {
             on.input={@typed_channel = value}
           />
         </label>
-        if not workspace.current.has_unused_channel()
+        if not has_unused_channel(workspace.current)
             and @target_id is some(id)
-            and workspace.current.can_add(id) {
+            and can_add(workspace.current, id) {
           <p class="alert warning" role="alert">{words.reuse_warning([id + 1])}</p>
         }
       }

@@ -1,6 +1,6 @@
 // How the page writes its figures.
+import ../rules/channel_numbers { ChannelFault, max_channels }
 import ../rules/fraction { is_rounded }
-import ../rules/plan { ChannelFault, max_channels }
 import ../rules/report { Channel, Report }
 import ../rules/sensor { LinkRate, milliseconds }
 import ../rules/sensor_names { NameFault }

@@ -1,5 +1,5 @@
 // Lemmas for the claims on deleting sensors.
-part of plan
+part of sensor_edits
 
 proof fn keeps_its_slots(after: Group, before: Group, gone: [Sensor]) {
   require is_silenced(after, before, gone)

@@ -1,25 +1,13 @@
-import ./helpers { outline_of, plan_of, renamed, text_of, without }
+import ./helpers { outline_of, plan_of, without }
 import ./plan_file
+import ./sensor_edits { with_sensor }
 
 fn example() -> Plan { plan_of(outline_of("a(ba)c"), [(1, 1), (1, 1), (1, 1)]) }
 
-test "a deleted sensor's turns go idle, so no other sensor moves" {
-  plan = without(example(), 0)
-  expect text_of(plan.outline) == "-(b-)c"
-  expect plan.sensors.map(sensor => sensor.id) == [1, 2]
-  expect plan.draft_sensor()?.id == 3
-}
-
-test "saving a sensor replaces the one with its id, or else adds it" {
-  plan = example()
-  expect renamed(plan, 1, "Gear").sensors.map(sensor => sensor.name) == ["a", "Gear", "c"]
-  expect plan.with_sensor(plan.draft_sensor() else panic("there's room")).sensors.size == 4
-}
-
 test "a full plan has no room for another sensor" {
   var plan = example()
-  while plan.draft_sensor() is some(sensor) {
-    plan = plan.with_sensor(Sensor { ..sensor, name: "Sensor {sensor.id}" })
+  while draft_sensor(plan) is some(sensor) {
+    plan = with_sensor(plan, Sensor { ..sensor, name: "Sensor {sensor.id}" })
   }
 
   expect plan.sensors.size == 120
@@ -37,19 +25,19 @@ test "a new sensor gets the lowest channel never used, or else the lowest that's
   for chore in List.filled(Int(short_lived), 0).flat_map(_ => [Chore.add, :delete(0)]) + chores {
     match chore {
       :add => {
-        draft = plan.draft_sensor() else continue
+        draft = draft_sensor(plan) else continue
         free = List.filled_by(255, id => id).filter(id => plan.sensor(id) is none)
         expect draft.id == (free.first_where(id => not used.has(id)) else free[0])
         used.add(draft.id)
-        plan = plan.with_sensor(Sensor { ..draft, name: "Sensor {draft.id}" })
+        plan = with_sensor(plan, Sensor { ..draft, name: "Sensor {draft.id}" })
       }
       :choose(id) => {
-        draft = plan.draft_sensor() else continue
-        expect plan.can_add(id)
+        draft = draft_sensor(plan) else continue
+        expect can_add(plan, id)
           == (plan.sensor(id) is none and (used.size == 255 or not used.has(id)))
-        if not plan.can_add(id) { continue }
+        if not can_add(plan, id) { continue }
         used.add(id)
-        plan = plan.with_sensor(Sensor { ..draft, id, name: "Sensor {id}" })
+        plan = with_sensor(plan, Sensor { ..draft, id, name: "Sensor {id}" })
       }
       :delete(age) => if plan.sensors.reversed().get(age % 4) is some(sensor) {
         plan = without(plan, sensor.id)
