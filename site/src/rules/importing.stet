@@ -1,12 +1,12 @@
 // Works out what importing a list would do to a plan.
-import unicode
 import ./channel_numbers { has_unused_channel }
 import ./list_reader { Row }
-import ./matching { Faulty, is_as_listed, listed_sensors, unwrapped }
+import ./matching { Faulty, MatchedRow, is_as_listed, listed_sensors, match_rows }
 import ./plan { Plan, have_distinct_ids, is_among, max_sensors }
 import ./rotation { sender }
 import ./sensor { Sensor }
 import ./sensor_edits { is_silenced, keeps_its_turns, without_sensors }
+import ./sensor_names { count_distinct }
 
 pub data Change { was: Sensor, now: Sensor }
 
@@ -27,8 +27,8 @@ pub fn previewed(plan: Plan, rows: [Row], deletes_missing: Bool) -> Preview fail
 
   // Each row's sensor is in the plan afterwards, as the row has it.
   claim if succeeds {
-    every row in unwrapped(plan, rows) {
-      any now in result.outcome.sensors { is_as_listed(now, row, plan) }
+    every matched in match_rows(plan, rows) {
+      any now in result.outcome.sensors { is_as_listed(now, matched, plan) }
     }
   }
 
@@ -37,10 +37,10 @@ pub fn previewed(plan: Plan, rows: [Row], deletes_missing: Bool) -> Preview fail
     every now in result.added { not plan.used_ids.has(now.id) }
   }
 
-  meant = unwrapped(plan, rows)
-  count = sensors_after(plan, meant, deletes_missing)
+  matches = match_rows(plan, rows)
+  count = sensors_after(plan, matches, deletes_missing)
   if count > max_sensors { fail TooMany { count } }
-  listed = listed_sensors(plan, meant)
+  listed = listed_sensors(plan, matches)
   preview = compared(plan, listed, deletes_missing)
   prove every id in 0..255 {
     if plan.used_ids.has(id) or is_among(id, listed) { preview.outcome.used_ids.has(id) }
@@ -90,13 +90,10 @@ spec fn has_same_identity(now: Sensor, was: Sensor) -> Bool {
   now.id == was.id and now.name == was.name and now.hue == was.hue
 }
 
-fn sensors_after(plan: Plan, rows: [Row], deletes_missing: Bool) -> Size {
-  var names = Set.of(rows.filter(row => row.name != "").map(row => unicode.name_key(row.name)))
-  if not deletes_missing {
-    names.extend(plan.sensors.map(sensor => unicode.name_key(sensor.name)))
-  }
-
-  names.size
+fn sensors_after(plan: Plan, matches: [MatchedRow], deletes_missing: Bool) -> Size {
+  var names = matches.map(it => it.meaning.name()).filter(name => name != "")
+  if not deletes_missing { names.extend(plan.sensors.map(sensor => sensor.name[..])) }
+  count_distinct(names)
 }
 
 fn compared(plan: Plan, listed: [Sensor], deletes_missing: Bool) -> Preview {

@@ -2,16 +2,17 @@ import ./examples
 import ./helpers { first_ids, renamed, without }
 import ./list_reader { read_rows }
 
-fn rows_of(lines: [Text]) -> List<Row> {
-  read_rows("channel,sensor,min_rate_hz,max_gap_ms\n" + lines.join("\n"))
+fn listed(plan: Plan, lines: [Text]) -> List<Sensor> {
+  rows = read_rows("channel,sensor,min_rate_hz,max_gap_ms\n" + lines.join("\n"))
+  listed_sensors(plan, match_rows(plan, rows))
 }
 
 fn channels(plan: Plan, lines: [Text]) -> List<Int> {
-  listed_sensors(plan, rows_of(lines)).map(sensor => sensor.channel())
+  listed(plan, lines).map(sensor => sensor.channel())
 }
 
 fn faults(plan: Plan, lines: [Text]) -> List<(Int, Fault)> {
-  _ = listed_sensors(plan, rows_of(lines)) catch Faulty(faulty) {
+  _ = listed(plan, lines) catch Faulty(faulty) {
     return faulty.rows.flat_map(row => row.faults.map(fault => (Int(row.number), fault)))
   }
 
@@ -20,7 +21,7 @@ fn faults(plan: Plan, lines: [Text]) -> List<(Int, Fault)> {
 
 test "a matched sensor takes the row's needs, and keeps the rest" {
   plan = examples.race_day()
-  expect listed_sensors(plan, rows_of([",GEAR,0,0.1", "1,front suspension,100000,600000"])) == [
+  expect listed(plan, [",GEAR,0,0.1", "1,front suspension,100000,600000"]) == [
     Sensor { ..plan.sensors[6], min_rate: 0, max_gap: 0.1 },
     Sensor { ..plan.sensors[0], min_rate: 100_000, max_gap: 600_000 },
   ]

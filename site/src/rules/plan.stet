@@ -4,7 +4,7 @@ import json { Json }
 import ./outline { EntryId, Group, Item, SensorId }
 import ./plan_v3 { PlanV3 }
 import ./sensor { LinkRate, Sensor }
-import ./sensor_names { are_alike, have_clear_names }
+import ./sensor_names { have_clear_names }
 
 pub const max_sensors = 120
 
@@ -72,10 +72,6 @@ pub spec fn is_listing_only(group: Group, sensors: [Sensor]) -> Bool {
 
 pub fn Plan.sensor(self, id: SensorId) -> read Sensor? {
   @sensors.first_where(sensor => sensor.id == id)
-}
-
-pub fn Plan.sensor_named(self, name: Str) -> read Sensor? {
-  @sensors.first_where(sensor => are_alike(name, sensor.name))
 }
 
 pub fn Plan.name_of(self, item: Item) -> Text {

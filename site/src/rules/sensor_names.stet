@@ -1,8 +1,9 @@
-// The rules for sensors' names. Two names can be the same in these ways:
-// - They're alike, by `are_alike`. No plan can hold both.
-// - They're alike once they're drawn. `name_fault` refuses the second, but a saved plan may have
-//   both.
-import unicode
+// The rules for sensors' names. Names can be the same in three ways:
+// - `are_alike`: they differ only in case or the like. No plan can have both.
+// - `name_fault`: they'd be drawn alike. A form or a list can't add the second, but a plan that's
+//   already saved can have both.
+// - `meanings`: a name in a list is alike to a sensor's, apart from any line breaks.
+import unicode { name_key }
 import ./outline { SensorId }
 import ./sensor { Sensor }
 
@@ -27,9 +28,7 @@ pub fn is_clear(name: Str, others: [Sensor]) -> Bool {
 }
 
 // Whether two names differ only in case, in spaces at their ends or in how an accent was typed.
-pub fn are_alike(name: Str, other: Str) -> Bool {
-  unicode.name_key(name) == unicode.name_key(other)
-}
+pub fn are_alike(name: Str, other: Str) -> Bool { name_key(name) == name_key(other) }
 
 pub type NameFault = blank | taken
 
@@ -68,3 +67,75 @@ pub fn on_one_line(name: Str) -> Text {
 
   text.lines().map(line => Text(unicode.trim(line))).filter(line => line != "").join(" ")
 }
+
+// What a name in a list stands for. A new sensor's name is on one line, but may have other faults.
+pub type Meaning = known(Sensor) | new(name: Text)
+
+pub fn Meaning.name(self) -> Str {
+  match self {
+    :known(sensor) => sensor.name
+    :new(name) => name
+  }
+}
+
+// Rows with the same key repeat a name. New names are compared as the form compares them, but a
+// saved plan's may be closer than it allows.
+pub fn Meaning.key(self) -> Text {
+  match self {
+    :known(sensor) => name_key(sensor.name)
+    :new(name) => name_key(as_drawn(name))
+  }
+}
+
+// Says what each of a list's names stands for. The list may be far too long to import, so the
+// sensors are only gone through once.
+pub fn meanings(names: [Text], sensors: [Sensor]) -> List<Meaning> {
+  claim result.size == names.size
+    and every at, name in names { is_meant_by(result[at], name, sensors) }
+
+  by_key = Map.of(sensors, sensor => (name_key(sensor.name), sensor))
+
+  // A plan that was saved earlier can have a line break in a name.
+  wrapped = sensors.filter(sensor => on_one_line(sensor.name) != sensor.name)
+  names.map(name => meaning_of(name, sensors, by_key, wrapped))
+}
+
+fn meaning_of(
+  name: Str,
+  sensors: [Sensor],
+  by_key: Map<Text, Sensor>,
+  wrapped: [Sensor],
+) -> Meaning {
+  proved require every sensor in sensors { by_key.has(name_key(sensor.name)) }
+  proved require every key, sensor in by_key {
+    sensors.has(sensor) and key == name_key(sensor.name)
+  }
+
+  proved require every sensor in wrapped { sensors.has(sensor) }
+  claim is_meant_by(result, name, sensors)
+
+  // Saved names may differ only in their breaks, so the closest comes first.
+  if by_key.get(name_key(name)) is some(own) { return :known(own) }
+  plain = on_one_line(name)
+  if by_key.get(name_key(plain)) is some(own) { return :known(own) }
+  match wrapped.first_where(sensor => are_alike(on_one_line(sensor.name), plain)) {
+    some(own) => :known(own)
+    none => :new(plain)
+  }
+}
+
+// It's a sensor whose name differs from this only in case or wrapping, or else this on one line.
+pub spec fn is_meant_by(meaning: Meaning, name: Str, sensors: [Sensor]) -> Bool {
+  plain = on_one_line(name)
+  match meaning {
+    :known(own) => sensors.has(own)
+      and (name_key(own.name) == name_key(name)
+        or name_key(own.name) == name_key(plain)
+        or name_key(on_one_line(own.name)) == name_key(plain))
+    :new(given) => given == plain
+      and every other in sensors { name_key(other.name) != name_key(plain) }
+  }
+}
+
+// Counts the names that are alike as one.
+pub fn count_distinct(names: [Str]) -> Size { Set.of(names.map(name => name_key(name))).size }
