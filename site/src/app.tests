@@ -1,7 +1,7 @@
-import test_tabs { BrowserTab, css, open_tab, role }
+import test_tabs { css, open_tab, role }
 import ./page_helpers {
-  add_named, column_of, delete_named, downloaded, enter, entry, exported_list, import_pasted,
-  open_with, paste_list, saved_plan,
+  add_named, column_of, delete_named, download_csv, enter, entry, export_tabs, exported_list,
+  from_export, import_pasted, open_with, paste_list, saved_plan, transmission_csv,
 }
 import ./rules/examples
 import ./rules/helpers { first_ids, outline_of, plan_of, whole_car_needs }
@@ -11,21 +11,14 @@ import ./rules/sensor { Hertz, Milliseconds, Sensor }
 
 with test_tabs
 
-fn exports(tab: BrowserTab) -> List<Text> {
-  tab.click("Export")
-  offered = tab.texts(css(".export [role=tab]"))
-  tab.click("Close")
-  offered
-}
-
 test "an outline that's too long to unroll has no table to export, until it's mended" {
   tab = open_with(plan_of(outline_of("(aaaaaaa)(aaaaaaaaaaa)(aaaaaaaaaaaaa)(aaa)"), [(1, 1)]))
   expect tab.is_visible("This outline takes more than 10,000 slots to repeat")
-  expect exports(tab) == ["Channel list"]
+  expect from_export(tab, export_tabs) == ["Channel list"]
   tab.click(entry(2))
   tab.click("Remove")
   expect tab.is_visible("3,432 slots in 3432 ms, and then it repeats")
-  expect exports(tab) == ["CSV", "C header", "Channel list"]
+  expect from_export(tab, export_tabs) == ["CSV", "C header", "Channel list"]
 
   // There's no sequence to show then, so the sensors take its place.
   tab.click(role(:tab, "Sequence"))
@@ -70,7 +63,8 @@ test "a cycle that's too long to measure still lists the sensors, and their need
   }
 
   expect tab.texts(css(".channels th")) == ["Sensor", "Channel", "Needs", "Allows", "Edit"]
-  expect tab.count(css(".badge, .budget, .failing")) == 0 and exports(tab) == ["Channel list"]
+  expect tab.count(css(".badge, .budget, .failing")) == 0
+    and from_export(tab, export_tabs) == ["Channel list"]
   enter(tab, "Longest gap for Probe 36", "52")
   tab.reload()
   expect tab.value("Longest gap for Probe 36") == "52.0"
@@ -80,7 +74,7 @@ test "a cycle that's too long to measure still lists the sensors, and their need
   tab.click("Add")
   tab.click("An idle slot")
   expect tab.is_visible("3,080 slots in 3080 ms, and then it repeats")
-  expect exports(tab) == ["CSV", "C header", "Channel list"]
+  expect from_export(tab, export_tabs) == ["CSV", "C header", "Channel list"]
   expect column_of(tab, "gap").ends_with(", 56 ms")
     and column_of(tab, "passes").ends_with("Fails both")
 }
@@ -212,9 +206,7 @@ test "the largest plan can be edited and exported" {
   expect tab.is_visible("A plan can have 120 sensors.")
   tab.click(entry(2))
   tab.click("Move later")
-  tab.click("Export")
-  tab.click("Download")
-  rows = downloaded(tab, "transmission-table.csv").lines()
+  rows = transmission_csv(tab).lines()
   expect rows.size == 10_001 and rows[1] == `1,0,2,"Sensor with a long name, number 2"`
 }
 
@@ -229,8 +221,7 @@ test "the most sensors fill the largest table, whose last cycle is cut short" {
 
   // Only the first 40 get an 84th turn, and 83 make 19.92 Hz.
   expect tab.count(css(".cut-short li")) == 80
-  tab.click("Download")
-  rows = downloaded(tab, "transmission-table.csv").lines()
+  rows = download_csv(tab).lines()
   expect rows.size == 10_001
     and rows.last() == `10000,4166.25,40,"Sensor with a long name, number 40"`
 }

@@ -56,19 +56,35 @@ pub fn set_size(tab: BrowserTab, typed: Str) {
   tab.click("Close")
 }
 
-pub fn transmission_csv(tab: BrowserTab) -> Text {
-  tab.click("Export")
+// Export has to be open for these two.
+pub fn export_tabs(tab: BrowserTab) -> List<Text> { tab.texts(css(".export [role=tab]")) }
+
+pub fn download_csv(tab: BrowserTab) -> Text { download(tab, "transmission-table.csv") }
+
+fn download(tab: BrowserTab, name: Str) -> Text {
   tab.click("Download")
-  tab.click("Close")
-  downloaded(tab, "transmission-table.csv")
+  downloaded(tab, name)
 }
 
-pub fn c_header(tab: BrowserTab) -> Text {
+// Opens Export, reads something from it, and closes it.
+pub fn from_export<T>(tab: BrowserTab, read_it: fn(BrowserTab) -> T) -> T {
   tab.click("Export")
-  tab.click("C header")
-  tab.click("Download")
+  found = read_it(tab)
   tab.click("Close")
-  downloaded(tab, "transmission_table.h")
+  found
+}
+
+pub fn transmission_csv(tab: BrowserTab) -> Text { from_export(tab, download_csv) }
+
+pub fn c_header(tab: BrowserTab) -> Text { exported(tab, "C header", "transmission_table.h") }
+
+pub fn exported_list(tab: BrowserTab) -> Text { exported(tab, "Channel list", "channel-list.csv") }
+
+fn exported(tab: BrowserTab, label: Str, name: Str) -> Text {
+  from_export(tab, it => {
+    it.click(role(:tab, label))
+    download(it, name)
+  })
 }
 
 pub fn open_file(tab: BrowserTab, text: Str) {
@@ -78,14 +94,6 @@ pub fn open_file(tab: BrowserTab, text: Str) {
 
 pub fn saved_plan(tab: BrowserTab) -> Plan? {
   plan_file.from_text(try tab.stored(:local, "telemetry-plan"))
-}
-
-pub fn exported_list(tab: BrowserTab) -> Text {
-  tab.click("Export")
-  tab.click(role(:tab, "Channel list"))
-  tab.click("Download")
-  tab.click("Close")
-  downloaded(tab, "channel-list.csv")
 }
 
 pub fn paste_list(tab: BrowserTab, text: Str) {

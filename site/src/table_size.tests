@@ -1,7 +1,8 @@
 // With a table size, the whole page goes by the table that the radio sends.
 import test_tabs { BrowserTab, css, open_tab, role }
 import ./page_helpers {
-  column_of, exported_list, first_step, open_with, paste_list, rows_of, set_size,
+  column_of, export_tabs, exported_list, first_step, from_export, open_with, paste_list, rows_of,
+  set_size,
 }
 import ./rules/examples
 import ./rules/plan { Plan, TableSize }
@@ -86,9 +87,7 @@ test "each suggestion gives the figures that it promised, and a table that can b
     promised = tab.texts(css(".step:first-child .effects p:has(.change)"))
     tab.click(first_step)
     expect changes(before, figures(tab)) == promised.map(it => it.replace(" passes", "")).sorted()
-    tab.click("Export")
-    expect tab.texts(css(".export [role=tab]")) == ["CSV", "C header", "Channel list"]
-    tab.click("Close")
+    expect from_export(tab, export_tabs) == ["CSV", "C header", "Channel list"]
   }
 
   expect tab.is_enabled("Undo")

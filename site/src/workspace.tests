@@ -1,6 +1,6 @@
 import test_tabs { css, open_tab }
 import ./page_helpers {
-  column_of, downloaded, enter, entry, first_step, open_with, rows_of, saved_plan,
+  column_of, downloaded, enter, entry, first_step, open_with, rows_of, saved_plan, transmission_csv,
 }
 import ./rules/helpers { first_ids, first_version_text, outline_of, plan_of }
 import ./rules/plan_file { to_text }
@@ -21,9 +21,7 @@ test "a plan that was kept before names were checked still opens, with its names
   tab.store(:local, "telemetry-plan", first_version_text(["Gear", "Gear", "idle", " "]))
   tab.reload()
   expect column_of(tab, "name") == "Gear, Gear 2, idle 2, Sensor 2"
-  tab.click("Export")
-  tab.click("Download")
-  expect downloaded(tab, "transmission-table.csv").lines()[1..]
+  expect transmission_csv(tab).lines()[1..]
     == ["1,0,1,Gear", "2,1,2,Gear 2", "3,2,3,idle 2", "4,3,4,Sensor 2"]
 }
 

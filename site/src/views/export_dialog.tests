@@ -1,8 +1,8 @@
 import test_tabs { BrowserTab, css, open_tab, role }
 import ../page_helpers {
-  add_named, c_header, delete_named, downloaded, enter, entry, exported_list, first_step,
-  import_pasted, open_file, open_saved, open_with, paste_list, saved_plan, set_size,
-  transmission_csv,
+  add_named, c_header, delete_named, download_csv, downloaded, enter, entry, export_tabs,
+  exported_list, first_step, from_export, import_pasted, open_file, open_saved, open_with,
+  paste_list, saved_plan, set_size, transmission_csv,
 }
 import ../rules/examples
 import ../rules/helpers { outline_of, plan_of }
@@ -16,17 +16,15 @@ test "the export warns of failing sensors, and downloads the outline as it is no
   tab.click("Export")
   expect tab.texts(css(".export .alert"))
     == ["This table doesn't meet the needs of: Rear suspension, Brake pressure, Oil pressure."]
-  tab.click("Download")
-  rows = downloaded(tab, "transmission-table.csv").lines()
+  rows = download_csv(tab).lines()
   expect rows.size == 73 and rows[12] == "12,22,9,Oil pressure" and rows[72] == "72,142,0,idle"
 
   tab.click("Close")
   tab.click("Use 1,080 slots/s")
   tab.click("Export")
   expect tab.count(css(".export .alert")) == 0
-  tab.click("C header")
-  tab.click("Download")
-  header = downloaded(tab, "transmission_table.h")
+  tab.click("Close")
+  header = c_header(tab)
   expect header.contains("PER_SECOND 1080") and header.contains(" 2,  1,  2,  3,  1,  6,  2,")
 }
 
@@ -47,12 +45,7 @@ test "the channel list has each sensor's needs, figures and verdict" {
   ]
 }
 
-fn shown_size(tab: BrowserTab) -> Text {
-  tab.click("Export")
-  size = tab.value("Table size")
-  tab.click("Close")
-  size
-}
+fn shown_size(tab: BrowserTab) -> Text { from_export(tab, it => it.value("Table size")) }
 
 // The CSV's rows, below its headings.
 fn table_rows(tab: BrowserTab) -> List<Text> {
@@ -62,8 +55,6 @@ fn table_rows(tab: BrowserTab) -> List<Text> {
 }
 
 fn rows_for(name: Str, rows: [Text]) -> Int { rows.count(row => row.ends_with(",{name}")) }
-
-fn offered(tab: BrowserTab) -> List<Text> { tab.texts(css(".export [role=tab]")) }
 
 fn alerts(tab: BrowserTab) -> List<Text> { tab.texts(css(".export .alert")) }
 
@@ -154,8 +145,7 @@ test "anything but a whole number from 1 to 10,000 is refused, and the size stay
   }
 
   enter(tab, "Table size", "9936")
-  tab.click("Download")
-  expect downloaded(tab, "transmission-table.csv").lines().last() == "9936,19870,0,idle"
+  expect download_csv(tab).lines().last() == "9936,19870,0,idle"
 }
 
 test "if one cycle doesn't fit, only the channel list can be exported" {
@@ -163,7 +153,7 @@ test "if one cycle doesn't fit, only the channel list can be exported" {
   list = exported_list(tab)
   tab.click("Export")
   enter(tab, "Table size", "71")
-  expect offered(tab) == ["Channel list"] and tab.is_focused("Table size")
+  expect export_tabs(tab) == ["Channel list"] and tab.is_focused("Table size")
   expect alerts(tab)[0]
     == "One cycle takes 72 slots, and the table size is 71, so the transmission table can't be exported."
   expect alerts(tab)[1]
@@ -176,10 +166,10 @@ test "an edit that outgrows the size leaves it, and stops the export until it's 
   tab = open_tab("/")
   set_size(tab, "72")
   for target in [entry(20), "Remove", "Export"] { tab.click(target) }
-  expect tab.value("Table size") == "72" and offered(tab) == ["Channel list"]
+  expect tab.value("Table size") == "72" and export_tabs(tab) == ["Channel list"]
   expect alerts(tab)[0].starts_with("One cycle takes 144 slots, and the table size is 72,")
   enter(tab, "Table size", "288")
-  expect offered(tab) == ["CSV", "C header", "Channel list"]
+  expect export_tabs(tab) == ["CSV", "C header", "Channel list"]
   tab.click("Close")
   rows = table_rows(tab)
   expect rows.size == 288 and rows_for("Tyre pressure", rows) == 6 and rows_for("idle", rows) == 6
@@ -265,7 +255,7 @@ test "the field follows another tab's size, and never saves over one that it has
   (first, second) = (open_tab("/"), open_tab("/"))
   first.click("Export")
   set_size(second, "71")
-  expect first.value("Table size") == "71" and offered(first) == ["Channel list"]
+  expect first.value("Table size") == "71" and export_tabs(first) == ["Channel list"]
 
   theirs = Plan { ..examples.race_day(), table_size: 144 }
   first.store(:local, "telemetry-plan", plan_file.to_text(theirs), is_heard: false)

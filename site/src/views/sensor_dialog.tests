@@ -173,11 +173,7 @@ test "a plan's file remembers its used channels in another browser" {
 
 test "a plan of version 2 exports as it did, and a new sensor comes after its highest channel" {
   tab = open_saved(second_version_text([1, 2, 5]))
-  tab.click("Export")
-  tab.click("Download")
-  expect downloaded(tab, "transmission-table.csv").lines()[1..]
-    == ["1,0,1,Probe 1", "2,1,2,Probe 2", "3,2,5,Probe 5"]
-  tab.click("Close")
+  expect transmission_csv(tab).lines()[1..] == ["1,0,1,Probe 1", "2,1,2,Probe 2", "3,2,5,Probe 5"]
   tab.click("New sensor")
   expect channel_notes(tab) == ["Channel 6"]
 }
