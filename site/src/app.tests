@@ -4,15 +4,15 @@ import ./page_helpers {
   from_export, import_pasted, open_with, paste_list, saved_plan, transmission_csv,
 }
 import ./rules/examples
-import ./rules/helpers { first_ids, outline_of, plan_of, whole_car_needs }
+import ./rules/helpers { outline_of, outline_with, plan_of, too_long, whole_car_needs }
 import ./rules/outline { Item, group_of }
 import ./rules/plan { Plan, max_sensors }
-import ./rules/sensor { Hertz, Milliseconds, Sensor }
+import ./rules/sensor { Hertz, Milliseconds }
 
 with test_tabs
 
 test "an outline that's too long to unroll has no table to export, until it's mended" {
-  tab = open_with(plan_of(outline_of("(aaaaaaa)(aaaaaaaaaaa)(aaaaaaaaaaaaa)(aaa)"), [(1, 1)]))
+  tab = open_with(plan_of(outline_of(too_long), [(1, 1)]))
   expect tab.is_visible("This outline takes more than 10,000 slots to repeat")
   expect from_export(tab, export_tabs) == ["Channel list"]
   tab.click(entry(2))
@@ -28,32 +28,21 @@ test "an outline that's too long to unroll has no table to export, until it's me
 }
 
 // This has 36 sensors in groups of 5, 7, 11 and 13, so it repeats after 20,020 slots.
-fn long_plan() -> Plan {
-  sensors = List.filled_by(36, id => {
-    Sensor {
-      id,
-      name: "Probe {id + 1}",
-      hue: id * 10,
-      min_rate: Hertz(id),
-      max_gap: Milliseconds(100 + id),
-    }
-  })
-
+fn long_plan(needs: [(Hertz, Milliseconds)]) -> Plan {
   groups = [(0, 5), (5, 7), (12, 11), (23, 13)].map(((first, size)) => {
     Item.group(group_of("Group of {size}", List.filled_by(size, at => Item.sensor(first + at))))
   })
 
-  Plan {
-    link: 1000,
-    sensors,
-    outline: group_of("Radio link", groups).numbered(),
-    used_ids: first_ids(36),
-  }
+  plan_of(outline_with(groups), needs, names: List.filled_by(36, id => "Probe {id + 1}"))
+}
+
+fn distinct_needs() -> List<(Hertz, Milliseconds)> {
+  List.filled_by(36, id => (Hertz(id), Milliseconds(100 + id)))
 }
 
 test "a cycle that's too long to measure still lists the sensors, and their needs can be changed" {
   set_time_limit(120s)
-  tab = open_with(long_plan())
+  tab = open_with(long_plan(distinct_needs()))
   expect tab.is_visible("This outline takes more than 10,000 slots to repeat")
   expect column_of(tab, "name") == List.filled_by(36, id => "Probe {id + 1}").join(", ")
   expect column_of(tab, "channel") == List.filled_by(36, id => "{id + 1}").join(", ")
@@ -81,7 +70,7 @@ test "a cycle that's too long to measure still lists the sensors, and their need
 
 test "a cycle that's too long to measure has a list to export, change and import" {
   set_time_limit(120s)
-  plan = long_plan()
+  plan = long_plan(distinct_needs())
   tab = open_with(plan)
   list = exported_list(tab)
   expect list.lines()[1..].join(" ")
@@ -107,9 +96,7 @@ test "a cycle that's too long to measure can be rebuilt, with or without a table
     ),
   )
 
-  plan = long_plan()
-  sensors = plan.sensors.map(sensor => Sensor { ..sensor, min_rate: 1, max_gap: 1000 })
-  tab = open_with(Plan { ..plan, sensors })
+  tab = open_with(long_plan(List.filled(36, (1, 1000))))
   tab.click("Export")
   enter(tab, "Table size", size)
   expect tab.texts(css(".export .alert")) == [
@@ -125,8 +112,8 @@ test "a cycle that's too long to measure can be rebuilt, with or without a table
 
 test "whatever the outline, every sensor is listed, and can be added, edited and deleted" {
   set_time_limit(120s)
-  idle_groups = [7, 11, 13].map(size => "({"-".repeat(size)})").join("")
-  outline = each("", "a(b-)", "{idle_groups}(ab-)", "{idle_groups}(---)")
+  all_idle = too_long.replace("a", "-")
+  outline = each("", "a(b-)", all_idle.replace("(---)", "(ab-)"), all_idle)
   tab = open_with(plan_of(outline_of(outline), [(1, 1), (1, 1)]))
   expect column_of(tab, "name") == "a, b"
   delete_named(tab, "a")
@@ -172,36 +159,19 @@ test "every field for a number says what it takes, whatever is wrong with an ent
   }
 }
 
-// This has the most sensors and entries, and the longest cycle allowed, and nearly every sensor
-// fails.
-fn largest_plan() -> Plan {
-  sensors = List.filled_by(max_sensors, id => {
-    Sensor {
-      id,
-      name: "Sensor with a long name, number {id + 1}",
-      hue: id * 3,
-      min_rate: 20,
-      max_gap: 80,
-    }
-  })
+fn in_turn(count: Int) -> List<Item> { List.filled_by(count, at => Item.sensor(at % max_sensors)) }
 
-  groups = [400, 125, 25, 40, 5].map(size => {
-    Item.group(
-      group_of("Group of {size}", List.filled_by(size, at => Item.sensor(at % max_sensors)))
-    )
-  })
-
-  Plan {
-    link: 1000,
-    sensors,
-    outline: group_of("Radio link", groups).numbered(),
-    used_ids: first_ids(max_sensors),
-  }
+// This has the most sensors that a plan can.
+fn full_plan(items: [Item]) -> Plan {
+  names = List.filled_by(max_sensors, id => "Sensor with a long name, number {id + 1}")
+  plan_of(outline_with(items), List.filled(max_sensors, (20, 80)), names: names)
 }
 
+// This has the most entries too, and the longest cycle allowed, and nearly every sensor fails.
 test "the largest plan can be edited and exported" {
   set_time_limit(120s)
-  tab = open_with(largest_plan())
+  groups = [400, 125, 25, 40, 5].map(size => Item.group(group_of("Group of {size}", in_turn(size))))
+  tab = open_with(full_plan(groups))
   expect tab.is_visible("10,000 slots in 10000 ms, and then it repeats")
   expect tab.is_visible("A plan can have 120 sensors.")
   tab.click(entry(2))
@@ -212,9 +182,7 @@ test "the largest plan can be edited and exported" {
 
 test "the most sensors fill the largest table, whose last cycle is cut short" {
   set_time_limit(120s)
-  plan = largest_plan()
-  outline = group_of("Radio link", List.filled_by(600, at => Item.sensor(at % max_sensors)))
-  tab = open_with(Plan { ..plan, link: 2400, outline: outline.numbered() })
+  tab = open_with(Plan { ..full_plan(in_turn(600)), link: 2400 })
   expect tab.is_visible("120 of 120 pass")
   tab.click("Export")
   enter(tab, "Table size", "10,000")

@@ -1,7 +1,9 @@
 import ./examples
 import ./fraction { Fraction }
-import ./helpers { Stroke, outline_from, outline_of, plan_of, text_of, whole_car_needs }
-import ./outline { Item, group_of }
+import ./helpers {
+  Stroke, outline_from, outline_of, outline_with, plan_of, text_of, whole_car_needs,
+}
+import ./outline { Item }
 import ./rebuild
 import ./sensor { Hertz, Milliseconds, Sensor }
 import ./sensor_edits { with_sensor }
@@ -151,7 +153,7 @@ test "a whole car's sensor that needs a shorter gap is offered a step that passe
 
 test "a whole car in one flat list gets suggestions, even with the largest table" {
   set_time_limit(120s)
-  flat = group_of("Link", List.filled_by(120, id => Item.sensor(id))).numbered()
+  flat = outline_with(List.filled_by(120, id => Item.sensor(id)))
   plan = Plan { ..plan_of(flat, whole_car_needs()), link: 4000, table_size: 10_000 }
   expect not advice_for(plan).is_empty()
 }

@@ -1,5 +1,5 @@
 import csv
-import ./helpers { outline_of, plan_of, renamed }
+import ./helpers { outline_of, plan_of, renamed, too_long }
 import ./outline { Name }
 import ./report { assess }
 
@@ -17,8 +17,7 @@ test "rows are in channel order, with rates rounded down and gaps up, and no sep
 }
 
 test "a cycle that's too long leaves the last three cells blank" {
-  outline = outline_of([5, 7, 11, 13].map(size => "({"a".repeat(size)})").join(""))
-  expect lines_of(plan_of(outline, [(1, 2), (3, 4)])) == ["1,a,1,2,,,", "2,b,3,4,,,"]
+  expect lines_of(plan_of(outline_of(too_long), [(1, 2), (3, 4)])) == ["1,a,1,2,,,", "2,b,3,4,,,"]
 }
 
 test "no name runs as a formula, or is taken for a number" {

@@ -1,6 +1,6 @@
 // Short ways to write outlines and plans in tests.
 import json
-import ./outline { Entry, Group, Item, Name, SensorId }
+import ./outline { Entry, Group, Item, Name, SensorId, group_of }
 import ./plan { Plan }
 import ./plan_file
 import ./rotation { Slot }
@@ -78,10 +78,18 @@ pub fn slots_of(text: Str) -> List<Slot> {
   text.bytes.map(letter => if letter == '-' { Slot.idle } else { Slot.sensor(Int(letter - 'a')) })
 }
 
-// The sensors are a, b, c and so on, with these needs. The link sends a slot each millisecond.
-pub fn plan_of(outline: Group, needs: [(Hertz, Milliseconds)]) -> Plan {
+// This is for an outline that has more sensors than there are letters.
+pub fn outline_with(items: [Item]) -> Group { group_of("Link", items).numbered() }
+
+// Its groups of 7, 11, 13 and 3 take 12,012 slots to repeat, which is too long to unroll.
+pub const too_long = "(aaaaaaa)(aaaaaaaaaaa)(aaaaaaaaaaaaa)(aaa)"
+
+// The sensors have these needs, and are a, b, c and so on unless they're given names. The link
+// sends a slot each millisecond.
+pub fn plan_of(outline: Group, needs: [(Hertz, Milliseconds)], names: [Text] = []) -> Plan {
   sensors = List.filled_by(needs.size, id => {
-    Sensor { id, name: letter_of(id), hue: 0, min_rate: needs[id].0, max_gap: needs[id].1 }
+    name = Name(names.get(id) else letter_of(id))
+    Sensor { id, name, hue: 0, min_rate: needs[id].0, max_gap: needs[id].1 }
   })
 
   Plan { link: 1000, sensors, outline, used_ids: first_ids(sensors.size) }

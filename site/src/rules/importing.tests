@@ -1,7 +1,9 @@
 import ./channel_list
 import ./channel_numbers { can_add, draft_sensor }
 import ./examples
-import ./helpers { Stroke, first_ids, outline_from, outline_of, plan_of, renamed, text_of }
+import ./helpers {
+  Stroke, first_ids, outline_from, outline_of, plan_of, renamed, text_of, too_long,
+}
 import ./list_reader { read_rows }
 import ./outline { Name, SensorId }
 import ./report { assess }
@@ -66,8 +68,7 @@ test "importing a plan's own exported list changes nothing, whatever its names" 
   }
 
   if sensors.is_empty() { return }
-  groups = [5, 7, 11, 13].map(size => "({"-".repeat(size)})").join("")
-  outline = outline_of(if is_too_long { groups } else { "" })
+  outline = outline_of(if is_too_long { too_long.replace("a", "-") } else { "" })
   plan = Plan { link: 500, sensors, outline, used_ids: Set.of(sensors.map(sensor => sensor.id)) }
   rows = read_rows(channel_list.exported(plan, assess(plan)))
   for deletes in [false, true] {

@@ -1,7 +1,7 @@
 import csv
 import decimal
-import ./helpers { Stroke, outline_from, outline_of, plan_of, renamed, without }
-import ./outline { Item, Name, SensorId, group_of }
+import ./helpers { Stroke, outline_from, outline_of, outline_with, plan_of, renamed, without }
+import ./outline { Item, Name, SensorId }
 import ./sensor { LinkRate }
 import ./sensor_names { name_fault }
 
@@ -81,7 +81,7 @@ test "the header names each channel once, with the number that the table uses fo
 ) {
   sensors =
     Set.of(ids).map(id => Sensor { id, name: "Probe {id}", hue: 0, min_rate: 1, max_gap: 1 })
-  outline = group_of("Link", sensors.map(sensor => Item.sensor(sensor.id))).numbered()
+  outline = outline_with(sensors.map(sensor => Item.sensor(sensor.id)))
   report =
     assess(Plan { link: 1, sensors, outline, used_ids: Set.of(ids) }) else panic("it's short")
   header = exported(report, :c_header)

@@ -1,7 +1,7 @@
 import test_tabs { BrowserTab, css, in_row, open_blank_tab, open_tab, role, wait }
 import ../page_helpers { add_named, column_of, delete_named, enter, entry, saved_plan }
 import ../rules/examples
-import ../rules/helpers { outline_of, plan_of }
+import ../rules/helpers { outline_of, plan_of, too_long }
 import ../rules/plan { Plan }
 import ../rules/plan_file
 
@@ -180,7 +180,6 @@ test "every digit of a long need shows, with a mouse or a touch screen" {
 // gap of minutes, and the third has no figures, since its cycle is too long.
 test "no number under Channels or in a field is cut off, in any window, by mouse or touch" {
   set_time_limit(240s)
-  too_long = [5, 7, 11, 13].map(size => "({"a".repeat(size)})").join("")
   (outline, link) = each(("abb", 99_999), ("a(b{"-".repeat(249)})", 1), (too_long, 100_000))
   plan = plan_of(outline_of(outline), [(100_000, 600_000), (88_888.8, 588_888.8)])
   tab = open_on(each(false, true), Plan { ..plan, link, table_size: 10_000 })

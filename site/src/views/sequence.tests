@@ -1,10 +1,9 @@
 import test_tabs { BrowserTab, css, open_tab, role, wait }
 import ../page_helpers { open_with }
 import ../rules/examples
-import ../rules/helpers { first_ids }
-import ../rules/outline { Item, Name, group_of }
+import ../rules/helpers { outline_with, plan_of }
+import ../rules/outline { Item, group_of }
 import ../rules/plan { Plan }
-import ../rules/sensor { Sensor }
 
 with test_tabs
 
@@ -32,15 +31,6 @@ fn is_anything_cut(tab: BrowserTab) -> Bool {
   tab.overflows_horizontally(css(".sequence :is(th, td, .slot)"))
 }
 
-fn plan_with(names: [Name], items: [Item]) -> Plan {
-  sensors = List.filled_by(names.size, id => {
-    Sensor { id, name: names[id], hue: 0, min_rate: 0, max_gap: 600_000 }
-  })
-
-  outline = group_of("Radio link", items).numbered()
-  Plan { link: 500, sensors, outline, used_ids: first_ids(names.size) }
-}
-
 test "the flat list's slots have their whole names, on a laptop and on a phone" {
   tab = open_sequence(examples.flat_list(), each((1366, 768), (390, 800)))
   slots = tab.texts(css(".slot"))
@@ -50,8 +40,9 @@ test "the flat list's slots have their whole names, on a laptop and on a phone" 
 
 test "with 120 sensors at the top, each slot has its own whole number and name" {
   set_time_limit(120s)
-  names = List.filled_by(120, at => Name("Probe {at + 1}"))
-  plan = plan_with(names, List.filled_by(120, id => Item.sensor(id)))
+  outline = outline_with(List.filled_by(120, id => Item.sensor(id)))
+  names = List.filled_by(120, at => "Probe {at + 1}")
+  plan = plan_of(outline, List.filled(120, (0, 600_000)), names: names)
   tab = open_sequence(plan, each((1366, 768), (390, 800)))
   expect tab.texts(css(".slot"))[99..107] == List.filled_by(8, at => "{100 + at} Probe {100 + at}")
   expect not is_anything_cut(tab)
@@ -61,11 +52,12 @@ test "with 120 sensors at the top, each slot has its own whole number and name" 
 // rows that are drawn later have other names, and one plan's numbers reach five digits.
 test "whatever the outline, names and window, every slot can be scrolled to and read whole" {
   set_time_limit(240s)
-  names = [Name("i"), Name("Oil temperature"), Name("W".repeat(40)), Name("油".repeat(40))]
+  names: List<Text> = ["i", "Oil temperature", "W".repeat(40), "油".repeat(40)]
   (width, rounds) = each((1, 200), (2, 4), (7, 60), (20, 500), (40, 2))
   group = group_of("Group", List.filled_by(rounds, at => Item.sensor(4 * at / rounds)))
   others = List.filled_by(width - 1, at => if at == 1 { Item.idle } else { Item.sensor(at % 4) })
-  tab = open_sequence(plan_with(names, [Item.group(group)] + others), (390, 800))
+  outline = outline_with([Item.group(group)] + others)
+  tab = open_sequence(plan_of(outline, List.filled(4, (0, 600_000)), names: names), (390, 800))
   for window in [390, 820, 1366, 1920] {
     tab.resize(window, 800)
     for distance in [-1e6, 1e6, 1e6] {
