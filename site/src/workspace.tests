@@ -1,4 +1,4 @@
-import test_tabs { css, open_tab }
+import test_tabs { BrowserTab, css, open_tab }
 import ./page_helpers {
   column_of, downloaded, enter, entry, first_step, open_with, rows_of, saved_plan, transmission_csv,
 }
@@ -6,8 +6,6 @@ import ./rules/helpers { first_ids, first_version_text, outline_of, plan_of }
 import ./rules/plan_file { to_text }
 
 with test_tabs
-
-const short_list = "sensor,min_rate_hz,max_gap_ms\nClutch,1,1\nGear,1,1"
 
 test "the plan outlasts a reload" {
   tab = open_tab("/")
@@ -114,39 +112,57 @@ test "a tab that has missed another's save shows that plan, and doesn't overwrit
   expect tab.is_visible("2 slots in 1 ms, and then it repeats")
 }
 
+// The clicks of each control that changes Race day, while Driver is picked.
+const controls: List<Text> = [
+  "Remove",
+  "List again",
+  "Move later",
+  "Add; A group",
+  "Add; An idle slot",
+  "Add; A new sensor…; Save",
+  "More changes; Put in a new group",
+  "More changes; Replace with an idle slot",
+  "More changes; Ungroup",
+  "More changes; Rename…; Rename",
+  "New sensor; Save",
+  "Edit Gear; Save",
+  "Edit Gear; Delete sensor",
+  "Apply: Swap Rear suspension with Car (turns 1 and 6 of Radio link).",
+  "Rebuild from the needs",
+  "Use 1,080 slots/s",
+  "Import a list; Import",
+]
+
+// Fills in any form on the way.
+fn click_through(tab: BrowserTab, clicks: Str) {
+  for target in clicks.split_text("; ") {
+    if target is "Save" | "Rename" { tab.type(css("dialog [autofocus]"), "Clutch") }
+    if target == "Import" {
+      tab.type(css("textarea"), "sensor,min_rate_hz,max_gap_ms\nClutch,1,1\nGear,1,1")
+    }
+
+    tab.click(target)
+  }
+}
+
 test "no control saves over a plan that its tab hasn't shown, or says that it has done its work" {
-  set_time_limit(180s)
-  clicks = each(
+  set_time_limit(240s)
+
+  // Here the plan has a history, and isn't an example, so the page asks before replacing it.
+  all = controls + [
     "Undo",
     "Redo",
-    "Remove",
-    "List again",
-    "Move later",
-    "Add; An idle slot",
-    "Add; A new sensor…; Save",
-    "More changes; Rename…; Rename",
-    "Edit Gear; Save",
-    "Edit Gear; Delete sensor",
-    "Apply: Swap Rear suspension with Car (turns 1 and 6 of Radio link).",
-    "Rebuild from the needs",
-    "Use 1,080 slots/s",
-    "Import a list; Import",
     "Start from; A blank plan; Replace without saving",
     "Start from; A blank plan; Save as a file, then replace",
-  )
-
+  ]
+  clicks = all[each(0..all.size)]
   tab = open_tab("/")
   for speed in ["501", "502"] { enter(tab, "Link speed", speed) }
   tab.click("Undo")
   tab.click(entry(4))
   theirs = to_text(plan_of(outline_of("ab"), [(1, 1), (1, 1)]))
   tab.store(:local, "telemetry-plan", theirs, is_heard: false)
-  for target in clicks.split_text("; ") {
-    if target is "Save" | "Rename" { tab.type(css("dialog [autofocus]"), "Clutch") }
-    if target == "Import" { tab.type(css("textarea"), short_list) }
-    tab.click(target)
-  }
-
+  click_through(tab, clicks)
   expect tab.stored(:local, "telemetry-plan") == theirs and rows_of(tab) == ["a 1/2", "b 1/2"]
   expect tab.has_text(css("body"), "Another tab has changed the plan, so that wasn't done.")
   expect tab.count(css("button:is([aria-label=Undo], [aria-label=Redo]):disabled")) == 2
@@ -158,33 +174,9 @@ test "no control saves over a plan that its tab hasn't shown, or says that it ha
 test "whatever a control does, one Undo takes it all back, and one Redo does it all again" {
   set_time_limit(180s)
   tab = open_tab("/")
-  for clicks in [
-    "Remove",
-    "List again",
-    "Move later",
-    "Add; A group",
-    "Add; An idle slot",
-    "Add; A new sensor…; Save",
-    "More changes; Put in a new group",
-    "More changes; Replace with an idle slot",
-    "More changes; Ungroup",
-    "More changes; Rename…; Rename",
-    "New sensor; Save",
-    "Edit Gear; Save",
-    "Edit Gear; Delete sensor",
-    "Apply: Swap Rear suspension with Car (turns 1 and 6 of Radio link).",
-    "Rebuild from the needs",
-    "Use 1,080 slots/s",
-    "Import a list; Import",
-    "Start from; A blank plan",
-  ] {
+  for clicks in controls + ["Start from; A blank plan"] {
     tab.click(entry(4))
-    for target in clicks.split_text("; ") {
-      if target is "Save" | "Rename" { tab.type(css("dialog [autofocus]"), "Clutch") }
-      if target == "Import" { tab.type(css("textarea"), short_list) }
-      tab.click(target)
-    }
-
+    click_through(tab, clicks)
     changed = saved_plan(tab)
     tab.click("Undo")
     expect tab.is_disabled("Undo")
