@@ -32,7 +32,7 @@ test "a rebuild passes in the table, and outgrows it only if the cycle already h
   expect built_to_fit("abc--", each(3, 4)) == "a(bc)"
 }
 
-// Race day's 72 slots don't fit in 70. Its rebuilt 24 would, but leave Rear suspension late.
+// Race day's 72 slots don't fit in 70. Its rebuilt 48 would, but leave Rear suspension late.
 test "a rebuild doesn't get round a table that fails by being too long for it" {
   expect rebuilt(Plan { ..examples.race_day(), table_size: 70 }) is none
 }
