@@ -7,10 +7,7 @@ import ./rotation { Slot, sender }
 import ./sensor { Sensor, milliseconds }
 import ./sensor_names { idle_name }
 
-pub table Format | label: Str | file_name: Str           | language: Str {
-  spreadsheet    | "CSV"      | "transmission-table.csv" | "csv"
-  c_header       | "C header" | "transmission_table.h"   | "c"
-}
+pub type Format = spreadsheet | c_header
 
 pub fn exported(report: Report, format: Format) -> Text {
   claim if format is :spreadsheet { reads_as(result, rows_of(report)) }

@@ -7,44 +7,46 @@ import widgets/tabs
 import ../rules/channel_list
 import ../rules/plan { Plan }
 import ../rules/report { Report, assess }
-import ../rules/transmission { Format }
+import ../rules/transmission
 import ../workspace
 import ./number_fields { TableSizeField }
 import ./words
 
-// A choice with no format is the channel list.
-const choices: List<Format?> = Format.all.map(format => some(format)) + [none]
+table Choice   | label: Str     | title: Str           | file_name: Str           | language: Str {
+  table_csv    | "CSV"          | "Transmission table" | "transmission-table.csv" | "csv"
+  table_header | "C header"     | "Transmission table" | "transmission_table.h"   | "c"
+  list_csv     | "Channel list" | "Channel list"       | "channel-list.csv"       | "csv"
+}
+
+fn contents(choice: Choice, report: Report?) -> Text {
+  if choice is :list_csv { return channel_list.exported(workspace.current, report) }
+  table = report else panic("the table is only offered if there is one")
+  transmission.exported(table, if choice is :table_csv { :spreadsheet } else { :c_header })
+}
 
 // There's no report while the cycle is too long to unroll.
 pub view ExportDialog(report: Report?, on.close) {
-  var picked: Format? = Format.spreadsheet
+  var picked = Choice.table_csv
 
   // A new Download button mustn't take the focus from the size's field.
   var has_visited_size = false
 
   live has_table = report?.can_be_sent() == true
-  live format = if @has_table { @picked } else { none }
-  live title = if @format is none { "Channel list" } else { "Transmission table" }
-  live file_name = @format?.file_name else "channel-list.csv"
-  live text = if report is some(found) and @format is some(format) {
-    transmission.exported(found, format)
-  } else {
-    channel_list.exported(workspace.current, report)
-  }
-
+  live shown = if @has_table { @picked } else { Choice.list_csv }
+  live text = contents(@shown, report)
   live failing = report?.channels.filter(it => not it.passes()).map(it => it.sensor.name) else []
-  live judged = match (@format, report?.sizing) {
-    (some(_), _) => "This table"
-    (none, some(:fits(_))) => "The table"
+  live judged = match (@shown, report?.sizing) {
+    (:table_csv | :table_header, _) => "This table"
+    (:list_csv, some(:fits(_))) => "The table"
     else => "The outline"
   }
 
   <dialog.Dialog
     class="export"
-    aria-label="Export the {@title.lower_ascii()}"
+    aria-label="Export the {@shown.title.lower_ascii()}"
     on.close={on.close()}
   >
-    <h2>{@title}</h2>
+    <h2>{@shown.title}</h2>
     <div class="parts">
       <label class="table-size" on.focusin={@has_visited_size = true}>
         "Table size"
@@ -54,18 +56,18 @@ pub view ExportDialog(report: Report?, on.close) {
       <tabs.Tabs
         id="format"
         aria-label="Format"
-        items={choices.filter(choice => choice is none or @has_table)}
-        selected={@format}
+        items={Choice.all.filter(choice => choice is :list_csv or @has_table)}
+        selected={@shown}
         on.select={@picked = value}
       >
-        view label(choice) { {choice?.label else "Channel list"} }
+        view label(choice) { {choice.label} }
       </tabs.Tabs>
       <tabs.Panel id="format" class="file">
         <code_view.Code
           key={@has_table}
           text={@text}
-          language={@format?.language else "csv"}
-          title={@file_name}
+          language={@shown.language}
+          title={@shown.file_name}
           line_numbers={false}
         />
       </tabs.Panel>
@@ -98,7 +100,7 @@ pub view ExportDialog(report: Report?, on.close) {
         key={@has_table}
         class="primary"
         autofocus={not @has_visited_size}
-        on.click={Files.download(File([@text], @file_name))}
+        on.click={Files.download(File([@text], @shown.file_name))}
       >
         <Icon name={icons.download}/>"Download"
       </button>
