@@ -2,125 +2,140 @@
 import editing { Draft }
 import unicode
 import widgets/dialog
-import ../rules/channel_numbers { can_add, channel_fault, draft_sensor, has_unused_channel }
+import ../rules/channel_numbers { channel_fault, draft_sensor, has_unused_channel }
 import ../rules/outline { GroupTag, Name, SensorId, max_name_length }
+import ../rules/plan { Plan }
 import ../rules/sensor { Hertz, Hue, Milliseconds, Sensor, id_of_channel }
 import ../rules/sensor_names { name_fault, on_one_line }
 import ../selection
 import ../workspace
 import ./words
 
-var editing: Sensor? = none
+// What the form was opened for. A new sensor that's asked for in the outline is listed in `group`.
+data Opening { sensor: Sensor, is_new: Bool, group: GroupTag? = none }
 
-// The group in which to list a new sensor, if it was asked for in the outline.
-var first_group: GroupTag? = none
+var opening: Opening? = none
 
 pub fn add_sensor(group: GroupTag? = none) {
-  (@editing, @first_group) = (draft_sensor(workspace.current), group)
+  @opening = draft_sensor(workspace.current).map(sensor => Opening { sensor, is_new: true, group })
 }
 
 pub fn edit_sensor(id: SensorId) {
-  (@editing, @first_group) = (workspace.current.sensor(id), none)
+  @opening = workspace.current.sensor(id).map(sensor => Opening { sensor, is_new: false })
 }
+
+fn close() { @opening = none }
 
 pub view SensorDialog() {
-  if @editing is some(sensor) { <SensorForm key={sensor.id} sensor={sensor}/> }
+  if @opening is some(opened) { <SensorForm key={opened.sensor.id} opened={opened}/> }
 }
 
-view SensorForm(sensor: Sensor) {
-  var is_new = workspace.current.sensor(sensor.id) is none
-  var name = if @is_new { "" } else { on_one_line(sensor.name) }
-  var hue: Hue = sensor.hue
-  var min_rate = Draft<Hertz>.of(sensor.min_rate)
-  var max_gap = Draft<Milliseconds>.of(sensor.max_gap)
+// Where Save would put the sensor. Another tab can change that while the form is open.
+type Target = existing | new(SensorId) | nowhere(reason: Text)
+
+fn target_of(opened: Opening, typed_channel: Str, plan: Plan) -> Target {
+  // If another tab has deleted the sensor, it's saved as a new one.
+  if not opened.is_new and plan.sensor(opened.sensor.id) is not none { return :existing }
+
+  offered = draft_sensor(plan) else return :nowhere("The plan has no room for another sensor.")
+  if typed_channel.is_blank() { return :new(offered.id) }
+  id = id_of_channel(unicode.trim(typed_channel)) else return :nowhere(words.channel_rule)
+  match channel_fault(plan, id) {
+    some(fault) => :nowhere(words.channel_fault_text(id + 1, fault))
+    none => :new(id)
+  }
+}
+
+data Complaint { message: Text }
+
+fn checked_id(target: Target, opened: Opening) -> SensorId fails Complaint {
+  match target {
+    :existing => opened.sensor.id
+    :new(id) => id
+    :nowhere(message) => fail Complaint { message }
+  }
+}
+
+fn checked_name(name: Str, id: SensorId, plan: Plan) -> Name fails Complaint {
+  if name_fault(name, id, plan.sensors) is some(fault) {
+    fail Complaint { message: words.name_fault_text(fault) }
+  }
+
+  Name.of(name) else fail Complaint { message: "Use a shorter name." }
+}
+
+fn checked_rate(draft: Draft<Hertz>) -> Hertz fails Complaint {
+  if draft.text().is_blank() {
+    fail Complaint { message: "Say what rate it needs, even if that's 0." }
+  }
+
+  draft.value() else fail Complaint { message: words.rate_rule }
+}
+
+fn checked_gap(draft: Draft<Milliseconds>) -> Milliseconds fails Complaint {
+  if draft.text().is_blank() { fail Complaint { message: "Say how long a gap it allows." } }
+  draft.value() else fail Complaint { message: words.gap_rule }
+}
+
+view SensorForm(opened: Opening) {
+  var name = if opened.is_new { "" } else { on_one_line(opened.sensor.name) }
+  var hue: Hue = opened.sensor.hue
+  var min_rate = Draft<Hertz>.of(opened.sensor.min_rate)
+  var max_gap = Draft<Milliseconds>.of(opened.sensor.max_gap)
   var typed_channel: Text? = none
   var problem: Text? = none
 
-  live is_gone = workspace.current.sensor(sensor.id) is none
+  live target = target_of(opened, @typed_channel else "", workspace.current)
+  live title = if opened.is_new { "New sensor" } else { "Edit sensor" }
 
-  // If another tab has deleted the sensor, it's saved as a new one.
-  live seen = if @is_new or @is_gone { none } else { some(sensor) }
-
-  // Another tab may take the channel that was first offered, so the field follows until it's
-  // edited.
-  live offered = draft_sensor(workspace.current)
-  live offered_text = @offered.map(draft => "{draft.channel()}") else ""
-
-  // This stands for the channel that Save will give.
-  live target_id: SensorId? = if @seen is not none {
-    sensor.id
-  } else if @typed_channel is some(typed) and not typed.is_blank() {
-    id_of_channel(unicode.trim(typed))
-  } else {
-    @offered?.id
+  // The first fault that's found is the one that's shown.
+  fn filled_in() -> Sensor fails Complaint {
+    id = checked_id(@target, opened)
+    Sensor {
+      id,
+      name: checked_name(@name.trim(), id, workspace.current),
+      hue: @hue,
+      min_rate: checked_rate(@min_rate),
+      max_gap: checked_gap(@max_gap),
+    }
   }
-
-  live title = if @is_new { "New sensor" } else { "Edit sensor" }
 
   fn save() {
-    if @seen is none and @offered is none {
-      return complain("The plan has no room for another sensor.")
+    sensor = filled_in() catch complaint {
+      @problem = complaint.message
+      return
     }
 
-    id = @target_id else return complain(words.channel_rule)
-    if @seen is none and channel_fault(workspace.current, id) is some(fault) {
-      return complain(words.channel_fault_text(id + 1, fault))
-    }
-
-    trimmed = Text(@name.trim())
-    if name_fault(trimmed, id, workspace.current.sensors) is some(fault) {
-      return complain(words.name_fault_text(fault))
-    }
-
-    valid_name = Name.of(trimmed) else return complain("Use a shorter name.")
-    if @min_rate.text().is_blank() { return complain("Say what rate it needs, even if that's 0.") }
-    rate = @min_rate.value() else return complain(words.rate_rule)
-    if @max_gap.text().is_blank() { return complain("Say how long a gap it allows.") }
-    gap = @max_gap.value() else return complain(words.gap_rule)
-
-    filled = Sensor { id, name: valid_name, hue: @hue, min_rate: rate, max_gap: gap }
-    if not workspace.save_sensor(filled, @seen, listed_in: @first_group) {
-      return explain_refusal()
-    }
-
-    selection.pick_sensor(id)
-    @editing = none
-  }
-
-  fn complain(message: Str) { @problem = message }
-
-  // If it was only the rest of the plan that had changed, a second try will work.
-  fn explain_refusal() {
-    if not @is_new and not @is_gone and workspace.current.sensor(sensor.id) != sensor {
-      complain("Another tab has changed this sensor. Cancel, and open it again.")
-    }
+    seen = if @target is :existing { some(opened.sensor) } else { none }
+    if not workspace.save_sensor(sensor, seen, listed_in: opened.group) { return explain_refusal() }
+    selection.pick_sensor(sensor.id)
+    close()
   }
 
   fn delete() {
-    if not @is_gone and not workspace.delete_sensor(sensor) { return explain_refusal() }
-    @editing = none
+    if @target is :existing and not workspace.delete_sensor(opened.sensor) {
+      return explain_refusal()
+    }
+
+    close()
   }
 
-  <dialog.Dialog aria-label={@title} on.close={@editing = none}>
+  // If it was only the rest of the plan that had changed, a second try will work.
+  fn explain_refusal() {
+    if @target is :existing and workspace.current.sensor(opened.sensor.id) != opened.sensor {
+      @problem = "Another tab has changed this sensor. Cancel, and open it again."
+    }
+  }
+
+  <dialog.Dialog aria-label={@title} on.close={close()}>
     <h2>{@title}</h2>
     <form on.submit={save()} on.input={@problem = none}>
-      if @seen is not none { <p class="channel muted">"Channel {sensor.channel()}"</p> }
+      if @target is :existing {
+        <p class="channel muted">"Channel {opened.sensor.channel()}"</p>
+      }
       <label>"Name" <input autofocus maxlength={max_name_length} value={edit @name}/></label>
-      if @seen is none {
-        <label>
-          "Channel number"
-          <input
-            inputmode="numeric"
-            placeholder={@offered_text}
-            value={@typed_channel else @offered_text}
-            on.input={@typed_channel = value}
-          />
-        </label>
-        if not has_unused_channel(workspace.current)
-            and @target_id is some(id)
-            and can_add(workspace.current, id) {
-          <p class="alert warning" role="alert">{words.reuse_warning([id + 1])}</p>
-        }
+      if @target is not :existing {
+        <ChannelField typed={edit @typed_channel} target={@target}/>
       }
       <div class="pair">
         <label>"Lowest rate, in Hz" <input inputmode="decimal" value={edit @min_rate}/></label>
@@ -132,12 +147,30 @@ view SensorForm(sensor: Sensor) {
       </label>
       if @problem is some(message) { <p class="alert danger" role="alert">{message}</p> }
       <footer>
-        if not @is_new {
+        if not opened.is_new {
           <button type="button" class="ghost danger" on.click={delete()}>"Delete sensor"</button>
         }
-        <button type="button" on.click={@editing = none}>"Cancel"</button>
+        <button type="button" on.click={close()}>"Cancel"</button>
         <button class="primary">"Save"</button>
       </footer>
     </form>
   </dialog.Dialog>
+}
+
+// Another tab may take the channel that was first offered, so the field follows until it's edited.
+view ChannelField(edit typed: Text?, target: Target) {
+  live offered = draft_sensor(workspace.current).map(draft => "{draft.channel()}") else ""
+
+  <label>
+    "Channel number"
+    <input
+      inputmode="numeric"
+      placeholder={@offered}
+      value={@typed else @offered}
+      on.input={@typed = value}
+    />
+  </label>
+  if target is :new(id) and not has_unused_channel(workspace.current) {
+    <p class="alert warning" role="alert">{words.reuse_warning([id + 1])}</p>
+  }
 }

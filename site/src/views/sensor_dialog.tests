@@ -26,6 +26,25 @@ test "a new sensor needs a name of its own, and is never sent until it's listed"
   expect tab.value("Longest gap for Ride height") == "150.0"
 }
 
+test "a form with several faults names its channel's first, then its name's, rate's and gap's" {
+  tab = open_tab("/")
+  tab.click("New sensor")
+  for field in [channel_field, "Lowest rate, in Hz", "Longest gap, in ms"] { tab.type(field, "x") }
+  for (complaint, field, mended) in [
+    ("A channel is a whole number", channel_field, "20"),
+    ("Give the sensor a name.", "Name", "Yaw"),
+    ("Use a rate from", "Lowest rate, in Hz", "1"),
+    ("Use a gap from", "Longest gap, in ms", "1"),
+  ] {
+    tab.click("Save")
+    expect tab.has_text(css("dialog .alert"), complaint)
+    tab.type(field, mended)
+  }
+
+  tab.click("Save")
+  expect column_of(tab, "channel").ends_with(", 11, 20")
+}
+
 test "a name that can't be seen, or that marks idle slots, is refused" {
   tab = open_tab("/")
   tab.click("Edit Gear")
