@@ -26,9 +26,11 @@ pub fn rebuilt(plan: Plan) -> Plan? {
       and report.channels.all(channel => channel.passes())
   }
 
-  var must_fit = assess(plan)?.can_be_sent() == true
+  // An outline that's too long for the table is measured as one cycle, so it could pass just by
+  // escaping the table. It's no answer once any outline is known to fit, even one that fails.
+  var has_one_fitted = assess(plan)?.can_be_sent() == true
   for (width, deepest) in shapes(max(usual_width, plan.sensors.size)) {
-    invariant if has_table(plan) { must_fit }
+    invariant if has_table(plan) { has_one_fitted }
 
     turns = tiered(plan, width, deepest) else continue
 
@@ -38,7 +40,8 @@ pub fn rebuilt(plan: Plan) -> Plan? {
     // allow(slow-guard): a plan is small, and the first shape with room is normally the answer.
     built = Plan { ..plan, outline }
     report = assess(built) else continue
-    if report.can_be_sent() { must_fit = true } else if must_fit { continue }
+    if report.can_be_sent() { has_one_fitted = true }
+    if has_one_fitted and not report.can_be_sent() { continue }
     if report.channels.all(channel => channel.passes()) { return built }
   }
 
