@@ -5,7 +5,7 @@ import ./outline { Group, SensorId }
 import ./plan { Plan }
 import ./radio_table { Sizing, filled, has_table, sizing_of }
 import ./report { Channel, Report, assess }
-import ./rotation
+import ./rotation { CycleLength }
 
 // The idea is meant for `sensor`. Taking it gives `plan`, whose report is `outcome`.
 pub data Advice { idea: Idea, sensor: SensorId, plan: Plan, outcome: Report }
@@ -105,8 +105,9 @@ fn advise_on(channel: Channel, plan: Plan, report: Report, edit effort: Int) -> 
 
     for tried, idea in family {
       if tried > 0 and effort > limit { break }
-      effort += 10 * listings.size
-      advice = try_out(idea, channel, plan, report, edit effort) else continue
+      trial = try_out(idea, channel, plan, report)
+      effort += effort_of(trial, plan, listings.size)
+      :kept(advice) = take trial else continue
       match best.find_where(other => other.idea.kind == idea.kind) {
         some(at) => if cost(advice, report) < cost(best[at], report) { best[at] = advice }
         none => best.push(advice)
@@ -117,33 +118,60 @@ fn advise_on(channel: Channel, plan: Plan, report: Report, edit effort: Int) -> 
   best.sorted_by(advice => cost(advice, report))
 }
 
-fn try_out(idea: Idea, channel: Channel, plan: Plan, before: Report, edit effort: Int) -> Advice? {
-  claim if result is some(advice) { is_sound(advice, plan, before) }
+// How far an idea got. `cycle` is the length of the cycle that it gives.
+type Trial = ruled_out | no_help(cycle: CycleLength) | harmful(cycle: CycleLength) | kept(Advice)
 
-  outline = try edits.edited(plan.outline, idea.change)
-  cycle = try rotation.cycle_length(outline)
-  if cycle > max(before.cycle, comfortable_cycle) { return none }
+fn try_out(idea: Idea, channel: Channel, plan: Plan, before: Report) -> Trial {
+  claim if result is :kept(advice) { is_sound(advice, plan, before) }
+
+  outline = edits.edited(plan.outline, idea.change) else return :ruled_out
+  cycle = rotation.cycle_length(outline) else return :ruled_out
+  if cycle > max(before.cycle, comfortable_cycle) { return :ruled_out }
   sizing = sizing_of(cycle, plan.table_size)
-  if sizing is :too_small(_) and before.can_be_sent() { return none }
-
-  // The rest of a table is only copied from the cycle, which is quicker than unrolling.
-  pass = cycle + if sizing is :fits(size) { (size - cycle) / 8 } else { 0 }
+  if sizing is :too_small(_) and before.can_be_sent() { return :ruled_out }
 
   // Most ideas don't even help their own sensor, which is quick to find out.
-  effort += pass
-  if not helps(outline, sizing, idea.kind, channel, before) { return none }
-
-  effort += pass + cycle * (plan.sensors.size / 4)
+  if not helps(outline, sizing, idea.kind, channel, before) { return :no_help(cycle) }
 
   // allow(slow-guard): checking a plan is quick beside unrolling it.
   changed = Plan { ..plan, outline }
-  outcome = try assess(changed)
-  if not is_harmless(before, outcome) { return none }
+  outcome = assess(changed) else panic("its cycle is short enough")
+  if not is_harmless(before, outcome) { return :harmful(cycle) }
   if channel.passes() and idea.kind is :spacing and gaps_lengthened(before, outcome) > 0 {
-    return none
+    return :harmful(cycle)
   }
 
-  Advice { idea, sensor: channel.sensor.id, plan: changed, outcome }
+  :kept(Advice { idea, sensor: channel.sensor.id, plan: changed, outcome })
+}
+
+// These weights are rough, but they settle which ideas the search reaches, so changing one changes
+// the suggestions. Any edit copies, renumbers and checks every entry of the outline.
+const effort_per_entry = 10
+
+// The rest of a table is only copied from the cycle, which is quicker than unrolling.
+const copies_per_effort = 8
+
+// Each sensor was once measured by its own scan of the cycle, at a quarter of the cost of
+// unrolling. One scan now does for them all, so this overcharges a plan that has many.
+const scans_per_effort = 4
+
+fn effort_of(trial: Trial, plan: Plan, entries: Size) -> Int {
+  effort_per_entry * entries + match trial {
+    :ruled_out => 0
+    :no_help(cycle) => effort_to_unroll(cycle, plan)
+    :harmful(cycle) => effort_to_unroll(cycle, plan) + effort_to_assess(cycle, plan)
+    :kept(Advice { outcome, .. }) =>
+      effort_to_unroll(outcome.cycle, plan) + effort_to_assess(outcome.cycle, plan)
+  }
+}
+
+fn effort_to_unroll(cycle: CycleLength, plan: Plan) -> Int {
+  :fits(size) = sizing_of(cycle, plan.table_size) else return cycle
+  cycle + (size - cycle) / copies_per_effort
+}
+
+fn effort_to_assess(cycle: CycleLength, plan: Plan) -> Int {
+  effort_to_unroll(cycle, plan) + cycle * (plan.sensors.size / scans_per_effort)
 }
 
 fn helps(outline: Group, sizing: Sizing, kind: Kind, channel: Channel, before: Report) -> Bool {
@@ -182,10 +210,14 @@ fn gaps_lengthened(before: Report, after: Report) -> Int {
 
 fn gap_length(channel: Channel) -> Int { channel.gap?.length else Int.max_value() }
 
+// A sensor that's sent lacks at most 1,000 of each need. One that isn't has to count as worse, so
+// that it's advised first, and so that giving it any slot at all is a help.
+const never_sent_shortfall = 3000
+
 // How much of the rate and of the gap's need is unmet, in thousandths of each. It's 0 for a pass.
 fn shortfall(channel: Channel, report: Report) -> Int {
   Channel { sensor, rate, .. } = channel
-  gap = channel.gap else return 3000
+  gap = channel.gap else return never_sent_shortfall
   var unmet = 0
   if not channel.is_rate_met {
     unmet += 1000 - 10_000 * rate.top / (sensor.min_rate.units * rate.bottom)
