@@ -20,6 +20,21 @@ fn with_need(sensor: Sensor, need: Need, amount: Tenths) -> Sensor? {
   }
 }
 
+// Resets a field to the saved number whenever that changes, and after each entry, whatever came of
+// it. Each field keeps its own draft, since Stet has no draft of a generic type.
+helper saved_number<T: Copy + Owned + Equal>(saved: T, on.enter, on.reset) {
+  task follow {
+    restart on saved
+
+    on.reset()
+  }
+
+  pub fn finish() {
+    on.enter()
+    on.reset()
+  }
+}
+
 // A field that's left blank just gets its number back.
 fn refuse(label: Str, typed: Str, rule: Str) {
   if not typed.is_blank() { toasts.show("{label}: {rule}", kind: :error) }
@@ -29,21 +44,14 @@ pub view NeedField(sensor: Sensor, need: Need) {
   live label = "{need.label} for {sensor.name}"
   live saved: Tenths = if need is :rate { sensor.min_rate } else { sensor.max_gap }
   var draft = Draft<Tenths>.of(@saved)
+  live number = saved_number(@saved, on.enter: save(), on.reset: @draft.set(@saved))
 
-  task follow {
-    restart on @saved
-
-    @draft.set(@saved)
-  }
-
-  fn finish() {
+  fn save() {
     if @draft.value() is some(amount) and with_need(sensor, need, amount) is some(changed) {
       workspace.save_sensor(changed, sensor)
     } else {
       refuse(@label, @draft.text(), need.rule)
     }
-
-    @draft.set(@saved)
   }
 
   <input
@@ -51,26 +59,20 @@ pub view NeedField(sensor: Sensor, need: Need) {
     aria-label={@label}
     inputmode="decimal"
     value={edit @draft}
-    on.change={finish()}
+    on.change={@number.finish()}
   />
 }
 
 pub view LinkField() {
-  var draft = Draft<LinkRate>.of(workspace.current.link)
+  live saved = workspace.current.link
+  var draft = Draft<LinkRate>.of(@saved)
+  live number = saved_number(@saved, on.enter: save(), on.reset: @draft.set(@saved))
 
-  task follow {
-    restart on workspace.current.link
-
-    @draft.set(workspace.current.link)
-  }
-
-  fn finish() {
+  fn save() {
     match @draft.value() {
       some(link) => workspace.set_link(link)
       none => refuse("Link speed", @draft.text(), words.link_rule)
     }
-
-    @draft.set(workspace.current.link)
   }
 
   <input
@@ -78,7 +80,7 @@ pub view LinkField() {
     aria-label="Link speed"
     inputmode="numeric"
     value={edit @draft}
-    on.change={finish()}
+    on.change={@number.finish()}
   />
 }
 
@@ -86,21 +88,14 @@ pub view LinkField() {
 pub view TableSizeField() {
   live saved = workspace.current.table_size
   var draft = Draft<TableSize?>.of(@saved)
+  live number = saved_number(@saved, on.enter: save(), on.reset: @draft.set(@saved))
 
-  task follow {
-    restart on @saved
-
-    @draft.set(@saved)
-  }
-
-  fn finish() {
+  fn save() {
     match @draft.value() {
       some(size) => workspace.set_table_size(size)
       none if @draft.text().is_blank() => workspace.set_table_size(none)
       none => refuse("Table size", @draft.text(), words.table_size_rule)
     }
-
-    @draft.set(@saved)
   }
 
   <input
@@ -108,6 +103,6 @@ pub view TableSizeField() {
     aria-label="Table size"
     inputmode="numeric"
     value={edit @draft}
-    on.change={finish()}
+    on.change={@number.finish()}
   />
 }
