@@ -9,10 +9,7 @@ pub live steps: List<Advice> = match workspace.findings {
   none => []
 }
 
-pub live is_all_well =
-  workspace.findings is some(report) and report.passing() == report.channels.size
-
-pub live fresh_start = if @is_all_well { none } else { rebuild.rebuilt(workspace.current) }
+pub live fresh_start = if workspace.is_all_well { none } else { rebuild.rebuilt(workspace.current) }
 
 // The position of the step that the pointer or the focus is on.
 var pointed_at: Int? = none

@@ -40,6 +40,8 @@ pub live listings = @current.outline.listings()
 // unroll.
 pub live findings = report.assess(@current)
 
+pub live is_all_well = @findings is some(found) and found.passing() == found.channels.size
+
 pub live can_undo = @history.can_undo()
 pub live can_redo = @history.can_redo()
 

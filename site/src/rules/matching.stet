@@ -3,7 +3,7 @@ import ./channel_numbers { ChannelFault, max_channels }
 import ./list_reader { Row, read_need }
 import ./outline { Name, SensorId }
 import ./plan { Plan, is_among }
-import ./sensor { Hertz, Milliseconds, Sensor, hue_for, id_of_channel }
+import ./sensor { Hertz, Milliseconds, Sensor, channel_of_id, hue_for, id_of_channel }
 import ./sensor_names { Meaning, NameFault, is_meant_by, meanings }
 
 pub type Fault =
@@ -192,7 +192,7 @@ fn channel_fault(matched: MatchedRow, plan: Plan, firsts: FirstRows) -> Fault? {
   match matched.meaning {
     :known(own) => if id != own.id { return :not_its_channel(own) }
     :new(_) => if channel_numbers.channel_fault(plan, id) is some(fault) {
-      return :refused_channel(id + 1, fault)
+      return :refused_channel(channel_of_id(id), fault)
     }
   }
 

@@ -13,8 +13,10 @@ pub type Hue = Int where 0 <= it < 360
 pub data Sensor { key id: SensorId, name: Name, hue: Hue, min_rate: Hertz, max_gap: Milliseconds }
 Sensor is Json
 
-// The number that an export gives the sensor.
-pub fn Sensor.channel(self) -> Int { @id + 1 }
+// The number that an export gives the sensor with this id.
+pub fn channel_of_id(id: SensorId) -> Int { id + 1 }
+
+pub fn Sensor.channel(self) -> Int { channel_of_id(@id) }
 
 // Steps of the golden angle keep new sensors' colors far apart.
 pub fn hue_for(id: SensorId) -> Hue { Hue((190 + id * 137) % 360) }

@@ -4,7 +4,7 @@ import ./fraction { is_rounded }
 import ./plan { Plan, a_name_means_one_sensor }
 import ./report { Report, assess, sends_known_sensors, the_radio_follows_the_outline }
 import ./rotation { Slot, sender }
-import ./sensor { Sensor, milliseconds }
+import ./sensor { Sensor, channel_of_id, milliseconds }
 import ./sensor_names { idle_name }
 
 pub type Format = spreadsheet | c_header
@@ -21,7 +21,7 @@ pub fn exported(report: Report, format: Format) -> Text {
 
 // A sensor keeps its channel number when others are added or deleted, and 0 marks an idle slot.
 fn channel_number(slot: Slot) -> Int {
-  if slot is :sensor(id) { id + 1 } else { 0 }
+  if slot is :sensor(id) { channel_of_id(id) } else { 0 }
 }
 
 // After the headings, there's one row for each slot, in order.
@@ -76,8 +76,7 @@ const c_opening = """
 fn as_c_header(report: Report) -> Text {
   claim is_header_of(result, report)
 
-  channels =
-    report.channels.map(it => "  {c_name(it.sensor)} = {channel_number(:sensor(it.sensor.id))},")
+  channels = report.channels.map(it => "  {c_name(it.sensor)} = {it.sensor.channel()},")
   """
     {c_opening}#define TELEMETRY_SLOTS_PER_SECOND {report.link}
     #define TELEMETRY_CYCLE_LENGTH {report.slots.size}
@@ -118,7 +117,7 @@ spec fn c_item(slot: Slot) -> List<u8> {
 fn c_name(sensor: Sensor) -> Text {
   spelled = sensor.name.upper_ascii().bytes
     .map(byte => if byte is 'A'..='Z' | '0'..='9' { byte } else { ' ' })
-  var name = "TELEMETRY_{channel_number(:sensor(sensor.id))}"
+  var name = "TELEMETRY_{sensor.channel()}"
   for word in spelled.words() { name.add("_{word.utf8_lossy()}") }
   name
 }

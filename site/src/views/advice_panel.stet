@@ -24,14 +24,14 @@ pub view AdvicePanel(report: Report) {
         // words, so that the click can't do what the person never read.
         <Step key={sentence} position={position} step={step} sentence={sentence} before={report}/>
       }
-      if suggestions.is_all_well
+      if workspace.is_all_well
           and suggestions.steps.is_empty()
           and not report.channels.is_empty()
           and report.can_be_sent() {
         <li class="finished"><Icon name={icons.flag}/>"Ready to export."</li>
       }
     </ul>
-    if not suggestions.is_all_well {
+    if not workspace.is_all_well {
       <footer>
         <RebuildButton/>
         if capacity.slowest_passing_link(report) is some(link) {
@@ -51,7 +51,7 @@ pub view AdvicePanel(report: Report) {
 
 fn summary(report: Report) -> Text {
   if report.channels.is_empty() { return "Add some sensors, and say what each one needs." }
-  if suggestions.is_all_well {
+  if workspace.is_all_well {
     if suggestions.steps.is_empty() { return "Every sensor passes." }
     return "Every sensor passes. These optional steps keep it that way."
   }

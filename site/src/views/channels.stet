@@ -4,7 +4,6 @@ import icons
 import markup
 import text_search
 import extra/data_table { column }
-import ../rules/describe
 import ../rules/fraction { Fraction }
 import ../rules/outline { SensorId }
 import ../rules/report { Channel, Report }
@@ -15,6 +14,7 @@ import ./lane { Lane }
 import ./number_fields { NeedField }
 import ./sensor_dialog { edit_sensor }
 import ./tool_button { ToolButton }
+import ./verdict { Verdict }
 import ./words
 
 // The table sorts by these, and each cell is drawn from the sensor or its channel.
@@ -141,9 +141,7 @@ view MeasuredCell(channel: Channel, report: Report, field: Str) {
     >
       {sensor.name}
     </button>
-    "passes" => <span class="badge {if channel.passes() { "success" } else { "danger" }}">
-      {describe.verdict_text(channel)}
-    </span>
+    "passes" => <Verdict channel={channel}/>
     "share" => <span data-tip={share_tip}>{channel.share.exact()}</span>
     "rate" => <span class.missed={not channel.is_rate_met} data-tip={rate_tip}>
       {words.rate_text(channel)}

@@ -1,9 +1,9 @@
 // Shows what importing a list would do.
-import ../rules/describe
 import ../rules/importing { Change, Preview }
 import ../rules/plan { Plan }
 import ../rules/report { Report, assess }
 import ../rules/sensor { Sensor, written }
+import ./verdict { Verdict }
 import ./words
 
 pub view ImportPreview(plan: Plan, preview: Preview, deletes_missing: Bool) {
@@ -26,7 +26,7 @@ pub view ImportPreview(plan: Plan, preview: Preview, deletes_missing: Bool) {
     <ul class="added">
       for sensor in preview.added {
         <SensorLine sensor={sensor} needs={needs_text(sensor)}>
-          <Verdict sensor={sensor} report={@after}/>
+          <VerdictIn sensor={sensor} report={@after}/>
         </SensorLine>
       }
     </ul>
@@ -36,9 +36,9 @@ pub view ImportPreview(plan: Plan, preview: Preview, deletes_missing: Bool) {
     <ul class="changed">
       for change in preview.changed key change.was.id {
         <SensorLine sensor={change.now} needs={change_text(change)}>
-          <Verdict sensor={change.was} report={@before}/>
+          <VerdictIn sensor={change.was} report={@before}/>
           if @before is not none { " → " }
-          <Verdict sensor={change.now} report={@after}/>
+          <VerdictIn sensor={change.now} report={@after}/>
         </SensorLine>
       }
     </ul>
@@ -70,12 +70,8 @@ view SensorLine(sensor: Sensor, needs: Str, children: view()) {
 }
 
 // There's no report while the cycle is too long to unroll.
-view Verdict(sensor: Sensor, report: Report?) {
-  channel = report?.channel(sensor.id) else return
-
-  <span class="badge {if channel.passes() { "success" } else { "danger" }}">
-    {describe.verdict_text(channel)}
-  </span>
+view VerdictIn(sensor: Sensor, report: Report?) {
+  if report?.channel(sensor.id) is some(channel) { <Verdict channel={channel}/> }
 }
 
 fn needs_text(sensor: Sensor) -> Text {

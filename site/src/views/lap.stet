@@ -16,7 +16,6 @@ const whole_lap = circuit.stretch(0.0, 1.0) + "Z"
 pub view Lap(report: Report) {
   live length = report.slots.size
   live title = words.measured_title(report)
-  live has_all_passed = report.passing() == report.channels.size
 
   <section class="panel lap" aria-label={@title}>
     <header>
@@ -27,7 +26,7 @@ pub view Lap(report: Report) {
         </p>
       </hgroup>
       if not report.channels.is_empty() {
-        <p class="score" class.clear={@has_all_passed} role="status">
+        <p class="score" class.clear={workspace.is_all_well} role="status">
           "{report.passing()} of {report.channels.size} pass"
         </p>
       }

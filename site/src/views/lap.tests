@@ -26,6 +26,13 @@ test "the lap shows the picked sensor's slots, and its silence across the start 
   expect tab.count(css(".overdue")) == 0
 }
 
+test "the score is marked as clear only once every sensor passes" {
+  tab = open_tab("/")
+  expect tab.count(css(".score.clear")) == 0
+  tab.click("Use 1,080 slots/s")
+  expect tab.texts(css(".score.clear")) == ["11 of 11 pass"]
+}
+
 test "playing follows each turn down the outline, and goes on into the next cycle" {
   tab = open_tab("/")
   tab.set_frame_rate(10)

@@ -5,7 +5,7 @@ import widgets/dialog
 import ../rules/channel_numbers { channel_fault, draft_sensor, has_unused_channel }
 import ../rules/outline { GroupTag, Name, SensorId, max_name_length }
 import ../rules/plan { Plan }
-import ../rules/sensor { Hertz, Hue, Milliseconds, Sensor, id_of_channel }
+import ../rules/sensor { Hertz, Hue, Milliseconds, Sensor, channel_of_id, id_of_channel }
 import ../rules/sensor_names { name_fault, on_one_line }
 import ../selection
 import ../workspace
@@ -41,7 +41,7 @@ fn target_of(opened: Opening, typed_channel: Str, plan: Plan) -> Target {
   if typed_channel.is_blank() { return :new(offered.id) }
   id = id_of_channel(unicode.trim(typed_channel)) else return :nowhere(words.channel_rule)
   match channel_fault(plan, id) {
-    some(fault) => :nowhere(words.channel_fault_text(id + 1, fault))
+    some(fault) => :nowhere(words.channel_fault_text(channel_of_id(id), fault))
     none => :new(id)
   }
 }
@@ -171,6 +171,6 @@ view ChannelField(edit typed: Text?, target: Target) {
     />
   </label>
   if target is :new(id) and not has_unused_channel(workspace.current) {
-    <p class="alert warning" role="alert">{words.reuse_warning([id + 1])}</p>
+    <p class="alert warning" role="alert">{words.reuse_warning([channel_of_id(id)])}</p>
   }
 }
