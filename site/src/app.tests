@@ -1,7 +1,7 @@
 import test_tabs { css, open_tab, role }
 import ./page_helpers {
   add_named, column_of, delete_named, download_csv, enter, entry, export_tabs, exported_list,
-  from_export, import_pasted, open_with, paste_list, saved_plan, transmission_csv,
+  from_export, import_pasted, open_with, paste_list, rows_of, saved_plan, transmission_csv,
 }
 import ./rules/examples
 import ./rules/helpers { outline_of, outline_with, plan_of, too_long, whole_car_needs }
@@ -10,6 +10,32 @@ import ./rules/plan { Plan, max_sensors }
 import ./rules/sensor { Hertz, Milliseconds }
 
 with test_tabs
+
+test "README.md's example runs as it's shown" {
+  set_time_limit(120s)
+  tab = open_tab("/")
+  tab.click("Start from")
+  tab.click("A blank plan")
+  import_pasted(tab, """
+    sensor,min_rate_hz,max_gap_ms
+    Suspension,250,4
+    Brake pressure,100,10
+    Oil temperature,1,1000
+    """)
+
+  expect tab.is_visible("0 of 3 pass")
+  tab.click("Rebuild from the needs")
+  expect rows_of(tab)
+    == ["Suspension 1/2", "Group 1 1/2", "Brake pressure 1/4", "Oil temperature 1/4"]
+  expect tab.is_visible("4 slots in 8 ms, and then it repeats") and tab.is_visible("3 of 3 pass")
+  expect transmission_csv(tab).lines() == [
+    "slot,starts_at_ms,channel,sensor",
+    "1,0,1,Suspension",
+    "2,2,2,Brake pressure",
+    "3,4,1,Suspension",
+    "4,6,3,Oil temperature",
+  ]
+}
 
 test "an outline that's too long to unroll has no table to export, until it's mended" {
   tab = open_with(plan_of(outline_of(too_long), [(1, 1)]))
