@@ -2,11 +2,11 @@
 import ./channel_numbers { has_unused_channel }
 import ./list_reader { Row }
 import ./matching { Faulty, MatchedRow, is_as_listed, listed_sensors, match_rows }
+import ./outline { SensorId }
 import ./plan { Plan, have_distinct_ids, is_among, max_sensors }
 import ./rotation { sender }
 import ./sensor { Sensor }
 import ./sensor_edits { is_silenced, keeps_its_turns, without_sensors }
-import ./sensor_names { count_distinct }
 
 pub data Change { was: Sensor, now: Sensor }
 
@@ -91,9 +91,16 @@ spec fn has_same_identity(now: Sensor, was: Sensor) -> Bool {
 }
 
 fn sensors_after(plan: Plan, matches: [MatchedRow], deletes_missing: Bool) -> Size {
-  var names = matches.map(it => it.meaning.name()).filter(name => name != "")
-  if not deletes_missing { names.extend(plan.sensors.map(sensor => sensor.name[..])) }
-  count_distinct(names)
+  var kept = Set<SensorId>(), added = Set<Text>()
+  if not deletes_missing { kept.extend(plan.sensors.map(sensor => sensor.id)) }
+  for matched in matches {
+    match matched.meaning {
+      :known(own) => kept.add(own.id)
+      :new(name, key) => if name != "" { added.add(key) }
+    }
+  }
+
+  kept.size + added.size
 }
 
 fn compared(plan: Plan, listed: [Sensor], deletes_missing: Bool) -> Preview {

@@ -85,7 +85,7 @@ pub spec fn is_as_listed(sensor: Sensor, matched: MatchedRow, plan: Plan) -> Boo
     and (row.channel == "" or id_of_channel(row.channel) == sensor.id)
     and match meaning {
       :known(own) => sensor.id == own.id and sensor.name == own.name and sensor.hue == own.hue
-      :new(name) => sensor.name == name and not is_among(sensor.id, plan.sensors)
+      :new(name, _) => sensor.name == name and not is_among(sensor.id, plan.sensors)
     }
 }
 
@@ -112,7 +112,7 @@ spec fn has_sound_channel(matched: MatchedRow, plan: Plan) -> Bool {
   row.channel == ""
     or (id_of_channel(row.channel) is some(id) and match meaning {
       :known(own) => id == own.id
-      :new(_) => channel_numbers.channel_fault(plan, id) is none
+      :new(_, _) => channel_numbers.channel_fault(plan, id) is none
     })
 }
 
@@ -127,7 +127,7 @@ fn sensor_of(matched: MatchedRow, plan: Plan, given: [SensorId], earlier: [Senso
   max_gap = gap_of(matched.row) else panic("the gap was checked")
   match matched.meaning {
     :known(own) => Sensor { ..own, min_rate, max_gap }
-    :new(name) => {
+    :new(name, _) => {
       id = id_of_channel(matched.row.channel) else spare_id(plan, given, earlier)
       Sensor { id, name: Name(name), hue: hue_for(id), min_rate, max_gap }
     }
@@ -161,7 +161,7 @@ data FirstRows { names: Map<Text, Size> = Map(), channels: Map<SensorId, Size> =
 
 fn FirstRows.note(edit self, matched: MatchedRow) {
   MatchedRow { row, meaning } = matched
-  _ = @names.get_or_insert(meaning.key(), row.number)
+  _ = @names.get_or_insert(meaning.repeat_key(), row.number)
   if id_of_channel(row.channel) is some(id) { _ = @channels.get_or_insert(id, row.number) }
 }
 
@@ -178,12 +178,12 @@ fn faults_of(matched: MatchedRow, plan: Plan, firsts: FirstRows) -> List<Fault> 
 }
 
 fn name_fault(meaning: Meaning, plan: Plan, firsts: FirstRows) -> Fault? {
-  if meaning is :new(name) {
+  if meaning is :new(name, _) {
     if sensor_names.name_fault(name, none, plan.sensors) is some(fault) { return :name(fault) }
     if Name.of(name) is none { return :long_name }
   }
 
-  :repeated_name(try firsts.names.get(meaning.key()))
+  :repeated_name(try firsts.names.get(meaning.repeat_key()))
 }
 
 fn channel_fault(matched: MatchedRow, plan: Plan, firsts: FirstRows) -> Fault? {
@@ -191,7 +191,7 @@ fn channel_fault(matched: MatchedRow, plan: Plan, firsts: FirstRows) -> Fault? {
   id = id_of_channel(matched.row.channel) else return :not_a_channel
   match matched.meaning {
     :known(own) => if id != own.id { return :not_its_channel(own) }
-    :new(_) => if channel_numbers.channel_fault(plan, id) is some(fault) {
+    :new(_, _) => if channel_numbers.channel_fault(plan, id) is some(fault) {
       return :refused_channel(channel_of_id(id), fault)
     }
   }

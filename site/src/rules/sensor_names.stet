@@ -69,26 +69,20 @@ pub fn on_one_line(name: Str) -> Text {
 }
 
 // What a name in a list stands for. A new sensor's name is on one line, but may have other faults.
-pub type Meaning = known(Sensor) | new(name: Text)
+// New names that are alike have the same `key`.
+pub type Meaning = known(Sensor) | new(name: Text, key: Text)
 
-pub fn Meaning.name(self) -> Str {
-  match self {
-    :known(sensor) => sensor.name
-    :new(name) => name
-  }
-}
-
-// Rows with the same key repeat a name. New names are compared as the form compares them, but a
+// Rows that share this repeat a name. New names are compared as the form compares them, but a
 // saved plan's may be closer than it allows.
-pub fn Meaning.key(self) -> Text {
+pub fn Meaning.repeat_key(self) -> Text {
   match self {
     :known(sensor) => name_key(sensor.name)
-    :new(name) => name_key(as_drawn(name))
+    :new(name, _) => name_key(as_drawn(name))
   }
 }
 
 // Says what each of a list's names stands for. The list may be far too long to import, so the
-// sensors are only gone through once.
+// sensors are only gone through once, and a name on one line is only keyed once.
 pub fn meanings(names: [Text], sensors: [Sensor]) -> List<Meaning> {
   claim result.size == names.size
     and every at, name in names { is_meant_by(result[at], name, sensors) }
@@ -107,20 +101,22 @@ fn meaning_of(
   wrapped: [Sensor],
 ) -> Meaning {
   proved require every sensor in sensors { by_key.has(name_key(sensor.name)) }
-  proved require every key, sensor in by_key {
-    sensors.has(sensor) and key == name_key(sensor.name)
+  proved require every known, sensor in by_key {
+    sensors.has(sensor) and known == name_key(sensor.name)
   }
 
   proved require every sensor in wrapped { sensors.has(sensor) }
   claim is_meant_by(result, name, sensors)
 
-  // Saved names may differ only in their breaks, so the closest comes first.
-  if by_key.get(name_key(name)) is some(own) { return :known(own) }
   plain = on_one_line(name)
-  if by_key.get(name_key(plain)) is some(own) { return :known(own) }
+  key = name_key(plain)
+
+  // Saved names may differ only in their breaks, so the closest comes first.
+  if name != plain and by_key.get(name_key(name)) is some(own) { return :known(own) }
+  if by_key.get(key) is some(own) { return :known(own) }
   match wrapped.first_where(sensor => are_alike(on_one_line(sensor.name), plain)) {
     some(own) => :known(own)
-    none => :new(plain)
+    none => :new(plain, key)
   }
 }
 
@@ -132,10 +128,8 @@ pub spec fn is_meant_by(meaning: Meaning, name: Str, sensors: [Sensor]) -> Bool 
       and (name_key(own.name) == name_key(name)
         or name_key(own.name) == name_key(plain)
         or name_key(on_one_line(own.name)) == name_key(plain))
-    :new(given) => given == plain
+    :new(given, key) => given == plain
+      and key == name_key(plain)
       and every other in sensors { name_key(other.name) != name_key(plain) }
   }
 }
-
-// Counts the names that are alike as one.
-pub fn count_distinct(names: [Str]) -> Size { Set.of(names.map(name => name_key(name))).size }
