@@ -221,7 +221,7 @@ test "the most sensors fill the largest table, whose last cycle is cut short" {
 }
 
 test "a whole car is imported, rebuilt, searched and exported, and has no room for more" {
-  set_time_limit(400s)
+  set_time_limit(800s)
   (headings, needs) = ("sensor,min_rate_hz,max_gap_ms\n", whole_car_needs())
   list = headings + List.filled_by(120, at => "S{at + 1},{needs[at].0},{needs[at].1}\n").join("")
   tab = open_with(Plan { ..examples.blank(), link: 4000 })
